@@ -1,0 +1,178 @@
+// Chooses the slots that a commit writes its copies to.
+//
+// A file is a row of page-sized slots, and each run of `width` slots is a neighborhood. The row has
+// no end: the slots past the end of the file are free, and the file grows to hold those taken.
+
+pub type Slot = Size
+pub type Neighborhood = Size
+
+// The slots that one commit mustn't write to. There's no way to give a slot back, so one that the
+// commit vacates stays taken until the next commit makes a new Space.
+pub type Space { pub readonly width: Size, taken: List<Bool> } where width > 0
+
+// Returns a Space in which just the `live` slots are taken.
+pub fn Space.around(live: [Slot], width: Size) -> Space {
+  require width > 0
+  claim result.width == width
+  claim every slot: Int { result.is_taken(slot) == live.any(each => each == slot) }
+
+  var space = Space { width, taken: [] }
+  for slot in live { space.occupy(slot) }
+  space
+}
+
+pub spec fn Space.is_taken(self, slot: Int) -> Bool { 0 <= slot < @taken.size and @taken[slot] }
+
+pub spec fn Space.is_full(self, neighborhood: Int) -> Bool {
+  every slot in neighborhood * @width..(neighborhood + 1) * @width { @is_taken(slot) }
+}
+
+// Whether every slot that was taken in `earlier` still is.
+pub spec fn Space.covers(self, earlier: Space) -> Bool {
+  @width == earlier.width and every slot: Int {
+    if earlier.is_taken(slot) { @is_taken(slot) }
+  }
+}
+
+// The number of slots in a file of whole neighborhoods that holds every taken slot.
+pub fn Space.extent(self) -> Size {
+  claim every slot: Int {
+    if @is_taken(slot) { slot < result }
+  }
+
+  @taken.size.round_up(@width)
+}
+
+fn Space.occupy(edit self, slot: Slot) {
+  claim @width == old @width
+  claim every other: Int {
+    @is_taken(other) == (other == slot or (old self).is_taken(other))
+  }
+
+  if slot >= @taken.size { @taken.grow_to(slot + 1, false) }
+  @taken[slot] = true
+}
+
+// Takes the first free slot of a neighborhood, or returns none if it's full.
+pub fn Space.take_in(edit self, neighborhood: Neighborhood) -> Slot? {
+  claim @width == old @width
+  claim (result is none) == (old self).is_full(neighborhood)
+  claim if result is none { self == old self }
+  claim if result is some(slot) {
+    slot / @width == neighborhood and not (old self).is_taken(slot)
+  }
+
+  claim if result is some(slot) {
+    every other: Int {
+      @is_taken(other) == (other == slot or (old self).is_taken(other))
+    }
+  }
+
+  for slot in neighborhood * @width..(neighborhood + 1) * @width {
+    if slot >= @taken.size or not @taken[slot] {
+      @occupy(slot)
+      return slot
+    }
+  }
+
+  none
+}
+
+// Whether every neighborhood that's less than `distance` from `home` is full.
+pub spec fn Space.is_full_within(self, home: Int, distance: Int) -> Bool {
+  every near in max(home - distance + 1, 0)..home + distance { @is_full(near) }
+}
+
+// How many neighborhoods lie between a slot and `home`. It's 0 for a slot that's at home.
+pub fn distance_from_home(slot: Slot, home: Neighborhood, width: Size) -> Size {
+  require width > 0
+  claim (result == 0) == (home * width <= slot < (home + 1) * width)
+
+  (slot / width - home).abs()
+}
+
+// Takes a slot in the nearest neighborhood that has one. A tie goes to the later neighborhood,
+// which a scan is heading for anyway. The search starts `known_full` neighborhoods from home.
+fn Space.take_nearest(edit self, home: Neighborhood, known_full: Size) -> Slot {
+  proved require @is_full_within(home, known_full)
+  claim @covers(old self) and @is_taken(result) and not (old self).is_taken(result)
+  claim (old self).is_full_within(home, distance_from_home(result, home, @width))
+
+  var distance = known_full
+  loop {
+    invariant self == old self and @is_full_within(home, distance)
+
+    if @take_in(home + distance) is some(slot) { return slot }
+    if distance <= home and @take_in(home - distance) is some(slot) { return slot }
+    distance += 1
+  }
+}
+
+fn Space.take_in_each(edit self, homes: [Neighborhood]) -> List<Slot?> {
+  claim result.size == homes.size and @covers(old self)
+  claim @has_served(old self, homes, result)
+
+  var slots = List<Slot?>()
+  for i, home in homes {
+    invariant slots.size == i and @covers(old self) and @has_served(old self, homes, slots)
+
+    slots.push(@take_in(home))
+  }
+
+  slots
+}
+
+// Whether each of the first homes got a slot of its own that was free in `earlier`, or is full.
+spec fn Space.has_served(self, earlier: Space, homes: [Neighborhood], slots: [Slot?]) -> Bool {
+  slots.size <= homes.size and every i in 0..slots.size {
+    if slots[i] is some(slot) {
+      slot / @width == homes[i]
+        and @is_taken(slot)
+        and not earlier.is_taken(slot)
+        and every j in 0..i { slots[j] != slot }
+    } else {
+      @is_full(homes[i])
+    }
+  }
+}
+
+// Takes a slot for each of a commit's copies, given their homes.
+pub fn Space.place(edit self, homes: [Neighborhood]) -> List<Slot> {
+  claim result.size == homes.size and @covers(old self)
+
+  // Each copy gets a slot that was free, and no two get the same one.
+  claim every slot in result { @is_taken(slot) and not (old self).is_taken(slot) }
+  claim every i in 0..result.size {
+    every j in 0..i { result[i] != result[j] }
+  }
+
+  // A copy is away from home only if its home is full, and so is every nearer neighborhood.
+  claim every i, home in homes {
+    @is_full_within(home, distance_from_home(result[i], home, @width))
+  }
+
+  // The copies that fit at home go first, so that a spill can't push another copy out of its home.
+  at_home = @take_in_each(homes)
+  spec settled = self
+
+  var slots = List<Slot>()
+  for i, home in homes {
+    invariant slots.size == i and @covers(settled)
+    invariant every j in 0..i { @is_taken(slots[j]) and not (old self).is_taken(slots[j]) }
+    invariant every j in 0..i { at_home[j] == slots[j] or not settled.is_taken(slots[j]) }
+    invariant every j in 0..i {
+      every k in 0..j { slots[j] != slots[k] }
+    }
+
+    invariant every j in 0..i {
+      @is_full_within(homes[j], distance_from_home(slots[j], homes[j], @width))
+    }
+
+    // Copies with the same home mostly come in a row, and each resumes the last one's search.
+    resumes = i > 0 and homes[i - 1] == home
+    known_full = if resumes { distance_from_home(slots[i - 1], home, @width) } else { 0 }
+    slots.push(at_home[i] else @take_nearest(home, known_full))
+  }
+
+  slots
+}

@@ -1,0 +1,38 @@
+// Places copies in neighborhoods of two slots.
+fn placed(live: [Slot], homes: [Neighborhood]) -> List<Slot> {
+  var space = Space.around(live, 2)
+  space.place(homes)
+}
+
+test "a copy goes home though earlier slots are free" { expect placed([4], [2]) == [5] }
+
+test "copies spill outward, to the later side first" {
+  expect placed([4, 5], [2, 2, 2, 2, 2, 2, 2]) == [6, 7, 2, 3, 8, 9, 0]
+}
+
+test "a spill doesn't take the slot that another copy needs at home" {
+  expect placed([0, 1, 2], [0, 1]) == [4, 3]
+}
+
+test "a full file grows by whole neighborhoods" {
+  var space = Space.around([0, 1, 2, 3], 4)
+  expect space.extent() == 4
+  expect space.place([0]) == [4]
+  expect space.extent() == 8
+}
+
+type FewSlots = Size where it < 24
+type FewHomes = Size where it < 8
+
+test "no free slot is nearer home than a copy's" (live: List<FewSlots>, homes: List<FewHomes>) {
+  slots = placed(live.map(slot => Size(slot)), homes.map(home => Size(home)))
+  for i, slot in slots {
+    expect not live.any(each => each == slot) and slots.count(each => each == slot) == 1
+    for other in 0..slot + 32 {
+      is_free = not live.any(each => each == other) and not slots.has(other)
+      if is_free {
+        expect (other / 2 - homes[i]).abs() >= (slot / 2 - homes[i]).abs()
+      }
+    }
+  }
+}
