@@ -1,0 +1,68 @@
+// A table of the pages 0 to `count - 1`, in neighborhoods that are home to four pages at most.
+fn table_of(count: Size) -> Homes {
+  var homes = Homes(4)
+  for page in 0..count {
+    homes.add(page, if page == 0 { :apart } else { :after(page - 1) })
+  }
+
+  _ = homes.settle()
+  homes
+}
+
+test "a new table is spread evenly over neighborhoods in a row" {
+  expect table_of(4).residents == [[0, 1, 2, 3]]
+  expect table_of(10).residents == [[0, 1, 2, 3], [4, 5, 6], [7, 8, 9]]
+}
+
+test "a new page shares its neighbor's home, and a new table gets its own" {
+  var homes = table_of(6)
+  homes.add(6, :before(3))
+  homes.add(7, :apart)
+  expect homes.settle().keys() == [1, 2]
+  expect homes.residents == [[0, 1, 2], [6, 3, 4, 5], [7]]
+  expect homes.settle().is_empty()
+}
+
+test "a crowded neighborhood gives its later half a new home" {
+  var homes = table_of(8)
+  homes.add(8, :after(0))
+  expect homes.settle().keys() == [0, 2]
+  expect homes.residents == [[0, 8, 1], [4, 5, 6, 7], [2, 3]]
+  expect homes.home_of(8) == 0 and homes.home_of(2) == 2
+}
+
+test "the nearest vacant neighborhood is used again" {
+  var homes = table_of(16)
+  for page in [0, 1, 2, 3, 12, 13, 14, 15] { homes.remove(page) }
+  homes.add(16, :after(11))
+  _ = homes.settle()
+  expect homes.residents == [[], [4, 5, 6, 7], [8, 9, 10], [11, 16]]
+}
+
+type Step = add_before(u8) | add_after(u8) | remove(u8)
+
+test "each neighborhood is home to an unbroken run of the scan" (steps: List<Step>) {
+  var homes = table_of(7), scan: List<PageId> = [0, 1, 2, 3, 4, 5, 6]
+  for i, step in steps {
+    page = 7 + i
+    match step {
+      :add_before(pick) => {
+        homes.add(page, :before(scan[pick % scan.size]))
+        scan.insert(pick % scan.size, page)
+      }
+      :add_after(pick) => {
+        homes.add(page, :after(scan[pick % scan.size]))
+        scan.insert(pick % scan.size + 1, page)
+      }
+      :remove(pick) => if scan.size > 1 { homes.remove(scan.remove(pick % scan.size)) }
+    }
+
+    if i % 3 == 0 { _ = homes.settle() }
+  }
+
+  _ = homes.settle()
+  expect homes.residents.sum(pages => pages.size) == scan.size
+  for run in scan.chunks_by(page => homes.home_of(page)) {
+    expect homes.residents[homes.home_of(run[0])] == run and run.size <= 4
+  }
+}
