@@ -1,0 +1,114 @@
+// What the store needs from a disk, and checked reads and writes of its pages.
+import crc
+import ./placement { Slot }
+import ./simulated_disk { SimulatedDisk }
+import ./store_files { StoreFiles }
+
+pub const page_size = 4096
+
+// The map's pages are kept apart from the tables', so they never use up a spare slot.
+pub type Area = pages | map
+
+// A device holds two rows of slots, and a root that says which of their pages are committed.
+pub type Device = files(StoreFiles) | simulated(SimulatedDisk)
+
+// Returns none for a slot past the end.
+fn Device.read(edit self, area: Area, slot: Slot) -> List<u8>? {
+  match edit self {
+    :files(files) => files.read(area, slot)
+    :simulated(simulated) => simulated.read(area, slot)
+  }
+}
+
+fn Device.write(edit self, area: Area, slot: Slot, page: [u8]) {
+  match edit self {
+    :files(files) => files.write(area, slot, page)
+    :simulated(simulated) => simulated.write(area, slot, page)
+  }
+}
+
+// Adds empty slots, or drops the last ones, so that the area has this many.
+pub fn Device.resize(edit self, area: Area, slots: Size) {
+  match edit self {
+    :files(files) => files.resize(area, slots)
+    :simulated(simulated) => simulated.resize(area, slots)
+  }
+}
+
+// Makes all the writes so far survive a power loss.
+pub fn Device.sync(self) {
+  if self is :files(files) { files.sync() }
+}
+
+pub fn Device.read_root(self) -> List<u8> {
+  match self {
+    :files(files) => files.read_root()
+    :simulated(simulated) => simulated.root
+  }
+}
+
+// Replaces the root all at once. When this returns, the new root survives a power loss.
+pub fn Device.switch_root(edit self, root: [u8]) {
+  match edit self {
+    :files(files) => files.switch_root(root)
+    :simulated(simulated) => simulated.root = root
+  }
+}
+
+// The checksum is kept with the pointer and not in the page, so that it also catches a write that
+// was lost or went to the wrong slot.
+pub data Location { slot: Slot, checksum: u32 }
+
+pub type Damaged = root | slot(Area, Slot)
+
+pub Damaged is Shown {
+  fn text(self) -> LogLine {
+    match self {
+      :root => "the store is damaged: its root can't be read"
+      :slot(area, slot) => "the store is damaged at slot {slot} of its {area} file"
+    }
+  }
+}
+
+pub fn checksum(contents: [u8]) -> u32 { crc.crc32c(0, contents) }
+
+pub fn Device.read_page(edit self, area: Area, location: Location) -> List<u8> {
+  claim if succeeds {
+    result.size == page_size and checksum(result) == location.checksum
+  }
+
+  page = @read(area, location.slot) else fail Damaged.slot(area, location.slot)
+  if page.size != page_size or checksum(page) != location.checksum {
+    fail Damaged.slot(area, location.slot)
+  }
+
+  page
+}
+
+// Writes `contents`, and zeros to the end of the page.
+pub fn Device.write_page(edit self, area: Area, slot: Slot, contents: [u8]) -> Location {
+  require contents.size <= page_size
+
+  var page = [u8(0); page_size]
+  page[..contents.size].copy_from(contents)
+  @write(area, slot, page)
+  Location { slot, checksum: checksum(page) }
+}
+
+// Copies one of the tables' pages to another slot. A page that reads back damaged isn't copied.
+pub fn Device.move_page(edit self, from: Location, to: Slot) -> Location {
+  claim if succeeds { result == Location { slot: to, checksum: from.checksum } }
+  claim if succeeds { Device.write returned _ }
+  claim before Device.write(_, area, slot, page) {
+    area == :pages
+      and slot == to
+      and checksum(page) == from.checksum
+      and any Device.read(_, read_area, read_slot) returned found {
+        read_area == :pages and read_slot == from.slot and found == page
+      }
+  }
+
+  page = @read_page(:pages, from)
+  @write(:pages, to, page)
+  Location { ..from, slot: to }
+}
