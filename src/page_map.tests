@@ -1,0 +1,48 @@
+import ./simulated_disk { SimulatedDisk }
+
+// Each section holds two of these neighborhoods.
+const layout = Layout { width: 64, spare: 4, placement: :near_home }
+
+fn sample_map() -> PageMap {
+  var map = PageMap { root: Root { layout }, homes: Homes(60), locations: Map() }
+  for (page, home, slot) in [(7, 0, 1), (3, 0, 64), (5, 1, 65), (4, 3, 0)] {
+    map.homes.restore(page, home)
+    map.locations[page] = Location { slot, checksum: u32(page) }
+  }
+
+  map
+}
+
+test "a map that's saved loads the same" {
+  var map = sample_map(), disk = Device.simulated(SimulatedDisk {})
+  disk.resize(:map, 2)
+  for section in [1, 0] {
+    map.root.sections[section] = disk.write_page(:map, section, map.encode_section(section))
+  }
+
+  disk.switch_root(map.root.encode())
+  expect PageMap.load(edit disk) == map
+}
+
+test "the strays are the pages outside their homes" {
+  expect sample_map().strays() == [
+    Stray { page: 3, slot: 64, home: 0, section: 0 },
+    Stray { page: 4, slot: 0, home: 3, section: 1 },
+  ]
+}
+
+test "the largest section fits in a page" {
+  most = (1 << 56) - 1
+  entry = Entry { page: most, home: most, slot: most, checksum: u32.max_value() }
+  expect bytes.encode(SavedSection { entries: List.filled(section_capacity, entry) }).size
+    <= device.page_size
+}
+
+test "a root that's changed or cut short anywhere is refused" {
+  saved = Root { layout, commits: 9 }.encode()
+  for at in 0..saved.size {
+    var changed = copy saved
+    changed[at] ^= 1
+    expect Root.decode(changed) is none and Root.decode(saved[..at]) is none
+  }
+}
