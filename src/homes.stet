@@ -55,6 +55,9 @@ pub fn Homes.remove(edit self, page: PageId) {
   @changed.add(home)
 }
 
+// Orders pages by their homes, and those that share one as a scan reads them.
+pub fn Homes.order_of(self, page: PageId) -> Int { @home_of(page) * @capacity + @rank_of(page) }
+
 // This searches from the end, since a bulk load adds thousands of pages there.
 fn Homes.rank_of(self, page: PageId) -> Size {
   @residents[@home_of(page)].find_last_where(each => each == page)

@@ -2,6 +2,7 @@
 // each, so that a commit only writes those that it changes. The root says where the sections are.
 import bytes { Bytes }
 import ./device { Area, Damaged, Device, Location, checksum }
+import ./draft { Draft }
 import ./homecoming { PageId, Section, Stray }
 import ./homes { Homes }
 import ./placement { Neighborhood, Slot }
@@ -113,4 +114,21 @@ pub fn PageMap.strays(self) -> List<Stray> {
     if location.slot / layout.width == home { return none }
     Stray { page, slot: location.slot, home, section: layout.section_of(home) }
   })
+}
+
+// Takes in a draft's tables, gives its new pages homes and forgets those that it removes. Returns
+// the sections that have to be saved, once its pages have their new locations.
+pub fn PageMap.rearrange(edit self, draft: Draft) -> Set<Section> {
+  (@root.tables, @root.next_page) = (draft.tables, draft.next_page)
+
+  // Additions come first, since a page may be placed beside one that the draft goes on to remove.
+  for (page, position) in draft.added { @homes.add(page, position) }
+  for page in draft.removed {
+    @homes.remove(page)
+    _ = @locations.swap_remove(page)
+  }
+
+  var changed = @homes.settle()
+  for page, _ in draft.contents { changed.add(@homes.home_of(page)) }
+  Set.of(changed.map(home => @root.layout.section_of(home)))
 }

@@ -1,0 +1,25 @@
+// The changes to pages that one commit is to make. They stay in memory until then.
+import ./homecoming { PageId }
+import ./homes { Position }
+import ./page_map { Tables }
+
+pub data Draft {
+  tables: Tables,
+  next_page: PageId,
+  contents: Map<PageId, List<u8>> = Map(),  // of each page that's new or changed
+  added: List<(PageId, Position)> = [],
+  removed: List<PageId> = [],
+}
+
+pub fn Draft.add(edit self, position: Position, take contents: List<u8>) -> PageId {
+  page = @next_page
+  @next_page += 1
+  @added.push((page, position))
+  @contents[page] = contents
+  page
+}
+
+pub fn Draft.remove(edit self, page: PageId) {
+  _ = @contents.swap_remove(page)
+  @removed.push(page)
+}
