@@ -16,10 +16,12 @@ pub type Pager {
 
 // The pages that a commit wrote.
 pub data Receipt {
-  commit: Size,      // its number, from 1
-  copies: Size,      // of pages that it added or changed
-  spills: Size,      // those copies that aren't at home
-  map_writes: Size,  // sections of the map that those changes touched
+  commit: Size,        // its number, from 1
+  copies: Size,        // of pages that it added or changed
+  spills: Size,        // those copies that aren't at home
+  map_writes: Size,    // sections of the map that those changes touched
+  moves: Size,         // strays brought home
+  extra_writes: Size,  // those moves, and the sections that only they touched
 }
 
 pub fn Pager.create(take device: Device, layout: Layout) -> Pager {
@@ -42,7 +44,8 @@ pub fn Pager.draft(self) -> Draft {
   Draft { tables: @map.root.tables, next_page: @map.root.next_page }
 }
 
-pub fn Pager.commit(edit self, draft: Draft) -> Receipt {
+// Commits the draft, and spends up to `budget` more writes on bringing strays home.
+pub fn Pager.commit(edit self, draft: Draft, budget: Size) -> Receipt {
   // No page of the last committed state is overwritten, or cut off the end of its file.
   claim before Device.write(_, area, slot, _) { not (old @map).is_live(area, slot) }
   claim before Device.resize(_, area, slots) {
@@ -56,6 +59,13 @@ pub fn Pager.commit(edit self, draft: Draft) -> Receipt {
   claim before Device.switch_root(_, _) { Device.sync returned _ }
   claim if succeeds { Device.switch_root returned _ }
 
+  // Beyond the draft's own pages and their sections, it writes no more pages than the budget.
+  claim if succeeds {
+    result.extra_writes <= budget
+      and Device.write.calls.size == draft.contents.size + result.map_writes + result.extra_writes
+      and any PageMap.rearrange(_, _) returned sections { result.map_writes == sections.size }
+  }
+
   if @is_in_doubt { panic("a store has to be opened again after a commit fails") }
   @is_in_doubt = true
   var space = Space.around(@map.live_slots(:pages), @map.root.layout.width)
@@ -66,8 +76,12 @@ pub fn Pager.commit(edit self, draft: Draft) -> Receipt {
   @fit_file(:pages, space)
   @fit_file(:map, map_space)
 
-  changed = @map.rearrange(draft)
+  var changed = @map.rearrange(draft)
+  map_writes = changed.size
   spills = @write_copies(draft, edit space)
+
+  // The moves come second, so that they only get slots that no copy needs.
+  moves = @bring_home(budget, edit space, edit changed)
   @write_sections(changed.keys(), edit map_space)
 
   @map.root.commits += 1
@@ -78,7 +92,9 @@ pub fn Pager.commit(edit self, draft: Draft) -> Receipt {
     commit: @map.root.commits,
     copies: draft.contents.size,
     spills,
-    map_writes: changed.size,
+    map_writes,
+    moves,
+    extra_writes: moves + changed.size - map_writes,
   }
 }
 
@@ -110,6 +126,22 @@ fn Pager.write_copies(edit self, draft: Draft, edit space: Space) -> Size {
   }
 
   spills
+}
+
+// Returns how many strays it moved.
+fn Pager.bring_home(
+  edit self,
+  budget: Size,
+  edit space: Space,
+  edit changed: Set<Section>,
+) -> Size {
+  moves = homecoming.plan(@map.strays(), budget, edit space, edit changed)
+  for move in moves {
+    page = move.stray.page
+    @map.locations[page] = @device.move_page(@map.location_of(page), move.to)
+  }
+
+  moves.size
 }
 
 // A scan never reads the map's sections, so they just take the first free slots of their file.

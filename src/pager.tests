@@ -13,14 +13,14 @@ fn nine_pages(placement: Placement = :near_home) -> Pager {
     _ = draft.add(if page == 0 { :apart } else { :after(page - 1) }, [u8(page)])
   }
 
-  _ = pager.commit(draft)
+  _ = pager.commit(draft, 0)
   pager
 }
 
-fn Pager.update(edit self, pages: [PageId]) -> Receipt {
+fn Pager.update(edit self, pages: [PageId], budget: Size = 0) -> Receipt {
   var draft = @draft()
   for page in pages { draft.contents[page] = [u8(page), 1] }
-  @commit(draft)
+  @commit(draft, budget)
 }
 
 fn Pager.slots(self) -> List<Size> { List.filled_by(9, page => @map.location_of(page).slot) }
@@ -53,6 +53,21 @@ test "first-free placement takes the lowest free slot" {
   expect pager.slots() == [0, 9, 2, 3, 4, 5, 1, 10, 8]
 }
 
+test "a later commit brings strays home, as far as its budget goes" {
+  var pager = nine_pages()
+
+  // The slots that this commit vacates aren't free yet, so nothing can move.
+  expect pager.update([3, 4, 5], budget: 9).moves == 0
+  expect pager.update([], budget: 1).moves == 0
+  expect pager.update([], budget: 2)
+    == Receipt { commit: 4, copies: 0, spills: 0, map_writes: 0, moves: 1, extra_writes: 2 }
+  expect pager.slots() == [0, 1, 2, 7, 4, 3, 8, 9, 10]
+  expect pager.update([8], budget: 1)
+    == Receipt { commit: 5, copies: 1, spills: 0, map_writes: 1, moves: 1, extra_writes: 1 }
+  expect pager.slots() == [0, 1, 2, 7, 4, 5, 8, 9, 11]
+}
+
+type Budget = Size where it <= 6
 type Edit = add_after(u8) | change(u8) | remove(u8)
 
 // Makes the edits in a draft, and in `model`, which has the first byte of each page.
@@ -87,14 +102,37 @@ fn pages_on(take disk: SimulatedDisk) -> Map<PageId, u8> {
 }
 
 test "after a commit, the old root still gives the old state, and the new root the new" (
-  commits: List<List<Edit>>,
+  commits: List<(List<Edit>, Budget)>,
   placement: Placement,
 ) {
   var pager = nine_pages(placement), model = pages_on(pager.disk())
-  for edits in commits {
+  for (edits, budget) in commits {
     (old_model, old_root) = (copy model, copy pager.disk().root)
-    _ = pager.commit(draft_of(pager, edits, edit model))
+    _ = pager.commit(draft_of(pager, edits, edit model), budget)
     expect pages_on(SimulatedDisk { ..pager.disk(), root: old_root }) == old_model
     expect pages_on(pager.disk()) == model
+  }
+}
+
+test "a budget adds no more writes than it says, and changes no page" (
+  commits: List<(List<Edit>, Budget)>,
+) {
+  var pager = nine_pages(), model = pages_on(pager.disk())
+  for (edits, budget) in commits {
+    var frugal = Pager.open(:simulated(pager.disk()))
+    draft = draft_of(pager, edits, edit model)
+    _ = frugal.commit(draft, 0)
+    _ = pager.commit(draft, budget)
+    expect pager.disk().writes <= frugal.disk().writes + budget
+    expect pages_on(pager.disk()) == pages_on(frugal.disk())
+  }
+}
+
+test "each quiet commit with a budget of 2 brings a stray home" (commits: List<List<Edit>>) {
+  var pager = nine_pages(), model = pages_on(pager.disk())
+  for edits in commits { _ = pager.commit(draft_of(pager, edits, edit model), 0) }
+  for left in reverse 0..pager.map.strays().size {
+    _ = pager.update([], budget: 2)
+    expect pager.map.strays().size == left
   }
 }
