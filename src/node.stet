@@ -1,0 +1,89 @@
+// The nodes of a table's B+ tree. A node usually takes one page. It takes as many as it needs if a
+// key or a value is larger than that, so neither has a limit.
+import bytes { Bytes }
+import ./device { Damaged, page_size }
+import ./draft { Draft }
+import ./homecoming { PageId }
+import ./homes { Position }
+import ./pager { Pager }
+
+pub data Record { key: Str, value: Str }
+
+// A pointer to a node. It names pages and not slots, so it stays the same when they're copied.
+pub data Child { first_key: Text, pages: List<PageId> }
+
+// A node is never empty, and its items are in key order.
+pub type Node = leaf(List<Record>) | branch(List<Child>)
+
+Node is Bytes { is_saved = true }
+
+// The bytes of a page that are left for items after a node's header.
+const room = page_size - 32
+
+// A split fills pages only this far, so that records can grow a little before the next one.
+const fill = room * 7 / 8
+
+// These are upper bounds on what an item takes in a node of one page.
+pub fn Record.weight(self) -> Size { @key.size + @value.size + 6 }
+pub fn Child.weight(self) -> Size { @first_key.size + 8 * @pages.size + 7 }
+
+// Cuts items of these weights into runs of about equal weight, one for each node, and returns where
+// each starts and ends. A run fits in a page unless it needs more to have `min_items`.
+pub fn split(weights: [Size], min_items: Size) -> List<(Size, Size)> {
+  if weights.is_empty() { return [] }
+  total = weights.sum()
+  if total <= room { return [(0, weights.size)] }
+
+  share = total.ceil_div(total.ceil_div(fill))
+  var runs = List<(Size, Size)>(), start: Size = 0, filled = 0
+  for at, weight in weights {
+    if at - start >= min_items and (filled >= share or filled + weight > room) {
+      runs.push((start, at))
+      (start, filled) = (at, 0)
+    }
+
+    filled += weight
+  }
+
+  runs.push((start, weights.size))
+  runs
+}
+
+// A node's pages as they were read. A decoded node borrows its records from them.
+pub type StoredNode { contents: List<u8>, first_slot: Size }
+
+pub fn StoredNode.read(edit pager: Pager, pages: [PageId]) -> StoredNode {
+  var contents = pager.read(pages[0])
+  for page in pages[1..] { contents.append(pager.read(page)) }
+  StoredNode { contents, first_slot: pager.map.location_of(pages[0]).slot }
+}
+
+pub fn StoredNode.decode(self) -> Node {
+  var at = 0
+  bytes.try_decode_at<Node>(@contents, edit at) else fail Damaged.slot(:pages, @first_slot)
+}
+
+pub fn Node.first_key(self) -> Str {
+  match self {
+    :leaf(records) => records[0].key
+    :branch(children) => children[0].first_key
+  }
+}
+
+// Puts a node in a draft, in the pages that it had and any more that it needs. If it had none, its
+// first page goes at `position`.
+pub fn Node.save(self, edit draft: Draft, old_pages: [PageId], position: Position) -> Child {
+  contents = bytes.encode(self)
+  var pages = List<PageId>()
+  for chunk in contents.chunks(page_size) {
+    if old_pages.get(pages.size) is some(page) {
+      draft.contents[page] = chunk
+      pages.push(page)
+    } else {
+      pages.push(draft.add(if pages.last() is some(last) { :after(last) } else { position }, chunk))
+    }
+  }
+
+  for page in old_pages[min(pages.size, old_pages.size)..] { draft.remove(page) }
+  Child { first_key: @first_key(), pages }
+}
