@@ -19,7 +19,7 @@ pub fn Draft.add(edit self, position: Position, take contents: List<u8>) -> Page
   page
 }
 
-pub fn Draft.remove(edit self, page: PageId) {
-  _ = @contents.swap_remove(page)
-  @removed.push(page)
+pub fn Draft.remove(edit self, pages: [PageId]) {
+  for page in pages { _ = @contents.swap_remove(page) }
+  @removed.extend(pages)
 }

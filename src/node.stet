@@ -84,6 +84,6 @@ pub fn Node.save(self, edit draft: Draft, old_pages: [PageId], position: Positio
     }
   }
 
-  for page in old_pages[min(pages.size, old_pages.size)..] { draft.remove(page) }
+  if old_pages.size > pages.size { draft.remove(old_pages[pages.size..]) }
   Child { first_key: @first_key(), pages }
 }

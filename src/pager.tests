@@ -87,7 +87,7 @@ fn draft_of(pager: Pager, edits: [Edit], edit model: Map<PageId, u8>) -> Draft {
       }
       :remove(pick) => if pages.size > 1 {
         _ = model.swap_remove(pages[pick % pages.size])
-        draft.remove(pages[pick % pages.size])
+        draft.remove([pages[pick % pages.size]])
       }
     }
   }

@@ -1,0 +1,109 @@
+import random
+import system { FakeDisk }
+import ./page_map { Layout, Placement }
+import ./simulated_disk { SimulatedDisk }
+
+with Fs, Disk, FileInfo, FileControl = FakeDisk.new()
+
+fn empty_store(placement: Placement = :near_home) -> Pager {
+  Pager.create(:simulated(SimulatedDisk {}), Layout { width: 4, spare: 1, placement })
+}
+
+fn rows(edit pager: Pager, name: Str, range: KeyRange = KeyRange {}) -> List<(Text, Text)> {
+  var found = List<(Text, Text)>()
+  scan(edit pager, name, range, record => found.push((record.key, record.value)))
+  found
+}
+
+// Each record's value, by its table and key.
+type Model = Map<(Text, Text), Text>
+
+fn model_rows(model: Model, name: Str) -> List<(Text, Text)> {
+  var found = List<(Text, Text)>()
+  for (owner, key), value in model {
+    if owner == name { found.push((key, value)) }
+  }
+
+  found.sorted()
+}
+
+// Commits to both, and compares the store, opened afresh, with the model.
+fn commit_and_compare(
+  edit pager: Pager,
+  edit model: Model,
+  edits: [(Text, Text, Text?)],
+  budget: Size,
+) {
+  var changes = List<Change>()
+  for (name, key, value) in edits {
+    changes.push(Change { table: name, key, value })
+    if value is some(text) { model[(name, key)] = text } else { _ = model.swap_remove((name, key)) }
+  }
+
+  _ = commit(edit pager, changes, budget)
+  :simulated(disk) = pager.device else panic("these tests use a simulated disk")
+  var reopened = Pager.open(:simulated(disk))
+  for name in ["a", "b"] {
+    expected = model_rows(model, name)
+    expect rows(edit reopened, name) == expected
+    expect rows(edit reopened, name, KeyRange { from: "2", to: "5" })
+      == expected.filter(row => "2" <= row.0 <= "5")
+    expect reopened.map.root.tables.has(name) == not expected.is_empty()
+  }
+
+  for (name, key, _) in edits {
+    expect get(edit reopened, name, key) == model.get((name, key))
+  }
+}
+
+table Bulk       | size: Size {
+  nothing        | 0
+  part_of_a_page | 1500
+  over_a_page    | 5000
+}
+
+type Digit = Int where 0 <= it <= 9
+data Edit { is_first_table: Bool, key: Digit, key_bulk: Bulk, value: (Digit, Bulk)? }
+
+test "tables agree with a plain map" (commits: List<(List<Edit>, Digit)>, placement: Placement) {
+  var pager = empty_store(placement), model: Model = Map()
+  for (edits, budget) in commits {
+    var texts = List<(Text, Text, Text?)>()
+    for step in edits {
+      name = if step.is_first_table { "a" } else { "b" }
+      key = "{step.key}".repeat(1 + step.key_bulk.size)
+      texts.push((name, key, step.value.map(((digit, bulk)) => "{digit}".repeat(bulk.size))))
+    }
+
+    commit_and_compare(edit pager, edit model, texts, budget)
+  }
+}
+
+test "a deep tree grows and shrinks, and leaves no page behind" {
+  var pager = empty_store(), model: Model = Map(), rng = random.new(each(1..4))
+  for round in 0..40 {
+    var edits = List<(Text, Text, Text?)>()
+    for _ in 0..25 {
+      key = "{rng.below(200)}".pad_end(900, '-')
+      value: Text? = if rng.below(30) < round { none } else { "{round}".repeat(rng.below(600)) }
+      edits.push(("a", key, value))
+    }
+
+    commit_and_compare(edit pager, edit model, edits, 4)
+  }
+
+  var deletions = List<(Text, Text, Text?)>()
+  for (name, key), _ in model { deletions.push((name, key, none)) }
+  commit_and_compare(edit pager, edit model, deletions, 4)
+  expect pager.map.locations.is_empty()
+}
+
+test "an update copies just its leaf, and one that changes nothing copies nothing" {
+  var pager = empty_store()
+  keys = List.filled_by(5000, i => i.zero_pad(20))
+  _ = commit(edit pager, keys.map(key => Change { table: "a", key, value: "closed" }), 0)
+  opening = Change { table: "a", key: keys[2500], value: "open" }
+  expect commit(edit pager, [opening], 0).copies == 1
+  expect commit(edit pager, [opening, Change { table: "a", key: "absent", value: none }], 0).copies
+    == 0
+}
