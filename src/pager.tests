@@ -1,4 +1,3 @@
-import io
 import system { FakeDisk }
 import ./page_map { Placement }
 import ./simulated_disk { SimulatedDisk }

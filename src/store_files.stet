@@ -10,7 +10,7 @@ pub type StoreFiles { folder: Path, lock: io.Lock, pages: io.File, map: io.File 
 // Makes the files for a new store, which exists once it has a root.
 pub fn StoreFiles.create(folder: Path) -> StoreFiles {
   io.make_folders(folder)
-  lock = io.lock("{folder}/")
+  lock = lock_to_write(folder)
 
   // An interrupted creation leaves only empty files. Anything else is somebody's data.
   for name in ["root", "pages", "map"] {
@@ -32,12 +32,17 @@ pub fn StoreFiles.open_to_read(folder: Path) -> StoreFiles {
   StoreFiles { folder, lock, pages: io.open("{folder}/pages"), map: io.open("{folder}/map") }
 }
 
-pub fn StoreFiles.open_to_write(folder: Path) -> StoreFiles {
+fn lock_to_write(folder: Path) -> io.Lock {
   lock = io.lock("{folder}/")
 
   // The last writer may have died after it switched the root and before that was safe. A power loss
   // would then bring back the root before it, whose slots this writer is about to use again.
   io.sync(folder)
+  lock
+}
+
+pub fn StoreFiles.open_to_write(folder: Path) -> StoreFiles {
+  lock = lock_to_write(folder)
   pages = io.open_to_write("{folder}/pages", create: false)
   map = io.open_to_write("{folder}/map", create: false)
   StoreFiles { folder, lock, pages, map }

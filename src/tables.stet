@@ -107,7 +107,7 @@ fn save_leaves(edit draft: Draft, records: [Record], old_pages: [PageId]) -> Lis
 
   var saved = List<Child>(), position = Position.apart
   for (start, end) in node.split(records.map(record => record.weight()), 1) {
-    leaf = Node.leaf(records[start..end])
+    leaf = Node.leaf(copy records[start..end])
       .save(edit draft, if start == 0 { old_pages } else { [] }, position)
     position = :after(leaf.pages[leaf.pages.size - 1])
     saved.push(leaf)
@@ -128,7 +128,7 @@ fn save_branches(edit draft: Draft, children: [Child], old_pages: [PageId]) -> L
   for (start, end) in node.split(children.map(child => child.weight()), 2) {
     position = Position.before(children[start].pages[0])
     saved.push(
-      Node.branch(children[start..end])
+      Node.branch(copy children[start..end])
         .save(edit draft, if start == 0 { old_pages } else { [] }, position)
     )
   }
