@@ -11,7 +11,7 @@ import ./placement { Neighborhood, Slot }
 const section_capacity = 128
 
 // A section holds whole neighborhoods, and a neighborhood holds a page and a spare at least.
-pub type Width = Size where 2 <= it <= section_capacity
+pub type Width = Int where 2 <= it <= section_capacity
 
 // `first_free` ignores homes. It's the baseline that `near_home` is measured against.
 pub type Placement = near_home | first_free

@@ -27,6 +27,8 @@ expect_exit 0 "$PROGRAM" grid put breakers b1 open
 expect_exit 0 "$PROGRAM" grid scan breakers
 printf 'b1 open\nb2 closed\n' | diff - out
 expect_exit 1 "$PROGRAM" grid get breakers b3
+expect_exit 2 "$PROGRAM" grid put breakers b3 "$(printf 'a\377')"
+expect_text err UTF-8
 
 expect_exit 0 "$PROGRAM" --help
 expect_text out usage
