@@ -92,6 +92,10 @@ pub fn Homes.settle(edit self) -> Set<Neighborhood> {
     neighborhood += 1
   }
 
+  // The saved map doesn't record vacancies at the end, and a store mustn't act differently for
+  // having been opened again.
+  while @residents.last() is some([]) { _ = @residents.pop() }
+
   replace(edit @changed, Set())
 }
 

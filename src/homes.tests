@@ -39,6 +39,13 @@ test "the nearest vacant neighborhood is used again" {
   expect homes.residents == [[], [4, 5, 6, 7], [8, 9, 10], [11, 16]]
 }
 
+test "vacancies at the end are forgotten, as they are in a saved map" {
+  var homes = table_of(16)
+  for page in [0, 1, 2, 3, 12, 13, 14, 15] { homes.remove(page) }
+  expect homes.settle().keys() == [0, 3]
+  expect homes.residents == [[], [4, 5, 6, 7], [8, 9, 10, 11]]
+}
+
 type Step = add_before(u8) | add_after(u8) | remove(u8)
 
 test "each neighborhood is home to an unbroken run of the scan" (steps: List<Step>) {

@@ -6,7 +6,7 @@ import io
 import ./device { Damaged, Device }
 import ./page_map { Layout, Placement, Width }
 import ./pager { Pager, Receipt }
-import ./script { Value, Word }
+import ./script { BadLine, Value, Word }
 import ./store_files { StoreFiles }
 import ./tables { Change, KeyRange }
 
@@ -29,6 +29,7 @@ type Command =
   | init(LayoutOptions)  // make an empty store
   | put(table: Word, key: Word, value: Value, CommitOptions)  // add or replace a record
   | delete(table: Word, key: Word, CommitOptions)  // remove a record, if it's there
+  | apply(script: cli.File?, CommitOptions)  // run a script, from a file or standard input
   | tidy(CommitOptions)  // commit nothing but moves that bring strays home
   | get(table: Word, key: Word)  // print a record's value
   | scan(table: Word, ScanOptions)  // print a table's records in key order
@@ -80,6 +81,12 @@ fn run(store: Path, command: Command) {
       commit_each(store, [[Change { table: name, key, value }]], options)
     :delete(name, key, options) =>
       commit_each(store, [[Change { table: name, key, value: none }]], options)
+    :apply(file, options) => {
+      // It's all read before the store is locked, so it may come from a scan of the same store.
+      var input = io.reader_or_stdin(file?.path())
+      contents = input.read_all()
+      commit_each(store, script.parse(contents), options)
+    }
     :tidy(options) => commit_each(store, [[]], options)
     :get(name, key) => {
       var pager = open_to_read(store)
@@ -101,6 +108,10 @@ fn main() -> u8 {
   run(options.store.path(), options.command) catch failure {
     return match failure {
       NoSuchRecord(_) => io.report(1, "shadow: no such record")
+      BadLine(e) => io.report(
+        2,
+        "shadow: line {e.number}: expected put TABLE KEY VALUE, delete TABLE KEY or commit",
+      )
       io.Error(e) => io.report(3, "shadow: {e}")
       Damaged(e) => io.report(4, "shadow: {e}")
     }

@@ -93,3 +93,77 @@ test "whatever fails during init, running it again leaves a store that works" wi
     expect output_of("grid scan breakers") == "b1 open\n"
   })
 }
+
+test "a script makes its commits in turn, and none if a line is wrong" with scenarios {
+  with_store(() => {
+    changes = "put lines l1 live\ndelete breakers b1\ncommit\nput lines l1 dead\n"
+    expect run_command("grid apply", input: changes + "put lines\n") == CommandResult {
+      exit_code: 2,
+      stderr: "shadow: line 5: expected put TABLE KEY VALUE, delete TABLE KEY or commit\n",
+    }
+
+    expect output_of("grid scan lines") == ""
+    expect output_of("grid apply", changes).lines().map(line => line[..18])
+      == ["commit 3: copies=2", "commit 4: copies=1"]
+    expect output_of("grid scan lines") == "l1 dead\n"
+    expect output_of("grid scan breakers") == "b2 closed\n"
+  })
+}
+
+// A script that fills a page with each of the first `count` records of the table `lines`.
+fn page_sized_puts(count: Size, letter: Str) -> Text {
+  List.filled_by(count, i => "put lines l{i} {letter.repeat(3000)}\n").join("")
+}
+
+// Rewrites more pages at once than there are spare slots for.
+fn with_strays(scene: fn()) {
+  with_store(() => {
+    _ = output_of("grid apply", page_sized_puts(5, "a"))
+    expect output_of("grid apply", page_sized_puts(5, "b")).contains("spills=2")
+    scene()
+  })
+}
+
+const scans: List<Text> = ["grid scan breakers", "grid scan lines"]
+
+test "tidy brings strays home and changes no record" with scenarios {
+  with_strays(() => {
+    before = output_of("grid scan lines")
+    expect output_of("grid tidy --budget 0").ends_with("moves=0 extra_writes=0\n")
+    expect output_of("grid tidy").ends_with("moves=2 extra_writes=3\n")
+    expect output_of("grid tidy").ends_with("moves=0 extra_writes=0\n")
+    expect output_of("grid scan lines") == before
+  })
+}
+
+test "whatever fails while strays move, no record changes" with scenarios {
+  with_strays(() => {
+    before = scans.map(scan => output_of(scan))
+    _ = simulate(() => run_command("grid tidy"))
+    expect scans.map(scan => output_of(scan)) == before
+    _ = output_of("grid tidy")
+    scenarios.power_loss()
+    expect scans.map(scan => output_of(scan)) == before
+  })
+}
+
+test "whatever fails, a commit to two tables that grows the file is all or nothing" with scenarios {
+  with_strays(() => {
+    changes = page_sized_puts(8, "c") + "delete breakers b1\n"
+    check_all_or_nothing("grid apply", input: changes, reads: scans)
+  })
+}
+
+test "whatever fails in a run of commits, those that were reported are kept" with scenarios {
+  with_strays(() => {
+    letters = ["b", "c", "d", "e"]
+    changes = letters[1..].map(letter => page_sized_puts(2, letter)).join("commit\n")
+    reported = simulate(() => run_command("grid apply", input: changes)).stdout.count("\n")
+    scenarios.power_loss()
+
+    // The next commit may be there too, if the fault came just before its report.
+    found = output_of("grid scan lines --to l1")
+    expect letters[reported..].first_items(2)
+      .any(letter => found == page_sized_puts(2, letter).replace("put lines ", ""))
+  })
+}
