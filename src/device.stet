@@ -59,13 +59,14 @@ pub fn Device.switch_root(edit self, root: [u8]) {
 // was lost or went to the wrong slot.
 pub data Location { slot: Slot, checksum: u32 }
 
-pub type Damaged = root | slot(Area, Slot)
+pub type Damaged = root | slot(Area, Slot) | lost_pages
 
 pub Damaged is Shown {
   fn text(self) -> LogLine {
     match self {
       :root => "the store is damaged: its root can't be read"
       :slot(area, slot) => "the store is damaged at slot {slot} of its {area} file"
+      :lost_pages => "the store is damaged: its map has pages that are in no table"
     }
   }
 }

@@ -8,6 +8,7 @@ import ./page_map { Layout, Placement, Width }
 import ./pager { Pager, Receipt }
 import ./script { BadLine, Value, Word }
 import ./store_files { StoreFiles }
+import ./survey
 import ./tables { Change, KeyRange }
 
 // Pages and roots are written only where the pager's claims cover them.
@@ -33,6 +34,8 @@ type Command =
   | tidy(CommitOptions)  // commit nothing but moves that bring strays home
   | get(table: Word, key: Word)  // print a record's value
   | scan(table: Word, ScanOptions)  // print a table's records in key order
+  | stats  // check every page, and print what each table costs to scan
+  | show  // draw the slots: # at home, ^ and v strays, . free
 
 data LayoutOptions {
   width: Width = 32,                  // slots in a neighborhood
@@ -99,6 +102,17 @@ fn run(store: Path, command: Command) {
       io.with_stdout(
         add => tables.scan(edit pager, name, range, record => add("{record.key} {record.value}\n"))
       )
+    }
+    :stats | :show => {
+      var pager = open_to_read(store)
+      surveys = survey.survey(edit pager)
+      report = if command is :stats {
+        survey.statistics(pager, surveys)
+      } else {
+        survey.picture(pager, surveys)
+      }
+
+      io.with_stdout(add => add(report))
     }
   }
 }

@@ -167,3 +167,22 @@ test "whatever fails in a run of commits, those that were reported are kept" wit
       .any(letter => found == page_sized_puts(2, letter).replace("put lines ", ""))
   })
 }
+
+test "stats and show tell where the strays are, and what they cost a scan" with scenarios {
+  with_strays(() => {
+    expect output_of("grid show") == """
+          0  .#.  breakers
+          1  #.#  lines
+          2  ..#  lines
+          3  ..#  lines
+          4  ^^.
+
+      """
+    expect output_of("grid stats") == """
+      table     records  pages  strays  distance  seeks
+      breakers        2      1       0         0      0
+      lines           5      6       2        12      4
+
+      """
+  })
+}

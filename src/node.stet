@@ -60,8 +60,10 @@ pub fn StoredNode.read(edit pager: Pager, pages: [PageId]) -> StoredNode {
 
 pub fn StoredNode.decode(self) -> Node {
   var at = 0
-  bytes.try_decode_at<Node>(@contents, edit at) else fail Damaged.slot(:pages, @first_slot)
+  bytes.try_decode_at<Node>(@contents, edit at) else fail @damage()
 }
+
+pub fn StoredNode.damage(self) -> Damaged { :slot(:pages, @first_slot) }
 
 pub fn Node.first_key(self) -> Str {
   match self {

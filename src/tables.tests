@@ -2,6 +2,7 @@ import random
 import system { FakeDisk }
 import ./page_map { Layout, Placement }
 import ./simulated_disk { SimulatedDisk }
+import ./survey
 
 with Fs, Disk, FileInfo, FileControl = FakeDisk.new()
 
@@ -53,6 +54,14 @@ fn commit_and_compare(
 
   for (name, key, _) in edits {
     expect get(edit reopened, name, key) == model.get((name, key))
+  }
+
+  // The trees are sound, and each neighborhood is home to an unbroken run of one table's scan.
+  for found in survey.survey(edit reopened) {
+    homes = reopened.map.homes
+    for run in found.pages.chunks_by(page => homes.home_of(page)) {
+      expect homes.residents[homes.home_of(run[0])] == run
+    }
   }
 }
 

@@ -1,0 +1,112 @@
+// Reports on how a store's tables lie on the disk, and checks that they're sound.
+import unicode
+import ./device { Damaged }
+import ./homecoming { PageId }
+import ./node { StoredNode }
+import ./pager { Pager }
+import ./simulated_disk { Travel }
+
+pub data TableSurvey {
+  name: Text,
+  records: Size = 0,
+  pages: List<PageId> = [],  // in the order that a scan reads them
+}
+
+// Reads every page. Fails unless each table's keys are in order, and each page of the map is in
+// one table and has a slot to itself.
+pub fn survey(edit pager: Pager) -> List<TableSurvey> {
+  var surveys = List<TableSurvey>(), slots = Set<Size>()
+  for name in pager.map.root.tables.keys().sorted() {
+    found = survey_table(edit pager, name)
+    for page in found.pages {
+      slot = pager.map.location_of(page).slot
+      if slots.has(slot) { fail Damaged.slot(:pages, slot) }
+      slots.add(slot)
+    }
+
+    surveys.push(found)
+  }
+
+  if slots.size != pager.map.locations.size { fail Damaged.lost_pages }
+  surveys
+}
+
+fn survey_table(edit pager: Pager, name: Str) -> TableSurvey {
+  var found = TableSurvey { name }, last_key: Text? = none
+
+  // Each node that's still to be read, with the first key that its parent gives for it.
+  var pending: List<(List<PageId>, Text?)> = [(pager.map.root.tables[name], none)]
+  while pending.pop() is some((pages, first_key)) {
+    found.pages.extend(pages)
+    stored = StoredNode.read(edit pager, pages)
+    decoded = stored.decode()
+    if first_key is some(key) and key != decoded.first_key() { fail stored.damage() }
+    match decoded {
+      :leaf(records) => for record in records {
+        if last_key is some(last) and last >= record.key { fail stored.damage() }
+        last_key = record.key
+        found.records += 1
+      }
+      :branch(children) => for child in reverse children {
+        pending.push((child.pages, child.first_key))
+      }
+    }
+  }
+
+  found
+}
+
+// A row for each table, with what a scan of it costs on the simulated disk.
+pub fn statistics(pager: Pager, surveys: [TableSurvey]) -> Text {
+  strays = Set.of(pager.map.strays().map(stray => stray.page))
+  var rows: List<List<Text>> = [["table", "records", "pages", "strays", "distance", "seeks"]]
+  for found in surveys {
+    slots = found.pages.map(page => pager.map.location_of(page).slot)
+    travel = Travel.over(slots, pager.map.root.layout.width)
+    numbers: List<Int> = [
+      found.records,
+      travel.pages,
+      found.pages.count(page => strays.has(page)),
+      travel.distance,
+      travel.seeks,
+    ]
+    var row: List<Text> = [found.name]
+    row.append(numbers.map(number => "{number}"))
+    rows.push(row)
+  }
+
+  unicode.format_table(rows, [:left, :right, :right, :right, :right, :right])
+}
+
+// A line for each neighborhood, with a mark for each of its slots and the table whose home it is.
+pub fn picture(pager: Pager, surveys: [TableSurvey]) -> Text {
+  map = pager.map
+  width = map.root.layout.width
+  var marks = List<Char>(), owners = Map<Size, Text>()
+  for found in surveys {
+    for page in found.pages {
+      slot = map.location_of(page).slot
+      marks.grow_to((slot + 1).round_up(width), '.')
+      marks[slot] = '#'
+      if map.root.layout.placement is :near_home {
+        home = map.homes.home_of(page)
+        marks.grow_to((home + 1) * width, '.')
+        owners[home] = found.name
+      }
+    }
+  }
+
+  for stray in map.strays() {
+    marks[stray.slot] = if stray.home < stray.slot / width { '^' } else { 'v' }
+  }
+
+  var lines = ""
+  for neighborhood in 0..marks.size / width {
+    lines.add("{neighborhood}  ".pad_start(7))
+    for mark in marks[neighborhood * width..(neighborhood + 1) * width] { lines.push_char(mark) }
+    if owners.get(neighborhood) is some(name) { lines.add("  {name}") }
+    lines.push('\n')
+  }
+
+  lines
+}

@@ -1,0 +1,30 @@
+import system { FakeDisk }
+import ./node { Child, Node, Record }
+import ./page_map { Layout }
+import ./simulated_disk { SimulatedDisk }
+
+with Fs, Disk, FileInfo, FileControl = FakeDisk.new()
+
+type Flaw = sound | keys_out_of_order | wrong_first_key | shared_page | lost_page
+
+test "a survey finds flaws that checksums can't" {
+  flaw = each(Flaw.all)
+  var pager =
+    Pager.create(:simulated(SimulatedDisk {}), Layout { width: 4, spare: 1, placement: :near_home })
+  var draft = pager.draft()
+  left = Node.leaf([Record { key: "b", value: "" }]).save(edit draft, [], :apart)
+  key = if flaw is :keys_out_of_order { "a" } else { "c" }
+  var right = Node.leaf([Record { key, value: "" }]).save(edit draft, [], :after(left.pages[0]))
+  if flaw is :wrong_first_key { right.first_key = "d" }
+  draft.tables["t"] = Node.branch([left, right]).save(edit draft, [], :before(left.pages[0])).pages
+  if flaw is :shared_page { draft.tables["u"] = right.pages }
+  if flaw is :lost_page { _ = draft.add(:apart, []) }
+  _ = pager.commit(draft, 0)
+
+  match flaw {
+    :sound => expect survey(edit pager) == [TableSurvey { name: "t", records: 2, pages: [2, 0, 1] }]
+    :lost_page => expect survey(edit pager) fails Damaged.lost_pages
+    :keys_out_of_order | :wrong_first_key | :shared_page =>
+      expect survey(edit pager) fails Damaged.slot(:pages, 2)
+  }
+}
