@@ -1,6 +1,4 @@
-// shadow STORE COMMAND
-//
-// The command that drives the store. README.md describes each subcommand.
+// `shadow`, the command that drives the store. README.md describes each subcommand.
 import cli
 import io
 import ./device { Damaged, Device }
@@ -24,18 +22,25 @@ claim never uses files except [
 ]
 
 // Keeps tables of records in the folder STORE, and keeps them fast to scan.
-data Options { store: cli.File, command: Command }
-
 type Command =
-  | init(LayoutOptions)  // make an empty store
-  | put(table: Word, key: Word, value: Value, CommitOptions)  // add or replace a record
-  | delete(table: Word, key: Word, CommitOptions)  // remove a record, if it's there
-  | apply(script: cli.File?, CommitOptions)  // run a script, from a file or standard input
-  | tidy(CommitOptions)  // commit nothing but moves that bring strays home
-  | get(table: Word, key: Word)  // print a record's value
-  | scan(table: Word, ScanOptions)  // print a table's records in key order
-  | stats  // check every page, and print what each table costs to scan
-  | show  // draw the slots: # at home, ^ and v strays, . free
+  // make an empty store
+  | init(store: cli.File, LayoutOptions)
+  // add or replace a record
+  | put(store: cli.File, table: Word, key: Word, value: Value, CommitOptions)
+  // remove a record, if it's there
+  | delete(store: cli.File, table: Word, key: Word, CommitOptions)
+  // run a script, from a file or standard input
+  | apply(store: cli.File, script: cli.File?, CommitOptions)
+  // commit nothing but moves that bring strays home
+  | tidy(store: cli.File, CommitOptions)
+  // print a record's value
+  | get(store: cli.File, table: Word, key: Word)
+  // print a table's records in key order
+  | scan(store: cli.File, table: Word, ScanOptions)
+  // check every page, and print what each scan costs
+  | stats(store: cli.File)
+  // draw the slots: # at home, ^ and v strays, . free
+  | show(store: cli.File)
 
 data LayoutOptions {
   width: Width = 32,                  // slots in a neighborhood
@@ -52,7 +57,7 @@ data ScanOptions {
   to: Word?,    // the highest key to print
 }
 
-Options is cli.Cli { store as "STORE", command as "COMMAND" }
+Command is cli.Cli
 LayoutOptions is cli.Cli { placement as "--placement" }
 ScanOptions is cli.Cli { from as "--from KEY", to as "--to KEY" }
 
@@ -75,51 +80,59 @@ fn describe(receipt: Receipt) -> Text {
     + "moves={moves} extra_writes={extra_writes}"
 }
 
-fn run(store: Path, command: Command) {
-  match command {
-    :init(LayoutOptions { width, spare, placement }) => {
-      _pager = Pager.create(:files(StoreFiles.create(store)), Layout { width, spare, placement })
-    }
-    :put(name, key, value, options) =>
-      commit_each(store, [[Change { table: name, key, value }]], options)
-    :delete(name, key, options) =>
-      commit_each(store, [[Change { table: name, key, value: none }]], options)
-    :apply(file, options) => {
-      // It's all read before the store is locked, so it may come from a scan of the same store.
-      var input = io.reader_or_stdin(file?.path())
-      contents = input.read_all()
-      commit_each(store, script.parse(contents), options)
-    }
-    :tidy(options) => commit_each(store, [[]], options)
-    :get(name, key) => {
-      var pager = open_to_read(store)
-      value = tables.get(edit pager, name, key) else fail NoSuchRecord {}
-      Console.print(value)
-    }
-    :scan(name, options) => {
-      var pager = open_to_read(store)
-      range = KeyRange { from: options.from else "", to: options.to }
-      io.with_stdout(
-        add => tables.scan(edit pager, name, range, record => add("{record.key} {record.value}\n"))
-      )
-    }
-    :stats | :show => {
-      var pager = open_to_read(store)
-      surveys = survey.survey(edit pager)
-      report = if command is :stats {
-        survey.statistics(pager, surveys)
-      } else {
-        survey.picture(pager, surveys)
-      }
+fn LayoutOptions.layout(self) -> Layout {
+  Layout { width: @width, spare: @spare, placement: @placement }
+}
 
-      io.with_stdout(add => add(report))
-    }
+fn create(store: Path, layout: Layout) {
+  _pager = Pager.create(:files(StoreFiles.create(store)), layout)
+}
+
+fn apply_script(store: Path, file: Path?, options: CommitOptions) {
+  // It's all read before the store is locked, so it may come from a scan of the same store.
+  var input = io.reader_or_stdin(file)
+  contents = input.read_all()
+  commit_each(store, script.parse(contents), options)
+}
+
+fn print_value(store: Path, name: Str, key: Str) {
+  var pager = open_to_read(store)
+  Console.print(tables.get(edit pager, name, key) else fail NoSuchRecord {})
+}
+
+fn print_records(store: Path, name: Str, options: ScanOptions) {
+  var pager = open_to_read(store)
+  range = KeyRange { from: options.from else "", to: options.to }
+  io.with_stdout(add => {
+    tables.scan(edit pager, name, range, record => add("{record.key} {record.value}\n"))
+  })
+}
+
+fn print_survey(store: Path, format: fn(Pager, [survey.TableSurvey]) -> Text) {
+  var pager = open_to_read(store)
+  surveys = survey.survey(edit pager)
+  io.with_stdout(add => add(format(pager, surveys)))
+}
+
+fn run(command: Command) {
+  match command {
+    :init(store, options) => create(store.path(), options.layout())
+    :put(store, name, key, value, options) =>
+      commit_each(store.path(), [[Change { table: name, key, value }]], options)
+    :delete(store, name, key, options) =>
+      commit_each(store.path(), [[Change { table: name, key, value: none }]], options)
+    :apply(store, file, options) => apply_script(store.path(), file?.path(), options)
+    :tidy(store, options) => commit_each(store.path(), [[]], options)
+    :get(store, name, key) => print_value(store.path(), name, key)
+    :scan(store, name, options) => print_records(store.path(), name, options)
+    :stats(store) => print_survey(store.path(), survey.statistics)
+    :show(store) => print_survey(store.path(), survey.picture)
   }
 }
 
 fn main() -> u8 {
-  options = cli.read<Options>("shadow") catch e { return cli.report(e) }
-  run(options.store.path(), options.command) catch failure {
+  command = cli.read<Command>("shadow") catch e { return cli.report(e) }
+  run(command) catch failure {
     return match failure {
       NoSuchRecord(_) => io.report(1, "shadow: no such record")
       BadLine(e) => io.report(

@@ -13,36 +13,36 @@ fn output_of(arguments: Str, input: Str = "") -> Text {
 // Runs a test's commands on a machine that has a small store in the folder `grid`.
 fn with_store(scene: fn()) {
   scenarios.run(main, autostart: false, () => {
-    _ = output_of("grid init --width 3 --spare 1")
-    _ = output_of("grid put breakers b2 closed")
-    _ = output_of("grid put breakers b1 'open since noon'")
+    _ = output_of("init grid --width 3 --spare 1")
+    _ = output_of("put grid breakers b2 closed")
+    _ = output_of("put grid breakers b1 'open since noon'")
     scene()
   })
 }
 
 test "records are put, read, scanned and deleted" with scenarios {
   with_store(() => {
-    expect output_of("grid put breakers b3 -12.5")
+    expect output_of("put grid breakers b3 -12.5")
       == "commit 3: copies=1 spills=0 map_writes=1 moves=0 extra_writes=0\n"
-    expect output_of("grid get breakers b1") == "open since noon\n"
-    expect output_of("grid scan breakers") == "b1 open since noon\nb2 closed\nb3 -12.5\n"
-    expect output_of("grid scan breakers --from b10 --to b2") == "b2 closed\n"
-    expect output_of("grid scan lines") == ""
-    _ = output_of("grid delete breakers b1")
-    expect run_command("grid get breakers b1")
+    expect output_of("get grid breakers b1") == "open since noon\n"
+    expect output_of("scan grid breakers") == "b1 open since noon\nb2 closed\nb3 -12.5\n"
+    expect output_of("scan grid breakers --from b10 --to b2") == "b2 closed\n"
+    expect output_of("scan grid lines") == ""
+    _ = output_of("delete grid breakers b1")
+    expect run_command("get grid breakers b1")
       == CommandResult { exit_code: 1, stderr: "shadow: no such record\n" }
   })
 }
 
 test "a mistaken command is refused, and changes nothing" with scenarios {
   with_store(() => {
-    expect run_command("grid init").exit_code == 3
-    expect run_command("elsewhere put breakers b1 open").exit_code == 3
-    expect run_command("new init --width 4 --spare 4").exit_code == 2
-    expect run_command("grid put breakers 'b 1' open").exit_code == 2
-    expect run_command("grid put breakers b1 'two\nlines'").exit_code == 2
-    expect run_command("grid tidy --budget -1").exit_code == 2
-    expect output_of("grid scan breakers") == "b1 open since noon\nb2 closed\n"
+    expect run_command("init grid").exit_code == 3
+    expect run_command("put elsewhere breakers b1 open").exit_code == 3
+    expect run_command("init new --width 4 --spare 4").exit_code == 2
+    expect run_command("put grid breakers 'b 1' open").exit_code == 2
+    expect run_command("put grid breakers b1 'two\nlines'").exit_code == 2
+    expect run_command("tidy grid --budget -1").exit_code == 2
+    expect output_of("scan grid breakers") == "b1 open since noon\nb2 closed\n"
   })
 }
 
@@ -56,16 +56,16 @@ test "a scan of a damaged store says so" with scenarios {
     var contents = read_file_bytes("grid/{file}") else panic("a store has this file")
     contents[if file == "root" { 9 } else { 4096 + 9 }] ^= 1
     write_file("grid/{file}", contents)
-    expect run_command("grid scan breakers")
+    expect run_command("scan grid breakers")
       == CommandResult { exit_code: 4, stderr: "shadow: {message}\n" }
   })
 }
 
 table Concurrent | arguments: Str {
-  put            | "grid put breakers b3 open"
-  delete         | "grid delete breakers b1"
-  tidy           | "grid tidy"
-  scan           | "grid scan breakers"
+  put            | "put grid breakers b3 open"
+  delete         | "delete grid breakers b1"
+  tidy           | "tidy grid"
+  scan           | "scan grid breakers"
 }
 
 test "two commands at once act as if one ran after the other" (
@@ -73,40 +73,40 @@ test "two commands at once act as if one ran after the other" (
   second: Concurrent,
 ) with scenarios {
   with_store(() => check_concurrent(first.arguments, second.arguments, reads: [
-    "grid scan breakers",
+    "scan grid breakers",
   ]))
 }
 
 test "whatever fails, a put is all there or not at all" with scenarios {
-  with_store(() => check_all_or_nothing("grid put breakers b2 tripped", reads: [
-    "grid scan breakers",
+  with_store(() => check_all_or_nothing("put grid breakers b2 tripped", reads: [
+    "scan grid breakers",
   ]))
 }
 
 test "whatever fails during init, running it again leaves a store that works" with scenarios {
   scenarios.run(main, autostart: false, () => {
-    _ = simulate(() => run_command("grid init --width 2 --spare 1"))
+    _ = simulate(() => run_command("init grid --width 2 --spare 1"))
     has_root = read_file_bytes("grid/root") is not none
-    expect run_command("grid init --width 2 --spare 1").exit_code == if has_root { 3 } else { 0 }
-    _ = output_of("grid put breakers b1 open")
+    expect run_command("init grid --width 2 --spare 1").exit_code == if has_root { 3 } else { 0 }
+    _ = output_of("put grid breakers b1 open")
     scenarios.power_loss()
-    expect output_of("grid scan breakers") == "b1 open\n"
+    expect output_of("scan grid breakers") == "b1 open\n"
   })
 }
 
 test "a script makes its commits in turn, and none if a line is wrong" with scenarios {
   with_store(() => {
     changes = "put lines l1 live\ndelete breakers b1\ncommit\nput lines l1 dead\n"
-    expect run_command("grid apply", input: changes + "put lines\n") == CommandResult {
+    expect run_command("apply grid", input: changes + "put lines\n") == CommandResult {
       exit_code: 2,
       stderr: "shadow: line 5: expected put TABLE KEY VALUE, delete TABLE KEY or commit\n",
     }
 
-    expect output_of("grid scan lines") == ""
-    expect output_of("grid apply", changes).lines().map(line => line[..18])
+    expect output_of("scan grid lines") == ""
+    expect output_of("apply grid", changes).lines().map(line => line[..18])
       == ["commit 3: copies=2", "commit 4: copies=1"]
-    expect output_of("grid scan lines") == "l1 dead\n"
-    expect output_of("grid scan breakers") == "b2 closed\n"
+    expect output_of("scan grid lines") == "l1 dead\n"
+    expect output_of("scan grid breakers") == "b2 closed\n"
   })
 }
 
@@ -118,30 +118,30 @@ fn page_sized_puts(count: Size, letter: Str) -> Text {
 // Rewrites more pages at once than there are spare slots for.
 fn with_strays(scene: fn()) {
   with_store(() => {
-    _ = output_of("grid apply", page_sized_puts(5, "a"))
-    expect output_of("grid apply", page_sized_puts(5, "b")).contains("spills=2")
+    _ = output_of("apply grid", page_sized_puts(5, "a"))
+    expect output_of("apply grid", page_sized_puts(5, "b")).contains("spills=2")
     scene()
   })
 }
 
-const scans: List<Text> = ["grid scan breakers", "grid scan lines"]
+const scans: List<Text> = ["scan grid breakers", "scan grid lines"]
 
 test "tidy brings strays home and changes no record" with scenarios {
   with_strays(() => {
-    before = output_of("grid scan lines")
-    expect output_of("grid tidy --budget 0").ends_with("moves=0 extra_writes=0\n")
-    expect output_of("grid tidy").ends_with("moves=2 extra_writes=3\n")
-    expect output_of("grid tidy").ends_with("moves=0 extra_writes=0\n")
-    expect output_of("grid scan lines") == before
+    before = output_of("scan grid lines")
+    expect output_of("tidy grid --budget 0").ends_with("moves=0 extra_writes=0\n")
+    expect output_of("tidy grid").ends_with("moves=2 extra_writes=3\n")
+    expect output_of("tidy grid").ends_with("moves=0 extra_writes=0\n")
+    expect output_of("scan grid lines") == before
   })
 }
 
 test "whatever fails while strays move, no record changes" with scenarios {
   with_strays(() => {
     before = scans.map(scan => output_of(scan))
-    _ = simulate(() => run_command("grid tidy"))
+    _ = simulate(() => run_command("tidy grid"))
     expect scans.map(scan => output_of(scan)) == before
-    _ = output_of("grid tidy")
+    _ = output_of("tidy grid")
     scenarios.power_loss()
     expect scans.map(scan => output_of(scan)) == before
   })
@@ -150,7 +150,7 @@ test "whatever fails while strays move, no record changes" with scenarios {
 test "whatever fails, a commit to two tables that grows the file is all or nothing" with scenarios {
   with_strays(() => {
     changes = page_sized_puts(8, "c") + "delete breakers b1\n"
-    check_all_or_nothing("grid apply", input: changes, reads: scans)
+    check_all_or_nothing("apply grid", input: changes, reads: scans)
   })
 }
 
@@ -158,11 +158,11 @@ test "whatever fails in a run of commits, those that were reported are kept" wit
   with_strays(() => {
     letters = ["b", "c", "d", "e"]
     changes = letters[1..].map(letter => page_sized_puts(2, letter)).join("commit\n")
-    reported = simulate(() => run_command("grid apply", input: changes)).stdout.count("\n")
+    reported = simulate(() => run_command("apply grid", input: changes)).stdout.count("\n")
     scenarios.power_loss()
 
     // The next commit may be there too, if the fault came just before its report.
-    found = output_of("grid scan lines --to l1")
+    found = output_of("scan grid lines --to l1")
     expect letters[reported..].first_items(2)
       .any(letter => found == page_sized_puts(2, letter).replace("put lines ", ""))
   })
@@ -170,7 +170,7 @@ test "whatever fails in a run of commits, those that were reported are kept" wit
 
 test "stats and show tell where the strays are, and what they cost a scan" with scenarios {
   with_strays(() => {
-    expect output_of("grid show") == """
+    expect output_of("show grid") == """
           0  .#.  breakers
           1  #.#  lines
           2  ..#  lines
@@ -178,7 +178,7 @@ test "stats and show tell where the strays are, and what they cost a scan" with 
           4  ^^.
 
       """
-    expect output_of("grid stats") == """
+    expect output_of("stats grid") == """
       table     records  pages  strays  distance  seeks
       breakers        2      1       0         0      0
       lines           5      6       2        12      4

@@ -18,16 +18,16 @@ expect_text() {
   grep -qF -- "$2" "$1" || { echo "expected '$2' in $1, but got: $(cat "$1")"; exit 1; }
 }
 
-expect_exit 3 "$PROGRAM" grid scan breakers
+expect_exit 3 "$PROGRAM" scan grid breakers
 expect_text err 'no such file or folder'
 
-expect_exit 0 "$PROGRAM" grid init
-expect_exit 0 "$PROGRAM" grid put breakers b2 closed
-expect_exit 0 "$PROGRAM" grid put breakers b1 open
-expect_exit 0 "$PROGRAM" grid scan breakers
+expect_exit 0 "$PROGRAM" init grid
+expect_exit 0 "$PROGRAM" put grid breakers b2 closed
+expect_exit 0 "$PROGRAM" put grid breakers b1 open
+expect_exit 0 "$PROGRAM" scan grid breakers
 printf 'b1 open\nb2 closed\n' | diff - out
-expect_exit 1 "$PROGRAM" grid get breakers b3
-expect_exit 2 "$PROGRAM" grid put breakers b3 "$(printf 'a\377')"
+expect_exit 1 "$PROGRAM" get grid breakers b3
+expect_exit 2 "$PROGRAM" put grid breakers b3 "$(printf 'a\377')"
 expect_text err UTF-8
 
 expect_exit 0 "$PROGRAM" --help
