@@ -5,6 +5,7 @@ import ./device { Damaged, Device }
 import ./page_map { Layout, Placement, Width }
 import ./pager { Pager, Receipt }
 import ./script { BadLine, Value, Word }
+import ./simulation { Workload }
 import ./store_files { StoreFiles }
 import ./survey
 import ./tables { Change, KeyRange }
@@ -24,7 +25,7 @@ claim never uses files except [
 // Keeps tables of records in the folder STORE, and keeps them fast to scan.
 type Command =
   // make an empty store
-  | init(store: cli.File, LayoutOptions)
+  | init(store: cli.File, LayoutOptions, PlacementOption)
   // add or replace a record
   | put(store: cli.File, table: Word, key: Word, value: Value, CommitOptions)
   // remove a record, if it's there
@@ -41,12 +42,17 @@ type Command =
   | stats(store: cli.File)
   // draw the slots: # at home, ^ and v strays, . free
   | show(store: cli.File)
+  // compare the placements on a simulated disk
+  | simulate(Workload, LayoutOptions, CommitOptions)
 
 data LayoutOptions {
-  width: Width = 32,                  // slots in a neighborhood
-  spare: Size = 4,                    // how many of them are kept spare
-  placement: Placement = :near_home,  // where copies go
+  width: Width = 32,  // slots in a neighborhood
+  spare: Size = 4,    // how many of them are kept spare
 } where 0 < spare < width, "--spare must be at least 1, and less than --width"
+
+data PlacementOption {
+  placement: Placement = :near_home,  // where copies go
+}
 
 data CommitOptions {
   budget: Size = 16,  // extra writes that a commit may spend on bringing strays home
@@ -58,7 +64,7 @@ data ScanOptions {
 }
 
 Command is cli.Cli
-LayoutOptions is cli.Cli { placement as "--placement" }
+PlacementOption is cli.Cli { placement as "--placement" }
 ScanOptions is cli.Cli { from as "--from KEY", to as "--to KEY" }
 
 type NoSuchRecord {}
@@ -80,8 +86,8 @@ fn describe(receipt: Receipt) -> Text {
     + "moves={moves} extra_writes={extra_writes}"
 }
 
-fn LayoutOptions.layout(self) -> Layout {
-  Layout { width: @width, spare: @spare, placement: @placement }
+fn LayoutOptions.layout(self, placement: Placement) -> Layout {
+  Layout { width: @width, spare: @spare, placement }
 }
 
 fn create(store: Path, layout: Layout) {
@@ -116,7 +122,7 @@ fn print_survey(store: Path, format: fn(Pager, [survey.TableSurvey]) -> Text) {
 
 fn run(command: Command) {
   match command {
-    :init(store, options) => create(store.path(), options.layout())
+    :init(store, options, chosen) => create(store.path(), options.layout(chosen.placement))
     :put(store, name, key, value, options) =>
       commit_each(store.path(), [[Change { table: name, key, value }]], options)
     :delete(store, name, key, options) =>
@@ -127,6 +133,10 @@ fn run(command: Command) {
     :scan(store, name, options) => print_records(store.path(), name, options)
     :stats(store) => print_survey(store.path(), survey.statistics)
     :show(store) => print_survey(store.path(), survey.picture)
+    :simulate(workload, options, commit) => {
+      report = simulation.compare(workload, options.layout(:near_home), commit.budget)
+      io.with_stdout(add => add(report))
+    }
   }
 }
 

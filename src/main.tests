@@ -186,3 +186,19 @@ test "stats and show tell where the strays are, and what they cost a scan" with 
       """
   })
 }
+
+test "simulate prints a column for each policy" with scenarios {
+  scenarios.run(main, autostart: false, () => {
+    expect output_of("simulate --records 1 --commits 1 --updates 0") == """
+                                     first-free  near-home, no moves  near-home
+      scan distance after 0 commits           0                    0          0
+      scan distance after 1 commit            0                    0          0
+      seeks in the last scan                  0                    0          0
+      pages in the last scan                  3                    3          3
+      strays left                             -                    0          0
+      pages written                           2                    2          2
+      slots in the file                      32                   96         96
+
+      """
+  })
+}
