@@ -36,6 +36,9 @@ pub fn Homes.restore(edit self, page: PageId, home: Neighborhood) {
 
 // Gives a new page its neighbor's home, which may leave that crowded until `settle`.
 pub fn Homes.add(edit self, page: PageId, position: Position) {
+  // Earlier tables spread out first, or a new one would land between their neighborhoods.
+  if position is :apart { @divide_crowded() }
+
   (home, rank) = match position {
     :before(neighbor) => (@home_of(neighbor), @rank_of(neighbor))
     :after(neighbor) => (@home_of(neighbor), @rank_of(neighbor) + 1)
@@ -84,6 +87,16 @@ pub fn Homes.settle(edit self) -> Set<Neighborhood> {
   claim @capacity == old @capacity
   claim every pages in @residents { pages.size <= @capacity }
 
+  @divide_crowded()
+
+  // The saved map doesn't record vacancies at the end, and a store mustn't act differently for
+  // having been opened again.
+  while @residents.last() is some([]) { _ = @residents.pop() }
+
+  replace(edit @changed, Set())
+}
+
+fn Homes.divide_crowded(edit self) {
   var neighborhood: Neighborhood = 0
   while neighborhood < @residents.size {
     invariant every earlier in 0..neighborhood { @residents[earlier].size <= @capacity }
@@ -91,12 +104,6 @@ pub fn Homes.settle(edit self) -> Set<Neighborhood> {
     if @residents[neighborhood].size > @capacity { @divide(neighborhood) }
     neighborhood += 1
   }
-
-  // The saved map doesn't record vacancies at the end, and a store mustn't act differently for
-  // having been opened again.
-  while @residents.last() is some([]) { _ = @residents.pop() }
-
-  replace(edit @changed, Set())
 }
 
 // Cuts a neighborhood's residents into equal runs. The first stays, and each of the others gets a

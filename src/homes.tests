@@ -23,6 +23,16 @@ test "a new page shares its neighbor's home, and a new table gets its own" {
   expect homes.settle().is_empty()
 }
 
+test "tables that are made together don't interleave" {
+  var homes = Homes(2)
+  for page in 0..6 {
+    homes.add(page, if page % 3 == 0 { :apart } else { :after(page - 1) })
+  }
+
+  _ = homes.settle()
+  expect homes.residents == [[0, 1], [2], [3, 4], [5]]
+}
+
 test "a crowded neighborhood gives its later half a new home" {
   var homes = table_of(8)
   homes.add(8, :after(0))
