@@ -135,3 +135,20 @@ test "each quiet commit with a budget of 2 brings a stray home" (commits: List<L
     expect pager.map.strays().size == left
   }
 }
+
+test "a commit's copy is away from home only if no slot there was free" (
+  commits: List<(List<Edit>, Budget)>,
+) {
+  var pager = nine_pages(), model = pages_on(pager.disk())
+  for (edits, budget) in commits {
+    live_before = pager.map.live_slots(:pages)
+    draft = draft_of(pager, edits, edit model)
+    _ = pager.commit(draft, budget)
+    taken = Set.of(live_before + pager.map.live_slots(:pages))
+    for page, _ in draft.contents {
+      home = pager.map.homes.home_of(page)
+      if pager.map.location_of(page).slot / 4 == home { continue }
+      for slot in home * 4..home * 4 + 4 { expect taken.has(slot) }
+    }
+  }
+}

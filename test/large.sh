@@ -1,0 +1,47 @@
+#!/bin/sh
+# Runs the built program, $PROGRAM, on a large table, with real kills and real writers at once.
+set -eu
+
+records=200000
+
+# Prints every record, with a value that's made from $1.
+table() {
+  awk -v n=$records -v round="$1" 'BEGIN { for (i = 0; i < n; i++) printf "u%07d %0100d\n", i, i + round }'
+}
+
+strays() { "$PROGRAM" stats grid | awk '$1 == "lines" { print $4 }'; }
+
+"$PROGRAM" init grid
+table 0 | sed 's/^/put lines /' | "$PROGRAM" apply grid > /dev/null
+[ "$(strays)" = 0 ]
+
+# Rewriting the whole table spills most of it.
+table 1 > expected
+sed 's/^/put lines /' expected > rewrite
+"$PROGRAM" apply grid rewrite > /dev/null
+[ "$(strays)" -gt 5000 ]
+"$PROGRAM" scan grid lines | cmp - expected
+
+# Each commit sets a counter in two tables, and moves strays. A kill mustn't leave the two apart.
+awk 'BEGIN { for (i = 0; i < 100000; i++) printf "put a n %d\nput b n %d\ncommit\n", i, i }' > counts
+for delay in 0.01 0.03 0.1; do
+  : > receipts
+  "$PROGRAM" apply grid counts >> receipts &
+  writer=$!
+  until [ -s receipts ]; do kill -0 $writer; sleep 0.01; done
+  sleep $delay
+  kill -9 $writer
+  wait $writer 2> /dev/null || true
+  count=$("$PROGRAM" get grid a n)
+  [ "$count" = "$("$PROGRAM" get grid b n)" ]
+  [ $((count + 1)) -ge "$(wc -l < receipts)" ]
+done
+
+# Writers take turns, so none loses another's record.
+for i in 1 2 3 4 5 6 7 8; do "$PROGRAM" put grid crew "c$i" out > /dev/null & done
+wait
+[ "$("$PROGRAM" scan grid crew | wc -l)" -eq 8 ]
+
+# A stray may have to wait a commit for another to leave its home.
+until [ "$(strays)" = 0 ]; do "$PROGRAM" tidy --budget 5000 grid | grep -qv ' moves=0 '; done
+"$PROGRAM" scan grid lines | cmp - expected
