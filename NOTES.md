@@ -18,3 +18,23 @@
 4. Moving a page home never changes any record.
 5. Moving pages home never exceeds the commit's budget for extra writes.
 6. A read gives exactly what was committed, in key order, or else says that the store is damaged.
+
+## Other rules
+- A table's name and a key are each one word of UTF-8, and a value is one line, which may be empty.
+  None may have an ASCII control character, apart from tabs in a value. None has a limit on its size.
+- Keys are ordered by their bytes, and `--from` and `--to` include their ends.
+- A table exists while it has a record. A scan of any other name prints nothing, and succeeds.
+- A script's words are separated by one space. Blank lines, and those that start with `#`, are
+  skipped. If any line is wrong, none of the script's commits is made.
+- If a commit changes a key twice, the last change counts. One that changes nothing is still a
+  commit, and still moves strays.
+- A commit that fails or is killed before its report may have happened. If it did, a power loss can
+  still undo it, until the next writer opens the store.
+- A writer waits for all other commands on its store, and a reader waits for a writer.
+- Of two equally near neighborhoods, a spill takes the later. The farthest strays move first.
+- Each table has neighborhoods of its own, so it takes at least one.
+- A page is freed when its last record goes, and a neighborhood is vacant when its last page goes.
+  Neither is merged before that. Each commit starts by cutting unused neighborhoods off the file's end.
+- A commit that would move a damaged stray fails, and with `--budget 0` it doesn't try. Nothing
+  repairs a damaged page.
+- A first-free store has no strays, and moves nothing.
