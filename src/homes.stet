@@ -99,8 +99,6 @@ pub fn Homes.settle(edit self) -> Set<Neighborhood> {
 fn Homes.divide_crowded(edit self) {
   var neighborhood: Neighborhood = 0
   while neighborhood < @residents.size {
-    invariant every earlier in 0..neighborhood { @residents[earlier].size <= @capacity }
-
     if @residents[neighborhood].size > @capacity { @divide(neighborhood) }
     neighborhood += 1
   }

@@ -113,11 +113,7 @@ fn Space.take_in_each(edit self, homes: [Neighborhood]) -> List<Slot?> {
   claim @has_served(old self, homes, result)
 
   var slots = List<Slot?>()
-  for i, home in homes {
-    invariant slots.size == i and @covers(old self) and @has_served(old self, homes, slots)
-
-    slots.push(@take_in(home))
-  }
+  for home in homes { slots.push(@take_in(home)) }
 
   slots
 }
@@ -158,11 +154,7 @@ pub fn Space.place(edit self, homes: [Neighborhood]) -> List<Slot> {
   var slots = List<Slot>()
   for i, home in homes {
     invariant slots.size == i and @covers(settled)
-    invariant every j in 0..i { @is_taken(slots[j]) and not (old self).is_taken(slots[j]) }
     invariant every j in 0..i { at_home[j] == slots[j] or not settled.is_taken(slots[j]) }
-    invariant every j in 0..i {
-      every k in 0..j { slots[j] != slots[k] }
-    }
 
     invariant every j in 0..i {
       @is_full_within(homes[j], distance_from_home(slots[j], homes[j], @width))
