@@ -83,10 +83,11 @@ pub spec fn Space.is_full_within(self, home: Int, distance: Int) -> Bool {
   every near in max(home - distance + 1, 0)..home + distance { @is_full(near) }
 }
 
-// How many neighborhoods lie between a slot and `home`. It's 0 for a slot that's at home.
+// How many neighborhoods a slot is from `home`. It's 0 for a slot that's at home.
 pub fn distance_from_home(slot: Slot, home: Neighborhood, width: Size) -> Size {
   require width > 0
   claim (result == 0) == (home * width <= slot < (home + 1) * width)
+  claim slot / width == home + result or slot / width == home - result
 
   (slot / width - home).abs()
 }
