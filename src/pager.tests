@@ -1,5 +1,7 @@
+import sim
 import system { FakeDisk }
 import ./page_map { Placement }
+import ./plain_pager { PlainPager }
 import ./simulated_disk { SimulatedDisk }
 
 with Fs, Disk, FileInfo, FileControl = FakeDisk.new()
@@ -150,5 +152,57 @@ test "a commit's copy is away from home only if no slot there was free" (
       if pager.map.location_of(page).slot / 4 == home { continue }
       for slot in home * 4..home * 4 + 4 { expect taken.has(slot) }
     }
+  }
+}
+
+// Rewrites a few runs of adjacent pages, and now and then adds or removes some. `scan` has the
+// pages in order.
+fn any_draft(pager: Pager, edit scan: List<PageId>) -> Draft {
+  var draft = pager.draft()
+  for _ in 0..Sim.below(3) {
+    at = Sim.below(scan.size)
+    run = copy scan[at..].first_items(sim.one_of([1, 1, 1, 2, 9]))
+    match Sim.below(8) {
+      0 => for i, page in run { scan.insert(at + 2 * i, draft.add(:before(page), [1])) }
+      1 => if run.size < scan.size {
+        draft.remove(run)
+        scan.remove_range(at, at + run.size)
+      }
+      else => for page in run { draft.contents[page] = [u8(Sim.below(256))] }
+    }
+  }
+
+  draft
+}
+
+test "the pager places and reports as the plain one does, however often it's opened" (rounds: u8) {
+  layout = sim.one_of([
+    Layout { width: 4, spare: 1, placement: :near_home },
+    Layout { width: 43, spare: 2, placement: :near_home },
+    Layout { width: 64, spare: 61, placement: :near_home },
+    Layout { width: 43, spare: 40, placement: :first_free },
+  ])
+  var pager = Pager.create(:simulated(SimulatedDisk {}), layout), plain = PlainPager(layout)
+  var draft = pager.draft(), scan = List<PageId>()
+  for page in 0..200 {
+    scan.push(draft.add(if page == 0 { :apart } else { :after(page - 1) }, [0]))
+  }
+
+  for _ in 0..=rounds % 32 {
+    budget = sim.one_of([0, 3, 16, 16])
+    expect pager.commit(draft, budget) == plain.commit(draft, budget)
+    expect pager.disk().slots(:pages).size == plain.file_slots
+
+    var reopened = Pager.open(:simulated(pager.disk()))
+    for page in scan {
+      expect reopened.map.location_of(page).slot == plain.slots[page]
+    }
+
+    if Sim.below(3) == 0 {
+      pager = Pager.open(:simulated(pager.disk()))
+      plain.reopen()
+    }
+
+    draft = any_draft(pager, edit scan)
   }
 }
