@@ -2,10 +2,11 @@
 import io
 import ./device { Area, page_size }
 import ./placement { Slot }
+import ./root_file { RootFile }
 
 // Readers share the lock, and a writer has it alone. A reader needs it too, since the second commit
 // after the one that it's reading may use that one's slots again.
-pub type StoreFiles { folder: Path, lock: io.Lock, pages: io.File, map: io.File }
+pub type StoreFiles { lock: io.Lock, pages: io.File, map: io.File, root: RootFile }
 
 // Makes the files for a new store, which exists once it has a root.
 pub fn StoreFiles.create(folder: Path) -> StoreFiles {
@@ -20,23 +21,25 @@ pub fn StoreFiles.create(folder: Path) -> StoreFiles {
   }
 
   StoreFiles {
-    folder,
     lock,
     pages: io.open_to_write("{folder}/pages"),
     map: io.open_to_write("{folder}/map"),
+    root: RootFile("{folder}/root"),
   }
 }
 
 pub fn StoreFiles.open_to_read(folder: Path) -> StoreFiles {
   lock = io.lock("{folder}/", shared: true)
-  StoreFiles { folder, lock, pages: io.open("{folder}/pages"), map: io.open("{folder}/map") }
+  (pages, map) = (io.open("{folder}/pages"), io.open("{folder}/map"))
+  StoreFiles { lock, pages, map, root: RootFile.open_to_read("{folder}/root") }
 }
 
 fn lock_to_write(folder: Path) -> io.Lock {
   lock = io.lock("{folder}/")
 
-  // The last writer may have died after it switched the root and before that was safe. A power loss
-  // would then bring back the root before it, whose slots this writer is about to use again.
+  // The last writer may have died after it replaced the root's file and before that was safe. A
+  // power loss would then bring back the root before it, whose slots this writer is about to use
+  // again.
   io.sync(folder)
   lock
 }
@@ -45,7 +48,7 @@ pub fn StoreFiles.open_to_write(folder: Path) -> StoreFiles {
   lock = lock_to_write(folder)
   pages = io.open_to_write("{folder}/pages", create: false)
   map = io.open_to_write("{folder}/map", create: false)
-  StoreFiles { folder, lock, pages, map }
+  StoreFiles { lock, pages, map, root: RootFile.open_to_write("{folder}/root") }
 }
 
 fn StoreFiles.file(self, area: Area) -> read io.File {
@@ -79,9 +82,14 @@ pub fn StoreFiles.resize(self, area: Area, slots: Size) {
 const zeros_per_write = 1 << 20
 
 pub fn StoreFiles.sync(self) {
-  @pages.sync()
-  @map.sync()
+  sync_contents(@pages)
+  sync_contents(@map)
 }
 
-pub fn StoreFiles.read_root(self) -> List<u8> { io.read("{@folder}/root") }
-pub fn StoreFiles.switch_root(self, root: [u8]) { io.save("{@folder}/root", root) }
+// Makes a file's bytes and size durable. Its times would take another write.
+pub fn sync_contents(file: io.File) {
+  if Disk.sync(file.handle, false) is :failed(reason) { fail file.error(reason) }
+}
+
+pub fn StoreFiles.read_root(self) -> List<u8> { @root.root }
+pub fn StoreFiles.switch_root(edit self, root: [u8]) { @root.switch(root) }
