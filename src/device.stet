@@ -15,14 +15,14 @@ pub type Device = files(StoreFiles) | simulated(SimulatedDisk)
 // Returns none for a slot past the end.
 fn Device.read(edit self, area: Area, slot: Slot) -> List<u8>? {
   match edit self {
-    :files(files) => files.read(area, slot)
+    :files(files) => files.file(area).read(slot)
     :simulated(simulated) => simulated.read(area, slot)
   }
 }
 
 fn Device.write(edit self, area: Area, slot: Slot, page: [u8]) {
   match edit self {
-    :files(files) => files.write(area, slot, page)
+    :files(files) => files.file(area).write(slot, page)
     :simulated(simulated) => simulated.write(area, slot, page)
   }
 }
@@ -30,14 +30,14 @@ fn Device.write(edit self, area: Area, slot: Slot, page: [u8]) {
 // Adds empty slots, or drops the last ones, so that the area has this many.
 pub fn Device.resize(edit self, area: Area, slots: Size) {
   match edit self {
-    :files(files) => files.resize(area, slots)
+    :files(files) => files.file(area).resize(slots)
     :simulated(simulated) => simulated.resize(area, slots)
   }
 }
 
 // Makes all the writes so far survive a power loss.
-pub fn Device.sync(self) {
-  if self is :files(files) { files.sync() }
+pub fn Device.sync(edit self) {
+  if edit self is :files(files) { files.sync() }
 }
 
 pub fn Device.read_root(self) -> List<u8> {

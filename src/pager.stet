@@ -4,7 +4,7 @@ import ./device { Area, Device }
 import ./draft { Draft }
 import ./homecoming { PageId, Section }
 import ./page_map { Layout, PageMap, Root }
-import ./placement { Neighborhood, Space }
+import ./placement { Neighborhood, Slot, Space }
 
 pub type Pager {
   pub readonly device: Device,
@@ -12,7 +12,15 @@ pub type Pager {
 
   // A commit that fails may or may not have switched the root, so only a new Pager can go on.
   is_in_doubt: Bool = false,
+
+  next_map_slot: Slot = 0,
+  map_slots: Size = 0,  // the most that this Pager has needed
 }
+
+// A disk takes one long write much faster than many short ones, so each commit's sections follow
+// the last one's, around a file that's this many times as long as the map. By the time that a slot
+// comes around again, it's nearly always free.
+const map_file_factor = 4
 
 // The pages that a commit wrote.
 pub data Receipt {
@@ -73,8 +81,8 @@ pub fn Pager.commit(edit self, draft: Draft, budget: Size) -> Receipt {
 
   // This cuts off slots that are no longer used. Those include any that a failed commit added,
   // which the file system may never save, even if they're written again.
-  @fit_file(:pages, space)
-  @fit_file(:map, map_space)
+  @fit_pages_file(space)
+  @fit_map_file(map_space)
 
   var changed = @map.rearrange(draft)
   map_writes = changed.size
@@ -98,12 +106,17 @@ pub fn Pager.commit(edit self, draft: Draft, budget: Size) -> Receipt {
   }
 }
 
-// Sizes a file to hold the taken slots, and every neighborhood that's a home.
-fn Pager.fit_file(edit self, area: Area, space: Space) {
+// Sizes the file to hold the taken slots, and every neighborhood that's a home.
+fn Pager.fit_pages_file(edit self, space: Space) {
   layout = @map.root.layout
-  has_homes = area is :pages and layout.placement is :near_home
-  home_slots = if has_homes { @map.homes.residents.size * layout.width } else { 0 }
-  @device.resize(area, max(space.extent(), home_slots))
+  homes = if layout.placement is :near_home { @map.homes.residents.size } else { 0 }
+  @device.resize(:pages, max(space.extent(), homes * layout.width))
+}
+
+// Only a Pager's first commit shrinks the file, or it would have to grow again each time around.
+fn Pager.fit_map_file(edit self, map_space: Space) {
+  @map_slots = max(@map_slots, map_space.extent())
+  @device.resize(:map, @map_slots)
 }
 
 // Returns how many of the copies had to spill.
@@ -117,7 +130,7 @@ fn Pager.write_copies(edit self, draft: Draft, edit space: Space) -> Size {
   targets: List<Neighborhood> =
     pages.map(page => if is_near_home { @map.homes.home_of(page) } else { 0 })
   slots = space.place(targets)
-  @fit_file(:pages, space)
+  @fit_pages_file(space)
 
   var spills: Size = 0
   for i, page in pages {
@@ -144,10 +157,14 @@ fn Pager.bring_home(
   moves.size
 }
 
-// A scan never reads the map's sections, so they just take the first free slots of their file.
 fn Pager.write_sections(edit self, sections: [Section], edit map_space: Space) {
-  slots = map_space.place(List.filled(sections.size, Neighborhood(0)))
-  @fit_file(:map, map_space)
+  if @next_map_slot + sections.size > map_file_factor * @map.root.sections.size {
+    @next_map_slot = 0
+  }
+
+  slots = map_space.take_from(@next_map_slot, sections.size)
+  if slots.last() is some(last) { @next_map_slot = last + 1 }
+  @fit_map_file(map_space)
   for i, section in sections {
     @map.root.sections[section] = @device.write_page(:map, slots[i], @map.encode_section(section))
   }

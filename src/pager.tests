@@ -68,6 +68,16 @@ test "a later commit brings strays home, as far as its budget goes" {
   expect pager.slots() == [0, 1, 2, 7, 4, 5, 8, 9, 11]
 }
 
+test "the map's pages go around their file, which stays small" {
+  var pager = nine_pages()
+  slots = List.filled_by(6, _ => {
+    _ = pager.update([0])
+    pager.map.live_slots(:map)[0]
+  })
+
+  expect slots == [1, 2, 3, 0, 1, 2] and pager.disk().slots(:map).size == 4
+}
+
 type Budget = Size where it <= 6
 type Edit = add_after(u8) | change(u8) | remove(u8)
 

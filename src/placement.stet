@@ -169,3 +169,21 @@ pub fn Space.place(edit self, homes: [Neighborhood]) -> List<Slot> {
 
   slots
 }
+
+// Takes the first `count` free slots from `start` on.
+pub fn Space.take_from(edit self, start: Slot, count: Size) -> List<Slot> {
+  claim result.size == count and @covers(old self)
+  claim every slot in result { @is_taken(slot) and not (old self).is_taken(slot) }
+
+  var slots = List<Slot>(), slot = start
+  while slots.size < count {
+    if slot >= @taken.size or not @taken[slot] {
+      @occupy(slot)
+      slots.push(slot)
+    }
+
+    slot += 1
+  }
+
+  slots
+}

@@ -21,6 +21,11 @@ test "a full file grows by whole neighborhoods" {
   expect space.extent() == 8
 }
 
+test "a run of slots steps over those that are taken" {
+  var space = Space.around([0, 3], 1)
+  expect space.take_from(2, 3) == [2, 4, 5]
+}
+
 type FewSlots = Size where it < 24
 type FewHomes = Size where it < 8
 

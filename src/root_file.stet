@@ -6,7 +6,7 @@
 // safe, a seal that says so is written over the one before it.
 import crc
 import io
-import ./store_files { sync_contents }
+import ./slot_file { sync_contents }
 
 // No two copies share one of the disk's blocks.
 const block_size = 4096
