@@ -1,5 +1,6 @@
 // Gives each page a home neighborhood, so that pages which a scan reads in a row share one.
 import ./homecoming { PageId }
+import ./page_numbers { PageNumbers }
 import ./placement { Neighborhood }
 
 // Where a new page comes in its table's scan. A table's first page is `apart` from all others.
@@ -11,7 +12,8 @@ pub type Homes {
 
   // The pages that each neighborhood is home to, in the order that a scan reads them.
   pub readonly residents: List<List<PageId>> = [],
-  by_page: Map<PageId, Neighborhood> = Map(),
+  by_page: PageNumbers = PageNumbers(),
+  no_vacancy_below: Neighborhood = 0,
 
   // The neighborhoods that have gained or lost a page since the last `settle`.
   changed: Set<Neighborhood> = Set(),
@@ -31,7 +33,7 @@ pub fn Homes.home_of(self, page: PageId) -> Neighborhood {
 pub fn Homes.restore(edit self, page: PageId, home: Neighborhood) {
   if home >= @residents.size { @residents.grow_to(home + 1, []) }
   @residents[home].push(page)
-  @by_page[page] = home
+  @by_page.put(page, home)
 }
 
 // Gives a new page its neighbor's home, which may leave that crowded until `settle`.
@@ -46,7 +48,7 @@ pub fn Homes.add(edit self, page: PageId, position: Position) {
   }
 
   @residents[home].insert(rank, page)
-  @by_page[page] = home
+  @by_page.put(page, home)
   @changed.add(home)
 }
 
@@ -54,7 +56,8 @@ pub fn Homes.remove(edit self, page: PageId) {
   home = @home_of(page)
   rank = @rank_of(page)
   _ = @residents[home].remove(rank)
-  _ = @by_page.swap_remove(page)
+  @by_page.remove(page)
+  @no_vacancy_below = min(@no_vacancy_below, home)
   @changed.add(home)
 }
 
@@ -69,9 +72,11 @@ fn Homes.rank_of(self, page: PageId) -> Size {
 
 // Returns the nearest neighborhood that's home to no page, and adds one if there's none.
 fn Homes.vacancy_near(edit self, wanted: Neighborhood) -> Neighborhood {
+  while @residents.get(@no_vacancy_below) is some([_, ..]) { @no_vacancy_below += 1 }
+
   var best: Neighborhood? = none
-  for neighborhood, pages in @residents {
-    if not pages.is_empty() { continue }
+  for neighborhood in @no_vacancy_below..@residents.size {
+    if not @residents[neighborhood].is_empty() { continue }
     if best is some(earlier) and (earlier - wanted).abs() < (neighborhood - wanted).abs() { break }
     best = neighborhood
   }
@@ -121,7 +126,7 @@ fn Homes.divide(edit self, crowded: Neighborhood) {
     left = pages.size - start
     run = pages[start..start + left.ceil_div(left.ceil_div(@capacity))]
     if start > 0 { home = @vacancy_near(home) }
-    for page in run { @by_page[page] = home }
+    for page in run { @by_page.put(page, home) }
     @residents[home] = run
     @changed.add(home)
     start += run.size

@@ -5,6 +5,7 @@ import ./device { Area, Damaged, Device, Location, checksum }
 import ./draft { Draft }
 import ./homecoming { PageId, Section, Stray }
 import ./homes { Homes }
+import ./locations { Locations }
 import ./placement { Neighborhood, Slot }
 
 // An entry takes 29 bytes at most, so this many always fit in a page.
@@ -48,24 +49,30 @@ fn Root.decode(saved: [u8]) -> Root? {
   bytes.try_decode<Root>(saved[4..])
 }
 
-pub data PageMap { root: Root, homes: Homes, locations: Map<PageId, Location> }
+pub data PageMap {
+  root: Root,
+  homes: Homes,
+  locations: Locations = Locations(),
+  away: Set<PageId> = Set(),  // the strays
+  vacated: List<Slot> = [],   // by the commit that's under way
+}
 
 // Reads the last committed map. There's nothing to repair after a crash, since whatever an
 // unfinished commit wrote is in slots that this map doesn't name.
 pub fn PageMap.load(edit device: Device) -> PageMap {
   root = Root.decode(device.read_root()) else fail Damaged.root
-  var homes = Homes(root.layout.width - root.layout.spare), locations = Map<PageId, Location>()
+  var map = PageMap { root, homes: Homes(root.layout.width - root.layout.spare) }
   for _, location in root.sections {
     var at = 0
     section = bytes.try_decode_at<SavedSection>(device.read_page(:map, location), edit at)
       else fail Damaged.slot(:map, location.slot)
     for entry in section.entries {
-      homes.restore(entry.page, entry.home)
-      locations[entry.page] = Location { slot: entry.slot, checksum: entry.checksum }
+      map.homes.restore(entry.page, entry.home)
+      map.relocate(entry.page, Location { slot: entry.slot, checksum: entry.checksum })
     }
   }
 
-  PageMap { root, homes, locations }
+  map
 }
 
 fn Layout.homes_per_section(self) -> Size { section_capacity / @width }
@@ -88,10 +95,26 @@ pub fn PageMap.location_of(self, page: PageId) -> Location {
   @locations.get(page) else panic("every page of a table is in the map")
 }
 
+// Records where a page is now. It has to have its home already.
+pub fn PageMap.relocate(edit self, page: PageId, location: Location) {
+  if @locations.put(page, location) is some(slot) { @vacated.push(slot) }
+  @note_if_away(page, location.slot)
+}
+
+fn PageMap.note_if_away(edit self, page: PageId, slot: Slot) {
+  layout = @root.layout
+  if layout.placement is :first_free { return }
+  if slot / layout.width == @homes.home_of(page) {
+    @away.swap_remove(page)
+  } else {
+    @away.add(page)
+  }
+}
+
 // Whether a slot holds one of this state's pages.
 pub spec fn PageMap.is_live(self, area: Area, slot: Int) -> Bool {
   match area {
-    :pages => any _, location in @locations { location.slot == slot }
+    :pages => any entry in @locations.entries { entry.1.slot == slot }
     :map => any _, location in @root.sections { location.slot == slot }
   }
 }
@@ -100,19 +123,19 @@ pub fn PageMap.live_slots(self, area: Area) -> List<Slot> {
   claim every slot: Int { @is_live(area, slot) == result.any(each => each == slot) }
 
   match area {
-    :pages => @locations.map((_, location) => location.slot)
+    :pages => @locations.entries.map(entry => entry.1.slot)
     :map => @root.sections.map((_, location) => location.slot)
   }
 }
 
+// They're in the map's order, which decides between those that are equally far from home.
 pub fn PageMap.strays(self) -> List<Stray> {
-  layout = @root.layout
-  if layout.placement is :first_free { return [] }
-
-  @locations.filter_map((page, location) => {
+  var positions = @away.map(page => @locations.position(page) else panic("a stray is in the map"))
+  positions.sort_by_int(at => at)
+  positions.map(at => {
+    (page, location) = @locations.entries[at]
     home = @homes.home_of(page)
-    if location.slot / layout.width == home { return none }
-    Stray { page, slot: location.slot, home, section: layout.section_of(home) }
+    Stray { page, slot: location.slot, home, section: @root.layout.section_of(home) }
   })
 }
 
@@ -125,10 +148,18 @@ pub fn PageMap.rearrange(edit self, draft: Draft) -> Set<Section> {
   for (page, position) in draft.added { @homes.add(page, position) }
   for page in draft.removed {
     @homes.remove(page)
-    _ = @locations.swap_remove(page)
+    @away.swap_remove(page)
+    if @locations.remove(page) is some(slot) { @vacated.push(slot) }
   }
 
+  // Pages that have been given new homes are still where they were.
   var changed = @homes.settle()
+  for home in changed {
+    for page in copy @homes.residents.get(home) else [] {
+      if @locations.get(page) is some(location) { @note_if_away(page, location.slot) }
+    }
+  }
+
   for page, _ in draft.contents { changed.add(@homes.home_of(page)) }
   Set.of(changed.map(home => @root.layout.section_of(home)))
 }

@@ -4,10 +4,10 @@ import ./simulated_disk { SimulatedDisk }
 const layout = Layout { width: 64, spare: 4, placement: :near_home }
 
 fn sample_map() -> PageMap {
-  var map = PageMap { root: Root { layout }, homes: Homes(60), locations: Map() }
+  var map = PageMap { root: Root { layout }, homes: Homes(60) }
   for (page, home, slot) in [(7, 0, 1), (3, 0, 64), (5, 1, 65), (4, 3, 0)] {
     map.homes.restore(page, home)
-    map.locations[page] = Location { slot, checksum: u32(page) }
+    map.relocate(page, Location { slot, checksum: u32(page) })
   }
 
   map
@@ -21,7 +21,9 @@ test "a map that's saved loads the same" {
   }
 
   disk.switch_root(map.root.encode())
-  expect PageMap.load(edit disk) == map
+  loaded = PageMap.load(edit disk)
+  expect (loaded.root, loaded.homes, loaded.away) == (map.root, map.homes, map.away)
+  expect Map.of_pairs(loaded.locations.entries) == Map.of_pairs(map.locations.entries)
 }
 
 test "the strays are the pages outside their homes" {

@@ -13,6 +13,7 @@ pub type Pager {
   // A commit that fails may or may not have switched the root, so only a new Pager can go on.
   is_in_doubt: Bool = false,
 
+  space: Space? = none,  // the tables' live slots, kept from the last commit
   next_map_slot: Slot = 0,
   map_slots: Size = 0,  // the most that this Pager has needed
 }
@@ -76,7 +77,7 @@ pub fn Pager.commit(edit self, draft: Draft, budget: Size) -> Receipt {
 
   if @is_in_doubt { panic("a store has to be opened again after a commit fails") }
   @is_in_doubt = true
-  var space = Space.around(@map.live_slots(:pages), @map.root.layout.width)
+  var space = @space.take() else Space.around(@map.live_slots(:pages), @map.root.layout.width)
   var map_space = Space.around(@map.live_slots(:map), 1)
 
   // This cuts off slots that are no longer used. Those include any that a failed commit added,
@@ -95,6 +96,7 @@ pub fn Pager.commit(edit self, draft: Draft, budget: Size) -> Receipt {
   @map.root.commits += 1
   @device.sync()
   @device.switch_root(@map.root.encode())
+  @space = space.without(@map.vacated.take())
   @is_in_doubt = false
   Receipt {
     commit: @map.root.commits,
@@ -134,7 +136,7 @@ fn Pager.write_copies(edit self, draft: Draft, edit space: Space) -> Size {
 
   var spills: Size = 0
   for i, page in pages {
-    @map.locations[page] = @device.write_page(:pages, slots[i], draft.contents[page])
+    @map.relocate(page, @device.write_page(:pages, slots[i], draft.contents[page]))
     if is_near_home and slots[i] / space.width != targets[i] { spills += 1 }
   }
 
@@ -151,7 +153,7 @@ fn Pager.bring_home(
   moves = homecoming.plan(@map.strays(), budget, edit space, edit changed)
   for move in moves {
     page = move.stray.page
-    @map.locations[page] = @device.move_page(@map.location_of(page), move.to)
+    @map.relocate(page, @device.move_page(@map.location_of(page), move.to))
   }
 
   moves.size

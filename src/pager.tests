@@ -108,7 +108,7 @@ fn draft_of(pager: Pager, edits: [Edit], edit model: Map<PageId, u8>) -> Draft {
 
 fn pages_on(take disk: SimulatedDisk) -> Map<PageId, u8> {
   var pager = Pager.open(:simulated(disk)), found = Map<PageId, u8>()
-  for page in pager.map.locations.keys() { found[page] = pager.read(page)[0] }
+  for (page, _) in copy pager.map.locations.entries { found[page] = pager.read(page)[0] }
   found
 }
 

@@ -6,8 +6,8 @@
 pub type Slot = Size
 pub type Neighborhood = Size
 
-// The slots that one commit mustn't write to. There's no way to give a slot back, so one that the
-// commit vacates stays taken until the next commit makes a new Space.
+// The slots that one commit mustn't write to. A slot that the commit vacates stays taken until
+// it's over, and `without` makes the next commit's Space.
 pub type Space { pub readonly width: Size, taken: List<Bool> } where width > 0
 
 // Returns a Space in which just the `live` slots are taken.
@@ -19,6 +19,20 @@ pub fn Space.around(live: [Slot], width: Size) -> Space {
   var space = Space { width, taken: [] }
   for slot in live { space.occupy(slot) }
   space
+}
+
+pub fn Space.without(take self, vacated: [Slot]) -> Space {
+  claim result.width == @width
+  claim every slot: Int {
+    result.is_taken(slot) == ((old self).is_taken(slot) and not vacated.any(each => each == slot))
+  }
+
+  for slot in vacated {
+    if slot < @taken.size { @taken[slot] = false }
+  }
+
+  while @taken.last() == false { _ = @taken.pop() }
+  self
 }
 
 pub spec fn Space.is_taken(self, slot: Int) -> Bool { 0 <= slot < @taken.size and @taken[slot] }

@@ -21,6 +21,11 @@ test "a full file grows by whole neighborhoods" {
   expect space.extent() == 8
 }
 
+test "vacated slots are free in the next commit, and the file may shrink" {
+  var space = Space.around([0, 1, 5], 2).without([0, 5])
+  expect space.extent() == 2 and space.place([0, 0]) == [0, 2]
+}
+
 test "a run of slots steps over those that are taken" {
   var space = Space.around([0, 3], 1)
   expect space.take_from(2, 3) == [2, 4, 5]

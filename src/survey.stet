@@ -27,7 +27,7 @@ pub fn survey(edit pager: Pager) -> List<TableSurvey> {
     surveys.push(found)
   }
 
-  if slots.size != pager.map.locations.size { fail Damaged.lost_pages }
+  if slots.size != pager.map.locations.entries.size { fail Damaged.lost_pages }
   surveys
 }
 

@@ -104,7 +104,7 @@ test "a deep tree grows and shrinks, and leaves no page behind" {
   var deletions = List<(Text, Text, Text?)>()
   for (name, key), _ in model { deletions.push((name, key, none)) }
   commit_and_compare(edit pager, edit model, deletions, 4)
-  expect pager.map.locations.is_empty()
+  expect pager.map.locations.entries.is_empty()
 }
 
 test "an update copies just its leaf, and one that changes nothing copies nothing" {
