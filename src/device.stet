@@ -1,5 +1,6 @@
 // What the store needs from a disk, and checked reads and writes of its pages.
 import crc
+import ./homecoming { PageId, Section }
 import ./placement { Slot }
 import ./simulated_disk { SimulatedDisk }
 import ./store_files { StoreFiles }
@@ -52,6 +53,22 @@ pub fn Device.switch_root(edit self, root: [u8]) {
   match edit self {
     :files(files) => files.switch_root(root)
     :simulated(simulated) => simulated.root = root
+  }
+}
+
+// Returns a guess at the section of the map that has a page. It may be wrong.
+pub fn Device.read_hint(self, page: PageId) -> Section? {
+  match self {
+    :files(files) => files.read_hint(page)
+    :simulated(simulated) => simulated.hints.get(page)
+  }
+}
+
+// Sets the hints for the pages from `first` on.
+pub fn Device.write_hints(edit self, first: PageId, hints: [Section]) {
+  match edit self {
+    :files(files) => files.write_hints(first, hints)
+    :simulated(simulated) => for i, hint in hints { simulated.hints[first + i] = hint }
   }
 }
 

@@ -45,6 +45,6 @@ test "the last root is the one that's read" {
 }
 
 test "a new store doesn't replace a file that holds something" {
-  Fs.files["grid/{each("root", "pages", "map")}"] = [1]
+  Fs.files["grid/{each("root", "pages", "map", "map.hints")}"] = [1]
   expect StoreFiles.create("grid") fails io.Error { reason: :exists, .. }
 }

@@ -25,8 +25,10 @@ pub fn Homes.new(capacity: Size) -> Homes {
   Homes { capacity }
 }
 
+pub fn Homes.find(self, page: PageId) -> Neighborhood? { @by_page.get(page) }
+
 pub fn Homes.home_of(self, page: PageId) -> Neighborhood {
-  @by_page.get(page) else panic("every page has a home")
+  @find(page) else panic("every page has a home")
 }
 
 // Adds a page of a saved state, after the others that have the same home.

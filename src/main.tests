@@ -1,4 +1,5 @@
 // These tests run the real main on a simulated machine.
+import codec
 import server/scenarios {
   CommandResult, check_all_or_nothing, check_concurrent, run_command, read_file_bytes, write_file,
 }
@@ -58,6 +59,37 @@ test "a scan of a damaged store says so" with scenarios {
     write_file("grid/{file}", contents)
     expect run_command("scan grid breakers")
       == CommandResult { exit_code: 4, stderr: "shadow: {message}\n" }
+  })
+}
+
+// These are the files that the first release left after `init grid --width 3 --spare 1` and two
+// puts.
+fn write_first_release_store() {
+  pages = [
+    "c11deba102949179a046636c6f736564426232",
+    "c11deba202949179a0446f70656e42623146636c6f736564426232",
+    "",
+  ]
+  map = ["81abeda1044610e4372b7b87ab0000001b77a00f8c", "81abeda1044610e4372b7b87ab0001001b5bd779ae"]
+  root = "8176184e85441e4d2fda543eb656de026248627265616b657273410001834f3abd4a98fb01c0adfc03620082"
+    + "e43787ab011b7dfe8919"
+  write_file("grid/pages", from_hex(pages.map(page => page.pad_end(8192, '0')).join("")))
+  write_file("grid/map", from_hex(map.map(page => page.pad_end(8192, '0')).join("")))
+  write_file("grid/root", from_hex(root))
+}
+
+fn from_hex(digits: Str) -> List<u8> { codec.from_hex(digits) else panic("these are hex digits") }
+
+test "a store from the first release opens, and whatever fails, takes a commit" with scenarios {
+  scenarios.run(main, autostart: false, () => {
+    write_first_release_store()
+    expect output_of("scan grid breakers") == "b1 open\nb2 closed\n"
+    reported = simulate(() => run_command("put grid breakers b1 tripped")).exit_code == 0
+    scenarios.power_loss()
+    found = output_of("scan grid breakers")
+    expect found == "b1 tripped\nb2 closed\n" or (not reported and found == "b1 open\nb2 closed\n")
+    _ = output_of("put grid breakers b2 open")
+    expect output_of("get grid breakers b2") == "open\n"
   })
 }
 
@@ -150,7 +182,9 @@ test "whatever fails while strays move, no record changes" with scenarios {
 test "whatever fails, a commit to two tables that grows the file is all or nothing" with scenarios {
   with_strays(() => {
     changes = page_sized_puts(8, "c") + "delete breakers b1\n"
-    check_all_or_nothing("apply grid", input: changes, reads: scans)
+    check_all_or_nothing("apply grid", input: changes, reads: scans, ignored_files: [
+      "grid/map.hints",
+    ])
   })
 }
 

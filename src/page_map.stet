@@ -1,12 +1,15 @@
 // The page map says where each page is and where its home is. It's saved in sections of one page
 // each, so that a commit only writes those that it changes. The root says where the sections are.
+//
+// Sections are read as they're needed, and the device's hints say which one has a page. A hint is
+// never trusted, or synced: if the page isn't in its section, the whole map is read.
 import bytes { Bytes }
 import ./device { Area, Damaged, Device, Location, checksum }
 import ./draft { Draft }
 import ./homecoming { PageId, Section, Stray }
 import ./homes { Homes }
 import ./locations { Locations }
-import ./placement { Neighborhood, Slot }
+import ./placement { Neighborhood, Slot, Space }
 
 // An entry takes 29 bytes at most, so this many always fit in a page.
 const section_capacity = 128
@@ -28,10 +31,33 @@ pub data Root {
   commits: Size = 0,
   next_page: PageId = 0,
   tables: Tables = Map(),
+  sections: List<Location> = [],
+
+  // How many neighborhoods there are, if every page is known to be at home.
+  settled_homes: Size? = none,
+}
+
+pub Root is Bytes {
+  is_saved = true
+  version = 2
+
+  // It was always the next section that was added.
+  fn upgrade(take old: RootV1) -> Root {
+    RootV1 { layout, commits, next_page, tables, sections } = take old
+    in_order = sections.into_list().sorted_by(entry => entry.0)
+    Root { layout, commits, next_page, tables, sections: in_order.map(entry => entry.1) }
+  }
+}
+
+data RootV1 {
+  layout: Layout,
+  commits: Size = 0,
+  next_page: PageId = 0,
+  tables: Tables = Map(),
   sections: Map<Section, Location> = Map(),
 }
 
-Root is Bytes { is_saved = true }
+pub RootV1 is Bytes
 
 // Those with the same home are in the order that a scan reads them.
 data Entry { page: PageId, home: Neighborhood, slot: Slot, checksum: u32 }
@@ -49,30 +75,124 @@ fn Root.decode(saved: [u8]) -> Root? {
   bytes.try_decode<Root>(saved[4..])
 }
 
+// Hints are written for this many page ids at a time.
+const hints_per_block = 1024
+
 pub data PageMap {
   root: Root,
+
+  // Until the map is whole, these have just the pages of the sections that have been read.
   homes: Homes,
   locations: Locations = Locations(),
   away: Set<PageId> = Set(),  // the strays
-  vacated: List<Slot> = [],   // by the commit that's under way
+  is_whole: Bool = false,
+
+  vacated: List<Slot> = [],        // by the commit that's under way
+  stale_hints: Set<Size> = Set(),  // the blocks of them that the next commit is to write
 }
 
-// Reads the last committed map. There's nothing to repair after a crash, since whatever an
-// unfinished commit wrote is in slots that this map doesn't name.
-pub fn PageMap.load(edit device: Device) -> PageMap {
-  root = Root.decode(device.read_root()) else fail Damaged.root
-  var map = PageMap { root, homes: Homes(root.layout.width - root.layout.spare) }
-  for _, location in root.sections {
-    var at = 0
-    section = bytes.try_decode_at<SavedSection>(device.read_page(:map, location), edit at)
-      else fail Damaged.slot(:map, location.slot)
-    for entry in section.entries {
-      map.homes.restore(entry.page, entry.home)
-      map.relocate(entry.page, Location { slot: entry.slot, checksum: entry.checksum })
+// Reads the last committed root. There's nothing to repair after a crash, since whatever an
+// unfinished commit wrote is in slots that its map doesn't name.
+pub fn PageMap.open(device: Device) -> PageMap {
+  PageMap.unread(Root.decode(device.read_root()) else fail Damaged.root)
+}
+
+fn PageMap.unread(take root: Root) -> PageMap {
+  PageMap { homes: Homes(root.layout.width - root.layout.spare), root }
+}
+
+// This starts afresh, so that the pages' order doesn't depend on which of them were read first.
+pub fn PageMap.read_whole(edit self, edit device: Device) {
+  if @is_whole { return }
+  self = PageMap.unread(@root)
+  for section in 0..@root.sections.size { @add_entries(@read_section(edit device, section)) }
+  @is_whole = true
+}
+
+fn PageMap.read_section(self, edit device: Device, section: Section) -> List<Entry> {
+  location = @root.sections[section]
+  var at = 0
+  saved = bytes.try_decode_at<SavedSection>(device.read_page(:map, location), edit at)
+    else fail Damaged.slot(:map, location.slot)
+  saved.entries
+}
+
+fn PageMap.add_entries(edit self, entries: [Entry]) {
+  for entry in entries {
+    @homes.restore(entry.page, entry.home)
+    @relocate(entry.page, Location { slot: entry.slot, checksum: entry.checksum })
+  }
+}
+
+// Reads as much of the map as it takes to find a page.
+pub fn PageMap.locate(edit self, edit device: Device, page: PageId) -> Location {
+  if @locations.get(page) is some(location) { return location }
+
+  if not @is_whole and device.read_hint(page) is some(section) and section < @root.sections.size {
+    entries = @read_section(edit device, section)
+    if entries.any(entry => entry.page == page) {
+      @add_entries(entries)
+      return @location_of(page)
     }
   }
 
-  map
+  @read_whole(edit device)
+  for (each, _) in @locations.entries { @stale_hints.add(each / hints_per_block) }
+  @location_of(page)
+}
+
+pub fn PageMap.write_hints(edit self, edit device: Device) {
+  for block in @stale_hints {
+    first = block * hints_per_block
+    device.write_hints(first, List.filled_by(min(hints_per_block, @root.next_page - first), i => {
+      @root.layout.section_of(@homes.find(first + i) else 0)
+    }))
+  }
+
+  @stale_hints.clear()
+}
+
+// Returns the slots that a draft's copies mustn't take, if that can be told without reading the
+// whole map: there are no strays, and the draft only changes pages, whose copies all fit at home.
+// Every other neighborhood is taken to be full.
+pub fn PageMap.space_at_home(edit self, edit device: Device, draft: Draft) -> Space? {
+  homes = try @root.settled_homes
+  if not draft.added.is_empty() or not draft.removed.is_empty() { return none }
+
+  var copies = Map<Neighborhood, Int>()
+  for page, _ in draft.contents {
+    _ = @locate(edit device, page)
+    copies.increment(@homes.home_of(page))
+  }
+
+  if @is_whole { return none }
+
+  width = @root.layout.width
+  var free = List<Slot>()
+  for home, count in copies {
+    live = @homes.residents[home].map(page => @location_of(page).slot)
+    if live.size + count > width { return none }
+    for slot in home * width..(home + 1) * width {
+      if not live.has(slot) { free.push(slot) }
+    }
+  }
+
+  Space.full(homes, width).without(free)
+}
+
+// How many neighborhoods the file needs for the pages' homes.
+pub fn PageMap.home_count(self) -> Size {
+  if @root.layout.placement is :first_free { return 0 }
+  if @is_whole { return @homes.residents.size }
+  @root.settled_homes else panic("a map with strays is read whole before it's changed")
+}
+
+// Returns the root that commits this map, once its sections have their new locations.
+pub fn PageMap.next_root(edit self) -> List<u8> {
+  is_settled = @root.layout.placement is :near_home and @away.is_empty()
+  @root.settled_homes = if is_settled { @home_count() } else { none }
+  @root.commits += 1
+  @root.encode()
 }
 
 fn Layout.homes_per_section(self) -> Size { section_capacity / @width }
@@ -91,6 +211,7 @@ pub fn PageMap.encode_section(self, section: Section) -> List<u8> {
   bytes.encode(SavedSection { entries })
 }
 
+// The page has to be in a section that has been read.
 pub fn PageMap.location_of(self, page: PageId) -> Location {
   @locations.get(page) else panic("every page of a table is in the map")
 }
@@ -115,7 +236,7 @@ fn PageMap.note_if_away(edit self, page: PageId, slot: Slot) {
 pub spec fn PageMap.is_live(self, area: Area, slot: Int) -> Bool {
   match area {
     :pages => any entry in @locations.entries { entry.1.slot == slot }
-    :map => any _, location in @root.sections { location.slot == slot }
+    :map => any location in @root.sections { location.slot == slot }
   }
 }
 
@@ -124,7 +245,7 @@ pub fn PageMap.live_slots(self, area: Area) -> List<Slot> {
 
   match area {
     :pages => @locations.entries.map(entry => entry.1.slot)
-    :map => @root.sections.map((_, location) => location.slot)
+    :map => @root.sections.map(location => location.slot)
   }
 }
 
@@ -156,6 +277,7 @@ pub fn PageMap.rearrange(edit self, draft: Draft) -> Set<Section> {
   var changed = @homes.settle()
   for home in changed {
     for page in copy @homes.residents.get(home) else [] {
+      @stale_hints.add(page / hints_per_block)
       if @locations.get(page) is some(location) { @note_if_away(page, location.slot) }
     }
   }

@@ -16,12 +16,13 @@ fn sample_map() -> PageMap {
 test "a map that's saved loads the same" {
   var map = sample_map(), disk = Device.simulated(SimulatedDisk {})
   disk.resize(:map, 2)
-  for section in [1, 0] {
-    map.root.sections[section] = disk.write_page(:map, section, map.encode_section(section))
+  for section in 0..2 {
+    map.root.sections.push(disk.write_page(:map, 1 - section, map.encode_section(section)))
   }
 
   disk.switch_root(map.root.encode())
-  loaded = PageMap.load(edit disk)
+  var loaded = PageMap.open(disk)
+  loaded.read_whole(edit disk)
   expect (loaded.root, loaded.homes, loaded.away) == (map.root, map.homes, map.away)
   expect Map.of_pairs(loaded.locations.entries) == Map.of_pairs(map.locations.entries)
 }

@@ -1,6 +1,6 @@
 // Shadow paging. A commit writes a copy of each page that it changes, and of the sections of the
 // map that point to those, all in free slots. Once they're safe, it switches the root.
-import ./device { Area, Device }
+import ./device { Device, Location }
 import ./draft { Draft }
 import ./homecoming { PageId, Section }
 import ./page_map { Layout, PageMap, Root }
@@ -39,15 +39,22 @@ pub fn Pager.create(take device: Device, layout: Layout) -> Pager {
 }
 
 pub fn Pager.open(take device: Device) -> Pager {
-  map = PageMap.load(edit device)
+  map = PageMap.open(device)
   Pager { device, map }
 }
 
 // Reads a page of the last committed state.
 pub fn Pager.read(edit self, page: PageId) -> List<u8> {
-  if @is_in_doubt { panic("a store has to be opened again after a commit fails") }
-  @device.read_page(:pages, @map.location_of(page))
+  location = @locate(page)
+  @device.read_page(:pages, location)
 }
+
+pub fn Pager.locate(edit self, page: PageId) -> Location {
+  if @is_in_doubt { panic("a store has to be opened again after a commit fails") }
+  @map.locate(edit @device, page)
+}
+
+pub fn Pager.read_whole_map(edit self) { @map.read_whole(edit @device) }
 
 pub fn Pager.draft(self) -> Draft {
   Draft { tables: @map.root.tables, next_page: @map.root.next_page }
@@ -77,7 +84,7 @@ pub fn Pager.commit(edit self, draft: Draft, budget: Size) -> Receipt {
 
   if @is_in_doubt { panic("a store has to be opened again after a commit fails") }
   @is_in_doubt = true
-  var space = @space.take() else Space.around(@map.live_slots(:pages), @map.root.layout.width)
+  var space = @space_for(draft)
   var map_space = Space.around(@map.live_slots(:map), 1)
 
   // This cuts off slots that are no longer used. Those include any that a failed commit added,
@@ -93,10 +100,11 @@ pub fn Pager.commit(edit self, draft: Draft, budget: Size) -> Receipt {
   moves = @bring_home(budget, edit space, edit changed)
   @write_sections(changed.keys(), edit map_space)
 
-  @map.root.commits += 1
+  @map.write_hints(edit @device)
   @device.sync()
-  @device.switch_root(@map.root.encode())
-  @space = space.without(@map.vacated.take())
+  @device.switch_root(@map.next_root())
+  vacated = @map.vacated.take()
+  if @map.is_whole { @space = space.without(vacated) }
   @is_in_doubt = false
   Receipt {
     commit: @map.root.commits,
@@ -108,11 +116,16 @@ pub fn Pager.commit(edit self, draft: Draft, budget: Size) -> Receipt {
   }
 }
 
+fn Pager.space_for(edit self, draft: Draft) -> Space {
+  if @space.take() is some(kept) { return kept }
+  if @map.space_at_home(edit @device, draft) is some(partial) { return partial }
+  @read_whole_map()
+  Space.around(@map.live_slots(:pages), @map.root.layout.width)
+}
+
 // Sizes the file to hold the taken slots, and every neighborhood that's a home.
 fn Pager.fit_pages_file(edit self, space: Space) {
-  layout = @map.root.layout
-  homes = if layout.placement is :near_home { @map.homes.residents.size } else { 0 }
-  @device.resize(:pages, max(space.extent(), homes * layout.width))
+  @device.resize(:pages, max(space.extent(), @map.home_count() * space.width))
 }
 
 // Only a Pager's first commit shrinks the file, or it would have to grow again each time around.
@@ -168,6 +181,8 @@ fn Pager.write_sections(edit self, sections: [Section], edit map_space: Space) {
   if slots.last() is some(last) { @next_map_slot = last + 1 }
   @fit_map_file(map_space)
   for i, section in sections {
-    @map.root.sections[section] = @device.write_page(:map, slots[i], @map.encode_section(section))
+    location = @device.write_page(:map, slots[i], @map.encode_section(section))
+    @map.root.sections.grow_to(section + 1, location)
+    @map.root.sections[section] = location
   }
 }

@@ -108,6 +108,7 @@ fn draft_of(pager: Pager, edits: [Edit], edit model: Map<PageId, u8>) -> Draft {
 
 fn pages_on(take disk: SimulatedDisk) -> Map<PageId, u8> {
   var pager = Pager.open(:simulated(disk)), found = Map<PageId, u8>()
+  pager.read_whole_map()
   for (page, _) in copy pager.map.locations.entries { found[page] = pager.read(page)[0] }
   found
 }
@@ -185,6 +186,39 @@ fn any_draft(pager: Pager, edit scan: List<PageId>) -> Draft {
   draft
 }
 
+fn spoil_hints(edit disk: SimulatedDisk) {
+  if Sim.below(2) == 0 { disk.hints.clear() }
+  for _, edit hint in disk.hints { hint = Sim.below(9) }
+}
+
+// Opens a store of 100 pages, in a section for every two of them.
+fn many_sections(edit_disk: fn(edit SimulatedDisk)) -> Pager {
+  layout = Layout { width: 64, spare: 63, placement: :near_home }
+  var pager = Pager.create(:simulated(SimulatedDisk {}), layout), draft = pager.draft()
+  for page in 0..100 {
+    _ = draft.add(if page == 0 { :apart } else { :after(page - 1) }, [1])
+  }
+
+  _ = pager.commit(draft, 0)
+
+  var disk = copy pager.disk()
+  edit_disk(edit disk)
+  Pager.open(:simulated(disk))
+}
+
+test "changing a page reads just its section of the map" {
+  var pager = many_sections((edit _) => {})
+  _ = pager.update([51])
+  expect pager.map.locations.entries.map(entry => entry.0) == [50, 51]
+}
+
+test "a commit that finds the hints lost writes them again" {
+  var pager = many_sections((edit disk) => disk.hints.clear())
+  _ = pager.update([51])
+  var reopened = Pager.open(:simulated(pager.disk()))
+  expect reopened.read(99)[0] == 1 and not reopened.map.is_whole
+}
+
 test "the pager places and reports as the plain one does, however often it's opened" (rounds: u8) {
   layout = sim.one_of([
     Layout { width: 4, spare: 1, placement: :near_home },
@@ -204,12 +238,12 @@ test "the pager places and reports as the plain one does, however often it's ope
     expect pager.disk().slots(:pages).size == plain.file_slots
 
     var reopened = Pager.open(:simulated(pager.disk()))
-    for page in scan {
-      expect reopened.map.location_of(page).slot == plain.slots[page]
-    }
+    for page in scan { expect reopened.locate(page).slot == plain.slots[page] }
 
     if Sim.below(3) == 0 {
-      pager = Pager.open(:simulated(pager.disk()))
+      var disk = copy pager.disk()
+      if Sim.below(4) == 0 { spoil_hints(edit disk) }
+      pager = Pager.open(:simulated(disk))
       plain.reopen()
     }
 

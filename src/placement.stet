@@ -21,6 +21,14 @@ pub fn Space.around(live: [Slot], width: Size) -> Space {
   space
 }
 
+pub fn Space.full(neighborhoods: Size, width: Size) -> Space {
+  require width > 0
+  claim result.width == width
+  claim every slot: Int { result.is_taken(slot) == (0 <= slot < neighborhoods * width) }
+
+  Space { width, taken: List.filled(neighborhoods * width, true) }
+}
+
 pub fn Space.without(take self, vacated: [Slot]) -> Space {
   claim result.width == @width
   claim every slot: Int {

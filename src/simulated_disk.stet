@@ -1,5 +1,6 @@
 // A disk in memory, which measures how far its head travels to read the tables' pages.
 import ./device { Area }
+import ./homecoming { PageId, Section }
 import ./placement { Slot }
 
 // The head's path over some reads. The trip to the first of them doesn't count.
@@ -24,6 +25,7 @@ pub fn Travel.over(slots: [Slot], width: Size) -> Travel {
 pub data SimulatedDisk {
   areas: [List<List<u8>>; 2] = [[], []],
   root: List<u8> = [],
+  hints: Map<PageId, Section> = Map(),
   slots_read: List<Slot> = [],  // of the tables' pages only
   writes: Size = 0,             // of pages in either area
 }

@@ -1,12 +1,19 @@
-// A store's folder, which holds the files `pages`, `map` and `root`.
+// A store's folder, which holds the files `pages`, `map`, `map.hints` and `root`.
 import io
 import ./device { Area }
+import ./homecoming { PageId, Section }
 import ./root_file { RootFile }
 import ./slot_file { SlotFile }
 
 // Readers share the lock, and a writer has it alone. A reader needs it too, since the second commit
 // after the one that it's reading may use that one's slots again.
-pub type StoreFiles { lock: io.Lock, pages: SlotFile, map: SlotFile, root: RootFile }
+pub type StoreFiles {
+  lock: io.Lock,
+  pages: SlotFile,
+  map: SlotFile,
+  root: RootFile,
+  hints: io.File?,  // A reader may find none, and a writer makes it.
+}
 
 // Linux caches a file in units as large as the writes that made it, and a later write of one page
 // costs more the larger its unit is. That suits the map, whose pages are written in runs.
@@ -18,12 +25,14 @@ fn StoreFiles.of(
   take pages: io.File,
   take map: io.File,
   take root: RootFile,
+  take hints: io.File?,
 ) -> StoreFiles {
   StoreFiles {
     lock,
     pages: SlotFile(pages, table_pages_per_write),
     map: SlotFile(map, map_pages_per_write),
     root,
+    hints,
   }
 }
 
@@ -33,20 +42,22 @@ pub fn StoreFiles.create(folder: Path) -> StoreFiles {
   lock = lock_to_write(folder)
 
   // An interrupted creation leaves only empty files. Anything else is somebody's data.
-  for name in ["root", "pages", "map"] {
+  for name in ["root", "pages", "map", "map.hints"] {
     if io.stat("{folder}/{name}") is some(found) and found.size > 0 {
       fail io.error("{folder}/{name}", :exists)
     }
   }
 
   (pages, map) = (io.open_to_write("{folder}/pages"), io.open_to_write("{folder}/map"))
-  StoreFiles.of(lock, pages, map, RootFile("{folder}/root"))
+  StoreFiles.of(lock, pages, map, RootFile("{folder}/root"), hints_to_write(folder))
 }
 
 pub fn StoreFiles.open_to_read(folder: Path) -> StoreFiles {
   lock = io.lock("{folder}/", shared: true)
   (pages, map) = (io.open("{folder}/pages"), io.open("{folder}/map"))
-  StoreFiles.of(lock, pages, map, RootFile.open_to_read("{folder}/root"))
+  root = RootFile.open_to_read("{folder}/root")
+  hints: io.File? = io.open("{folder}/map.hints") catch io.Error { reason: :missing, .. } { none }
+  StoreFiles.of(lock, pages, map, root, hints)
 }
 
 fn lock_to_write(folder: Path) -> io.Lock {
@@ -63,7 +74,11 @@ pub fn StoreFiles.open_to_write(folder: Path) -> StoreFiles {
   lock = lock_to_write(folder)
   pages = io.open_to_write("{folder}/pages", create: false)
   map = io.open_to_write("{folder}/map", create: false)
-  StoreFiles.of(lock, pages, map, RootFile.open_to_write("{folder}/root"))
+  StoreFiles.of(lock, pages, map, RootFile.open_to_write("{folder}/root"), hints_to_write(folder))
+}
+
+fn hints_to_write(folder: Path) -> io.File {
+  io.open_to_write("{folder}/map.hints", durable: false)
 }
 
 pub fn StoreFiles.file(self, area: Area) -> edit SlotFile {
@@ -80,3 +95,16 @@ pub fn StoreFiles.sync(edit self) {
 
 pub fn StoreFiles.read_root(self) -> List<u8> { @root.root }
 pub fn StoreFiles.switch_root(edit self, root: [u8]) { @root.switch(root) }
+
+// A hint takes 4 bytes. One that doesn't fit in those is just wrong.
+pub fn StoreFiles.read_hint(self, page: PageId) -> Section? {
+  hint = try @hints?.read_exact(4 * page, 4)
+  hint.load_le32(0)
+}
+
+pub fn StoreFiles.write_hints(self, first: PageId, hints: [Section]) {
+  file = @hints else panic("only a writer commits")
+  var contents = List<u8>()
+  contents.put_le32s(hints, hint => u32.of(hint) else 0)
+  file.write_at(4 * first, contents)
+}

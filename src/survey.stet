@@ -15,6 +15,7 @@ pub data TableSurvey {
 // Reads every page. Fails unless each table's keys are in order, and each page of the map is in
 // one table and has a slot to itself.
 pub fn survey(edit pager: Pager) -> List<TableSurvey> {
+  pager.read_whole_map()
   var surveys = List<TableSurvey>(), slots = Set<Size>()
   for name in pager.map.root.tables.keys().sorted() {
     found = survey_table(edit pager, name)
