@@ -1,5 +1,6 @@
 // Shadow paging. A commit writes a copy of each page that it changes, and of the sections of the
 // map that point to those, all in free slots. Once they're safe, it switches the root.
+import ./branch_index { BranchIndex }
 import ./device { Device, Location }
 import ./draft { Draft }
 import ./homecoming { PageId, Section }
@@ -9,6 +10,10 @@ import ./placement { Neighborhood, Slot, Space }
 pub type Pager {
   pub readonly device: Device,
   pub readonly map: PageMap,
+
+  // The branches that updates have passed through, by their first pages. A commit forgets those
+  // that it changes.
+  pub branches: Map<PageId, BranchIndex> = Map(),
 
   // A commit that fails may or may not have switched the root, so only a new Pager can go on.
   is_in_doubt: Bool = false,
@@ -84,6 +89,7 @@ pub fn Pager.commit(edit self, draft: Draft, budget: Size) -> Receipt {
 
   if @is_in_doubt { panic("a store has to be opened again after a commit fails") }
   @is_in_doubt = true
+  @forget_branches(draft)
   var space = @space_for(draft)
   var map_space = Space.around(@map.live_slots(:map), 1)
 
@@ -114,6 +120,11 @@ pub fn Pager.commit(edit self, draft: Draft, budget: Size) -> Receipt {
     moves,
     extra_writes: moves + changed.size - map_writes,
   }
+}
+
+fn Pager.forget_branches(edit self, draft: Draft) {
+  for page, _ in draft.contents { @branches.swap_remove(page) }
+  for page in draft.removed { @branches.swap_remove(page) }
 }
 
 fn Pager.space_for(edit self, draft: Draft) -> Space {

@@ -1,6 +1,7 @@
 // Tables of records, in key order. Each is a B+ tree, and exists for as long as it has a record.
 //
 // A scan reads a branch and then its children, and each new page is put at its place in that order.
+import ./branch_index { BranchIndex }
 import ./draft { Draft }
 import ./homecoming { PageId }
 import ./homes { Position }
@@ -29,7 +30,7 @@ pub fn commit(edit pager: Pager, changes: [Change], budget: Size) -> Receipt {
 
 fn update_table(edit pager: Pager, edit draft: Draft, name: Str, changes: [Change]) {
   var level = if pager.map.root.tables.get(name) is some(top) {
-    update_node(edit pager, edit draft, top, changes)
+    update_node(edit pager, edit draft, top, changes) else return
   } else {
     save_leaves(edit draft, merged([], changes), [])
   }
@@ -38,58 +39,82 @@ fn update_table(edit pager: Pager, edit draft: Draft, name: Str, changes: [Chang
   if level is [top] { draft.tables[name] = top.pages } else { _ = draft.tables.swap_remove(name) }
 }
 
-// Returns the nodes that take this one's place: none if it's emptied, and several if it splits.
+// Returns the nodes that take this one's place: an empty list if it's emptied, and several if it
+// splits. Returns none if its parent can stay as it is.
 fn update_node(
   edit pager: Pager,
   edit draft: Draft,
   pages: [PageId],
   changes: [Change],
-) -> List<Child> {
-  stored = StoredNode.read(edit pager, pages)
-  before = stored.decode()
-  match before {
-    :leaf(records) => {
-      after = merged(records, changes)
-      if after != records { return save_leaves(edit draft, after, pages) }
-    }
-    :branch(children) => {
-      after = update_children(edit pager, edit draft, children, changes)
-      if after != children { return save_branches(edit draft, after, pages) }
+) -> List<Child>? {
+  if not pager.branches.has(pages[0]) {
+    stored = StoredNode.read(edit pager, pages)
+    match stored.decode() {
+      :leaf(records) => return update_leaf(edit draft, records, pages, changes)
+      :branch(children) => pager.branches[pages[0]] = BranchIndex.of(children)
     }
   }
 
-  [Child { first_key: before.first_key(), pages }]
-}
-
-fn update_children(
-  edit pager: Pager,
-  edit draft: Draft,
-  children: [Child],
-  changes: [Change],
-) -> List<Child> {
-  var updated = List<Child>(), rest = changes
-  for i, child in children {
-    count = if children.get(i + 1) is some(next) {
-      rest.partition_point(change => change.key < next.first_key)
+  var replacements = List<(Size, List<Child>)>(), rest = changes
+  while rest.first() is some(change) {
+    index = pager.branches[pages[0]]
+    at = index.child_for(change.key)
+    count = if index.first_key(at + 1) is some(next) {
+      rest.partition_point(each => each.key.bytes.less(next))
     } else {
       rest.size
     }
 
-    if count == 0 {
-      updated.push(child)
-    } else {
-      updated.append(update_node(edit pager, edit draft, child.pages, rest[..count]))
+    child_pages = copy index.pages_of(at)
+    if update_node(edit pager, edit draft, child_pages, rest[..count]) is some(nodes) {
+      replacements.push((at, nodes))
     }
 
     rest = rest[count..]
   }
 
+  if replacements.is_empty() { return none }
+  stored = StoredNode.read(edit pager, pages)
+  :branch(children) = stored.decode() else fail stored.damage()
+  unless_same(
+    save_branches(edit draft, replaced(children, replacements), pages),
+    children[0].first_key,
+    pages,
+  )
+}
+
+fn update_leaf(
+  edit draft: Draft,
+  records: [Record],
+  pages: [PageId],
+  changes: [Change],
+) -> List<Child>? {
+  after = merged(records, changes)
+  if after == records { return none }
+  unless_same(save_leaves(edit draft, after, pages), records[0].key, pages)
+}
+
+fn unless_same(take nodes: List<Child>, first_key: Str, pages: [PageId]) -> List<Child>? {
+  if nodes is [only] and only.first_key == first_key and only.pages == pages { none } else { nodes }
+}
+
+// The replacements are in order, and each has the position of the child that it's for.
+fn replaced(children: [Child], take replacements: List<(Size, List<Child>)>) -> List<Child> {
+  var updated = List<Child>(), next: Size = 0
+  for (at, nodes) in take replacements {
+    updated.extend(children[next..at])
+    updated.append(nodes)
+    next = at + 1
+  }
+
+  updated.extend(children[next..])
   updated
 }
 
 // Both lists are in key order, and neither has a key twice.
 fn merged(records: [Record], changes: [Change]) -> List<Record> {
   var out = List<Record>(), rest = records
+  out.reserve(records.size + changes.size)
   for change in changes {
     earlier = rest.partition_point(record => record.key < change.key)
     out.extend(rest[..earlier])

@@ -1,0 +1,22 @@
+test "an index finds the child that a plain search does" (
+  keys: Set<Text>,
+  wanted: Text,
+  has_long_child: Bool,
+) {
+  var children = List<Child>()
+  for i, first_key in keys.keys().sorted() {
+    children.push(Child {
+      first_key,
+      pages: List.filled(if has_long_child { 1 + i % 3 } else { 1 }, i),
+    })
+  }
+
+  index = BranchIndex.of(children)
+  expect index.child_for(wanted)
+    == (children.find_last_where(child => child.first_key <= wanted) else 0)
+  expect index.first_key(children.size) is none
+  for i, child in children {
+    expect index.child_for(child.first_key) == i
+    expect index.first_key(i) == child.first_key.bytes and index.pages_of(i) == child.pages
+  }
+}
