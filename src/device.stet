@@ -103,6 +103,26 @@ pub fn Device.read_page(edit self, area: Area, location: Location) -> List<u8> {
   page
 }
 
+// Fills a buffer from the slots that start at `first`, unchecked. Several cores can do that at
+// once. It returns false if anything is wrong, and `read_page` then says what. A simulated disk
+// always does, since it has to count each read.
+pub fn Device.peek(self, area: Area, first: Slot, edit buffer: [u8]) -> Bool {
+  self is :files(files) and files.file(area).peek(first, edit buffer)
+}
+
+pub fn Device.peek_page(self, area: Area, location: Location) -> List<u8>? {
+  claim if result is some(page) {
+    page.size == page_size and checksum(page) == location.checksum
+  }
+
+  var page = List.filled(page_size, u8(0))
+  if @peek(area, location.slot, edit page) and checksum(page) == location.checksum {
+    page
+  } else {
+    none
+  }
+}
+
 // Writes `contents`, and zeros to the end of the page.
 pub fn Device.write_page(edit self, area: Area, slot: Slot, contents: [u8]) -> Location {
   require contents.size <= page_size

@@ -4,6 +4,7 @@ import io
 import ./device { Damaged, Device }
 import ./page_map { Layout, Placement, Width }
 import ./pager { Pager, Receipt }
+import ./printing
 import ./script { BadLine, Value, Word }
 import ./simulation { Workload }
 import ./store_files { StoreFiles }
@@ -107,11 +108,8 @@ fn print_value(store: Path, name: Str, key: Str) {
 }
 
 fn print_records(store: Path, name: Str, options: ScanOptions) {
-  var pager = open_to_read(store)
   range = KeyRange { from: options.from else "", to: options.to }
-  io.with_stdout(add => {
-    tables.scan(edit pager, name, range, record => add("{record.key} {record.value}\n"))
-  })
+  printing.print_records(() => open_to_read(store), name, range)
 }
 
 fn print_survey(store: Path, format: fn(Pager, [survey.TableSurvey]) -> Text) {

@@ -58,9 +58,11 @@ pub fn StoredNode.read(edit pager: Pager, pages: [PageId]) -> StoredNode {
   StoredNode { contents, first_slot: pager.map.location_of(pages[0]).slot }
 }
 
-pub fn StoredNode.decode(self) -> Node {
+pub fn StoredNode.decode(self) -> Node { Node.decode(@contents) else fail @damage() }
+
+pub fn Node.decode(contents: [u8]) -> Node? {
   var at = 0
-  bytes.try_decode_at<Node>(@contents, edit at) else fail @damage()
+  bytes.try_decode_at<Node>(contents, edit at)
 }
 
 pub fn StoredNode.damage(self) -> Damaged { :slot(:pages, @first_slot) }

@@ -111,9 +111,12 @@ pub fn PageMap.read_whole(edit self, edit device: Device) {
 
 fn PageMap.read_section(self, edit device: Device, section: Section) -> List<Entry> {
   location = @root.sections[section]
+  entries_in(device.read_page(:map, location)) else fail Damaged.slot(:map, location.slot)
+}
+
+fn entries_in(page: [u8]) -> List<Entry>? {
   var at = 0
-  saved = bytes.try_decode_at<SavedSection>(device.read_page(:map, location), edit at)
-    else fail Damaged.slot(:map, location.slot)
+  saved = try bytes.try_decode_at<SavedSection>(page, edit at)
   saved.entries
 }
 
@@ -139,6 +142,28 @@ pub fn PageMap.locate(edit self, edit device: Device, page: PageId) -> Location 
   @read_whole(edit device)
   for (each, _) in @locations.entries { @stale_hints.add(each / hints_per_block) }
   @location_of(page)
+}
+
+// Finds pages without changing the map, so that several cores can. It keeps only one section, and
+// is quickest if the pages come in a scan's order.
+pub data Finder { entries: List<Entry> = [], next: Size = 0 }
+
+// Returns none if a hint is wrong or a section can't be read.
+pub fn Finder.find(edit self, map: PageMap, device: Device, page: PageId) -> Location? {
+  if map.is_whole { return map.locations.get(page) }
+
+  if @entries.get(@next)?.page != page {
+    if not @entries.any(entry => entry.page == page) {
+      location = try map.root.sections.get(try (device.read_hint(page) catch _ { none }))
+      @entries = try entries_in(try device.peek_page(:map, location))
+    }
+
+    @next = try @entries.find_where(entry => entry.page == page)
+  }
+
+  entry = @entries[@next]
+  @next += 1
+  Location { slot: entry.slot, checksum: entry.checksum }
 }
 
 pub fn PageMap.write_hints(edit self, edit device: Device) {

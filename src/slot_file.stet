@@ -27,6 +27,13 @@ pub fn SlotFile.read(self, slot: Slot) -> List<u8>? {
   @file.read_exact(at, page_size)
 }
 
+// Returns whether it filled the buffer.
+pub fn SlotFile.peek(self, first: Slot, edit buffer: [u8]) -> Bool {
+  require @pending.is_empty()
+
+  Disk.read_at(@file.handle, first * page_size, edit buffer) is :ok(size) and size == buffer.size
+}
+
 pub fn SlotFile.write(edit self, slot: Slot, page: [u8]) {
   require page.size == page_size
 

@@ -169,23 +169,42 @@ pub fn get(edit pager: Pager, name: Str, key: Str) -> Text? {
 
 // Visits a table's records in key order. A table that doesn't exist has none.
 pub fn scan<E>(edit pager: Pager, name: Str, range: KeyRange, visit: fn(Record) fails E) {
-  top = pager.map.root.tables.get(name) else return
-  var pending = List<List<PageId>>()
-  pending.push(top)
+  top = copy pager.map.root.tables.get(name) else return
+  scan_nodes(edit pager, [top], range, visit)
+}
+
+// Visits the records under some nodes, which are given last first.
+pub fn scan_nodes<E>(
+  edit pager: Pager,
+  take pending: List<List<PageId>>,
+  range: KeyRange,
+  visit: fn(Record) fails E,
+) {
   while pending.pop() is some(pages) {
     stored = StoredNode.read(edit pager, pages)
-    match stored.decode() {
+    match take stored.decode() {
       :leaf(records) => for record in records {
-        if range.from <= record.key and range.reaches(record.key) { visit(record) }
+        if range.has(record.key) { visit(record) }
       }
-      :branch(children) => for child in reverse children {
-        if range.reaches(child.first_key) { pending.push(child.pages) }
-        if child.first_key <= range.from { break }
-      }
+      :branch(children) => pending.append(range.last_first(children))
     }
   }
 }
 
-fn KeyRange.reaches(self, key: Str) -> Bool {
-  if @to is some(last) { key <= last } else { true }
+pub fn KeyRange.has(self, key: [u8]) -> Bool { not key.less(@from) and @reaches(key) }
+
+fn KeyRange.reaches(self, key: [u8]) -> Bool {
+  if @to is some(last) { not last.bytes.less(key) } else { true }
+}
+
+// Returns the pages of the children that may have keys in the range, from the last to the first.
+pub fn KeyRange.last_first(self, take children: List<Child>) -> List<List<PageId>> {
+  var nodes = List<List<PageId>>()
+  while children.pop() is some(child) {
+    is_first = child.first_key <= @from
+    if @reaches(child.first_key) { nodes.push(child.pages) }
+    if is_first { break }
+  }
+
+  nodes
 }
