@@ -1,6 +1,7 @@
 // `shadow`, the command that drives the store. README.md describes each subcommand.
 import cli
 import io
+import ./applying { CheckedScript }
 import ./device { Damaged, Device }
 import ./page_map { Layout, Placement, Width }
 import ./pager { Pager, Receipt }
@@ -72,14 +73,14 @@ type NoSuchRecord {}
 
 fn open_to_read(store: Path) -> Pager { Pager.open(:files(StoreFiles.open_to_read(store))) }
 
-// Makes each commit in turn, and reports it once it's safe.
-fn commit_each(store: Path, commits: [List<Change>], options: CommitOptions) {
-  var pager = Pager.open(:files(StoreFiles.open_to_write(store)))
-  for changes in commits {
-    receipt = tables.commit(edit pager, changes, options.budget)
-    io.write_stdout("{describe(receipt)}\n")
-  }
+fn open_to_write(store: Path) -> Pager { Pager.open(:files(StoreFiles.open_to_write(store))) }
+
+fn commit_changes(store: Path, changes: [Change], options: CommitOptions) {
+  var pager = open_to_write(store)
+  report(tables.commit(edit pager, changes, options.budget))
 }
+
+fn report(receipt: Receipt) { io.write_stdout("{describe(receipt)}\n") }
 
 fn describe(receipt: Receipt) -> Text {
   Receipt { commit, copies, spills, map_writes, moves, extra_writes } = receipt
@@ -97,9 +98,9 @@ fn create(store: Path, layout: Layout) {
 
 fn apply_script(store: Path, file: Path?, options: CommitOptions) {
   // It's all read before the store is locked, so it may come from a scan of the same store.
-  var input = io.reader_or_stdin(file)
-  contents = input.read_all()
-  commit_each(store, script.parse(contents), options)
+  checked = CheckedScript.read(file)
+  var pager = open_to_write(store)
+  checked.apply(edit pager, options.budget, report)
 }
 
 fn print_value(store: Path, name: Str, key: Str) {
@@ -122,11 +123,11 @@ fn run(command: Command) {
   match command {
     :init(store, options, chosen) => create(store.path(), options.layout(chosen.placement))
     :put(store, name, key, value, options) =>
-      commit_each(store.path(), [[Change { table: name, key, value }]], options)
+      commit_changes(store.path(), [Change { table: name, key, value }], options)
     :delete(store, name, key, options) =>
-      commit_each(store.path(), [[Change { table: name, key, value: none }]], options)
+      commit_changes(store.path(), [Change { table: name, key, value: none }], options)
     :apply(store, file, options) => apply_script(store.path(), file?.path(), options)
-    :tidy(store, options) => commit_each(store.path(), [[]], options)
+    :tidy(store, options) => commit_changes(store.path(), [], options)
     :get(store, name, key) => print_value(store.path(), name, key)
     :scan(store, name, options) => print_records(store.path(), name, options)
     :stats(store) => print_survey(store.path(), survey.statistics)

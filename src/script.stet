@@ -23,23 +23,71 @@ fn is_control(byte: u8) -> Bool { byte < ' ' or byte == 0x7f }
 
 pub data BadLine { number: Size }
 
+pub type Line = change(Change) | commit | nothing
+
 // Reads a script's lines into commits. A `commit` line ends one, and so does the end of the script
 // if there are changes since the last.
 pub fn parse(script: [u8]) -> List<List<Change>> {
-  var commits = List<List<Change>>(), changes = List<Change>(), number: Size = 0
-  for raw_line in script.split('\n') {
-    number += 1
-    line = raw_line.utf8()?.trim_suffix("\r") else fail BadLine { number }
-    if line.is_blank() or line.starts_with("#") { continue }
-    if line == "commit" {
-      commits.push(replace(edit changes, []))
-    } else {
-      changes.push(parse_change(line) else fail BadLine { number })
+  var commits = List<List<Change>>(), changes = List<Change>()
+  var lines = Lines(script)
+  while lines.next() is some(line) {
+    match line {
+      :change(change) => changes.push(change)
+      :commit => commits.push(changes.take())
+      :nothing => {}
     }
   }
 
   if not changes.is_empty() { commits.push(changes) }
   commits
+}
+
+pub type Lines {
+  text: Str,       // up to the first line that isn't UTF-8
+  has_more: Bool,  // whether there is such a line
+  pub readonly at: Size = 0,
+  pub readonly count: Size = 0,  // of those that have been returned
+}
+
+pub fn Lines.new(script: [u8]) -> Lines {
+  if script.utf8() is some(text) { return Lines { text, has_more: false } }
+  valid = script[..script.find_invalid_utf8() else 0]
+  whole = if valid.find_last('\n') is some(last) { valid[..last + 1] } else { [] }
+  Lines { text: whole.utf8() else panic("these bytes are before the invalid ones"), has_more: true }
+}
+
+const controls = ascii_set_where(is_control)
+
+pub inline fn Lines.next(edit self) -> Line? {
+  rest = @text[@at..]
+  if rest.is_empty() and not @has_more { return none }
+
+  // Most lines are puts whose first control character is the one that ends them.
+  size = rest.bytes.find_in_or_end(controls)
+  if rest.get(size) == '\n' and plain_put(rest[..size]) is some(change) {
+    (@at, @count) = (@at + size + 1, @count + 1)
+    return :change(change)
+  }
+
+  (text, _) = rest.cut('\n')
+  line = (if rest.is_empty() { none } else { parse_line(text) })
+    else fail BadLine { number: @count + 1 }
+  (@at, @count) = (@at + min(text.size + 1, rest.size), @count + 1)
+  line
+}
+
+// The line has no control characters.
+inline fn plain_put(line: Str) -> Change? {
+  (name, rest) = (try line.strip_prefix("put ")).cut(' ')
+  (key, value) = (try rest).cut(' ')
+  if name.is_empty() or key.is_empty() or value is none { return none }
+  Change { table: name, key, value }
+}
+
+fn parse_line(text: Str) -> Line? {
+  line = text.trim_suffix("\r")
+  if line.is_blank() or line.starts_with("#") { return :nothing }
+  if line == "commit" { :commit } else { :change(try parse_change(line)) }
 }
 
 fn parse_change(line: Str) -> Change? {

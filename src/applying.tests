@@ -1,0 +1,63 @@
+import io
+import sim
+import system { FakeDisk }
+import ./page_map { Layout }
+import ./script { BadLine }
+import ./simulated_disk { SimulatedDisk }
+
+with Fs, Disk, FileInfo, FileControl = FakeDisk.new()
+
+fn empty_store() -> Pager {
+  Pager.create(:simulated(SimulatedDisk {}), Layout { width: 4, spare: 1, placement: :near_home })
+}
+
+fn disk_of(pager: Pager) -> read SimulatedDisk {
+  :simulated(disk) = pager.device else panic("these tests use a simulated disk")
+  disk
+}
+
+// Applies a script in batches, and checks that it does just what applying it whole does.
+fn compare_with_plain(text: Str, block_size: BlockSize) {
+  Fs.files["script"] = copy text.bytes
+  commits = script.parse(text) catch e {
+    expect CheckedScript.read("script", block_size) fails BadLine { number: e.number }
+    return
+  }
+
+  var pager = empty_store(), plain = empty_store(), receipts = List<Receipt>()
+  CheckedScript.read("script", block_size).apply(edit pager, 4, receipt => receipts.push(receipt))
+  expect receipts == commits.map(changes => tables.commit(edit plain, changes, 4))
+  expect disk_of(pager) == disk_of(plain)
+}
+
+test "a script does the same however it's cut up" (lines: u8) {
+  var text = ""
+  for _ in 0..lines % 40 {
+    (key, value) = (Sim.below(9), "é".repeat(Sim.below(20)))
+    text.add(sim.one_of([
+      "put a {key} {value}",
+      "put b {key} {value}",
+      "delete a {key}",
+      "commit",
+      "#",
+    ]))
+    text.add(if Sim.below(100) == 0 { "\u{1b}\n" } else { sim.one_of(["\n", "\r\n", "\n\n"]) })
+  }
+
+  if Sim.below(2) == 0 { _ = text.pop() }
+  compare_with_plain(text, sim.one_of([1, 2, 9]))
+}
+
+test "nothing is applied that wasn't checked, if a long script changes meanwhile" {
+  Fs.files["script"] = copy "put a k v\ncommit\n".repeat(20).bytes
+  checked = CheckedScript.read("script", 1)
+  if each(true, false) {
+    Fs.files["script"][17 * 10 + 8] = 'w'
+  } else {
+    Fs.files["script"].truncate(17 * 10)
+  }
+
+  var pager = empty_store()
+  expect checked.apply(edit pager, 0, _ => {}) fails io.Error { reason: :changed, .. }
+  expect pager.map.root.commits == 10 and tables.get(edit pager, "a", "k") == "v"
+}
