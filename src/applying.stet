@@ -1,4 +1,5 @@
 // Runs a script. It's all checked before any of its commits is made.
+import ./loading
 import ./outline { Outline }
 import ./pager { Pager, Receipt }
 import ./script
@@ -19,6 +20,11 @@ pub fn CheckedScript.read(path: Path?, block_size: BlockSize = 8192) -> CheckedS
 // Makes each commit in turn, and reports it once it's safe.
 pub fn CheckedScript.apply<E>(self, edit pager: Pager, budget: Size, report: fn(Receipt) fails E) {
   for batch in @outline.batches {
+    if @outline.runs.get(batch.start) is some(runs) and loading.suits(pager, runs) {
+      report(loading.load(edit pager, @text, @outline.line_starts, runs, budget))
+      continue
+    }
+
     @text.read_again(batch.start, batch.end, lines => {
       for changes in script.parse(lines) { report(tables.commit(edit pager, changes, budget)) }
     })

@@ -61,3 +61,39 @@ test "nothing is applied that wasn't checked, if a long script changes meanwhile
   expect checked.apply(edit pager, 0, _ => {}) fails io.Error { reason: :changed, .. }
   expect pager.map.root.commits == 10 and tables.get(edit pager, "a", "k") == "v"
 }
+
+test "a load makes the same store as a plain commit, and so does what's nearly one" (size: u8) {
+  var text: Text = sim.one_of(["", "put old 1 v\ncommit\n"]), next: Size = 0
+  names = ["é", "a", "c"]
+  is_interleaved = Sim.below(2) == 0
+  key_size = sim.one_of([4, 4, 1500, 3000])
+  for i in 0..Int(size) {
+    name = names[if is_interleaved { Sim.below(3) } else { 3 * i / size }]
+    next += 1
+    key = next.zero_pad(4).pad_end(key_size, 'k')
+    text.add("put {name} {key} {"v".repeat(sim.one_of([0, 100, 700, 1058]))}")
+    text.add(sim.one_of(["\n", "\n", "\r\n", "\n# a comment\n"]))
+    if Sim.below(400) == 0 {
+      text.add(sim.one_of([
+        "put {name} {key} again\n",
+        "delete {name} {key}\n",
+        "put old 2 v\n",
+        "put z 1 {"v".repeat(5000)}\n",
+        "commit\n",
+      ]))
+    }
+  }
+
+  compare_with_plain(text + sim.one_of(["", "commit\nput a 1 v"]), sim.one_of([3, 64]))
+}
+
+test "only sorted puts to new tables are loaded" {
+  puts = List.filled_by(600, i => "put t {i.zero_pad(3)} {"v".repeat(2100)}\n").join("")
+  (last_line, is_load) =
+    each(("", true), ("put t 599 v", false), ("delete t 600", false), ("put old k v", false))
+  Fs.files["script"] = copy (puts + last_line).bytes
+  var pager = empty_store()
+  _ = tables.commit(edit pager, [tables.Change { table: "old", key: "k", value: "v" }], 0)
+  expect loading.suits(pager, CheckedScript.read("script").outline.runs[0]) == is_load
+  compare_with_plain(puts + last_line, 8192)
+}

@@ -18,7 +18,7 @@ pub type Node = leaf(List<Record>) | branch(List<Child>)
 Node is Bytes { is_saved = true }
 
 // The bytes of a page that are left for items after a node's header.
-const room = page_size - 32
+pub const room = page_size - 32
 
 // A split fills pages only this far, so that records can grow a little before the next one.
 const fill = room * 7 / 8
@@ -30,23 +30,33 @@ pub fn Child.weight(self) -> Size { @first_key.size + 8 * @pages.size + 7 }
 // Cuts items of these weights into runs of about equal weight, one for each node, and returns where
 // each starts and ends. A run fits in a page unless it needs more to have `min_items`.
 pub fn split(weights: [Size], min_items: Size) -> List<(Size, Size)> {
-  if weights.is_empty() { return [] }
-  total = weights.sum()
-  if total <= room { return [(0, weights.size)] }
-
-  share = total.ceil_div(total.ceil_div(fill))
-  var runs = List<(Size, Size)>(), start: Size = 0, filled = 0
+  var runs = List<(Size, Size)>(), splitter = Splitter(weights.sum(), min_items)
   for at, weight in weights {
-    if at - start >= min_items and (filled >= share or filled + weight > room) {
-      runs.push((start, at))
-      (start, filled) = (at, 0)
-    }
-
-    filled += weight
+    if splitter.starts_run(weight) { runs.push((at, at)) }
+    runs[runs.size - 1].1 += 1
   }
 
-  runs.push((start, weights.size))
   runs
+}
+
+// Does what `split` does, an item at a time.
+pub type Splitter { share: Size, min_items: Size, items: Size = 0, filled: Size = 0 }
+
+pub fn Splitter.new(total_weight: Size, min_items: Size) -> Splitter {
+  share = if total_weight <= room {
+    room + 1
+  } else {
+    total_weight.ceil_div(total_weight.ceil_div(fill))
+  }
+
+  Splitter { share, min_items }
+}
+
+pub fn Splitter.starts_run(edit self, weight: Size) -> Bool {
+  is_full = @items >= @min_items and (@filled >= @share or @filled + weight > room)
+  if is_full { (@items, @filled) = (0, 0) }
+  (@items, @filled) = (@items + 1, @filled + weight)
+  @items == 1
 }
 
 // A node's pages as they were read. A decoded node borrows its records from them.
@@ -59,6 +69,8 @@ pub fn StoredNode.read(edit pager: Pager, pages: [PageId]) -> StoredNode {
 }
 
 pub fn StoredNode.decode(self) -> Node { Node.decode(@contents) else fail @damage() }
+
+pub fn Node.encode(self) -> List<u8> { bytes.encode(self) }
 
 pub fn Node.decode(contents: [u8]) -> Node? {
   var at = 0
@@ -77,7 +89,7 @@ pub fn Node.first_key(self) -> Str {
 // Puts a node in a draft, in the pages that it had and any more that it needs. If it had none, its
 // first page goes at `position`.
 pub fn Node.save(self, edit draft: Draft, old_pages: [PageId], position: Position) -> Child {
-  contents = bytes.encode(self)
+  contents = @encode()
   var pages = List<PageId>()
   for chunk in contents.chunks(page_size) {
     if old_pages.get(pages.size) is some(page) {

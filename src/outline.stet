@@ -1,20 +1,28 @@
 // Checks every line of a script, on all cores, and cuts it into batches of whole commits, so that
 // it can be applied a batch at a time.
 import cores
+import ./runs { Runs }
 import ./script { BadLine, Lines }
 import ./script_text { ScriptText }
 
 // Some whole commits, as offsets in the script. Unless it's just one, it's within one chunk.
 pub data Batch { start: Size, end: Size }
 
-pub data Outline { batches: List<Batch> = [] }
+pub data Outline {
+  batches: List<Batch> = [],
+  runs: Map<Size, Runs> = Map(),  // of each long commit, by where it starts
+  line_starts: List<Size> = [],   // about one in each chunk
+}
+
+// A commit is long if it takes more than this many chunks.
+const long_commit = 4
 
 // `chunk_size` has to be a whole number of the text's blocks.
 pub fn check(edit text: ScriptText, chunk_size: Size) -> Outline {
   require chunk_size > 0
 
   starts = List.filled_by(text.size().ceil_div(chunk_size), i => i * chunk_size)
-  var progress = Progress {}
+  var progress = Progress { chunk_size }
   if starts is [only] {
     progress.add(read_chunk(text, only, chunk_size))
   } else {
@@ -56,20 +64,29 @@ type Stretch {
   lines: Size = 0,  // up to the first that's wrong
   is_wrong: Bool = false,
   commit_ends: List<Size> = [],  // of its first commit and its last
+  first_runs: Runs = Runs(),     // before its first commit, if it has one
+  last_runs: Runs = Runs(),      // after its last, or else of all its lines
 }
 
 fn Stretch.of(text: [u8], start: Size) -> Stretch {
   var stretch = Stretch { end: start + text.size }, lines = Lines(text)
   loop {
+    line_start = start + lines.at
     next = lines.next() catch _ {
       stretch.is_wrong = true
       none
     }
 
     line = next else break
-    if line is :commit {
-      stretch.commit_ends.truncate(1)
-      stretch.commit_ends.push(start + lines.at)
+    match line {
+      :change(change) => stretch.last_runs.add(change, line_start, start + lines.at)
+      :commit => {
+        runs = replace(edit stretch.last_runs, Runs())
+        if stretch.commit_ends.is_empty() { stretch.first_runs = runs }
+        stretch.commit_ends.truncate(1)
+        stretch.commit_ends.push(start + lines.at)
+      }
+      :nothing => {}
     }
   }
 
@@ -78,6 +95,8 @@ fn Stretch.of(text: [u8], start: Size) -> Stretch {
 }
 
 type Progress {
+  chunk_size: Size,
+  runs: Runs = Runs(),  // since the last commit
   outline: Outline = Outline {},
   checksums: List<u32> = [],
   lines: Size = 0,
@@ -92,6 +111,7 @@ fn Progress.add(edit self, take chunk: Chunk) {
   body = chunk.body else return
   @end_line()
   @add_stretch(body)
+  @outline.line_starts.push(body.end)
   @line = chunk.tail
 }
 
@@ -100,11 +120,15 @@ fn Progress.end_line(edit self) { @add_stretch(Stretch.of(@line.take(), @checked
 fn Progress.add_stretch(edit self, stretch: Stretch) {
   @lines += stretch.lines
   if stretch.is_wrong { fail BadLine { number: @lines + 1 } }
+  @runs.append(stretch.first_runs)
   for end in stretch.commit_ends { @end_batch(end) }
+  @runs.append(stretch.last_runs)
   @checked = stretch.end
 }
 
 fn Progress.end_batch(edit self, end: Size) {
   if end > @batch_start { @outline.batches.push(Batch { start: @batch_start, end }) }
+  runs = replace(edit @runs, Runs())
+  if end - @batch_start > long_commit * @chunk_size { @outline.runs[@batch_start] = runs }
   @batch_start = end
 }

@@ -28,6 +28,8 @@ pub type Pager {
 // comes around again, it's nearly always free.
 const map_file_factor = 4
 
+const pages_per_supply = 256
+
 // The pages that a commit wrote.
 pub data Receipt {
   commit: Size,        // its number, from 1
@@ -65,8 +67,14 @@ pub fn Pager.draft(self) -> Draft {
   Draft { tables: @map.root.tables, next_page: @map.root.next_page }
 }
 
-// Commits the draft, and spends up to `budget` more writes on bringing strays home.
-pub fn Pager.commit(edit self, draft: Draft, budget: Size) -> Receipt {
+// Commits the draft, and spends up to `budget` more writes on bringing strays home. `supply`
+// returns the contents of any pages that the draft has promised.
+pub fn Pager.commit<E>(
+  edit self,
+  draft: Draft,
+  budget: Size,
+  supply: fn([PageId]) -> List<List<u8>> fails E = nothing_promised,
+) -> Receipt {
   // No page of the last committed state is overwritten, or cut off the end of its file.
   claim before Device.write(_, area, slot, _) { not (old @map).is_live(area, slot) }
   claim before Device.resize(_, area, slots) {
@@ -83,7 +91,7 @@ pub fn Pager.commit(edit self, draft: Draft, budget: Size) -> Receipt {
   // Beyond the draft's own pages and their sections, it writes no more pages than the budget.
   claim if succeeds {
     result.extra_writes <= budget
-      and Device.write.calls.size == draft.contents.size + result.map_writes + result.extra_writes
+      and Device.write.calls.size == draft.copies() + result.map_writes + result.extra_writes
       and any PageMap.rearrange(_, _) returned sections { result.map_writes == sections.size }
   }
 
@@ -100,7 +108,7 @@ pub fn Pager.commit(edit self, draft: Draft, budget: Size) -> Receipt {
 
   var changed = @map.rearrange(draft)
   map_writes = changed.size
-  spills = @write_copies(draft, edit space)
+  spills = @write_copies(draft, edit space, supply)
 
   // The moves come second, so that they only get slots that no copy needs.
   moves = @bring_home(budget, edit space, edit changed)
@@ -114,12 +122,16 @@ pub fn Pager.commit(edit self, draft: Draft, budget: Size) -> Receipt {
   @is_in_doubt = false
   Receipt {
     commit: @map.root.commits,
-    copies: draft.contents.size,
+    copies: draft.copies(),
     spills,
     map_writes,
     moves,
     extra_writes: moves + changed.size - map_writes,
   }
+}
+
+pub fn nothing_promised(_pages: [PageId]) -> List<List<u8>> {
+  panic("this draft promises no pages")
 }
 
 fn Pager.forget_branches(edit self, draft: Draft) {
@@ -146,9 +158,14 @@ fn Pager.fit_map_file(edit self, map_space: Space) {
 }
 
 // Returns how many of the copies had to spill.
-fn Pager.write_copies(edit self, draft: Draft, edit space: Space) -> Size {
+fn Pager.write_copies<E>(
+  edit self,
+  draft: Draft,
+  edit space: Space,
+  supply: fn([PageId]) -> List<List<u8>> fails E,
+) -> Size {
   // In this order, pages that are written together lie in a row.
-  var pages = draft.contents.keys()
+  var pages = draft.contents.keys() + draft.promised
   pages.sort_by_int(page => @map.homes.order_of(page))
 
   // The first free slot of the file is the one that's nearest to the first neighborhood.
@@ -159,8 +176,22 @@ fn Pager.write_copies(edit self, draft: Draft, edit space: Space) -> Size {
   @fit_pages_file(space)
 
   var spills: Size = 0
+  var supplied = List<List<u8>>()  // last first
   for i, page in pages {
-    @map.relocate(page, @device.write_page(:pages, slots[i], draft.contents[page]))
+    if not draft.contents.has(page) and supplied.is_empty() {
+      supplied = supply(
+        pages[i..].first_items(pages_per_supply).filter(each => not draft.contents.has(each))
+      )
+      supplied.reverse()
+    }
+
+    location = if draft.contents.get(page) is some(contents) {
+      @device.write_page(:pages, slots[i], contents)
+    } else {
+      @device.write_page(:pages, slots[i], supplied.remove(supplied.size - 1))
+    }
+
+    @map.relocate(page, location)
     if is_near_home and slots[i] / space.width != targets[i] { spills += 1 }
   }
 

@@ -1,5 +1,6 @@
 // Changes as the command takes them, in words and lines.
 import system
+import ./node { Record }
 import ./tables { Change }
 
 // A table's name or a record's key.
@@ -74,6 +75,18 @@ pub inline fn Lines.next(edit self) -> Line? {
     else fail BadLine { number: @count + 1 }
   (@at, @count) = (@at + min(text.size + 1, rest.size), @count + 1)
   line
+}
+
+// Returns the next record that's put in a table, and where its line starts.
+pub inline fn Lines.next_record(edit self, name: Str) -> (Record, Size)? {
+  from self
+
+  loop {
+    start = @at
+    if (try @next()) is :change(change) and change.table == name and change.value is some(value) {
+      return (Record { key: change.key, value }, start)
+    }
+  }
 }
 
 // The line has no control characters.

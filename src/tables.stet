@@ -29,12 +29,17 @@ pub fn commit(edit pager: Pager, changes: [Change], budget: Size) -> Receipt {
 }
 
 fn update_table(edit pager: Pager, edit draft: Draft, name: Str, changes: [Change]) {
-  var level = if pager.map.root.tables.get(name) is some(top) {
+  level = if pager.map.root.tables.get(name) is some(top) {
     update_node(edit pager, edit draft, top, changes) else return
   } else {
     save_leaves(edit draft, merged([], changes), [])
   }
 
+  set_table(edit draft, name, level)
+}
+
+// Makes a table of these nodes, under as many levels of branches as it takes.
+pub fn set_table(edit draft: Draft, name: Str, take level: List<Child>) {
   while level.size > 1 { level = save_branches(edit draft, level, []) }
   if level is [top] { draft.tables[name] = top.pages } else { _ = draft.tables.swap_remove(name) }
 }

@@ -1,0 +1,149 @@
+// Makes new tables from a commit's sorted puts, without holding their records or their leaves. One
+// pass over the script finds where the leaves end. Once they all have slots, another makes their
+// pages, a few at a time. The result is just what `tables.commit` would have made.
+import cores
+import ./draft { Draft }
+import ./homecoming { PageId }
+import ./homes { Position }
+import ./node { Child, Node, Record, Splitter }
+import ./pager { Pager, Receipt }
+import ./runs { Run, Runs }
+import ./script { Lines }
+import ./script_text { ScriptText }
+import ./tables
+
+// How many leaves a core makes at a time.
+const leaves_per_job = 32
+
+// A table's leaves have ids in a row. `bounds` has where each starts in the script, and where the
+// last ends.
+type Leaves { table: Text, first_page: PageId, bounds: List<Size> }
+
+// Whether `load` can make the commit that has these runs.
+pub fn suits(pager: Pager, runs: Runs) -> Bool {
+  not runs.by_table.is_empty()
+    and not runs.by_table.any((name, _) => pager.map.root.tables.has(name))
+}
+
+// `line_starts` has some of the offsets at which the script's lines start, in order.
+pub fn load(
+  edit pager: Pager,
+  text: ScriptText,
+  line_starts: [Size],
+  runs: Runs,
+  budget: Size,
+) -> Receipt {
+  require suits(pager, runs)
+
+  var draft = pager.draft(), planned = List<Leaves>()
+  for name in runs.by_table.keys().sorted() {
+    planned.push(plan_table(edit draft, text, line_starts, name, runs.by_table[name]))
+  }
+
+  pager.commit(draft, budget, pages => {
+    cores.map(jobs_for(planned, pages), job => make_leaves(text, planned[job.table], job)).flatten()
+  })
+}
+
+fn plan_table(
+  edit draft: Draft,
+  text: ScriptText,
+  line_starts: [Size],
+  name: Str,
+  run: Run,
+) -> Leaves {
+  edges = [run.start] + line_starts.filter(at => run.start < at < run.end) + [run.end]
+  var cuts = cores.fold(
+    List.filled_by(edges.size - 1, i => (edges[i], edges[i + 1])),
+    :in_order,
+    Cuts { splitter: Splitter(run.weight, 1), first_page: draft.next_page },
+    ((start, end)) => text.read_again(start, end, lines => Weights.of(lines, start, name)),
+    (edit so_far, take weights) => so_far.add(weights),
+  )
+
+  for i in 0..cuts.leaves.size {
+    _ = draft.promise(if i == 0 { Position.apart } else { :after(draft.next_page - 1) })
+  }
+
+  tables.set_table(edit draft, name, cuts.leaves.take())
+  cuts.starts.push(run.end)
+  Leaves { table: name, first_page: cuts.first_page, bounds: cuts.starts }
+}
+
+// Some records' keys, end to end, and for each its line's offset, its weight and its key's size.
+type Weights { keys: Text = "", records: List<(Size, u16, u16)> = [] }
+
+fn Weights.of(text: [u8], start: Size, name: Str) -> Weights {
+  var weights = Weights {}, lines = Lines(text)
+  weights.keys.reserve(text.size / 8)
+  weights.records.reserve(text.size / 64)
+  while lines.next_record(name) is some((record, at)) {
+    weights.keys.add(record.key)
+    weights.records.push((start + at, u16(record.weight()), u16(record.key.size)))
+  }
+
+  weights
+}
+
+// The leaves that have been started so far.
+type Cuts {
+  splitter: Splitter,
+  first_page: PageId,
+  leaves: List<Child> = [],
+  starts: List<Size> = [],
+}
+
+fn Cuts.add(edit self, weights: Weights) {
+  var key_at: Size = 0
+  for (start, weight, key_size) in weights.records {
+    if @splitter.starts_run(weight) {
+      first_key = weights.keys[key_at..key_at + key_size]
+      @leaves.push(Child { first_key, pages: [@first_page + @leaves.size] })
+      @starts.push(start)
+    }
+
+    key_at += key_size
+  }
+}
+
+// Some adjacent leaves of one table, by their positions in it.
+data Job { table: Size, start: Size, end: Size }
+
+fn jobs_for(planned: [Leaves], pages: [PageId]) -> List<Job> {
+  var jobs = List<Job>()
+  for page in pages {
+    at = planned.find_last_where(leaves => leaves.first_page <= page)
+      else panic("it's a planned leaf")
+    leaf = page - planned[at].first_page
+    if edit jobs.last() is some(job)
+        and (job.table, job.end) == (at, leaf)
+        and leaf - job.start < leaves_per_job {
+      job.end += 1
+    } else {
+      jobs.push(Job { table: at, start: leaf, end: leaf + 1 })
+    }
+  }
+
+  jobs
+}
+
+fn make_leaves(text: ScriptText, leaves: Leaves, job: Job) -> List<List<u8>> {
+  bounds = leaves.bounds[job.start..=job.end]
+  text.read_again(bounds[0], bounds[bounds.size - 1], part => {
+    var lines = Lines(part), records = List<Record>(), pages = List<List<u8>>()
+    while lines.next_record(leaves.table) is some((record, at)) {
+      if bounds[0] + at == bounds[pages.size + 1] { pages.push(encode_and_clear(edit records)) }
+      records.push(record)
+    }
+
+    pages.push(encode_and_clear(edit records))
+    pages
+  })
+}
+
+fn encode_and_clear(edit records: List<Record>) -> List<u8> {
+  count = records.size
+  page = Node.leaf(records.take()).encode()
+  records.reserve(count + 1)
+  page
+}
