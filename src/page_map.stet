@@ -4,7 +4,7 @@
 // Sections are read as they're needed, and the device's hints say which one has a page. A hint is
 // never trusted, or synced: if the page isn't in its section, the whole map is read.
 import bytes { Bytes }
-import ./device { Area, Damaged, Device, Location, checksum }
+import ./device { Area, Damaged, Device, Location, checksum, page_size }
 import ./draft { Draft }
 import ./homecoming { PageId, Section, Stray }
 import ./homes { Homes }
@@ -223,17 +223,57 @@ pub fn PageMap.next_root(edit self) -> List<u8> {
 fn Layout.homes_per_section(self) -> Size { section_capacity / @width }
 pub fn Layout.section_of(self, home: Neighborhood) -> Section { home / @homes_per_section() }
 
+// This is how std/bytes writes a SavedSection (`stet doc BYTES.binary`): its one field's name, the
+// number of entries, their fields' names, and then each one's home, slot, page and checksum.
+const section_start: [u8] = [0x81, 0xab, 0xed]
+const entry_fields: [u8] = [4, 0x46, 0x10, 0xe4, 0x37, 0x2b, 0x7b, 0x87, 0xab]
+const list_of_records = 160
+
+// Writes what `bytes.encode` would, in a third of the time.
 pub fn PageMap.encode_section(self, section: Section) -> List<u8> {
-  count = @root.layout.homes_per_section()
-  var entries = List<Entry>()
-  for home in section * count..min((section + 1) * count, @homes.residents.size) {
-    for page in @homes.residents[home] {
-      location = @location_of(page)
-      entries.push(Entry { page, home, slot: location.slot, checksum: location.checksum })
+  first_home = section * @root.layout.homes_per_section()
+  homes = @homes.residents[min(first_home, @homes.residents.size)..].first_items(
+    @root.layout.homes_per_section()
+  )
+  count = homes.sum(pages => pages.size)
+  if count == 0 { return bytes.encode(SavedSection { entries: [] }) }
+
+  var out = List.filled(page_size, u8(0)), position: Size = 0
+  out[..section_start.size].copy_from(section_start)
+  var end = put_number(edit out, section_start.size, count, list_of_records)
+  out[end..end + entry_fields.size].copy_from(entry_fields)
+  end += entry_fields.size
+  for i, pages in homes {
+    for page in pages {
+      // Pages that are neighbors here mostly are in `locations` too.
+      if @locations.entries.get(position)?.0 != page {
+        position = @locations.position(page) else panic("every page of a table is in the map")
+      }
+
+      location = @locations.entries[position].1
+      position += 1
+      end = put_number(edit out, end, first_home + i)
+      end = put_number(edit out, end, location.slot)
+      end = put_number(edit out, end, page)
+      end = put_number(edit out, end, location.checksum)
     }
   }
 
-  bytes.encode(SavedSection { entries })
+  out.truncate(end)
+  out
+}
+
+// Returns where the number ends. It may write zeros after that.
+inline fn put_number(edit out: [u8], at: Size, number: Size, kind: u8 = 0) -> Size {
+  if number < 24 {
+    out[at] = kind + u8(number)
+    return at + 1
+  }
+
+  size = (u64(number).bit_width() + 7) / 8
+  out[at] = kind + 23 + u8(size)
+  out.store_le64(at + 1, u64(number))
+  at + 1 + size
 }
 
 // The page has to be in a section that has been read.

@@ -27,6 +27,25 @@ test "a map that's saved loads the same" {
   expect Map.of_pairs(loaded.locations.entries) == Map.of_pairs(map.locations.entries)
 }
 
+test "a section is written as std/bytes writes it" (pages: List<(u8, u8, u32)>, count: u8) {
+  var map = PageMap { root: Root { layout }, homes: Homes(60) }, entries = List<Entry>()
+  first_home = 2 * Int(count)
+  for i in 0..if pages.is_empty() { 0 } else { Int(count) % 121 } {
+    (page_bits, slot_bits, checksum) = pages[i % pages.size]
+    entry = Entry {
+      page: ((1 << (page_bits % 48)) - 1) * 128 + i,
+      home: first_home + i / 60,
+      slot: (1 << (slot_bits % 56)) - i % 2,
+      checksum,
+    }
+
+    entries.push(entry)
+  }
+
+  map.add_entries(entries)
+  expect map.encode_section(Int(count)) == bytes.encode(SavedSection { entries })
+}
+
 test "the strays are the pages outside their homes" {
   expect sample_map().strays() == [
     Stray { page: 3, slot: 64, home: 0, section: 0 },
