@@ -16,13 +16,16 @@ pub data KeyRange { from: Str = "", to: Str? = none }
 
 // Makes all of the changes or none. If several have the same key, the last one counts.
 pub fn commit(edit pager: Pager, changes: [Change], budget: Size) -> Receipt {
-  var latest = changes.reversed()
-  latest.sort_by(change => (change.table, change.key))
-  latest.dedup_by(change => (change.table, change.key))
+  var by_table = Map<Text, List<Change>>()
+  for change in reverse changes { by_table.get_or_insert(change.table, []).push(change) }
 
   var draft = pager.draft()
-  for run in latest.chunks_by(change => change.table) {
-    update_table(edit pager, edit draft, run[0].table, run)
+  for name in by_table.keys().sorted() {
+    // A sort by one string is several times faster than one by a pair.
+    edit latest = by_table[name]
+    latest.sort_by(change => change.key)
+    latest.dedup_by(change => change.key)
+    update_table(edit pager, edit draft, name, latest)
   }
 
   pager.commit(draft, budget)
