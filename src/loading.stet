@@ -4,7 +4,6 @@
 import cores
 import ./draft { Draft }
 import ./homecoming { PageId }
-import ./homes { Position }
 import ./node { Child, Node, Record, Splitter }
 import ./pager { Pager, Receipt }
 import ./runs { Run, Runs }
@@ -13,7 +12,7 @@ import ./script_text { ScriptText }
 import ./tables
 
 // How many leaves a core makes at a time.
-const leaves_per_job = 32
+const leaves_per_job = 16
 
 // A table's leaves have ids in a row. `bounds` has where each starts in the script, and where the
 // last ends.
@@ -41,7 +40,13 @@ pub fn load(
   }
 
   pager.commit(draft, budget, pages => {
-    cores.map(jobs_for(planned, pages), job => make_leaves(text, planned[job.table], job)).flatten()
+    jobs = jobs_for(planned, pages)
+    var contents = List<List<u8>>()
+    for made in take cores.map(jobs, job => make_leaves(text, planned[job.table], job)) {
+      contents.append(made)
+    }
+
+    contents
   })
 }
 
@@ -61,12 +66,10 @@ fn plan_table(
     (edit so_far, take weights) => so_far.add(weights),
   )
 
-  for i in 0..cuts.leaves.size {
-    _ = draft.promise(if i == 0 { Position.apart } else { :after(draft.next_page - 1) })
-  }
-
+  draft.promise(cuts.leaves.size)
   tables.set_table(edit draft, name, cuts.leaves.take())
   cuts.starts.push(run.end)
+  cuts.starts.shrink_to_fit()
   Leaves { table: name, first_page: cuts.first_page, bounds: cuts.starts }
 }
 

@@ -331,7 +331,13 @@ pub fn PageMap.rearrange(edit self, draft: Draft) -> Set<Section> {
   (@root.tables, @root.next_page) = (draft.tables, draft.next_page)
 
   // Additions come first, since a page may be placed beside one that the draft goes on to remove.
-  for (page, position) in draft.added { @homes.add(page, position) }
+  for (page, position) in draft.added {
+    @homes.add(page, position)
+    for next in page + 1..page + (draft.promised.get(page) else 1) {
+      @homes.add(next, :after(next - 1))
+    }
+  }
+
   for page in draft.removed {
     @homes.remove(page)
     @away.swap_remove(page)

@@ -28,7 +28,8 @@ pub type Pager {
 // comes around again, it's nearly always free.
 const map_file_factor = 4
 
-const pages_per_supply = 256
+// How many promised pages are held at a time.
+const pages_per_supply = 128
 
 // The pages that a commit wrote.
 pub data Receipt {
@@ -91,7 +92,7 @@ pub fn Pager.commit<E>(
   // Beyond the draft's own pages and their sections, it writes no more pages than the budget.
   claim if succeeds {
     result.extra_writes <= budget
-      and Device.write.calls.size == draft.copies() + result.map_writes + result.extra_writes
+      and Device.write.calls.size == result.copies + result.map_writes + result.extra_writes
       and any PageMap.rearrange(_, _) returned sections { result.map_writes == sections.size }
   }
 
@@ -108,7 +109,7 @@ pub fn Pager.commit<E>(
 
   var changed = @map.rearrange(draft)
   map_writes = changed.size
-  spills = @write_copies(draft, edit space, supply)
+  (copies, spills) = @write_copies(draft, edit space, supply)
 
   // The moves come second, so that they only get slots that no copy needs.
   moves = @bring_home(budget, edit space, edit changed)
@@ -122,7 +123,7 @@ pub fn Pager.commit<E>(
   @is_in_doubt = false
   Receipt {
     commit: @map.root.commits,
-    copies: draft.copies(),
+    copies,
     spills,
     map_writes,
     moves,
@@ -157,15 +158,15 @@ fn Pager.fit_map_file(edit self, map_space: Space) {
   @device.resize(:map, @map_slots)
 }
 
-// Returns how many of the copies had to spill.
+// Returns how many copies it wrote, and how many of them had to spill.
 fn Pager.write_copies<E>(
   edit self,
   draft: Draft,
   edit space: Space,
   supply: fn([PageId]) -> List<List<u8>> fails E,
-) -> Size {
+) -> (Size, Size) {
   // In this order, pages that are written together lie in a row.
-  var pages = draft.contents.keys() + draft.promised
+  var pages = draft.copies()
   pages.sort_by_int(page => @map.homes.order_of(page))
 
   // The first free slot of the file is the one that's nearest to the first neighborhood.
@@ -195,7 +196,7 @@ fn Pager.write_copies<E>(
     if is_near_home and slots[i] / space.width != targets[i] { spills += 1 }
   }
 
-  spills
+  (pages.size, spills)
 }
 
 // Returns how many strays it moved.
