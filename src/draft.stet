@@ -34,6 +34,8 @@ pub fn Draft.promise(edit self, count: Size) {
 
 // The pages that it writes.
 pub fn Draft.copies(self) -> List<PageId> {
+  claim result.size == @contents.size + @promised.values().sum()
+
   var pages = @contents.keys()
   for first, count in @promised {
     for page in first..first + count { pages.push(page) }

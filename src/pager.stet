@@ -77,10 +77,32 @@ pub fn Pager.commit<E>(
   supply: fn([PageId]) -> List<List<u8>> fails E = nothing_promised,
 ) -> Receipt {
   // No page of the last committed state is overwritten, or cut off the end of its file.
-  claim before Device.write(_, area, slot, _) { not (old @map).is_live(area, slot) }
-  claim before Device.resize(_, area, slots) {
+  tested claim before Device.write(_, area, slot, _) { not (old @map).is_live(area, slot) }
+  tested claim before Device.resize(_, area, slots) {
     every slot: Int {
       if (old @map).is_live(area, slot) { slot < slots }
+    }
+  }
+
+  // That's proved of the map's own pages. Of the tables' pages, it's proved of the slots that
+  // `space_for` calls taken, and only tested that those include all the live ones.
+  claim before Device.write(_, area, slot, _) {
+    match area {
+      :map => not (old @map).is_live(:map, slot)
+      :pages => any Pager.space_for(_, _) returned taken { not taken.is_taken(slot) }
+    }
+  }
+
+  claim before Device.resize(_, area, slots) {
+    match area {
+      :map => every slot: Int {
+        if (old @map).is_live(:map, slot) { slot < slots }
+      }
+      :pages => any Pager.space_for(_, _) returned taken {
+        every slot: Int {
+          if taken.is_taken(slot) { slot < slots }
+        }
+      }
     }
   }
 
@@ -92,6 +114,7 @@ pub fn Pager.commit<E>(
   // Beyond the draft's own pages and their sections, it writes no more pages than the budget.
   claim if succeeds {
     result.extra_writes <= budget
+      and result.copies == draft.contents.size + draft.promised.values().sum()
       and Device.write.calls.size == result.copies + result.map_writes + result.extra_writes
       and any PageMap.rearrange(_, _) returned sections { result.map_writes == sections.size }
   }
@@ -99,8 +122,8 @@ pub fn Pager.commit<E>(
   if @is_in_doubt { panic("a store has to be opened again after a commit fails") }
   @is_in_doubt = true
   @forget_branches(draft)
-  var space = @space_for(draft)
   var map_space = Space.around(@map.live_slots(:map), 1)
+  var space = @space_for(draft)
 
   // This cuts off slots that are no longer used. Those include any that a failed commit added,
   // which the file system may never save, even if they're written again.
@@ -165,6 +188,11 @@ fn Pager.write_copies<E>(
   edit space: Space,
   supply: fn([PageId]) -> List<List<u8>> fails E,
 ) -> (Size, Size) {
+  claim if succeeds {
+    result.0 == draft.contents.size + draft.promised.values().sum()
+      and Device.write.calls.size == result.0
+  }
+
   // In this order, pages that are written together lie in a row.
   var pages = draft.copies()
   pages.sort_by_int(page => @map.homes.order_of(page))
@@ -179,6 +207,8 @@ fn Pager.write_copies<E>(
   var spills: Size = 0
   var supplied = List<List<u8>>()  // last first
   for i, page in pages {
+    invariant Device.write.calls.size == i
+
     if not draft.contents.has(page) and supplied.is_empty() {
       supplied = supply(
         pages[i..].first_items(pages_per_supply).filter(each => not draft.contents.has(each))
@@ -186,13 +216,8 @@ fn Pager.write_copies<E>(
       supplied.reverse()
     }
 
-    location = if draft.contents.get(page) is some(contents) {
-      @device.write_page(:pages, slots[i], contents)
-    } else {
-      @device.write_page(:pages, slots[i], supplied.remove(supplied.size - 1))
-    }
-
-    @map.relocate(page, location)
+    contents = draft.contents.get(page) else supplied.remove(supplied.size - 1)
+    @map.relocate(page, @device.write_page(:pages, slots[i], contents))
     if is_near_home and slots[i] / space.width != targets[i] { spills += 1 }
   }
 

@@ -234,11 +234,16 @@ test "the pager places and reports as the plain one does, however often it's ope
 
   for _ in 0..=rounds % 32 {
     budget = sim.one_of([0, 3, 16, 16])
+    (old_root, old_pages) = (copy pager.disk().root, plain.slots.keys())
     expect pager.commit(draft, budget) == plain.commit(draft, budget)
     expect pager.disk().slots(:pages).size == plain.file_slots
 
     var reopened = Pager.open(:simulated(pager.disk()))
     for page in scan { expect reopened.locate(page).slot == plain.slots[page] }
+
+    // A page that had been overwritten or cut off would fail its checksum.
+    var earlier = Pager.open(:simulated(SimulatedDisk { ..pager.disk(), root: old_root }))
+    for page in old_pages { _ = earlier.read(page) }
 
     if Sim.below(3) == 0 {
       var disk = copy pager.disk()
