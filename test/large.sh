@@ -15,6 +15,15 @@ strays() { "$PROGRAM" stats grid | awk '$1 == "lines" { print $4 }'; }
 table 0 | sed 's/^/put lines /' | "$PROGRAM" apply grid > /dev/null
 [ "$(strays)" = 0 ]
 
+# Sorted puts are loaded on all cores, straight from the script. Shuffled, they make the same pages.
+table 0 | sed 's/^/put lines /' > sorted
+shuf sorted > shuffled
+for script in sorted shuffled; do
+  "$PROGRAM" init "$script.grid"
+  "$PROGRAM" apply "$script.grid" $script > /dev/null
+  cmp grid/pages "$script.grid/pages"
+done
+
 # Rewriting the whole table spills most of it.
 table 1 > expected
 sed 's/^/put lines /' expected > rewrite
