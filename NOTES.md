@@ -9,6 +9,9 @@
 - **Where is a new page's home?** Here it's the home of the page beside it in its table. If that
   would eat into the spare slots, the neighborhood's pages are divided, in order, between it and
   vacant neighborhoods. Those that get a new home are strays until later commits move them.
+- **May a script's file change while it's applied?** Here one of over 1 MiB mustn't, since it's read
+  again rather than held. If it does, `apply` stops with exit code 3 before it uses a changed byte,
+  and the commits that it has reported stay.
 
 ## Rules that must always hold
 1. No page of the last committed state is overwritten before the next commit is safe.
@@ -18,6 +21,8 @@
 4. Moving a page home never changes any record.
 5. Moving pages home never exceeds the commit's budget for extra writes.
 6. A read gives exactly what was committed, in key order, or else says that the store is damaged.
+   (One kind of damage can't be told from an unfinished commit: both copies of the newest root are
+   spoiled, and so is the seal that says it was safe, or a power loss has just undone that seal.)
 
 ## Other rules
 - A table's name and a key are each one word of UTF-8, and a value is one line, which may be empty.
@@ -35,6 +40,9 @@
 - Each table has neighborhoods of its own, so it takes at least one.
 - A page is freed when its last record goes, and a neighborhood is vacant when its last page goes.
   Neither is merged before that. Each commit starts by cutting unused neighborhoods off the file's end.
+- A command only notices damage in the pages that it reads, of the tables or of the map. `stats` and
+  `show` read them all. Damage to one of the root's two copies does no harm, and isn't reported.
+- A store from the first release opens, but after its next commit that release calls it damaged.
 - A commit that would move a damaged stray fails, and with `--budget 0` it doesn't try. Nothing
   repairs a damaged page.
 - A first-free store has no strays, and moves nothing.

@@ -16,7 +16,8 @@ pub type StoreFiles {
 }
 
 // Linux caches a file in units as large as the writes that made it, and a later write of one page
-// costs more the larger its unit is. That suits the map, whose pages are written in runs.
+// costs more the larger its unit is. So only the map, which is always written in runs, has long
+// writes.
 const table_pages_per_write = 4
 const map_pages_per_write = 32
 
