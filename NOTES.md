@@ -21,8 +21,6 @@
 4. Moving a page home never changes any record.
 5. Moving pages home never exceeds the commit's budget for extra writes.
 6. A read gives exactly what was committed, in key order, or else says that the store is damaged.
-   (One kind of damage can't be told from an unfinished commit: both copies of the newest root are
-   spoiled, and so is the seal that says it was safe, or a power loss has just undone that seal.)
 
 ## Other rules
 - A table's name and a key are each one word of UTF-8, and a value is one line, which may be empty.
@@ -41,7 +39,9 @@
 - A page is freed when its last record goes, and a neighborhood is vacant when its last page goes.
   Neither is merged before that. Each commit starts by cutting unused neighborhoods off the file's end.
 - A command only notices damage in the pages that it reads, of the tables or of the map. `stats` and
-  `show` read them all. Damage to one of the root's two copies does no harm, and isn't reported.
+  `show` read them all.
+- The file `root` has two copies of the root and two seals. Damage to one of the four does no harm,
+  and isn't reported. If only the second copy is left, the store is called damaged.
 - A store from the first release opens, but after its next commit that release calls it damaged.
 - A commit that would move a damaged stray fails, and with `--budget 0` it doesn't try. Nothing
   repairs a damaged page.

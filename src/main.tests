@@ -62,6 +62,23 @@ test "a scan of a damaged store says so" with scenarios {
   })
 }
 
+test "a root that's mostly zeroed is damaged, and doesn't give an earlier value" with scenarios {
+  scenarios.run(main, autostart: false, () => {
+    _ = output_of("init s")
+    for value in ["v1", "v2", "v3"] { _ = output_of("put s breakers b17 {value}") }
+    if each(true, false) { scenarios.power_loss() }
+    var root = read_file_bytes("s/root") else panic("a store has this file")
+    root[each(0, 4096)..each(16_384, root.size)].fill(0)
+    write_file("s/root", root)
+    for command in ["get s breakers b17", "stats s", "tidy s"] {
+      expect run_command(command) == CommandResult {
+        exit_code: 4,
+        stderr: "shadow: the store is damaged: its root can't be read\n",
+      }
+    }
+  })
+}
+
 // These are the files that the first release left after `init grid --width 3 --spare 1` and two
 // puts.
 fn write_first_release_store() {

@@ -1,9 +1,9 @@
-// The file `root`, whose contents are switched all at once, with one write and one sync.
+// The file `root`, whose contents are switched all at once, in place.
 //
 // After a header, the file has two sides, which the roots take in turn. So a write that's torn
-// leaves the last root whole. Two things keep damage to the newest root from looking like such a
-// write, which would silently undo a commit. Each side holds its root twice, and once a root is
-// safe, a seal that says so is written over the one before it.
+// leaves the last root whole. Once a root is safe, seals that say so are written over the one
+// before it, and synced too. From then on no earlier root is in the file, so no damage can bring
+// one back. Each side holds its root or its seal twice.
 import crc
 import io
 import ./slot_file { sync_contents }
@@ -18,6 +18,11 @@ const signature = "shadow pages, root file 2\n"
 // A copy is a checksum of the rest, the root's generation and its size, and then the root. A seal
 // is a copy that leaves the root out.
 const copy_header_size = 20
+
+data Saved { generation: u64, root: List<u8> }
+
+// What the file's four places hold, two for each side. It's none where that fails its checksum.
+type Places = [Saved?; 4]
 
 pub type RootFile {
   path: Path,
@@ -40,7 +45,8 @@ pub fn RootFile.open_to_write(path: Path) -> RootFile {
 
   // The last writer may have died after it switched the root and before that was safe. A power loss
   // would then bring back the root before it, whose slots this writer is about to use again. A sync
-  // wouldn't do, since it doesn't save what a failed one has lost.
+  // wouldn't do, since it doesn't save what a failed one has lost. This also drops any earlier root
+  // that hasn't been sealed.
   if not opened.is_safe { opened.replace_file(copy opened.root) }
   opened
 }
@@ -52,33 +58,42 @@ fn RootFile.load(path: Path, take file: io.File) -> RootFile {
   capacity = Size.of(header.load_le64(signature.size)) else return RootFile { path }
   if capacity < block_size or file.size() != block_size + 4 * capacity { return RootFile { path } }
 
-  var generation: u64 = 0, root = List<u8>(), is_sealed = false
-  for (claimed, at, size) in copies_newest_first(file, capacity) {
-    if claimed < generation { break }
-    if size > 0 and not root.is_empty() { continue }
-    var found = file.read_exact(at, copy_header_size + size) else continue
-    if found.load_le32(0) != crc.crc32c(0, found[4..]) { continue }
-
-    generation = claimed
-    found.remove_range(0, copy_header_size)
-    if size == 0 { is_sealed = true } else { root = found }
+  var places: Places = [none, none, none, none]
+  for i in 0..4 {
+    places[i] = read_copy(file, block_size + i * capacity, capacity)
   }
 
+  Saved { generation, root } = newest(places)
+  is_sealed = places.count(place => place == Saved { generation, root: [] }) == 2
   RootFile { path, file, capacity, generation, is_safe: is_sealed or root.is_empty(), root }
 }
 
-// Returns the generation, offset and root's size of each copy, none of which is checked yet.
-fn copies_newest_first(file: io.File, capacity: Size) -> List<(u64, Size, Size)> {
-  var copies = List<(u64, Size, Size)>()
-  for i in 0..4 {
-    at = block_size + i * capacity
-    header = file.read_exact(at, copy_header_size) else continue
-    size = Size.of(header.load_le64(12)) else continue
-    if size <= capacity - copy_header_size { copies.push((header.load_le64(4), at, size)) }
+fn read_copy(file: io.File, at: Size, capacity: Size) -> Saved? {
+  header = try file.read_exact(at, copy_header_size)
+  size = try Size.of(header.load_le64(12))
+  if size > capacity - copy_header_size { return none }
+  found = try file.read_exact(at, copy_header_size + size)
+  if found.load_le32(0) != crc.crc32c(0, found[4..]) { return none }
+  Saved { generation: found.load_le64(4), root: found[copy_header_size..] }
+}
+
+// Returns the latest generation that has left a trace. Its root is empty if that's lost.
+fn newest(places: Places) -> Saved {
+  var best = Saved { generation: 0, root: [] }
+
+  // The release before this one sealed only a side's first place. So a root that's alone in a
+  // second place may be an earlier one.
+  if places is [none, _, none, none] | [none, none, none, _] { return best }
+
+  for place in places {
+    some(found) = place else continue
+    if found.generation > best.generation
+        or (found.generation == best.generation and best.root.is_empty()) {
+      best = found
+    }
   }
 
-  copies.sort_by(found => ~found.0)
-  copies
+  best
 }
 
 // When this returns, the new root survives a power loss.
@@ -112,8 +127,12 @@ fn RootFile.replace_file(edit self, root: [u8]) {
   @file = file
 }
 
-// A seal needs no sync. If it's lost, the root is found anyway, and the next writer saves it again.
-fn RootFile.seal(self, file: io.File) { file.write_at(@side_of(@generation + 1), @copy_of([])) }
+// This has to be safe before the commit is reported. Otherwise a power loss could bring back the
+// earlier root, and damage to the new one would then look just like a torn write.
+fn RootFile.seal(self, file: io.File) {
+  file.write_at(@side_of(@generation + 1), @side_holding([]))
+  sync_contents(file)
+}
 
 fn RootFile.side_of(self, generation: u64) -> Size {
   block_size + Int(generation % 2) * 2 * @capacity

@@ -48,16 +48,55 @@ test "a root whose sync failed is safe once a writer has seen it" {
   expect saved_root() == "third".bytes
 }
 
-test "damage to any blocks, or a cut, never brings back an earlier root" {
-  _ = switched_to(["first", "second", "third"])
-  damaged = each(0..32)
+// Spoils the blocks that have a bit in `blocks`.
+fn spoil(blocks: Int) {
+  is_zeroed = each(true, false)
   for block in 0..5 {
-    if (damaged >> block) % 2 == 1 { Fs.files["root"][block * block_size + 1] ^= 1 }
+    if (blocks >> block) % 2 == 0 { continue }
+    if is_zeroed {
+      Fs.files["root"][block * block_size..(block + 1) * block_size].fill(0)
+    } else {
+      Fs.files["root"][block * block_size + 1] ^= 1
+    }
   }
+}
 
-  // The seal is in block 1, and the newest root in 3 and 4. Only losing all three could hide it.
-  if damaged != 0b11010 { expect saved_root() != "second".bytes }
-  if damaged.count_ones() == 1 and damaged > 1 { expect saved_root() == "third".bytes }
+// A file with no signature is passed on whole, as a root of the first release, and then fails that
+// root's own checksum.
+fn is_last_or_damaged() -> Bool {
+  if not Fs.files["root"].starts_with(signature) { return saved_root() == Fs.files["root"] }
+  saved_root() == "last".bytes or saved_root().is_empty()
+}
+
+test "damage to any blocks, or a cut, never brings back an earlier root" {
+  _ = switched_to(each(["first", "second", "last"], ["first", "second", "third", "last"]))
+  if each(true, false) { Disk.restart(0) }
+  damaged = each(0..32)
+  spoil(damaged)
+  expect is_last_or_damaged()
+  if damaged.count_ones() == 1 and damaged > 1 { expect saved_root() == "last".bytes }
   Fs.files["root"].truncate(3 * block_size)
-  expect saved_root() != "second".bytes
+  expect is_last_or_damaged()
+}
+
+test "nor does it in a file whose earlier root was only half sealed, as it used to be" {
+  var file = switched_to(each(["first", "second"], ["first", "second", "third"]))
+  earlier = copy Fs.files["root"]
+  second_place = file.side_of(file.generation) + block_size
+  file.switch("last")
+  Fs.files["root"][second_place..][..block_size].copy_from(earlier[second_place..][..block_size])
+  expect saved_root() == "last".bytes
+
+  spoil(each(0..32))
+  expect is_last_or_damaged()
+}
+
+test "a writer that finds a root unsealed leaves no earlier one" {
+  var file = switched_to(["first", "second"])
+  Disk.failing_syncs = 1
+  expect file.switch("last") fails io.Error { .. }
+  _ = RootFile.open_to_write("root")
+  Disk.restart(0)
+  spoil(each(0..32))
+  expect is_last_or_damaged()
 }
