@@ -60,7 +60,7 @@ fn RootFile.load(path: Path, take file: io.File) -> RootFile {
 
   var places: Places = [none, none, none, none]
   for i in 0..4 {
-    places[i] = read_copy(file, block_size + i * capacity, capacity)
+    places[i] = Saved.decode(file.read_exact(block_size + i * capacity, capacity) else [])
   }
 
   Saved { generation, root } = newest(places)
@@ -68,17 +68,41 @@ fn RootFile.load(path: Path, take file: io.File) -> RootFile {
   RootFile { path, file, capacity, generation, is_safe: is_sealed or root.is_empty(), root }
 }
 
-fn read_copy(file: io.File, at: Size, capacity: Size) -> Saved? {
-  header = try file.read_exact(at, copy_header_size)
-  size = try Size.of(header.load_le64(12))
-  if size > capacity - copy_header_size { return none }
-  found = try file.read_exact(at, copy_header_size + size)
+// Whether a place starts with a copy of this root, or with a seal if the root is empty.
+spec fn holds(place: [u8], generation: u64, root: [u8]) -> Bool {
+  end = copy_header_size + root.size
+  end <= place.size
+    and place.load_le64(4) == generation
+    and place.load_le64(12) == root.size
+    and place[copy_header_size..end] == root
+    and place.load_le32(0) == crc.crc32c_of(0, place[4..end])
+}
+
+fn Saved.decode(place: [u8]) -> Saved? {
+  claim if result is some(found) { holds(place, found.generation, found.root) }
+  claim every saved: Saved {
+    if holds(place, saved.generation, saved.root) { result == saved }
+  }
+
+  size = try Size.of(try place.le64(12))
+  found = try place.slice(0, copy_header_size + size)
   if found.load_le32(0) != crc.crc32c(0, found[4..]) { return none }
   Saved { generation: found.load_le64(4), root: found[copy_header_size..] }
 }
 
 // Returns the latest generation that has left a trace. Its root is empty if that's lost.
 fn newest(places: Places) -> Saved {
+  claim result.root.is_empty() or places.has(result)
+  claim places is [none, _, none, none] | [none, none, none, _] or every place in places {
+    if place is some(found) {
+      found.generation < result.generation
+        or (found.generation == result.generation
+          and (found.root.is_empty() or not result.root.is_empty()))
+    }
+  }
+
+  claim result.generation == 0 or places.has(result)
+
   var best = Saved { generation: 0, root: [] }
 
   // The release before this one sealed only a side's first place. So a root that's alone in a
@@ -96,14 +120,71 @@ fn newest(places: Places) -> Saved {
   best
 }
 
-// When this returns, the new root survives a power loss.
+spec fn Saved.is_sealed_by(self, place: Saved?) -> Bool {
+  place is some(seal) and seal.generation == @generation and seal.root.is_empty()
+}
+
+// Whatever a torn write leaves of the other side, the root that's read is the last or the next.
+pub proof fn survives_a_torn_write(places: Places, side: Size, last: Saved, next: Saved) {
+  require side < 2, not last.root.is_empty(), not next.root.is_empty()
+  require next.generation == last.generation + 1
+  require places[2 * side] == last and places[2 * side + 1] == last
+  require every i in 0..4 {
+    i / 2 == side or places[i] is none or last.is_sealed_by(places[i]) or places[i] == next
+  }
+
+  claim newest(places) == last or newest(places) == next
+}
+
+// Whatever a torn seal leaves of the other side, the root that's read is the new one.
+pub proof fn survives_a_torn_seal(places: Places, side: Size, last: Saved, next: Saved) {
+  require side < 2, not next.root.is_empty(), next.generation == last.generation + 1
+  require places[2 * side] == next and places[2 * side + 1] == next
+  require every i in 0..4 {
+    i / 2 == side or places[i] is none or next.is_sealed_by(places[i]) or places[i] == last
+  }
+
+  claim newest(places) == next
+}
+
+// Once a switch is over, damage to any of the places gives that root or none. One does no harm.
+pub proof fn survives_damage(places: Places, side: Size, last: Saved) {
+  require side < 2, not last.root.is_empty()
+  require every i in 0..4 {
+    places[i] is none
+      or if i / 2 == side { places[i] == last } else { last.is_sealed_by(places[i]) }
+  }
+
+  claim newest(places) == last or newest(places).root.is_empty()
+  claim if places.count(place => place is none) <= 1 { newest(places) == last }
+}
+
+// When this returns, the new root survives a power loss, and no earlier one does.
 pub fn RootFile.switch(edit self, root: [u8]) {
   require not root.is_empty()
+  claim if succeeds { @root == root and @generation == old @generation + 1 }
+
+  // The last root's side is only written once the new root is safe, and only with seals.
+  claim before RootFile.write_side(writer, _, side, contents) {
+    writer.generation == old @generation + 1
+      and if side == old @generation % 2 {
+        contents.is_empty() and is_saved(root)
+      } else {
+        contents == root and writer.capacity == old @capacity and not RootFile.write_side called
+      }
+  }
+
+  claim if succeeds {
+    is_saved(root)
+      and last RootFile.write_side(_, _, side, _) returned _
+      and side == old @generation % 2
+  }
+
+  claim never uses files except [RootFile.write_side, io.save, io.open_to_write]
 
   @generation += 1
   if @file is some(file) and copy_header_size + root.size <= @capacity {
-    file.write_at(@side_of(@generation), @side_holding(root))
-    sync_contents(file)
+    @write_side(file, Size(@generation % 2), root)
     @seal(file)
   } else {
     @replace_file(root)
@@ -112,12 +193,25 @@ pub fn RootFile.switch(edit self, root: [u8]) {
   @root = root
 }
 
+spec fn is_saved(root: [u8]) -> Bool {
+  io.save returned _ or any RootFile.write_side(_, _, _, contents) returned _ { contents == root }
+}
+
 // Saves a new file, with room for this root.
 fn RootFile.replace_file(edit self, root: [u8]) {
+  claim before io.save(path, contents, is_durable) {
+    capacity = (contents.size - block_size) / 4
+    at = block_size + Int(old @generation % 2) * 2 * capacity
+    path == old @path
+      and is_durable
+      and contents.size == block_size + 4 * capacity
+      and is_side(contents[at..at + 2 * capacity], old @generation, root)
+  }
+
   @file = none
   @capacity = (copy_header_size + root.size).round_up(block_size)
   var contents = concat([signature, u64(@capacity).le_bytes()])
-  contents.grow_to(@side_of(@generation), 0)
+  contents.grow_to(@start_of(Size(@generation % 2)), 0)
   contents.extend(@side_holding(root))
   contents.grow_to(block_size + 4 * @capacity, 0)
   io.save(@path, contents)
@@ -129,23 +223,45 @@ fn RootFile.replace_file(edit self, root: [u8]) {
 
 // This has to be safe before the commit is reported. Otherwise a power loss could bring back the
 // earlier root, and damage to the new one would then look just like a torn write.
-fn RootFile.seal(self, file: io.File) {
-  file.write_at(@side_of(@generation + 1), @side_holding([]))
+fn RootFile.seal(self, file: io.File) { @write_side(file, 1 - Size(@generation % 2), []) }
+
+// Fills one side with a root or with seals, and makes that safe. It touches nothing else.
+fn RootFile.write_side(self, file: io.File, side: Size, root: [u8]) {
+  require side < 2
+  claim before io.File.write_at(target, at, contents) {
+    target.name == file.name
+      and at == block_size + side * 2 * @capacity
+      and contents.size == 2 * @capacity
+      and is_side(contents, @generation, root)
+      and not Disk.sync called
+  }
+
+  claim before Disk.sync(handle, _) { handle == file.handle and io.File.write_at returned _ }
+  claim if succeeds { Disk.sync returned :done }
+  claim never uses files except [io.File.write_at, Disk.sync]
+
+  file.write_at(@start_of(side), @side_holding(root))
   sync_contents(file)
 }
 
-fn RootFile.side_of(self, generation: u64) -> Size {
-  block_size + Int(generation % 2) * 2 * @capacity
+fn RootFile.start_of(self, side: Size) -> Size { block_size + side * 2 * @capacity }
+
+spec fn is_side(side: [u8], generation: u64, root: [u8]) -> Bool {
+  holds(side[..side.size / 2], generation, root) and holds(side[side.size / 2..], generation, root)
 }
 
 fn RootFile.side_holding(self, root: [u8]) -> List<u8> {
-  one = @copy_of(root)
-  var side = List.filled(2 * @capacity, u8(0))
-  for at in [0, @capacity] { side[at..at + one.size].copy_from(one) }
-  side
+  claim result.size == 2 * @capacity and is_side(result, @generation, root)
+
+  var place = @copy_of(root)
+  if place.size > @capacity { panic("a root is only written where it fits") }
+  place.grow_to(@capacity, 0)
+  concat([place, place])
 }
 
 fn RootFile.copy_of(self, root: [u8]) -> List<u8> {
+  claim result.size == copy_header_size + root.size and holds(result, @generation, root)
+
   var made = concat([[u8(0); 4], @generation.le_bytes(), u64(root.size).le_bytes(), root])
   made.store_le32(0, crc.crc32c(0, made[4..]))
   made

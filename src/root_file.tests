@@ -82,7 +82,7 @@ test "damage to any blocks, or a cut, never brings back an earlier root" {
 test "nor does it in a file whose earlier root was only half sealed, as it used to be" {
   var file = switched_to(each(["first", "second"], ["first", "second", "third"]))
   earlier = copy Fs.files["root"]
-  second_place = file.side_of(file.generation) + block_size
+  second_place = file.start_of(Size(file.generation % 2)) + block_size
   file.switch("last")
   Fs.files["root"][second_place..][..block_size].copy_from(earlier[second_place..][..block_size])
   expect saved_root() == "last".bytes
