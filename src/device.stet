@@ -2,7 +2,9 @@
 import crc
 import ./homecoming { PageId, Section }
 import ./placement { Slot }
+import ./root_file { RootFile }
 import ./simulated_disk { SimulatedDisk }
+import ./slot_file { SlotFile }
 import ./store_files { StoreFiles }
 
 pub const page_size = 4096
@@ -22,6 +24,11 @@ fn Device.read(edit self, area: Area, slot: Slot) -> List<u8>? {
 }
 
 fn Device.write(edit self, area: Area, slot: Slot, page: [u8]) {
+  claim if succeeds and self is :files(files) { files.file(area).has_page(slot, page) }
+  claim before SlotFile.write(file, at, _) {
+    at == slot and old self is :files(files) and identical(file, files.file(area))
+  }
+
   match edit self {
     :files(files) => files.file(area).write(slot, page)
     :simulated(simulated) => simulated.write(area, slot, page)
@@ -30,6 +37,10 @@ fn Device.write(edit self, area: Area, slot: Slot, page: [u8]) {
 
 // Adds empty slots, or drops the last ones, so that the area has this many.
 pub fn Device.resize(edit self, area: Area, slots: Size) {
+  claim before SlotFile.resize(file, size) {
+    size == slots and old self is :files(files) and identical(file, files.file(area))
+  }
+
   match edit self {
     :files(files) => files.file(area).resize(slots)
     :simulated(simulated) => simulated.resize(area, slots)
@@ -38,6 +49,8 @@ pub fn Device.resize(edit self, area: Area, slots: Size) {
 
 // Makes all the writes so far survive a power loss.
 pub fn Device.sync(edit self) {
+  claim if succeeds and self is :files(_) { StoreFiles.sync returned _ }
+
   if edit self is :files(files) { files.sync() }
 }
 
@@ -50,6 +63,8 @@ pub fn Device.read_root(self) -> List<u8> {
 
 // Replaces the root all at once. When this returns, the new root survives a power loss.
 pub fn Device.switch_root(edit self, root: [u8]) {
+  claim if succeeds and self is :files(_) { RootFile.switch(root: root) returned _ }
+
   match edit self {
     :files(files) => files.switch_root(root)
     :simulated(simulated) => simulated.root = root

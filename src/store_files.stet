@@ -90,6 +90,9 @@ pub fn StoreFiles.file(self, area: Area) -> edit SlotFile {
 }
 
 pub fn StoreFiles.sync(edit self) {
+  claim if succeeds { @pages.is_flushed() and @pages.was_synced() }
+  claim if succeeds { @map.is_flushed() and @map.was_synced() }
+
   @pages.sync()
   @map.sync()
 }
