@@ -15,6 +15,10 @@ import ./tables { Change, KeyRange }
 // Pages and roots are written only where the pager's claims cover them.
 claim never uses Device.write except [Pager.commit]
 
+// A page is read only by code that claims to have checked it.
+claim never uses Device.read except [Device.read_page]
+claim never uses Device.peek except [Device.peek_page, printing.print_records]
+
 claim never uses files except [
   files.read,
   Pager.create,

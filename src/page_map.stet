@@ -150,6 +150,12 @@ pub data Finder { entries: List<Entry> = [], next: Size = 0 }
 
 // Returns none if a hint is wrong or a section can't be read.
 pub fn Finder.find(edit self, map: PageMap, device: Device, page: PageId) -> Location? {
+  claim if result is some(location) and not map.is_whole {
+    any entry in @entries {
+      entry.page == page and location == Location { slot: entry.slot, checksum: entry.checksum }
+    }
+  }
+
   if map.is_whole { return map.locations.get(page) }
 
   if @entries.get(@next)?.page != page {

@@ -3,7 +3,7 @@
 // order. Whatever is unusual, such as damage or a node of several pages, is left to the plain scan.
 import cores
 import io
-import ./device { Damaged, Location, checksum, page_size }
+import ./device { Damaged, Device, Location, checksum, page_size }
 import ./homecoming { PageId }
 import ./leaf_lines { slack }
 import ./node { Node, StoredNode }
@@ -16,6 +16,10 @@ const branches_on_one_core = 3
 
 // `open` has to give the same state each time, as it does while a reader has the store locked.
 pub fn print_records(open: fn() -> Pager fails io.Error | Damaged, name: Str, range: KeyRange) {
+  // Tables are read unchecked only into a `Lines`, and nothing else is printed.
+  claim never uses Device.peek except [Device.peek_page, Lines.add_leaves]
+  claim never uses Stdout except [Lines.print]
+
   var pager = open()
   top = copy pager.map.root.tables.get(name) else return
   var walk = Walk { pager, levels: [Level { nodes: [top] }] }
@@ -69,22 +73,61 @@ fn children_of(edit pager: Pager, node: [PageId], range: KeyRange) -> List<List<
 }
 
 // The lines of a node's first leaves, and the nodes after those, last first, for the plain scan.
-type Lines { text: Text = "", rest: List<List<PageId>> }
+type Lines {
+  text: Text = "",
+  rest: List<List<PageId>>,
+  leaves: ProofOnly<List<List<u8>>> = proof_only([]),
+  locations: ProofOnly<List<Location>> = proof_only([]),
+  range: ProofOnly<KeyRange>,
+}
+  // The text is the lines of pages that have matched their checksums, and nothing else.
+  claim @text.bytes == @leaves.flat_map(leaf => leaf_lines.lines_of(leaf, @range))
+  claim @leaves.size <= @locations.size and every i, leaf in @leaves {
+    leaf.size == page_size and checksum(leaf) == @locations[i].checksum
+  }
 
 fn lines_under(pager: Pager, node: [PageId], range: KeyRange) -> Lines {
+  claim result.range == range
+
+  // Each of the node's leaves is either in the text, with the map's checksum for it, or left over.
+  claim (result.leaves.is_empty() and result.rest == [node])
+    or any locate_leaves(_, _, leaves) returned locations {
+      result.locations == locations
+        and result.leaves.size <= leaves.size
+        and result.rest == leaves[..leaves.size - result.leaves.size]
+    }
+
   var finder = Finder {}
-  leaves = peek_at_children(pager, edit finder, node, range) else return Lines { rest: [node] }
+  leaves = peek_at_children(pager, edit finder, node, range)
+    else return Lines { rest: [node], range: proof_only(range) }
+  locations = locate_leaves(pager, edit finder, leaves)
+  var lines = Lines { rest: leaves, locations: proof_only(locations), range: proof_only(range) }
+  lines.add_leaves(pager, locations, range)
+  lines
+}
+
+// Takes them last first, and stops at one that has several pages or can't be found.
+fn locate_leaves(pager: Pager, edit finder: Finder, leaves: [List<PageId>]) -> List<Location> {
+  claim result.size <= leaves.size and every i, location in result {
+    leaves[leaves.size - 1 - i] is [page] and was_found(page, location)
+  }
 
   var locations = List<Location>()
   locations.reserve(leaves.size)
-  for leaf in reverse leaves {
-    [page] = leaf else break
+  while locations.size < leaves.size {
+    invariant every i, location in locations {
+      leaves[leaves.size - 1 - i] is [page] and was_found(page, location)
+    }
+
+    [page] = leaves[leaves.size - 1 - locations.size] else break
     locations.push(finder.find(pager.map, pager.device, page) else break)
   }
 
-  var lines = Lines { rest: leaves }
-  lines.add_leaves(pager, locations, range)
-  lines
+  locations
+}
+
+spec fn was_found(page: PageId, location: Location) -> Bool {
+  any Finder.find(_, _, _, wanted) returned found { wanted == page and found == location }
 }
 
 fn peek_at_children(
@@ -101,11 +144,20 @@ fn peek_at_children(
 
 // Moves leaves from `rest` to `text` for as long as it can, with one read for each neighborhood.
 fn Lines.add_leaves(edit self, pager: Pager, locations: [Location], range: KeyRange) {
+  proved require @leaves.is_empty() and @locations == locations and @range == range
+  proved require locations.size <= @rest.size
+  claim @locations == locations and @range == range
+  claim @rest == (old @rest)[..old @rest.size - @leaves.size]
+
   width = pager.map.root.layout.width
-  var slots = List<u8>(), lines = [u8(0); page_size + slack]
+  var slots = List<u8>(), lines = [u8(0); page_size + slack], left = locations
   @text.reserve(locations.size * page_size)
-  for near in locations.chunks_by(location => location.slot / width) {
-    var first = near[0].slot, last = near[0].slot
+  while left.first() is some(next) {
+    invariant left == locations[@leaves.size..]
+    invariant @rest == (old @rest)[..old @rest.size - @leaves.size]
+
+    near = left[..left.find_where(each => each.slot / width != next.slot / width) else left.size]
+    var first = next.slot, last = next.slot
     for location in near {
       (first, last) = (min(first, location.slot), max(last, location.slot))
     }
@@ -114,13 +166,19 @@ fn Lines.add_leaves(edit self, pager: Pager, locations: [Location], range: KeyRa
     slots.grow_to(size + slack, 0)
     if not pager.device.peek(:pages, first, edit slots[..size]) { return }
 
-    for location in near {
+    for i, location in near {
+      invariant @leaves.size == locations.size - left.size + i
+      invariant @rest == (old @rest)[..old @rest.size - @leaves.size]
+
       page = slots[(location.slot - first) * page_size..][..page_size + slack]
       if checksum(page[..page_size]) != location.checksum { return }
       end = leaf_lines.write_lines(page, range, edit lines) else return
       @text.add(lines[..end].utf8() else return)
+      @leaves = proof_only(@leaves + [page[..page_size]])
       _ = @rest.pop()
     }
+
+    left = left[near.size..]
   }
 }
 
