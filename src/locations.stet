@@ -8,15 +8,58 @@ pub type Locations {
   pub readonly entries: List<(PageId, Location)> = [],
   positions: PageNumbers = PageNumbers(),
 }
+  claim every at, entry in @entries { @positions.at(entry.0) == at }
+  claim every page: PageId {
+    if @positions.at(page) is some(at) { at < @entries.size and @entries[at].0 == page }
+  }
 
-pub fn Locations.new() -> Locations { Locations {} }
+pub fn Locations.new() -> Locations {
+  claim every page: PageId { result.at(page) is none }
 
-pub fn Locations.position(self, page: PageId) -> Size? { @positions.get(page) }
-pub fn Locations.get(self, page: PageId) -> Location? { @entries[try @position(page)].1 }
+  Locations {}
+}
+
+pub spec fn Locations.at(self, page: PageId) -> Location? {
+  opaque
+  entry = try @entries.get(try @positions.at(page))
+  entry.1
+}
+
+// `entries` lists just the pages that have locations, and each of them once.
+pub proof fn lists_each_page(locations: Locations) {
+  claim every entry in locations.entries { locations.at(entry.0) == entry.1 }
+  claim every page: PageId {
+    if locations.at(page) is some(location) { locations.entries.has((page, location)) }
+  }
+
+  claim every i in 0..locations.entries.size {
+    every j in 0..i { locations.entries[i].0 != locations.entries[j].0 }
+  }
+}
+
+pub fn Locations.position(self, page: PageId) -> Size? {
+  claim (result is none) == (@at(page) is none)
+  claim if result is some(at) {
+    at < @entries.size and @entries[at].0 == page and @at(page) == @entries[at].1
+  }
+
+  @positions.get(page)
+}
+
+pub fn Locations.get(self, page: PageId) -> Location? {
+  claim result == @at(page)
+
+  @entries[try @position(page)].1
+}
 
 // Returns the slot that the page has left, if it had one.
 pub fn Locations.put(edit self, page: PageId, location: Location) -> Slot? {
-  if @position(page) is some(at) { return replace(edit @entries[at].1, location).slot }
+  claim result == (old self).at(page)?.slot
+  claim every other: PageId {
+    @at(other) == if other == page { location } else { (old self).at(other) }
+  }
+
+  if @positions.get(page) is some(at) { return replace(edit @entries[at].1, location).slot }
   @positions.put(page, @entries.size)
   @entries.push((page, location))
   none
@@ -24,7 +67,12 @@ pub fn Locations.put(edit self, page: PageId, location: Location) -> Slot? {
 
 // Returns the page's slot, if it had one. The last entry moves into the gap.
 pub fn Locations.remove(edit self, page: PageId) -> Slot? {
-  at = try @position(page)
+  claim result == (old self).at(page)?.slot
+  claim every other: PageId {
+    @at(other) == if other == page { none } else { (old self).at(other) }
+  }
+
+  at = try @positions.get(page)
   (_, location) = @entries.swap_remove(at)
   @positions.remove(page)
   if at < @entries.size { @positions.put(@entries[at].0, at) }
