@@ -18,9 +18,63 @@ pub type Homes {
   // The neighborhoods that have gained or lost a page since the last `settle`.
   changed: Set<Neighborhood> = Set(),
 } where capacity > 0
+  // The index and the lists agree, and no page is listed twice.
+  claim are_indexed(@residents, @by_page)
+  claim every page: PageId {
+    if @by_page.at(page) is some(home) { home < @residents.size and @residents[home].has(page) }
+  }
+
+spec fn are_indexed(residents: [List<PageId>], by_page: PageNumbers) -> Bool {
+  every home, pages in residents {
+    has_no_repeats(pages) and every page in pages { by_page.at(page) == home }
+  }
+}
+
+pub spec fn has_no_repeats(pages: [PageId]) -> Bool {
+  every i in 0..pages.size {
+    every j in 0..i { pages[i] != pages[j] }
+  }
+}
+
+pub spec fn Homes.at(self, page: PageId) -> Neighborhood? { @by_page.at(page) }
+pub spec fn Homes.pages_at(self, home: Int) -> [PageId] { pages_in(@residents, home) }
+pub spec fn Homes.has_changed(self, home: Neighborhood) -> Bool { @changed.has(home) }
+
+pub spec fn Homes.is_settled(self) -> Bool {
+  every home: Neighborhood { not @changed.has(home) }
+}
+
+spec fn pages_in(residents: [List<PageId>], home: Int) -> [PageId] {
+  if 0 <= home < residents.size { residents[home] } else { [] }
+}
+
+// Whether every neighborhood whose residents differ from `earlier` is noted as changed.
+pub spec fn Homes.follows(self, earlier: Homes) -> Bool {
+  @capacity == earlier.capacity and every home: Neighborhood {
+    @has_changed(home)
+      or (not earlier.has_changed(home) and @pages_at(home) == earlier.pages_at(home))
+  }
+}
+
+// Whether dividing the crowded neighborhoods may change this one.
+pub spec fn Homes.is_crowded_or_vacant(self, home: Int) -> Bool {
+  @pages_at(home).size > @capacity or @pages_at(home).is_empty()
+}
+
+// Whether it's `earlier` with some crowded neighborhoods divided among vacant ones.
+spec fn Homes.is_division_of(self, earlier: Homes) -> Bool {
+  @follows(earlier)
+    and (every page: PageId { (@at(page) is none) == (earlier.at(page) is none) })
+    and every home: Neighborhood {
+      (earlier.is_crowded_or_vacant(home) and not @pages_at(home).is_empty())
+        or (@pages_at(home) == earlier.pages_at(home)
+          and @has_changed(home) == earlier.has_changed(home))
+    }
+}
 
 pub fn Homes.new(capacity: Size) -> Homes {
   require capacity > 0
+  claim result.is_settled() and every page: PageId { result.at(page) is none }
 
   Homes { capacity }
 }
@@ -33,28 +87,70 @@ pub fn Homes.home_of(self, page: PageId) -> Neighborhood {
 
 // Adds a page of a saved state, after the others that have the same home.
 pub fn Homes.restore(edit self, page: PageId, home: Neighborhood) {
+  proved require @at(page) is none
+  claim if (old self).is_settled() { @is_settled() }
+  claim every other: PageId {
+    @at(other) == if other == page { home } else { (old self).at(other) }
+  }
+
   if home >= @residents.size { @residents.grow_to(home + 1, []) }
   @residents[home].push(page)
   @by_page.put(page, home)
 }
 
+pub spec fn Position.is_beside(self, page: PageId) -> Bool {
+  self is :before(neighbor) | :after(neighbor) and neighbor == page
+}
+
 // Gives a new page its neighbor's home, which may leave that crowded until `settle`.
 pub fn Homes.add(edit self, page: PageId, position: Position) {
+  claim @follows(old self) and (old self).at(page) is none
+  claim every other: PageId {
+    (@at(other) is none) == (other != page and (old self).at(other) is none)
+  }
+
+  claim if position is :before(neighbor) | :after(neighbor) { @at(page) == @at(neighbor) }
+  claim @at(page) is some(home) and @has_changed(home)
+  claim every home: Neighborhood {
+    if @pages_at(home).is_empty() {
+      (old self).pages_at(home).is_empty() and @has_changed(home) == (old self).has_changed(home)
+    }
+  }
+
+  claim every home: Neighborhood {
+    if @has_changed(home) and not (old self).has_changed(home) {
+      match position {
+        :before(neighbor) | :after(neighbor) => (old self).at(neighbor) == home
+        :apart => (old self).is_crowded_or_vacant(home)
+      }
+    }
+  }
+
   // Earlier tables spread out first, or a new one would land between their neighborhoods.
   if position is :apart { @divide_crowded() }
 
   (home, rank) = match position {
     :before(neighbor) => (@home_of(neighbor), @rank_of(neighbor))
     :after(neighbor) => (@home_of(neighbor), @rank_of(neighbor) + 1)
-    :apart => (@vacancy_near(0), 0)
+    :apart => (vacancy_near(edit @residents, edit @no_vacancy_below, 0), 0)
   }
 
+  if @find(page) is not none { panic("a page is only added once") }
   @residents[home].insert(rank, page)
   @by_page.put(page, home)
   @changed.add(home)
 }
 
 pub fn Homes.remove(edit self, page: PageId) {
+  claim @follows(old self)
+  claim every other: PageId {
+    @at(other) == if other == page { none } else { (old self).at(other) }
+  }
+
+  claim every home: Neighborhood {
+    @has_changed(home) == ((old self).has_changed(home) or (old self).at(page) == home)
+  }
+
   home = @home_of(page)
   rank = @rank_of(page)
   _ = @residents[home].remove(rank)
@@ -73,19 +169,27 @@ fn Homes.rank_of(self, page: PageId) -> Size {
 }
 
 // Returns the nearest neighborhood that's home to no page, and adds one if there's none.
-fn Homes.vacancy_near(edit self, wanted: Neighborhood) -> Neighborhood {
-  while @residents.get(@no_vacancy_below) is some([_, ..]) { @no_vacancy_below += 1 }
+fn vacancy_near(
+  edit residents: List<List<PageId>>,
+  edit no_vacancy_below: Neighborhood,
+  wanted: Neighborhood,
+) -> Neighborhood {
+  claim result < residents.size and residents[result].is_empty()
+  claim residents == old residents
+    or (residents == old residents + [[]] and result == old residents.size)
+
+  while residents.get(no_vacancy_below) is some([_, ..]) { no_vacancy_below += 1 }
 
   var best: Neighborhood? = none
-  for neighborhood in @no_vacancy_below..@residents.size {
-    if not @residents[neighborhood].is_empty() { continue }
+  for neighborhood in no_vacancy_below..residents.size {
+    if not residents[neighborhood].is_empty() { continue }
     if best is some(earlier) and (earlier - wanted).abs() < (neighborhood - wanted).abs() { break }
     best = neighborhood
   }
 
   if best is some(vacant) { return vacant }
-  @residents.push([])
-  @residents.size - 1
+  residents.push([])
+  residents.size - 1
 }
 
 // Divides each crowded neighborhood, so that all have their spare slots again. Returns the
@@ -93,6 +197,18 @@ fn Homes.vacancy_near(edit self, wanted: Neighborhood) -> Neighborhood {
 pub fn Homes.settle(edit self) -> Set<Neighborhood> {
   claim @capacity == old @capacity
   claim every pages in @residents { pages.size <= @capacity }
+  claim @is_settled()
+    and every page: PageId { (@at(page) is none) == ((old self).at(page) is none) }
+  claim every home: Neighborhood {
+    result.has(home)
+      == ((old self).has_changed(home) or @pages_at(home) != (old self).pages_at(home))
+  }
+
+  claim every home: Neighborhood {
+    if @pages_at(home) != (old self).pages_at(home) {
+      (old self).is_crowded_or_vacant(home) and not @pages_at(home).is_empty()
+    }
+  }
 
   @divide_crowded()
 
@@ -104,8 +220,13 @@ pub fn Homes.settle(edit self) -> Set<Neighborhood> {
 }
 
 fn Homes.divide_crowded(edit self) {
+  claim @is_division_of(old self)
+  claim every pages in @residents { pages.size <= @capacity }
+
   var neighborhood: Neighborhood = 0
   while neighborhood < @residents.size {
+    invariant @is_division_of(old self)
+
     if @residents[neighborhood].size > @capacity { @divide(neighborhood) }
     neighborhood += 1
   }
@@ -116,6 +237,8 @@ fn Homes.divide_crowded(edit self) {
 // for a run of pages and not one for each.
 fn Homes.divide(edit self, crowded: Neighborhood) {
   require crowded < @residents.size
+  proved require @residents[crowded].size > @capacity
+  claim @is_division_of(old self)
   claim @capacity == old @capacity and @residents.size >= old @residents.size
   claim every at, pages in @residents {
     pages.size <= @capacity
@@ -125,10 +248,38 @@ fn Homes.divide(edit self, crowded: Neighborhood) {
   pages = replace(edit @residents[crowded], [])
   var home = crowded, start = 0
   while start < pages.size {
+    invariant 0 <= start <= pages.size and are_indexed(@residents, @by_page)
+    invariant @residents.size >= old @residents.size and (start > 0 or home == crowded)
+    invariant @residents[crowded].is_empty() == (start == 0)
+      and @residents[crowded].size <= @capacity
+    invariant every page: PageId { (@by_page.at(page) is none) == ((old self).at(page) is none) }
+    invariant every page in pages[start..] {
+      @by_page.at(page) == crowded and not @residents[crowded].has(page)
+    }
+
+    invariant every page: PageId {
+      if @by_page.at(page) is some(at) {
+        pages[start..].has(page) or (at < @residents.size and @residents[at].has(page))
+      }
+    }
+
+    invariant every at: Neighborhood {
+      now = pages_in(@residents, at)
+      if at == crowded {
+        start == 0 or @changed.has(at)
+      } else {
+        (now == (old self).pages_at(at) and @changed.has(at) == (old self).has_changed(at))
+          or ((old self).pages_at(at).is_empty() and 0 < now.size <= @capacity and @changed.has(at))
+      }
+    }
+
     left = pages.size - start
     run = pages[start..start + left.ceil_div(left.ceil_div(@capacity))]
-    if start > 0 { home = @vacancy_near(home) }
-    for page in run { @by_page.put(page, home) }
+    if start > 0 {
+      home = vacancy_near(edit @residents, edit @no_vacancy_below, home)
+    }
+
+    @by_page.put_all(run, home)
     @residents[home] = run
     @changed.add(home)
     start += run.size

@@ -122,6 +122,7 @@ fn entries_in(page: [u8]) -> List<Entry>? {
 
 fn PageMap.add_entries(edit self, entries: [Entry]) {
   for entry in entries {
+    if @homes.find(entry.page) is not none { panic("a page is in the map only once") }
     @homes.restore(entry.page, entry.home)
     @relocate(entry.page, Location { slot: entry.slot, checksum: entry.checksum })
   }

@@ -36,6 +36,14 @@ pub fn PageNumbers.put(edit self, page: PageId, number: Size) {
     number
 }
 
+pub fn PageNumbers.put_all(edit self, pages: [PageId], number: Size) {
+  claim every page: PageId {
+    @at(page) == if pages.has(page) { number } else { (old self).at(page) }
+  }
+
+  for page in pages { @put(page, number) }
+}
+
 pub fn PageNumbers.remove(edit self, page: PageId) {
   claim every other: PageId {
     @at(other) == if other == page { none } else { (old self).at(other) }
