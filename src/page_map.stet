@@ -4,15 +4,16 @@
 // Sections are read as they're needed, and the device's hints say which one has a page. A hint is
 // never trusted, or synced: if the page isn't in its section, the whole map is read.
 import bytes { Bytes }
-import ./device { Area, Damaged, Device, Location, checksum, page_size }
+import ./device { Area, Damaged, Device, Location, checksum }
 import ./draft { Draft }
 import ./homecoming { PageId, Section, Stray }
 import ./homes { Homes }
 import ./locations { Locations }
 import ./placement { Neighborhood, Slot, Space }
+import ./section_page { Entry }
 
 // An entry takes 29 bytes at most, so this many always fit in a page.
-const section_capacity = 128
+pub const section_capacity = 128
 
 // A section holds whole neighborhoods, and a neighborhood holds a page and a spare at least.
 pub type Width = Int where 2 <= it <= section_capacity
@@ -58,12 +59,6 @@ data RootV1 {
 }
 
 pub RootV1 is Bytes
-
-// Those with the same home are in the order that a scan reads them.
-data Entry { page: PageId, home: Neighborhood, slot: Slot, checksum: u32 }
-data SavedSection { entries: List<Entry> }
-
-SavedSection is Bytes { is_saved = true }
 
 pub fn Root.encode(self) -> List<u8> {
   body = bytes.encode(self)
@@ -111,20 +106,14 @@ pub fn PageMap.read_whole(edit self, edit device: Device) {
 
 fn PageMap.read_section(self, edit device: Device, section: Section) -> List<Entry> {
   location = @root.sections[section]
-  entries_in(device.read_page(:map, location)) else fail Damaged.slot(:map, location.slot)
-}
-
-fn entries_in(page: [u8]) -> List<Entry>? {
-  var at = 0
-  saved = try bytes.try_decode_at<SavedSection>(page, edit at)
-  saved.entries
+  section_page.decode(device.read_page(:map, location)) else fail Damaged.slot(:map, location.slot)
 }
 
 fn PageMap.add_entries(edit self, entries: [Entry]) {
   for entry in entries {
     if @homes.find(entry.page) is not none { panic("a page is in the map only once") }
     @homes.restore(entry.page, entry.home)
-    @relocate(entry.page, Location { slot: entry.slot, checksum: entry.checksum })
+    @relocate(entry.page, entry.location())
   }
 }
 
@@ -152,9 +141,7 @@ pub data Finder { entries: List<Entry> = [], next: Size = 0 }
 // Returns none if a hint is wrong or a section can't be read.
 pub fn Finder.find(edit self, map: PageMap, device: Device, page: PageId) -> Location? {
   claim if result is some(location) and not map.is_whole {
-    any entry in @entries {
-      entry.page == page and location == Location { slot: entry.slot, checksum: entry.checksum }
-    }
+    any entry in @entries { entry.page == page and entry.location() == location }
   }
 
   if map.is_whole { return map.locations.get(page) }
@@ -162,7 +149,7 @@ pub fn Finder.find(edit self, map: PageMap, device: Device, page: PageId) -> Loc
   if @entries.get(@next)?.page != page {
     if not @entries.any(entry => entry.page == page) {
       location = try map.root.sections.get(try (device.read_hint(page) catch _ { none }))
-      @entries = try entries_in(try device.peek_page(:map, location))
+      @entries = try section_page.decode(try device.peek_page(:map, location))
     }
 
     @next = try @entries.find_where(entry => entry.page == page)
@@ -170,7 +157,7 @@ pub fn Finder.find(edit self, map: PageMap, device: Device, page: PageId) -> Loc
 
   entry = @entries[@next]
   @next += 1
-  Location { slot: entry.slot, checksum: entry.checksum }
+  entry.location()
 }
 
 pub fn PageMap.write_hints(edit self, edit device: Device) {
@@ -230,57 +217,28 @@ pub fn PageMap.next_root(edit self) -> List<u8> {
 fn Layout.homes_per_section(self) -> Size { section_capacity / @width }
 pub fn Layout.section_of(self, home: Neighborhood) -> Section { home / @homes_per_section() }
 
-// This is how std/bytes writes a SavedSection (`stet doc BYTES.binary`): its one field's name, the
-// number of entries, their fields' names, and then each one's home, slot, page and checksum.
-const section_start: [u8] = [0x81, 0xab, 0xed]
-const entry_fields: [u8] = [4, 0x46, 0x10, 0xe4, 0x37, 0x2b, 0x7b, 0x87, 0xab]
-const list_of_records = 160
-
-// Writes what `bytes.encode` would, in a third of the time.
-pub fn PageMap.encode_section(self, section: Section) -> List<u8> {
+// Returns a section's entries. Those with the same home are in the order that a scan reads them.
+pub fn PageMap.entries_of(self, section: Section) -> List<Entry> {
   first_home = section * @root.layout.homes_per_section()
-  homes = @homes.residents[min(first_home, @homes.residents.size)..].first_items(
-    @root.layout.homes_per_section()
-  )
-  count = homes.sum(pages => pages.size)
-  if count == 0 { return bytes.encode(SavedSection { entries: [] }) }
-
-  var out = List.filled(page_size, u8(0)), position: Size = 0
-  out[..section_start.size].copy_from(section_start)
-  var end = put_number(edit out, section_start.size, count, list_of_records)
-  out[end..end + entry_fields.size].copy_from(entry_fields)
-  end += entry_fields.size
-  for i, pages in homes {
-    for page in pages {
+  var entries = List<Entry>(), position: Size = 0
+  entries.reserve(section_capacity)
+  for home in first_home..min(
+    first_home + @root.layout.homes_per_section(),
+    @homes.residents.size,
+  ) {
+    for page in @homes.residents[home] {
       // Pages that are neighbors here mostly are in `locations` too.
       if @locations.entries.get(position)?.0 != page {
         position = @locations.position(page) else panic("every page of a table is in the map")
       }
 
-      location = @locations.entries[position].1
+      Location { slot, checksum } = @locations.entries[position].1
+      entries.push(Entry { page, home, slot, checksum })
       position += 1
-      end = put_number(edit out, end, first_home + i)
-      end = put_number(edit out, end, location.slot)
-      end = put_number(edit out, end, page)
-      end = put_number(edit out, end, location.checksum)
     }
   }
 
-  out.truncate(end)
-  out
-}
-
-// Returns where the number ends. It may write zeros after that.
-inline fn put_number(edit out: [u8], at: Size, number: Size, kind: u8 = 0) -> Size {
-  if number < 24 {
-    out[at] = kind + u8(number)
-    return at + 1
-  }
-
-  size = (u64(number).bit_width() + 7) / 8
-  out[at] = kind + 23 + u8(size)
-  out.store_le64(at + 1, u64(number))
-  at + 1 + size
+  entries
 }
 
 // The page has to be in a section that has been read.

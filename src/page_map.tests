@@ -17,7 +17,9 @@ test "a map that's saved loads the same" {
   var map = sample_map(), disk = Device.simulated(SimulatedDisk {})
   disk.resize(:map, 2)
   for section in 0..2 {
-    map.root.sections.push(disk.write_page(:map, 1 - section, map.encode_section(section)))
+    map.root.sections.push(
+      disk.write_page(:map, 1 - section, section_page.encode(map.entries_of(section)))
+    )
   }
 
   disk.switch_root(map.root.encode())
@@ -27,23 +29,11 @@ test "a map that's saved loads the same" {
   expect Map.of_pairs(loaded.locations.entries) == Map.of_pairs(map.locations.entries)
 }
 
-test "a section is written as std/bytes writes it" (pages: List<(u8, u8, u32)>, count: u8) {
-  var map = PageMap { root: Root { layout }, homes: Homes(60) }, entries = List<Entry>()
-  first_home = 2 * Int(count)
-  for i in 0..if pages.is_empty() { 0 } else { Int(count) % 121 } {
-    (page_bits, slot_bits, checksum) = pages[i % pages.size]
-    entry = Entry {
-      page: ((1 << (page_bits % 48)) - 1) * 128 + i,
-      home: first_home + i / 60,
-      slot: (1 << (slot_bits % 56)) - i % 2,
-      checksum,
-    }
-
-    entries.push(entry)
-  }
-
-  map.add_entries(entries)
-  expect map.encode_section(Int(count)) == bytes.encode(SavedSection { entries })
+test "a section has its homes' pages, in the order that a scan reads them" {
+  expect sample_map().entries_of(0).map(entry => (entry.page, entry.home, entry.slot))
+    == [(7, 0, 1), (3, 0, 64), (5, 1, 65)]
+  expect sample_map().entries_of(1) == [Entry { page: 4, home: 3, slot: 0, checksum: 4 }]
+  expect sample_map().entries_of(2) == []
 }
 
 test "the strays are the pages outside their homes" {
@@ -51,13 +41,6 @@ test "the strays are the pages outside their homes" {
     Stray { page: 3, slot: 64, home: 0, section: 0 },
     Stray { page: 4, slot: 0, home: 3, section: 1 },
   ]
-}
-
-test "the largest section fits in a page" {
-  most = (1 << 56) - 1
-  entry = Entry { page: most, home: most, slot: most, checksum: u32.max_value() }
-  expect bytes.encode(SavedSection { entries: List.filled(section_capacity, entry) }).size
-    <= device.page_size
 }
 
 test "a root that's changed or cut short anywhere is refused" {

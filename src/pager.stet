@@ -6,6 +6,7 @@ import ./draft { Draft }
 import ./homecoming { PageId, Section }
 import ./page_map { Layout, PageMap, Root }
 import ./placement { Neighborhood, Slot, Space }
+import ./section_page
 
 pub type Pager {
   pub readonly device: Device,
@@ -249,7 +250,7 @@ fn Pager.write_sections(edit self, sections: [Section], edit map_space: Space) {
   if slots.last() is some(last) { @next_map_slot = last + 1 }
   @fit_map_file(map_space)
   for i, section in sections {
-    location = @device.write_page(:map, slots[i], @map.encode_section(section))
+    location = @device.write_page(:map, slots[i], section_page.encode(@map.entries_of(section)))
     @map.root.sections.grow_to(section + 1, location)
     @map.root.sections[section] = location
   }
