@@ -3,6 +3,8 @@
 //
 // Sections are read as they're needed, and the device's hints say which one has a page. A hint is
 // never trusted, or synced: if the page isn't in its section, the whole map is read.
+part page_map_rules
+
 import bytes { Bytes }
 import ./device { Area, Damaged, Device, Location, checksum }
 import ./draft { Draft }
@@ -81,6 +83,7 @@ pub data PageMap {
   locations: Locations = Locations(),
   away: Set<PageId> = Set(),  // the strays
   is_whole: Bool = false,
+  sections_read: ProofOnly<List<Section>> = proof_only([]),
 
   vacated: List<Slot> = [],        // by the commit that's under way
   stale_hints: Set<Size> = Set(),  // the blocks of them that the next commit is to write
@@ -89,42 +92,102 @@ pub data PageMap {
 // Reads the last committed root. There's nothing to repair after a crash, since whatever an
 // unfinished commit wrote is in slots that its map doesn't name.
 pub fn PageMap.open(device: Device) -> PageMap {
+  claim if succeeds { result.is_unread() }
+
   PageMap.unread(Root.decode(device.read_root()) else fail Damaged.root)
 }
 
 fn PageMap.unread(take root: Root) -> PageMap {
+  claim identical(result.root, root) and result.is_unread()
+
   PageMap { homes: Homes(root.layout.width - root.layout.spare), root }
 }
 
 // This starts afresh, so that the pages' order doesn't depend on which of them were read first.
 pub fn PageMap.read_whole(edit self, edit device: Device) {
+  claim if (old self).is_sound() { @is_sound() and @has_read_on_from(old self) }
+  claim if succeeds { @is_whole }
+  claim if old @is_whole { succeeds and identical(self, old self) }
+
   if @is_whole { return }
   self = PageMap.unread(@root)
-  for section in 0..@root.sections.size { @add_entries(@read_section(edit device, section)) }
+  for section in 0..@root.sections.size {
+    invariant @is_sound() and @has_read_on_from(old self) and not @is_whole
+    invariant every earlier: Section { @has_read(earlier) == (earlier < section) }
+
+    @add_section(section, @read_section(edit device, section))
+  }
+
   @is_whole = true
 }
 
 fn PageMap.read_section(self, edit device: Device, section: Section) -> List<Entry> {
+  // It gives just the entries that were saved where the root says.
+  claim if succeeds {
+    any Device.read_page(_, area, location) returned page {
+      area == :map and @root.sections.get(section) == location and every saved: List<Entry> {
+        if page.starts_with(section_page.section_bytes(saved)) { result == saved }
+      }
+    }
+  }
+
   location = @root.sections[section]
   section_page.decode(device.read_page(:map, location)) else fail Damaged.slot(:map, location.slot)
 }
 
-fn PageMap.add_entries(edit self, entries: [Entry]) {
-  for entry in entries {
-    if @homes.find(entry.page) is not none { panic("a page is in the map only once") }
+// A section that contradicts the root or the rest of the map is damaged, whatever its checksum.
+fn PageMap.add_section(edit self, section: Section, entries: [Entry]) {
+  require section < @root.sections.size
+  claim identical(@root, old @root)
+  claim if fails { @is_unread() }
+  claim if succeeds and (old self).is_sound() { @is_sound() }
+  claim if succeeds {
+    @is_whole == old @is_whole
+      and @sections_read == old @sections_read + [section]
+      and @has_gained(old self, entries)
+  }
+
+  @sections_read = proof_only(@sections_read + [section])
+  for i, entry in entries {
+    invariant identical(@root, old @root) and @is_whole == old @is_whole
+    invariant @sections_read == old @sections_read + [section]
+    invariant @has_gained(old self, entries[..i])
+    invariant if (old self).is_sound() { @is_sound() }
+
+    if not @root.is_right_for(section, entry) or @homes.find(entry.page) is not none {
+      self = PageMap.unread(@root)
+      fail Damaged.slot(:map, @root.sections[section].slot)
+    }
+
     @homes.restore(entry.page, entry.home)
     @relocate(entry.page, entry.location())
   }
 }
 
+fn Root.is_right_for(self, section: Section, entry: Entry) -> Bool {
+  if @layout.section_of(entry.home) != section { return false }
+  count = @settled_homes else return true
+  entry.home < count and entry.slot / @layout.width == entry.home
+}
+
 // Reads as much of the map as it takes to find a page.
 pub fn PageMap.locate(edit self, edit device: Device, page: PageId) -> Location {
+  claim if (old self).is_sound() { @is_sound() and @has_read_on_from(old self) }
+  claim if succeeds { @locations.at(page) == result }
+  claim if succeeds and old @is_whole { identical(self, old self) }
+  claim if old @is_whole { succeeds }
+  claim if succeeds and not @is_whole {
+    every other: PageId {
+      if (old @homes).at(other) is some(home) { @homes.at(other) == home }
+    }
+  }
+
   if @locations.get(page) is some(location) { return location }
 
   if not @is_whole and device.read_hint(page) is some(section) and section < @root.sections.size {
     entries = @read_section(edit device, section)
     if entries.any(entry => entry.page == page) {
-      @add_entries(entries)
+      @add_section(section, entries)
       return @location_of(page)
     }
   }
@@ -248,18 +311,39 @@ pub fn PageMap.location_of(self, page: PageId) -> Location {
 
 // Records where a page is now. It has to have its home already.
 pub fn PageMap.relocate(edit self, page: PageId, location: Location) {
+  claim @homes.at(page) is not none
+  claim every other: PageId {
+    @locations.at(other) == if other == page { location } else { (old @locations).at(other) }
+  }
+
+  claim @vacated
+    == if (old @locations).at(page) is some(left) {
+      old @vacated + [left.slot]
+    } else {
+      old @vacated
+    }
+
+  claim if (old self).knows_its_strays() { @knows_its_strays() }
+
   if @locations.put(page, location) is some(slot) { @vacated.push(slot) }
   @note_if_away(page, location.slot)
 }
 
 fn PageMap.note_if_away(edit self, page: PageId, slot: Slot) {
-  layout = @root.layout
-  if layout.placement is :first_free { return }
-  if slot / layout.width == @homes.home_of(page) {
-    @away.swap_remove(page)
-  } else {
-    @away.add(page)
+  claim every other: PageId {
+    @away.has(other)
+      == if other == page and @root.layout.placement is :near_home {
+        @homes.at(page) != slot / @root.layout.width
+      } else {
+        (old @away).has(other)
+      }
   }
+
+  claim @homes.at(page) is not none
+
+  (layout, home) = (@root.layout, @homes.home_of(page))
+  if layout.placement is :first_free { return }
+  if slot / layout.width == home { @away.swap_remove(page) } else { @away.add(page) }
 }
 
 // Whether a slot holds one of this state's pages.

@@ -51,3 +51,23 @@ test "a root that's changed or cut short anywhere is refused" {
     expect Root.decode(changed) is none and Root.decode(saved[..at]) is none
   }
 }
+
+type Flaw = wrong_section | listed_twice | stray_though_settled | home_past_the_end
+
+test "a section that contradicts the root is damaged, though its checksum is right" {
+  sound = Entry { page: 1, home: 0, slot: 5, checksum: 0 }
+  flawed = match each(Flaw.all) {
+    :wrong_section => Entry { ..sound, page: 2, home: 2, slot: 128 }
+    :listed_twice => Entry { ..sound, slot: 6 }
+    :stray_though_settled => Entry { ..sound, page: 2, slot: 64 }
+    :home_past_the_end => Entry { ..sound, page: 2, home: 1, slot: 64 }
+  }
+
+  var disk = Device.simulated(SimulatedDisk {})
+  disk.resize(:map, 1)
+  location = disk.write_page(:map, 0, section_page.encode([sound, flawed]))
+  settled_homes: Size? = if flawed.home == 2 { none } else { 1 }
+  var map = PageMap.unread(Root { layout, sections: [location], settled_homes })
+  expect map.read_whole(edit disk) fails Damaged.slot(:map, 0)
+  expect map.locations.entries.is_empty()
+}
