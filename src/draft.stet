@@ -1,6 +1,6 @@
 // The changes to pages that one commit is to make. They stay in memory until then.
 import ./homecoming { PageId }
-import ./homes { Position }
+import ./homes { Position, has_no_repeats }
 import ./page_map { Tables }
 
 pub data Draft {
@@ -32,13 +32,37 @@ pub fn Draft.promise(edit self, count: Size) {
   @next_page += count
 }
 
+// Whether it adds or removes any page, and doesn't just change some.
+pub fn Draft.reshapes(self) -> Bool {
+  not (@added.is_empty() and @removed.is_empty() and @promised.is_empty())
+}
+
+pub spec fn Draft.writes(self, page: PageId) -> Bool { @contents.has(page) or @promises(page) }
+
+pub spec fn Draft.promises(self, page: PageId) -> Bool {
+  any first, count in @promised { first <= page < first + count }
+}
+
+pub spec fn Draft.adds_beside(self, page: PageId) -> Bool {
+  any addition in @added { addition.1.is_beside(page) }
+}
+
 // The pages that it writes.
 pub fn Draft.copies(self) -> List<PageId> {
   claim result.size == @contents.size + @promised.values().sum()
+  claim has_no_repeats(result) and every page: PageId { result.has(page) == @writes(page) }
 
-  var pages = @contents.keys()
+  var pages = @contents.keys(), end: PageId = 0
   for first, count in @promised {
-    for page in first..first + count { pages.push(page) }
+    invariant has_no_repeats(pages) and every page in pages { page < end or @contents.has(page) }
+
+    for page in first..first + count {
+      invariant has_no_repeats(pages) and every each in pages { each < end or @contents.has(each) }
+
+      if page < end or @contents.has(page) { panic("a promised page is a new one") }
+      pages.push(page)
+      end = page + 1
+    }
   }
 
   pages

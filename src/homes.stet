@@ -285,3 +285,16 @@ fn Homes.divide(edit self, crowded: Neighborhood) {
     start += run.size
   }
 }
+
+// A page's home only changes if the lists of both neighborhoods do.
+pub proof fn homes_follow_lists(earlier: Homes, later: Homes) {
+  claim every page: PageId {
+    if earlier.at(page) != later.at(page) {
+      every home: Neighborhood {
+        if earlier.at(page) == home or later.at(page) == home {
+          earlier.pages_at(home) != later.pages_at(home)
+        }
+      }
+    }
+  }
+}

@@ -9,7 +9,7 @@ import bytes { Bytes }
 import ./device { Area, Damaged, Device, Location, checksum }
 import ./draft { Draft }
 import ./homecoming { PageId, Section, Stray }
-import ./homes { Homes }
+import ./homes { Homes, homes_follow_lists }
 import ./locations { Locations }
 import ./placement { Neighborhood, Slot, Space }
 import ./section_page { Entry }
@@ -71,6 +71,8 @@ fn Root.decode(saved: [u8]) -> Root? {
   if try saved.le32(0) != checksum(saved[4..]) { return none }
   bytes.try_decode<Root>(saved[4..])
 }
+
+pub proof fn a_root_reads_back(root: Root) { claim Root.decode(root.encode()) == root }
 
 // Hints are written for this many page ids at a time.
 const hints_per_block = 1024
@@ -282,14 +284,27 @@ pub fn Layout.section_of(self, home: Neighborhood) -> Section { home / @homes_pe
 
 // Returns a section's entries. Those with the same home are in the order that a scan reads them.
 pub fn PageMap.entries_of(self, section: Section) -> List<Entry> {
+  claim @is_listed_by(result, section)
+
   first_home = section * @root.layout.homes_per_section()
+  end = min(first_home + @root.layout.homes_per_section(), @homes.residents.size)
   var entries = List<Entry>(), position: Size = 0
   entries.reserve(section_capacity)
-  for home in first_home..min(
-    first_home + @root.layout.homes_per_section(),
-    @homes.residents.size,
-  ) {
-    for page in @homes.residents[home] {
+  proof locations.lists_each_page(@locations)
+  for home in first_home..end {
+    invariant every entry in entries { @holds(entry) and first_home <= entry.home < end }
+    invariant every page: PageId {
+      if @homes.at(page) is some(at) and first_home <= at < home {
+        any entry in entries { entry.page == page }
+      }
+    }
+
+    spec before = entries
+    for i, page in @homes.residents[home] {
+      invariant every entry in entries { @holds(entry) and first_home <= entry.home < end }
+      invariant before.is_prefix_of(entries) and entries.size == before.size + i
+      invariant every j in 0..i { entries[before.size + j].page == @homes.residents[home][j] }
+
       // Pages that are neighbors here mostly are in `locations` too.
       if @locations.entries.get(position)?.0 != page {
         position = @locations.position(page) else panic("every page of a table is in the map")
@@ -365,43 +380,181 @@ pub fn PageMap.live_slots(self, area: Area) -> List<Slot> {
 
 // They're in the map's order, which decides between those that are equally far from home.
 pub fn PageMap.strays(self) -> List<Stray> {
-  var positions = @away.map(page => @locations.position(page) else panic("a stray is in the map"))
-  positions.sort_by_int(at => at)
-  positions.map(at => {
-    (page, location) = @locations.entries[at]
-    home = @homes.home_of(page)
-    Stray { page, slot: location.slot, home, section: @root.layout.section_of(home) }
+  claim every stray in result {
+    @away.has(stray.page)
+      and @homes.at(stray.page) == stray.home
+      and stray.section == @root.layout.section_of(stray.home)
+  }
+
+  claim every i in 0..result.size {
+    every j in 0..i { result[i].page != result[j].page }
+  }
+
+  var listed =
+    @away.keys().map(page => (page, @locations.position(page) else panic("a stray is in the map")))
+  listed.sort_by_int(pair => pair.1)
+  listed.map(((page, position)) => {
+    (slot, home) = (@locations.entries[position].1.slot, @homes.home_of(page))
+    Stray { page, slot, home, section: @root.layout.section_of(home) }
   })
 }
 
 // Takes in a draft's tables, gives its new pages homes and forgets those that it removes. Returns
 // the sections that have to be saved, once its pages have their new locations.
 pub fn PageMap.rearrange(edit self, draft: Draft) -> Set<Section> {
-  (@root.tables, @root.next_page) = (draft.tables, draft.next_page)
+  claim @root.layout == old @root.layout and @root.sections == old @root.sections
+  claim @root.settled_homes == old @root.settled_homes
+  claim @is_whole == old @is_whole and @sections_read == old @sections_read
+  claim if not draft.reshapes() { identical(@homes, old @homes) }
+  claim if (old self).is_sound() { @is_rearranged(old self, draft) }
 
-  // Additions come first, since a page may be placed beside one that the draft goes on to remove.
-  for (page, position) in draft.added {
-    @homes.add(page, position)
-    for next in page + 1..page + (draft.promised.get(page) else 1) {
-      @homes.add(next, :after(next - 1))
+  // It lists each section whose entries will change, and none that the draft doesn't touch.
+  claim if (old self).is_sound() { @lists_all_changes(old self, draft, result) }
+  claim if (old self).is_sound() {
+    every section in result { @is_touched(old self, draft, section) }
+  }
+
+  (@root.tables, @root.next_page) = (draft.tables, draft.next_page)
+  var changed = if draft.reshapes() { @reshape(draft) } else { Set<Neighborhood>() }
+  add_homes_of_copies(edit changed, @homes, draft)
+  prove if (old self).is_sound() {
+    every home in changed {
+      @is_touched((old self), draft, @root.layout.section_of(home))
     }
   }
 
-  for page in draft.removed {
+  @root.layout.sections_of(changed.keys())
+}
+
+fn Layout.sections_of(self, homes: [Neighborhood]) -> Set<Section> {
+  claim every home in homes { result.has(@section_of(home)) }
+  claim every section in result {
+    any home in homes { @section_of(home) == section }
+  }
+
+  var sections = Set<Section>()
+  for home in homes { sections.add(@section_of(home)) }
+  sections
+}
+
+fn add_homes_of_copies(edit changed: Set<Neighborhood>, homes: Homes, draft: Draft) {
+  claim changed.has_all(old changed)
+  claim every page: PageId {
+    if draft.writes(page) { homes.at(page) is some(home) and changed.has(home) }
+  }
+
+  claim every home in changed {
+    (old changed).has(home) or any page: PageId { draft.writes(page) and homes.at(page) == home }
+  }
+
+  pages = draft.copies()
+  for i, page in pages {
+    invariant changed.has_all(old changed)
+    invariant every done in pages[..i] { homes.at(done) is some(home) and changed.has(home) }
+    invariant every home in changed {
+      (old changed).has(home) or any done in pages { homes.at(done) == home }
+    }
+
+    changed.add(homes.home_of(page))
+  }
+}
+
+// Returns the neighborhoods that have gained or lost a page.
+fn PageMap.reshape(edit self, draft: Draft) -> Set<Neighborhood> {
+  claim if (old self).is_sound() {
+    @is_rearranged(old self, draft) and every home: Neighborhood {
+      if result.has(home) {
+        is_reshaped(old @homes, @homes, draft, home)
+      } else {
+        @homes.pages_at(home) == (old @homes).pages_at(home)
+      }
+    }
+  }
+
+  claim if (old self).is_sound() {
+    every page: PageId {
+      (before, after) = ((old @homes).at(page), @homes.at(page))
+      if before != after {
+        (if before is some(home) { result.has(home) })
+          and if after is some(home) { result.has(home) }
+      }
+    }
+  }
+
+  // Additions come first, since a page may be placed beside one that the draft goes on to remove.
+  add_pages(edit @homes, draft)
+  spec after_additions = @homes
+  for i, page in draft.removed {
+    invariant @homes.follows(after_additions)
+    invariant every other: PageId {
+      if draft.removed[..i].has(other) {
+        @homes.at(other) is none and @locations.at(other) is none and not @away.has(other)
+      } else {
+        @homes.at(other) == after_additions.at(other)
+          and @locations.at(other) == (old @locations).at(other)
+          and @away.has(other) == (old @away).has(other)
+      }
+    }
+
+    invariant every home: Neighborhood {
+      if @homes.has_changed(home) and not after_additions.has_changed(home) {
+        any gone in draft.removed { after_additions.at(gone) == home }
+      }
+    }
+
+    invariant if i == 0 { identical(@homes, after_additions) }
+    invariant if (old @vacated).is_empty() { @has_vacated(old self, draft.removed[..i]) }
+
     @homes.remove(page)
     @away.swap_remove(page)
     if @locations.remove(page) is some(slot) { @vacated.push(slot) }
   }
 
-  // Pages that have been given new homes are still where they were.
-  var changed = @homes.settle()
-  for home in changed {
-    for page in copy @homes.residents.get(home) else [] {
+  changed = @homes.settle()
+  proof homes_follow_lists(old @homes, @homes)
+  @note_new_homes(changed.keys())
+  changed
+}
+
+fn add_pages(edit homes: Homes, draft: Draft) {
+  claim has_grown(old homes, homes, draft)
+  claim if draft.added.is_empty() { identical(homes, old homes) }
+
+  for i, (page, position) in draft.added {
+    invariant has_grown(old homes, homes, draft)
+    invariant if i == 0 { identical(homes, old homes) }
+
+    homes.add(page, position)
+    for next in page + 1..page + (draft.promised.get(page) else 1) {
+      invariant has_grown(old homes, homes, draft)
+      invariant homes.at(next - 1) is some(home) and homes.has_changed(home)
+
+      homes.add(next, :after(next - 1))
+    }
+  }
+}
+
+// Pages that have been given new homes are still where they were.
+fn PageMap.note_new_homes(edit self, changed: [Neighborhood]) {
+  claim @has_noted(old self, changed)
+
+  for i, home in changed {
+    invariant @has_noted(old self, changed[..i])
+
+    pages = copy @homes.residents.get(home) else []
+    spec before = @away
+    for j, page in pages {
+      invariant every other: PageId {
+        @away.has(other)
+          == if pages[..j].has(other) and @may_be_stray(other) {
+            @is_stray(other)
+          } else {
+            before.has(other)
+          }
+      }
+
       @stale_hints.add(page / hints_per_block)
       if @locations.get(page) is some(location) { @note_if_away(page, location.slot) }
     }
   }
-
-  for page, _ in draft.contents { changed.add(@homes.home_of(page)) }
-  Set.of(changed.map(home => @root.layout.section_of(home)))
 }

@@ -91,3 +91,103 @@ spec fn PageMap.has_gained(self, earlier: PageMap, entries: [Entry]) -> Bool {
       if earlier.homes.at(page) is some(home) { @homes.at(page) == home }
     }
 }
+
+// Whether these are the entries of all the pages whose homes are in a section, and of no others.
+pub spec fn PageMap.is_listed_by(self, entries: [Entry], section: Section) -> Bool {
+  (every entry in entries {
+    @holds(entry) and @root.layout.section_of(entry.home) == section
+  })
+    and every page: PageId {
+      if @is_in_section(page, section) {
+        any entry in entries { entry.page == page }
+      }
+    }
+}
+
+pub spec fn PageMap.is_in_section(self, page: PageId, section: Section) -> Bool {
+  @homes.at(page) is some(home) and @root.layout.section_of(home) == section
+}
+
+// Whether the draft's removals are all that has happened to the locations.
+pub spec fn PageMap.is_rearranged(self, earlier: PageMap, draft: Draft) -> Bool {
+  @homes.is_settled()
+    and @knows_its_strays()
+    and @has_vacated(earlier, draft.removed)
+    and every page: PageId {
+      if draft.removed.has(page) {
+        @locations.at(page) is none and @homes.at(page) is none
+      } else {
+        @locations.at(page) == earlier.locations.at(page)
+          and (earlier.homes.at(page) is none or @homes.at(page) is not none)
+      }
+    }
+}
+
+spec fn PageMap.has_vacated(self, earlier: PageMap, pages: [PageId]) -> Bool {
+  (every slot in @vacated {
+    any page in pages { earlier.locations.at(page)?.slot == slot }
+  })
+    and every page in pages {
+      if earlier.locations.at(page) is some(location) { @vacated.has(location.slot) }
+    }
+}
+
+// Whether a page has to be in one of these sections if the draft writes it or changes its home.
+pub spec fn PageMap.lists_all_changes(
+  self,
+  earlier: PageMap,
+  draft: Draft,
+  sections: Set<Section>,
+) -> Bool {
+  every page: PageId {
+    (before, after) = (earlier.homes.at(page), @homes.at(page))
+    if draft.writes(page) or before != after {
+      (if before is some(home) { sections.has(@root.layout.section_of(home)) })
+        and if after is some(home) { sections.has(@root.layout.section_of(home)) }
+    }
+  }
+}
+
+// Whether the draft writes a page of this section, or reshapes one of its neighborhoods.
+pub spec fn PageMap.is_touched(self, earlier: PageMap, draft: Draft, section: Section) -> Bool {
+  any home: Neighborhood {
+    @root.layout.section_of(home) == section
+      and (is_reshaped(earlier.homes, @homes, draft, home)
+        or any page: PageId { draft.writes(page) and @homes.at(page) == home })
+  }
+}
+
+// Whether a neighborhood ends up with other pages, or the draft adds one beside one of its own. A
+// vacant one may also be filled and then emptied, by a draft that both adds and removes pages.
+spec fn is_reshaped(before: Homes, after: Homes, draft: Draft, home: Neighborhood) -> Bool {
+  after.pages_at(home) != before.pages_at(home)
+    or (any page in before.pages_at(home) { draft.adds_beside(page) })
+    or (before.pages_at(home).is_empty()
+      and not draft.added.is_empty()
+      and not draft.removed.is_empty())
+}
+
+// What's true of the homes while a draft's pages are added.
+spec fn has_grown(before: Homes, after: Homes, draft: Draft) -> Bool {
+  after.follows(before)
+    and (every page: PageId { before.at(page) is none or after.at(page) is not none })
+    and every home: Neighborhood {
+      if after.has_changed(home) and not before.has_changed(home) {
+        before.pages_at(home).size > before.capacity
+          or (any page in before.pages_at(home) { draft.adds_beside(page) })
+          or (before.pages_at(home).is_empty() and not after.pages_at(home).is_empty())
+      }
+    }
+}
+
+spec fn PageMap.may_be_stray(self, page: PageId) -> Bool {
+  @root.layout.placement is :near_home and @locations.at(page) is not none
+}
+
+// Whether it has worked out again which pages of these homes are strays.
+spec fn PageMap.has_noted(self, earlier: PageMap, homes: [Neighborhood]) -> Bool {
+  every page: PageId {
+    is_noted = @may_be_stray(page) and @homes.at(page) is some(home) and homes.has(home)
+    @away.has(page) == if is_noted { @is_stray(page) } else { earlier.away.has(page) }
+  }
+}
