@@ -34,6 +34,11 @@ pub fn plan(
     every j in 0..i { result[i].to != result[j].to }
   }
 
+  claim space.has_taken(old space, result.map(move => move.to))
+  claim every section in changed {
+    (old changed).has(section) or any move in result { move.stray.section == section }
+  }
+
   farthest_first =
     strays.sorted_by(stray => -distance_from_home(stray.slot, stray.home, space.width))
   var moves = List<Move>(), unspent = budget

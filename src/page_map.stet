@@ -9,7 +9,7 @@ import bytes { Bytes }
 import ./device { Area, Damaged, Device, Location, checksum }
 import ./draft { Draft }
 import ./homecoming { PageId, Section, Stray }
-import ./homes { Homes, homes_follow_lists }
+import ./homes { Homes, has_no_repeats, homes_follow_lists }
 import ./locations { Locations }
 import ./placement { Neighborhood, Slot, Space }
 import ./section_page { Entry }
@@ -240,28 +240,83 @@ pub fn PageMap.write_hints(edit self, edit device: Device) {
 // whole map: there are no strays, and the draft only changes pages, whose copies all fit at home.
 // Every other neighborhood is taken to be full.
 pub fn PageMap.space_at_home(edit self, edit device: Device, draft: Draft) -> Space? {
+  proved require @is_sound()
+  claim @is_sound() and @has_read_on_from(old self)
+  claim if succeeds and result is some(space) {
+    @is_guarded_by(space)
+      and not @is_whole
+      and @root.settled_homes is not none
+      and not draft.reshapes()
+  }
+
   homes = try @root.settled_homes
-  if not draft.added.is_empty() or not draft.removed.is_empty() { return none }
+  if draft.reshapes() { return none }
+
+  pages = draft.contents.keys()
+  @locate_all(edit device, pages)
+  if @is_whole { return none }
 
   var copies = Map<Neighborhood, Int>()
-  for page, _ in draft.contents {
-    _ = @locate(edit device, page)
+  for page in pages {
+    invariant every home, _ in copies { @has_read(@root.layout.section_of(home)) }
+
     copies.increment(@homes.home_of(page))
   }
 
-  if @is_whole { return none }
-
-  width = @root.layout.width
   var free = List<Slot>()
   for home, count in copies {
-    live = @homes.residents[home].map(page => @location_of(page).slot)
-    if live.size + count > width { return none }
-    for slot in home * width..(home + 1) * width {
-      if not live.has(slot) { free.push(slot) }
+    invariant every entry: Entry {
+      if @may_have(entry) { not free.has(entry.slot) }
     }
+
+    here = @free_slots_in(home)
+    if count > here.size { return none }
+    free.append(here)
   }
 
-  Space.full(homes, width).without(free)
+  Space.full(homes, @root.layout.width).without(free)
+}
+
+fn PageMap.locate_all(edit self, edit device: Device, pages: [PageId]) {
+  proved require @is_sound()
+  claim @is_sound() and @has_read_on_from(old self)
+
+  for page in pages {
+    invariant @is_sound() and @has_read_on_from(old self)
+
+    _ = @locate(edit device, page)
+  }
+}
+
+// With no strays, only a neighborhood's own residents can be in its slots.
+fn PageMap.free_slots_in(self, home: Neighborhood) -> List<Slot> {
+  proved require @root.settled_homes is not none and @has_read(@root.layout.section_of(home))
+  claim every entry: Entry {
+    if @may_have(entry) { not result.has(entry.slot) }
+  }
+
+  width = @root.layout.width
+  live = @homes.residents[home].map(page => @location_of(page).slot)
+  var free = List<Slot>()
+  for slot in home * width..(home + 1) * width {
+    invariant every each in free { each / width == home and not live.has(each) }
+
+    if not live.has(slot) { free.push(slot) }
+  }
+
+  free
+}
+
+// Returns a Space in which just the pages' slots are taken.
+pub fn PageMap.whole_space(self) -> Space {
+  claim if succeeds and @vacated.is_empty() { @accounts_for(result, []) }
+
+  live = @live_slots(:pages)
+  proof locations.lists_each_page(@locations)
+
+  // Otherwise a slot that one page leaves would be called free while another is in it.
+  if placement.find_repeat(live) is some(slot) { fail Damaged.slot(:pages, slot) }
+  Space.around(live, @root.layout.width)
 }
 
 // How many neighborhoods the file needs for the pages' homes.
@@ -273,6 +328,13 @@ pub fn PageMap.home_count(self) -> Size {
 
 // Returns the root that commits this map, once its sections have their new locations.
 pub fn PageMap.next_root(edit self) -> List<u8> {
+  claim @root.layout == old @root.layout and @root.sections == old @root.sections
+  claim if @root.settled_homes is some(count) {
+    @root.layout.placement is :near_home
+      and @away.is_empty()
+      and if @is_whole { count == @homes.residents.size } else { count == old @root.settled_homes }
+  }
+
   is_settled = @root.layout.placement is :near_home and @away.is_empty()
   @root.settled_homes = if is_settled { @home_count() } else { none }
   @root.commits += 1
@@ -326,18 +388,7 @@ pub fn PageMap.location_of(self, page: PageId) -> Location {
 
 // Records where a page is now. It has to have its home already.
 pub fn PageMap.relocate(edit self, page: PageId, location: Location) {
-  claim @homes.at(page) is not none
-  claim every other: PageId {
-    @locations.at(other) == if other == page { location } else { (old @locations).at(other) }
-  }
-
-  claim @vacated
-    == if (old @locations).at(page) is some(left) {
-      old @vacated + [left.slot]
-    } else {
-      old @vacated
-    }
-
+  claim @homes.at(page) is not none and @has_relocated(old self, page, location)
   claim if (old self).knows_its_strays() { @knows_its_strays() }
 
   if @locations.put(page, location) is some(slot) { @vacated.push(slot) }
@@ -361,16 +412,10 @@ fn PageMap.note_if_away(edit self, page: PageId, slot: Slot) {
   if slot / layout.width == home { @away.swap_remove(page) } else { @away.add(page) }
 }
 
-// Whether a slot holds one of this state's pages.
-pub spec fn PageMap.is_live(self, area: Area, slot: Int) -> Bool {
-  match area {
-    :pages => any entry in @locations.entries { entry.1.slot == slot }
-    :map => any location in @root.sections { location.slot == slot }
-  }
-}
-
 pub fn PageMap.live_slots(self, area: Area) -> List<Slot> {
-  claim every slot: Int { @is_live(area, slot) == result.any(each => each == slot) }
+  claim if area is :map {
+    every location in @root.sections { result.has(location.slot) }
+  }
 
   match area {
     :pages => @locations.entries.map(entry => entry.1.slot)

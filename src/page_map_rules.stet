@@ -191,3 +191,151 @@ spec fn PageMap.has_noted(self, earlier: PageMap, homes: [Neighborhood]) -> Bool
     @away.has(page) == if is_noted { @is_stray(page) } else { earlier.away.has(page) }
   }
 }
+
+// Whether a slot holds a page of the committed state, in a section that has been read or not. Of
+// the tables' slots, only those are left out that the root or a read of their section rules out.
+pub spec fn PageMap.is_live(self, area: Area, slot: Int) -> Bool {
+  match area {
+    :pages => any entry: Entry {
+      entry.slot == slot and @may_have(entry) and @root.layout.reads_include(entry)
+    }
+    :map => any location in @root.sections { location.slot == slot }
+  }
+}
+
+// Whether every slot that could hold a committed page is taken.
+pub spec fn PageMap.is_guarded_by(self, space: Space) -> Bool {
+  space.width == @root.layout.width and every entry: Entry {
+    if @may_have(entry) { space.is_taken(entry.slot) }
+  }
+}
+
+// Whether a page that the map has read is in this slot.
+pub spec fn PageMap.uses(self, slot: Int) -> Bool {
+  any page: PageId {
+    @locations.at(page) is some(location) and location.slot == slot
+  }
+}
+
+// Whether each taken slot is just one of three things: one page's, vacated by the commit that's
+// under way, or reserved for a page that it's about to write.
+pub spec fn PageMap.accounts_for(self, space: Space, reserved: [Slot]) -> Bool {
+  opaque
+  space.width == @root.layout.width
+    and (every page: PageId {
+      if @locations.at(page) is some(location) {
+        space.is_taken(location.slot)
+          and not @vacated.has(location.slot)
+          and not reserved.has(location.slot)
+          and every other: PageId { other == page or @locations.at(other)?.slot != location.slot }
+      }
+    })
+    and (every slot in @vacated { space.is_taken(slot) })
+    and (every slot in reserved { space.is_taken(slot) and not @vacated.has(slot) })
+    and has_no_repeats(reserved)
+    and every slot: Slot {
+      if space.is_taken(slot) { @uses(slot) or @vacated.has(slot) or reserved.has(slot) }
+    }
+}
+
+// Each step of a commit keeps that account.
+pub proof fn accounts_after_removals(before: PageMap, after: PageMap, draft: Draft, space: Space) {
+  require before.accounts_for(space, []), before.vacated.is_empty()
+  require after.is_rearranged(before, draft), after.root.layout == before.root.layout
+  claim after.accounts_for(space, [])
+}
+
+pub proof fn accounts_after_taking(map: PageMap, before: Space, after: Space, slots: [Slot]) {
+  require after.has_taken(before, slots)
+  claim if map.accounts_for(before, []) { map.accounts_for(after, slots) }
+}
+
+pub proof fn accounts_after_relocating(
+  before: PageMap,
+  after: PageMap,
+  page: PageId,
+  location: Location,
+  space: Space,
+  reserved: [Slot],
+) {
+  require after.has_relocated(before, page, location), reserved.first() == location.slot
+  claim if before.accounts_for(space, reserved) { after.accounts_for(space, reserved[1..]) }
+}
+
+pub proof fn accounts_after_freeing(before: PageMap, after: PageMap, held: Space, freed: Space) {
+  require before.accounts_for(held, []), identical(after.locations, before.locations)
+  require after.vacated.is_empty(),
+    after.root.layout == before.root.layout,
+    freed.width == held.width
+  require every slot: Slot {
+    freed.is_taken(slot) == (held.is_taken(slot) and not before.vacated.has(slot))
+  }
+
+  claim after.accounts_for(freed, [])
+}
+
+pub spec fn PageMap.has_relocated(
+  self,
+  earlier: PageMap,
+  page: PageId,
+  location: Location,
+) -> Bool {
+  @root.layout == earlier.root.layout
+    and (every other: PageId {
+      @locations.at(other) == if other == page { location } else { earlier.locations.at(other) }
+    })
+    and @vacated
+      == if earlier.locations.at(page) is some(left) {
+        earlier.vacated + [left.slot]
+      } else {
+        earlier.vacated
+      }
+}
+
+// Whether a commit of the draft can go ahead with this much of the map, and these slots taken.
+pub spec fn PageMap.is_ready_for(self, draft: Draft, space: Space) -> Bool {
+  @is_sound()
+    and @is_guarded_by(space)
+    and if @is_whole {
+      @accounts_for(space, [])
+    } else {
+      @root.settled_homes is not none and not draft.reshapes()
+    }
+}
+
+pub proof fn an_account_guards(map: PageMap, space: Space) {
+  require map.is_whole, map.accounts_for(space, [])
+  claim map.is_guarded_by(space)
+}
+
+// Whether nothing has happened since `earlier` but that pages with homes have got new locations.
+pub spec fn PageMap.has_only_relocated(self, earlier: PageMap) -> Bool {
+  identical(@root, earlier.root)
+    and identical(@homes, earlier.homes)
+    and @is_whole == earlier.is_whole
+    and @sections_read == earlier.sections_read
+    and @knows_its_strays()
+    and every page: PageId {
+      @locations.at(page) == earlier.locations.at(page)
+        or (@locations.at(page) is not none and @homes.at(page) is not none)
+    }
+}
+
+// Whether the only pages that have new locations are in these sections.
+pub spec fn PageMap.has_changed_only(self, earlier: PageMap, sections: Set<Section>) -> Bool {
+  every page: PageId {
+    @locations.at(page) == earlier.locations.at(page)
+      or (@homes.at(page) is some(home) and sections.has(@root.layout.section_of(home)))
+  }
+}
+
+// Whether it differs from `earlier` only in where its sections are, and has saved these.
+pub spec fn PageMap.has_saved(self, earlier: PageMap, sections: [Section]) -> Bool {
+  identical(self, PageMap { ..earlier, root: Root { ..earlier.root, sections: @root.sections } })
+    and @root.sections.size >= earlier.root.sections.size
+    and every section in sections {
+      section < @root.sections.size and every page: PageId {
+        if @is_in_section(page, section) { @locations.at(page) is not none }
+      }
+    }
+}

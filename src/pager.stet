@@ -23,6 +23,12 @@ pub type Pager {
   next_map_slot: Slot = 0,
   map_slots: Size = 0,  // the most that this Pager has needed
 }
+  // The slots that are kept from one commit to the next are just those of the map's pages.
+  claim @is_in_doubt or (@map.is_sound() and keeps_account(@map, @space))
+
+spec fn keeps_account(map: PageMap, kept: Space?) -> Bool {
+  if kept is some(space) { map.is_whole and map.accounts_for(space, []) } else { true }
+}
 
 // A disk takes one long write much faster than many short ones, so each commit's sections follow
 // the last one's, around a file that's this many times as long as the map. By the time that a slot
@@ -78,32 +84,10 @@ pub fn Pager.commit<E>(
   supply: fn([PageId]) -> List<List<u8>> fails E = nothing_promised,
 ) -> Receipt {
   // No page of the last committed state is overwritten, or cut off the end of its file.
-  tested claim before Device.write(_, area, slot, _) { not (old @map).is_live(area, slot) }
-  tested claim before Device.resize(_, area, slots) {
+  claim before Device.write(_, area, slot, _) { not (old @map).is_live(area, slot) }
+  claim before Device.resize(_, area, slots) {
     every slot: Int {
       if (old @map).is_live(area, slot) { slot < slots }
-    }
-  }
-
-  // That's proved of the map's own pages. Of the tables' pages, it's proved of the slots that
-  // `space_for` calls taken, and only tested that those include all the live ones.
-  claim before Device.write(_, area, slot, _) {
-    match area {
-      :map => not (old @map).is_live(:map, slot)
-      :pages => any Pager.space_for(_, _) returned taken { not taken.is_taken(slot) }
-    }
-  }
-
-  claim before Device.resize(_, area, slots) {
-    match area {
-      :map => every slot: Int {
-        if (old @map).is_live(:map, slot) { slot < slots }
-      }
-      :pages => any Pager.space_for(_, _) returned taken {
-        every slot: Int {
-          if taken.is_taken(slot) { slot < slots }
-        }
-      }
     }
   }
 
@@ -123,28 +107,74 @@ pub fn Pager.commit<E>(
   if @is_in_doubt { panic("a store has to be opened again after a commit fails") }
   @is_in_doubt = true
   @forget_branches(draft)
+  receipt = @carry_out(draft, @space_for(draft), budget, supply)
+  @is_in_doubt = false
+  receipt
+}
+
+// Makes the commit, now that the map has all the sections that it needs.
+fn Pager.carry_out<E>(
+  edit self,
+  draft: Draft,
+  take space: Space,
+  budget: Size,
+  supply: fn([PageId]) -> List<List<u8>> fails E,
+) -> Receipt {
+  proved require @is_in_doubt and @space is none and @map.is_ready_for(draft, space)
+  claim before Device.write(_, area, slot, _) {
+    match area {
+      :pages => not space.is_taken(slot)
+      :map => every location in old @map.root.sections { location.slot != slot }
+    }
+  }
+
+  claim before Device.resize(_, area, slots) {
+    match area {
+      :pages => every slot: Int {
+        if space.is_taken(slot) { slot < slots }
+      }
+      :map => every location in old @map.root.sections { location.slot < slots }
+    }
+  }
+
+  claim PageMap.read_section never called
+  claim if succeeds { @map.is_sound() and keeps_account(@map, @space) }
+  claim if succeeds {
+    result.extra_writes <= budget
+      and result.copies == draft.contents.size + draft.promised.values().sum()
+      and Device.write.calls.size == result.copies + result.map_writes + result.extra_writes
+      and any PageMap.rearrange(_, _) returned sections { result.map_writes == sections.size }
+  }
+
   var map_space = Space.around(@map.live_slots(:map), 1)
-  var space = @space_for(draft)
 
   // This cuts off slots that are no longer used. Those include any that a failed commit added,
   // which the file system may never save, even if they're written again.
   @fit_pages_file(space)
   @fit_map_file(map_space)
 
+  spec start = @map
   var changed = @map.rearrange(draft)
+  proof if start.is_whole { page_map.accounts_after_removals(start, @map, draft, space) }
   map_writes = changed.size
   (copies, spills) = @write_copies(draft, edit space, supply)
 
   // The moves come second, so that they only get slots that no copy needs.
   moves = @bring_home(budget, edit space, edit changed)
+  spec placed = @map
   @write_sections(changed.keys(), edit map_space)
 
   @map.write_hints(edit @device)
   @device.sync()
   @device.switch_root(@map.next_root())
   vacated = @map.vacated.take()
-  if @map.is_whole { @space = space.without(vacated) }
-  @is_in_doubt = false
+  if @map.is_whole {
+    spec held = space
+    freed = space.without(vacated)
+    proof page_map.accounts_after_freeing(placed, @map, held, freed)
+    @space = freed
+  }
+
   Receipt {
     commit: @map.root.commits,
     copies,
@@ -165,10 +195,20 @@ fn Pager.forget_branches(edit self, draft: Draft) {
 }
 
 fn Pager.space_for(edit self, draft: Draft) -> Space {
-  if @space.take() is some(kept) { return kept }
+  proved require @is_in_doubt and @map.is_sound() and keeps_account(@map, @space)
+  claim @map.has_read_on_from(old @map)
+  claim if succeeds { @space is none and @map.is_ready_for(draft, result) }
+
+  if @space.take() is some(kept) {
+    proof page_map.an_account_guards(@map, kept)
+    return kept
+  }
+
   if @map.space_at_home(edit @device, draft) is some(partial) { return partial }
-  @read_whole_map()
-  Space.around(@map.live_slots(:pages), @map.root.layout.width)
+  @map.read_whole(edit @device)
+  whole = @map.whole_space()
+  proof page_map.an_account_guards(@map, whole)
+  whole
 }
 
 // Sizes the file to hold the taken slots, and every neighborhood that's a home.
@@ -189,6 +229,23 @@ fn Pager.write_copies<E>(
   edit space: Space,
   supply: fn([PageId]) -> List<List<u8>> fails E,
 ) -> (Size, Size) {
+  proved require @is_in_doubt and @map.knows_its_strays()
+  claim before Device.write(_, area, slot, _) { area == :pages and not (old space).is_taken(slot) }
+  claim before Device.resize(_, area, slots) {
+    area == :pages and every slot: Int {
+      if (old space).is_taken(slot) { slot < slots }
+    }
+  }
+
+  claim space.covers(old space)
+  claim if succeeds { @map.has_only_relocated(old @map) }
+  claim if succeeds and (old @map).accounts_for(old space, []) { @map.accounts_for(space, []) }
+  claim if succeeds {
+    every page: PageId {
+      draft.writes(page) or @map.locations.at(page) == (old @map).locations.at(page)
+    }
+  }
+
   claim if succeeds {
     result.0 == draft.contents.size + draft.promised.values().sum()
       and Device.write.calls.size == result.0
@@ -203,12 +260,17 @@ fn Pager.write_copies<E>(
   targets: List<Neighborhood> =
     pages.map(page => if is_near_home { @map.homes.home_of(page) } else { 0 })
   slots = space.place(targets)
+  proof page_map.accounts_after_taking(@map, old space, space, slots)
   @fit_pages_file(space)
 
   var spills: Size = 0
   var supplied = List<List<u8>>()  // last first
   for i, page in pages {
-    invariant Device.write.calls.size == i
+    invariant Device.write.calls.size == i and @map.has_only_relocated(old @map)
+    invariant if (old @map).accounts_for(old space, []) { @map.accounts_for(space, slots[i..]) }
+    invariant every other: PageId {
+      pages.has(other) or @map.locations.at(other) == (old @map).locations.at(other)
+    }
 
     if not draft.contents.has(page) and supplied.is_empty() {
       supplied = supply(
@@ -218,7 +280,10 @@ fn Pager.write_copies<E>(
     }
 
     contents = draft.contents.get(page) else supplied.remove(supplied.size - 1)
-    @map.relocate(page, @device.write_page(:pages, slots[i], contents))
+    location = @device.write_page(:pages, slots[i], contents)
+    spec before = @map
+    @map.relocate(page, location)
+    proof page_map.accounts_after_relocating(before, @map, page, location, space, slots[i..])
     if is_near_home and slots[i] / space.width != targets[i] { spills += 1 }
   }
 
@@ -232,16 +297,51 @@ fn Pager.bring_home(
   edit space: Space,
   edit changed: Set<Section>,
 ) -> Size {
+  proved require @is_in_doubt and @map.knows_its_strays()
+  claim before Device.write(_, area, slot, _) { area == :pages and not (old space).is_taken(slot) }
+  claim if succeeds {
+    Device.write.calls.size == result and result + changed.size <= old changed.size + budget
+  }
+
+  claim changed.has_all(old changed) and changed.size >= old changed.size
+  claim if succeeds { @map.has_only_relocated(old @map) }
+  claim if succeeds and (old @map).accounts_for(old space, []) { @map.accounts_for(space, []) }
+  claim if succeeds { @map.has_changed_only(old @map, changed) }
+
   moves = homecoming.plan(@map.strays(), budget, edit space, edit changed)
-  for move in moves {
+  spec slots = moves.map(move => move.to)
+  proof page_map.accounts_after_taking(@map, old space, space, slots)
+  for i, move in moves {
+    invariant Device.write.calls.size == i and @map.has_only_relocated(old @map)
+    invariant if (old @map).accounts_for(old space, []) { @map.accounts_for(space, slots[i..]) }
+    invariant @map.has_changed_only(old @map, changed)
+
     page = move.stray.page
-    @map.relocate(page, @device.move_page(@map.location_of(page), move.to))
+    location = @device.move_page(@map.location_of(page), move.to)
+    spec before = @map
+    @map.relocate(page, location)
+    proof page_map.accounts_after_relocating(before, @map, page, location, space, slots[i..])
   }
 
   moves.size
 }
 
 fn Pager.write_sections(edit self, sections: [Section], edit map_space: Space) {
+  proved require @is_in_doubt
+  claim before Device.write(_, area, slot, _) {
+    area == :map and not (old map_space).is_taken(slot)
+  }
+
+  claim before Device.resize(_, area, slots) {
+    area == :map and every slot: Int {
+      if (old map_space).is_taken(slot) { slot < slots }
+    }
+  }
+
+  claim if succeeds {
+    Device.write.calls.size == sections.size and @map.has_saved(old @map, sections)
+  }
+
   if @next_map_slot + sections.size > map_file_factor * @map.root.sections.size {
     @next_map_slot = 0
   }
@@ -250,6 +350,8 @@ fn Pager.write_sections(edit self, sections: [Section], edit map_space: Space) {
   if slots.last() is some(last) { @next_map_slot = last + 1 }
   @fit_map_file(map_space)
   for i, section in sections {
+    invariant Device.write.calls.size == i and @map.has_saved(old @map, sections[..i])
+
     location = @device.write_page(:map, slots[i], section_page.encode(@map.entries_of(section)))
     @map.root.sections.grow_to(section + 1, location)
     @map.root.sections[section] = location

@@ -1,5 +1,6 @@
 import sim
 import system { FakeDisk }
+import ./device { Damaged }
 import ./page_map { Placement }
 import ./plain_pager { PlainPager }
 import ./simulated_disk { SimulatedDisk }
@@ -76,6 +77,16 @@ test "the map's pages go around their file, which stays small" {
   })
 
   expect slots == [1, 2, 3, 0, 1, 2] and pager.disk().slots(:map).size == 4
+}
+
+test "a map that has two pages in one slot is damaged, and takes no commit" {
+  var pager = nine_pages(:first_free), disk = Device.simulated(copy pager.disk())
+  var entries = pager.map.entries_of(0), root = copy pager.map.root
+  entries[1].slot = entries[0].slot
+  root.sections[0] = disk.write_page(:map, root.sections[0].slot, section_page.encode(entries))
+  disk.switch_root(root.encode())
+  var reopened = Pager.open(disk)
+  expect reopened.update([0]) fails Damaged.slot(:pages, 0)
 }
 
 type Budget = Size where it <= 6

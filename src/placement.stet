@@ -3,6 +3,8 @@
 // A file is a row of page-sized slots, and each run of `width` slots is a neighborhood. The row has
 // no end: the slots past the end of the file are free, and the file grows to hold those taken.
 
+import ./homes { has_no_repeats }
+
 pub type Slot = Size
 pub type Neighborhood = Size
 
@@ -19,6 +21,22 @@ pub fn Space.around(live: [Slot], width: Size) -> Space {
   var space = Space { width, taken: [] }
   for slot in live { space.occupy(slot) }
   space
+}
+
+// Returns a slot that's in the list twice, if there is one.
+pub fn find_repeat(slots: [Slot]) -> Slot? {
+  claim (result is none) == has_no_repeats(slots)
+
+  var seen = Space.around([], 1)
+  for i, slot in slots {
+    invariant has_no_repeats(slots[..i])
+      and every other: Slot { seen.is_taken(other) == slots[..i].has(other) }
+
+    if seen.taken.get(slot) == true { return slot }
+    seen.occupy(slot)
+  }
+
+  none
 }
 
 pub fn Space.full(neighborhoods: Size, width: Size) -> Space {
@@ -54,6 +72,16 @@ pub spec fn Space.covers(self, earlier: Space) -> Bool {
   @width == earlier.width and every slot: Int {
     if earlier.is_taken(slot) { @is_taken(slot) }
   }
+}
+
+// Whether it's `earlier` with just these slots taken too, each of which was free, and only once.
+pub spec fn Space.has_taken(self, earlier: Space, slots: [Slot]) -> Bool {
+  @width == earlier.width
+    and has_no_repeats(slots)
+    and (every slot in slots { not earlier.is_taken(slot) })
+    and every slot: Slot {
+      @is_taken(slot) == (earlier.is_taken(slot) or slots.has(slot))
+    }
 }
 
 // The number of slots in a file of whole neighborhoods that holds every taken slot.
@@ -119,6 +147,10 @@ pub fn distance_from_home(slot: Slot, home: Neighborhood, width: Size) -> Size {
 fn Space.take_nearest(edit self, home: Neighborhood, known_full: Size) -> Slot {
   proved require @is_full_within(home, known_full)
   claim @covers(old self) and @is_taken(result) and not (old self).is_taken(result)
+  claim every other: Slot {
+    if @is_taken(other) { other == result or (old self).is_taken(other) }
+  }
+
   claim (old self).is_full_within(home, distance_from_home(result, home, @width))
 
   var distance = known_full
@@ -134,6 +166,9 @@ fn Space.take_nearest(edit self, home: Neighborhood, known_full: Size) -> Slot {
 fn Space.take_in_each(edit self, homes: [Neighborhood]) -> List<Slot?> {
   claim result.size == homes.size and @covers(old self)
   claim @has_served(old self, homes, result)
+  claim every slot: Slot {
+    if @is_taken(slot) { (old self).is_taken(slot) or result.has(slot) }
+  }
 
   var slots = List<Slot?>()
   for home in homes { slots.push(@take_in(home)) }
@@ -165,6 +200,9 @@ pub fn Space.place(edit self, homes: [Neighborhood]) -> List<Slot> {
     every j in 0..i { result[i] != result[j] }
   }
 
+  // It takes no others.
+  claim @has_taken(old self, result)
+
   // A copy is away from home only if its home is full, and so is every nearer neighborhood.
   claim every i, home in homes {
     @is_full_within(home, distance_from_home(result[i], home, @width))
@@ -177,7 +215,13 @@ pub fn Space.place(edit self, homes: [Neighborhood]) -> List<Slot> {
   var slots = List<Slot>()
   for i, home in homes {
     invariant slots.size == i and @covers(settled)
-    invariant every j in 0..i { at_home[j] == slots[j] or not settled.is_taken(slots[j]) }
+    invariant every j in 0..i {
+      if at_home[j] is some(slot) { slot == slots[j] } else { not settled.is_taken(slots[j]) }
+    }
+
+    invariant every slot: Slot {
+      if @is_taken(slot) { settled.is_taken(slot) or slots.has(slot) }
+    }
 
     invariant every j in 0..i {
       @is_full_within(homes[j], distance_from_home(slots[j], homes[j], @width))
