@@ -50,6 +50,7 @@ pub spec fn Draft.adds_beside(self, page: PageId) -> Bool {
 // The pages that it writes.
 pub fn Draft.copies(self) -> List<PageId> {
   claim result.size == @contents.size + @promised.values().sum()
+  claim if @promised.is_empty() { result == @contents.keys() }
   claim has_no_repeats(result) and every page: PageId { result.has(page) == @writes(page) }
 
   var pages = @contents.keys(), end: PageId = 0

@@ -242,12 +242,7 @@ pub fn PageMap.write_hints(edit self, edit device: Device) {
 pub fn PageMap.space_at_home(edit self, edit device: Device, draft: Draft) -> Space? {
   proved require @is_sound()
   claim @is_sound() and @has_read_on_from(old self)
-  claim if succeeds and result is some(space) {
-    @is_guarded_by(space)
-      and not @is_whole
-      and @root.settled_homes is not none
-      and not draft.reshapes()
-  }
+  claim if succeeds and result is some(space) { not @is_whole and @is_ready_for(draft, space) }
 
   homes = try @root.settled_homes
   if draft.reshapes() { return none }
@@ -257,24 +252,26 @@ pub fn PageMap.space_at_home(edit self, edit device: Device, draft: Draft) -> Sp
   if @is_whole { return none }
 
   var copies = Map<Neighborhood, Int>()
-  for page in pages {
+  for i, page in pages {
     invariant every home, _ in copies { @has_read(@root.layout.section_of(home)) }
+    invariant every home: Neighborhood {
+      (copies.get(home) else 0) == pages[..i].count(each => @homes.at(each) == home)
+    }
 
     copies.increment(@homes.home_of(page))
   }
 
   var free = List<Slot>()
-  for home, count in copies {
+  for home, _ in copies {
     invariant every entry: Entry {
       if @may_have(entry) { not free.has(entry.slot) }
     }
 
-    here = @free_slots_in(home)
-    if count > here.size { return none }
-    free.append(here)
+    free.append(@free_slots_in(home))
   }
 
-  Space.full(homes, @root.layout.width).without(free)
+  space = Space.full(homes, @root.layout.width).without(free)
+  if copies.all((home, count) => count <= space.count_free(home)) { space } else { none }
 }
 
 fn PageMap.locate_all(edit self, edit device: Device, pages: [PageId]) {

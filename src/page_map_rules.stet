@@ -66,6 +66,7 @@ spec fn PageMap.is_in_order(self, page: PageId) -> Bool {
 
 // What's true of a map between commits.
 pub spec fn PageMap.is_sound(self) -> Bool {
+  opaque
   @vacated.is_empty()
     and @homes.is_settled()
     and @knows_its_strays()
@@ -299,8 +300,16 @@ pub spec fn PageMap.is_ready_for(self, draft: Draft, space: Space) -> Bool {
     and if @is_whole {
       @accounts_for(space, [])
     } else {
-      @root.settled_homes is not none and not draft.reshapes()
+      @root.settled_homes is not none
+        and not draft.reshapes()
+        and fits_at_home(draft, @homes, space)
     }
+}
+
+pub spec fn fits_at_home(draft: Draft, homes: Homes, space: Space) -> Bool {
+  draft.promised.is_empty() and every home: Neighborhood {
+    draft.contents.keys().count(page => homes.at(page) == home) <= space.room_in(home)
+  }
 }
 
 pub proof fn an_account_guards(map: PageMap, space: Space) {
@@ -338,4 +347,41 @@ pub spec fn PageMap.has_saved(self, earlier: PageMap, sections: [Section]) -> Bo
         if @is_in_section(page, section) { @locations.at(page) is not none }
       }
     }
+}
+
+// Whether a slot is in a neighborhood that's nearer to a page's home than the page is.
+pub spec fn PageMap.is_nearer_home(self, page: PageId, slot: Slot) -> Bool {
+  width = @root.layout.width
+  @locations.at(page) is some(location)
+    and @homes.at(page) is some(home)
+    and (slot / width - home).abs() < (location.slot / width - home).abs()
+}
+
+pub spec fn PageMap.has_copy_in(self, draft: Draft, slot: Slot) -> Bool {
+  any page: PageId { draft.writes(page) and @locations.at(page)?.slot == slot }
+}
+
+pub proof fn nearer_slots_are_taken(map: PageMap, space: Space, page: PageId, slot: Slot) {
+  about map.is_nearer_home(page, slot), map.is_as_near_as(space, page)
+
+  require space.width == map.root.layout.width, map.is_nearer_home(page, slot)
+  require map.is_as_near_as(space, page)
+
+  claim space.is_taken(slot) and map.homes.at(page) is some(home) and space.is_full(home)
+
+  prove space.is_full(slot / space.width)
+}
+
+// Whether all the neighborhoods are full that are nearer to a page's home than the page is.
+pub spec fn PageMap.is_as_near_as(self, space: Space, page: PageId) -> Bool {
+  @locations.at(page) is some(location)
+    and @homes.at(page) is some(home)
+    and space.is_full_within(home, (location.slot / space.width - home).abs())
+}
+
+pub proof fn a_taken_slot_is_used(map: PageMap, space: Space) {
+  require map.accounts_for(space, []), map.vacated.is_empty()
+  claim every slot: Slot {
+    if space.is_taken(slot) { map.uses(slot) }
+  }
 }

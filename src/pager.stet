@@ -4,6 +4,7 @@ import ./branch_index { BranchIndex }
 import ./device { Device, Location }
 import ./draft { Draft }
 import ./homecoming { PageId, Section }
+import ./homes { Homes, has_no_repeats }
 import ./page_map { Layout, PageMap, Root }
 import ./placement { Neighborhood, Slot, Space }
 import ./section_page
@@ -137,6 +138,21 @@ fn Pager.carry_out<E>(
     }
   }
 
+  // A copy is at home, unless every slot that's nearer holds a page of the last committed state or
+  // another of these copies.
+  claim if succeeds and @map.root.layout.placement is :near_home {
+    every page: PageId {
+      every slot: Slot {
+        if draft.writes(page) and @map.is_nearer_home(page, slot) {
+          (old @map).uses(slot) or @map.has_copy_in(draft, slot)
+        }
+      }
+    }
+  }
+
+  claim before Device.write(_, _, _, _) { not Device.sync called }
+  claim before Device.switch_root(_, _) { Device.sync returned _ }
+  claim if succeeds { Device.switch_root returned _ }
   claim PageMap.read_section never called
   claim if succeeds { @map.is_sound() and keeps_account(@map, @space) }
   claim if succeeds {
@@ -157,11 +173,37 @@ fn Pager.carry_out<E>(
   var changed = @map.rearrange(draft)
   proof if start.is_whole { page_map.accounts_after_removals(start, @map, draft, space) }
   map_writes = changed.size
-  (copies, spills) = @write_copies(draft, edit space, supply)
+  copies = place_copies(@map, draft, edit space)
+  proof page_map.accounts_after_taking(@map, old space, space, copies.slots)
+  @fit_pages_file(space)
+  @write_copies(draft, copies, proof_only(space), supply)
+
+  spec copied = @map
+  prove if start.root.layout.placement is :near_home {
+    every page in copies.pages {
+      copied.is_as_near_as(space, page) and (start.is_whole or not copied.is_stray(page))
+    }
+  }
+
+  prove every slot in copies.slots { copied.has_copy_in(draft, slot) }
+  proof if start.is_whole { page_map.a_taken_slot_is_used(start, old space) }
+  prove if start.root.layout.placement is :near_home {
+    every page: PageId {
+      every slot: Slot {
+        if draft.writes(page) and copied.is_nearer_home(page, slot) {
+          start.uses(slot) or copied.has_copy_in(draft, slot)
+        }
+      }
+    }
+  }
 
   // The moves come second, so that they only get slots that no copy needs.
   moves = @bring_home(budget, edit space, edit changed)
   spec placed = @map
+  prove every page: PageId {
+    if draft.writes(page) { placed.locations.at(page) == copied.locations.at(page) }
+  }
+
   @write_sections(changed.keys(), edit map_space)
 
   @map.write_hints(edit @device)
@@ -177,8 +219,8 @@ fn Pager.carry_out<E>(
 
   Receipt {
     commit: @map.root.commits,
-    copies,
-    spills,
+    copies: copies.pages.size,
+    spills: copies.spills,
     map_writes,
     moves,
     extra_writes: moves + changed.size - map_writes,
@@ -222,52 +264,105 @@ fn Pager.fit_map_file(edit self, map_space: Space) {
   @device.resize(:map, @map_slots)
 }
 
-// Returns how many copies it wrote, and how many of them had to spill.
-fn Pager.write_copies<E>(
-  edit self,
-  draft: Draft,
-  edit space: Space,
-  supply: fn([PageId]) -> List<List<u8>> fails E,
-) -> (Size, Size) {
-  proved require @is_in_doubt and @map.knows_its_strays()
-  claim before Device.write(_, area, slot, _) { area == :pages and not (old space).is_taken(slot) }
-  claim before Device.resize(_, area, slots) {
-    area == :pages and every slot: Int {
-      if (old space).is_taken(slot) { slot < slots }
+// The pages that a commit writes, the slot of each, and how many of those aren't at home.
+data Copies { pages: List<PageId>, slots: List<Slot>, spills: Size }
+
+spec fn Copies.are_for(self, draft: Draft) -> Bool {
+  @slots.size == @pages.size
+    and has_no_repeats(@pages)
+    and every page: PageId { @pages.has(page) == draft.writes(page) }
+}
+
+fn place_copies(map: PageMap, draft: Draft, edit space: Space) -> Copies {
+  claim result.are_for(draft) and space.has_taken(old space, result.slots)
+  claim result.pages.size == draft.contents.size + draft.promised.values().sum()
+  claim if map.root.layout.placement is :near_home {
+    every i, page in result.pages {
+      map.homes.at(page) is some(home)
+        and space.is_full_within(home, (result.slots[i] / space.width - home).abs())
+        and if page_map.fits_at_home(draft, map.homes, old space) {
+          result.slots[i] / space.width == home
+        }
     }
   }
 
-  claim space.covers(old space)
-  claim if succeeds { @map.has_only_relocated(old @map) }
-  claim if succeeds and (old @map).accounts_for(old space, []) { @map.accounts_for(space, []) }
+  // In this order, pages that are written together lie in a row.
+  var pages = draft.copies()
+  spec unsorted = pages
+  pages.sort_by_int(page => map.homes.order_of(page))
+
+  // The first free slot of the file is the one that's nearest to the first neighborhood.
+  if map.root.layout.placement is :first_free {
+    return Copies { slots: space.place(List.filled(pages.size, Neighborhood(0))), pages, spills: 0 }
+  }
+
+  homes = homes_of(map.homes, pages)
+  prove every home: Neighborhood {
+    homes.count_of(home) == unsorted.count(page => map.homes.at(page) == home)
+  }
+
+  slots = space.place(homes)
+  var spills: Size = 0
+  for i, slot in slots {
+    if slot / space.width != homes[i] { spills += 1 }
+  }
+
+  Copies { pages, slots, spills }
+}
+
+fn homes_of(homes: Homes, pages: [PageId]) -> List<Neighborhood> {
+  claim result.size == pages.size and every i, page in pages { homes.at(page) == result[i] }
+  claim every home: Neighborhood {
+    result.count_of(home) == pages.count(page => homes.at(page) == home)
+  }
+
+  var found = List<Neighborhood>()
+  found.reserve(pages.size)
+  for i, page in pages {
+    invariant every home: Neighborhood {
+      found.count_of(home) == pages[..i].count(each => homes.at(each) == home)
+    }
+
+    found.push(homes.home_of(page))
+  }
+
+  found
+}
+
+// `space` has their slots taken already.
+fn Pager.write_copies<E>(
+  edit self,
+  draft: Draft,
+  copies: Copies,
+  space: ProofOnly<Space>,
+  supply: fn([PageId]) -> List<List<u8>> fails E,
+) {
+  proved require @is_in_doubt and @map.knows_its_strays() and copies.are_for(draft)
+  claim before Device.write(_, area, slot, _) { area == :pages and copies.slots.has(slot) }
+  claim if succeeds {
+    Device.write.calls.size == copies.pages.size and @map.has_only_relocated(old @map)
+  }
+
+  claim if succeeds and (old @map).accounts_for(space, copies.slots) {
+    @map.accounts_for(space, [])
+  }
+
+  claim if succeeds {
+    every i, page in copies.pages { @map.locations.at(page)?.slot == copies.slots[i] }
+  }
+
   claim if succeeds {
     every page: PageId {
       draft.writes(page) or @map.locations.at(page) == (old @map).locations.at(page)
     }
   }
 
-  claim if succeeds {
-    result.0 == draft.contents.size + draft.promised.values().sum()
-      and Device.write.calls.size == result.0
-  }
-
-  // In this order, pages that are written together lie in a row.
-  var pages = draft.copies()
-  pages.sort_by_int(page => @map.homes.order_of(page))
-
-  // The first free slot of the file is the one that's nearest to the first neighborhood.
-  is_near_home = @map.root.layout.placement is :near_home
-  targets: List<Neighborhood> =
-    pages.map(page => if is_near_home { @map.homes.home_of(page) } else { 0 })
-  slots = space.place(targets)
-  proof page_map.accounts_after_taking(@map, old space, space, slots)
-  @fit_pages_file(space)
-
-  var spills: Size = 0
+  Copies { pages, slots, .. } = copies
   var supplied = List<List<u8>>()  // last first
   for i, page in pages {
     invariant Device.write.calls.size == i and @map.has_only_relocated(old @map)
-    invariant if (old @map).accounts_for(old space, []) { @map.accounts_for(space, slots[i..]) }
+    invariant if (old @map).accounts_for(space, slots) { @map.accounts_for(space, slots[i..]) }
+    invariant every j in 0..i { @map.locations.at(pages[j])?.slot == slots[j] }
     invariant every other: PageId {
       pages.has(other) or @map.locations.at(other) == (old @map).locations.at(other)
     }
@@ -284,10 +379,7 @@ fn Pager.write_copies<E>(
     spec before = @map
     @map.relocate(page, location)
     proof page_map.accounts_after_relocating(before, @map, page, location, space, slots[i..])
-    if is_near_home and slots[i] / space.width != targets[i] { spills += 1 }
   }
-
-  (pages.size, spills)
 }
 
 // Returns how many strays it moved.
@@ -308,6 +400,16 @@ fn Pager.bring_home(
   claim if succeeds and (old @map).accounts_for(old space, []) { @map.accounts_for(space, []) }
   claim if succeeds { @map.has_changed_only(old @map, changed) }
 
+  // Only a stray moves, and only if its home has room.
+  claim if succeeds {
+    every page: PageId {
+      @map.locations.at(page) == (old @map).locations.at(page)
+        or ((old @map).is_stray(page)
+          and @map.homes.at(page) is some(home)
+          and not (old space).is_full(home))
+    }
+  }
+
   moves = homecoming.plan(@map.strays(), budget, edit space, edit changed)
   spec slots = moves.map(move => move.to)
   proof page_map.accounts_after_taking(@map, old space, space, slots)
@@ -315,6 +417,10 @@ fn Pager.bring_home(
     invariant Device.write.calls.size == i and @map.has_only_relocated(old @map)
     invariant if (old @map).accounts_for(old space, []) { @map.accounts_for(space, slots[i..]) }
     invariant @map.has_changed_only(old @map, changed)
+    invariant every other: PageId {
+      @map.locations.at(other) == (old @map).locations.at(other)
+        or any done in moves[..i] { done.stray.page == other }
+    }
 
     page = move.stray.page
     location = @device.move_page(@map.location_of(page), move.to)

@@ -266,3 +266,42 @@ test "the pager places and reports as the plain one does, however often it's ope
     draft = any_draft(pager, edit scan)
   }
 }
+
+fn whole_map_on(take disk: SimulatedDisk) -> PageMap {
+  var pager = Pager.open(:simulated(disk))
+  pager.read_whole_map()
+  pager.map
+}
+
+// Makes commits to a store of several sections, which is often opened again so that they read only
+// some. `check` gets the whole map as it was saved before and after each.
+fn check_each_commit(rounds: u8, check: fn(PageMap, PageMap, Draft, Receipt)) {
+  layout = Layout { width: 43, spare: sim.one_of([1, 2, 40]), placement: :near_home }
+  var pager = Pager.create(:simulated(SimulatedDisk {}), layout)
+  var draft = pager.draft(), scan = List<PageId>()
+  for page in 0..200 {
+    scan.push(draft.add(if page == 0 { :apart } else { :after(page - 1) }, [0]))
+  }
+
+  for _ in 0..=rounds % 16 {
+    before = whole_map_on(pager.disk())
+    receipt = pager.commit(draft, sim.one_of([0, 3, 16, 16]))
+    check(before, whole_map_on(pager.disk()), draft, receipt)
+    if Sim.below(2) == 0 { pager = Pager.open(:simulated(pager.disk())) }
+    draft = any_draft(pager, edit scan)
+  }
+}
+
+test "no slot that's nearer a copy's home was free, in the map that was saved" (rounds: u8) {
+  check_each_commit(rounds, (before, after, draft, _) => {
+    copies = draft.contents.map((page, _) => after.location_of(page).slot)
+    taken = Set.of(before.live_slots(:pages) + copies)
+    for page, _ in draft.contents {
+      home = after.homes.home_of(page)
+      distance = (after.location_of(page).slot / 43 - home).abs()
+      for slot in max(home - distance + 1, 0) * 43..(home + distance) * 43 {
+        expect taken.has(slot)
+      }
+    }
+  })
+}

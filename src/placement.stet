@@ -67,6 +67,51 @@ pub spec fn Space.is_full(self, neighborhood: Int) -> Bool {
   every slot in neighborhood * @width..(neighborhood + 1) * @width { @is_taken(slot) }
 }
 
+pub spec fn Space.room_in(self, neighborhood: Int) -> Int {
+  range_list(neighborhood * @width, (neighborhood + 1) * @width).count(slot => not @is_taken(slot))
+}
+
+pub fn Space.count_free(self, neighborhood: Neighborhood) -> Size {
+  claim result == @room_in(neighborhood)
+
+  var count: Size = 0
+  for slot in neighborhood * @width..(neighborhood + 1) * @width {
+    invariant count == range_list(neighborhood * @width, slot).count(each => not @is_taken(each))
+
+    if slot >= @taken.size or not @taken[slot] { count += 1 }
+  }
+
+  count
+}
+
+// Whether copies with these homes all fit there.
+pub spec fn Space.has_room_for(self, homes: [Neighborhood]) -> Bool {
+  every home: Neighborhood { homes.count_of(home) <= @room_in(home) }
+}
+
+proof fn taking_leaves_less_room(
+  before: Space,
+  after: Space,
+  slot: Slot,
+  neighborhood: Neighborhood,
+) {
+  require after.width == before.width, not before.is_taken(slot)
+  require every other: Int {
+    after.is_taken(other) == (other == slot or before.is_taken(other))
+  }
+
+  claim after.room_in(neighborhood)
+    == before.room_in(neighborhood) - if slot / before.width == neighborhood { 1 } else { 0 }
+
+  start = neighborhood * before.width
+  slots = range_list(start, start + before.width)
+  if slot / before.width == neighborhood {
+    count_differs_at(slots, slot - start, s => not before.is_taken(s), s => not after.is_taken(s))
+  } else {
+    count_same(slots, s => not before.is_taken(s), s => not after.is_taken(s))
+  }
+}
+
 // Whether every slot that was taken in `earlier` still is.
 pub spec fn Space.covers(self, earlier: Space) -> Bool {
   @width == earlier.width and every slot: Int {
@@ -107,7 +152,13 @@ fn Space.occupy(edit self, slot: Slot) {
 pub fn Space.take_in(edit self, neighborhood: Neighborhood) -> Slot? {
   claim @width == old @width
   claim (result is none) == (old self).is_full(neighborhood)
-  claim if result is none { self == old self }
+  claim if result is none { self == old self and @room_in(neighborhood) == 0 }
+  claim if result is not none {
+    every other: Neighborhood {
+      @room_in(other) == (old self).room_in(other) - if other == neighborhood { 1 } else { 0 }
+    }
+  }
+
   claim if result is some(slot) {
     slot / @width == neighborhood and not (old self).is_taken(slot)
   }
@@ -121,6 +172,12 @@ pub fn Space.take_in(edit self, neighborhood: Neighborhood) -> Slot? {
   for slot in neighborhood * @width..(neighborhood + 1) * @width {
     if slot >= @taken.size or not @taken[slot] {
       @occupy(slot)
+      prove every other: Neighborhood {
+        @room_in(other) == (old self).room_in(other) - if other == neighborhood { 1 } else { 0 }
+      } by {
+        taking_leaves_less_room(old self, self, slot, other)
+      }
+
       return slot
     }
   }
@@ -166,12 +223,22 @@ fn Space.take_nearest(edit self, home: Neighborhood, known_full: Size) -> Slot {
 fn Space.take_in_each(edit self, homes: [Neighborhood]) -> List<Slot?> {
   claim result.size == homes.size and @covers(old self)
   claim @has_served(old self, homes, result)
+  claim if (old self).has_room_for(homes) {
+    every slot in result { slot is not none }
+  }
+
   claim every slot: Slot {
     if @is_taken(slot) { (old self).is_taken(slot) or result.has(slot) }
   }
 
   var slots = List<Slot?>()
-  for home in homes { slots.push(@take_in(home)) }
+  for i, home in homes {
+    invariant if (old self).has_room_for(homes) {
+      @has_room_for(homes[i..]) and every slot in slots { slot is not none }
+    }
+
+    slots.push(@take_in(home))
+  }
 
   slots
 }
@@ -198,6 +265,10 @@ pub fn Space.place(edit self, homes: [Neighborhood]) -> List<Slot> {
   claim every slot in result { @is_taken(slot) and not (old self).is_taken(slot) }
   claim every i in 0..result.size {
     every j in 0..i { result[i] != result[j] }
+  }
+
+  claim if (old self).has_room_for(homes) {
+    every i, home in homes { result[i] / @width == home }
   }
 
   // It takes no others.
