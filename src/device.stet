@@ -138,9 +138,23 @@ pub fn Device.peek_page(self, area: Area, location: Location) -> List<u8>? {
   }
 }
 
+spec fn is_page_of(page: [u8], contents: [u8]) -> Bool {
+  page.size == page_size
+    and page.starts_with(contents)
+    and every byte in page[contents.size..] { byte == 0 }
+}
+
 // Writes `contents`, and zeros to the end of the page.
 pub fn Device.write_page(edit self, area: Area, slot: Slot, contents: [u8]) -> Location {
   require contents.size <= page_size
+  claim if succeeds { result.slot == slot and Device.write returned _ }
+  claim before Device.write(_, to_area, to_slot, page) {
+    to_area == area and to_slot == slot and is_page_of(page, contents)
+  }
+
+  claim if succeeds {
+    every Device.write(_, _, _, page) returned _ { checksum(page) == result.checksum }
+  }
 
   var page = [u8(0); page_size]
   page[..contents.size].copy_from(contents)

@@ -10,6 +10,12 @@ pub type Section = Size
 pub data Stray { page: PageId, slot: Slot, home: Neighborhood, section: Section }
 pub data Move { stray: Stray, to: Slot }
 
+pub spec fn are_different_pages(strays: [Stray]) -> Bool {
+  every i in 0..strays.size {
+    every j in 0..i { strays[i].page != strays[j].page }
+  }
+}
+
 // Takes a home slot for as many strays as the budget pays for. The farthest go first, as they cost
 // a scan the most. `changed` holds the sections of the map that the commit has to write. A move
 // costs one write for its page, and another if it adds a section to those.
@@ -39,10 +45,17 @@ pub fn plan(
     (old changed).has(section) or any move in result { move.stray.section == section }
   }
 
+  claim if are_different_pages(strays) { are_different_pages(result.map(move => move.stray)) }
+
   farthest_first =
     strays.sorted_by(stray => -distance_from_home(stray.slot, stray.home, space.width))
   var moves = List<Move>(), unspent = budget
-  for stray in farthest_first {
+  for i, stray in farthest_first {
+    invariant if are_different_pages(strays) {
+      are_different_pages(moves.map(move => move.stray))
+        and every move in moves { farthest_first[..i].has(move.stray) }
+    }
+
     invariant moves.size + changed.size + unspent == old changed.size + budget
 
     cost = if changed.has(stray.section) { 1 } else { 2 }

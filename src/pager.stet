@@ -150,6 +150,21 @@ fn Pager.carry_out<E>(
     }
   }
 
+  // The map follows each copy and each move, drops what the draft removes, and changes nothing
+  // else.
+  claim if succeeds {
+    every page: PageId {
+      (before, after) = ((old @map).locations.at(page), @map.locations.at(page))
+      if draft.writes(page) {
+        was_copied(draft, page, after)
+      } else if draft.removed.has(page) {
+        after is none
+      } else {
+        after == before or was_moved(before, after)
+      }
+    }
+  }
+
   claim before Device.write(_, _, _, _) { not Device.sync called }
   claim before Device.switch_root(_, _) { Device.sync returned _ }
   claim if succeeds { Device.switch_root returned _ }
@@ -225,6 +240,19 @@ fn Pager.carry_out<E>(
     moves,
     extra_writes: moves + changed.size - map_writes,
   }
+}
+
+// Whether a page was written at this location, with the contents that the draft has for it, if any.
+spec fn was_copied(draft: Draft, page: PageId, location: Location?) -> Bool {
+  any Device.write_page(_, area, _, contents) returned written {
+    area == :pages
+      and written == location
+      and (draft.contents.get(page) is none or draft.contents.get(page) == contents)
+  }
+}
+
+spec fn was_moved(from: Location?, to: Location?) -> Bool {
+  any Device.move_page(_, source, _) returned moved { source == from and moved == to }
 }
 
 pub fn nothing_promised(_pages: [PageId]) -> List<List<u8>> {
@@ -352,6 +380,10 @@ fn Pager.write_copies<E>(
   }
 
   claim if succeeds {
+    every page in copies.pages { was_copied(draft, page, @map.locations.at(page)) }
+  }
+
+  claim if succeeds {
     every page: PageId {
       draft.writes(page) or @map.locations.at(page) == (old @map).locations.at(page)
     }
@@ -363,6 +395,7 @@ fn Pager.write_copies<E>(
     invariant Device.write.calls.size == i and @map.has_only_relocated(old @map)
     invariant if (old @map).accounts_for(space, slots) { @map.accounts_for(space, slots[i..]) }
     invariant every j in 0..i { @map.locations.at(pages[j])?.slot == slots[j] }
+    invariant every j in 0..i { was_copied(draft, pages[j], @map.locations.at(pages[j])) }
     invariant every other: PageId {
       pages.has(other) or @map.locations.at(other) == (old @map).locations.at(other)
     }
@@ -410,6 +443,13 @@ fn Pager.bring_home(
     }
   }
 
+  claim if succeeds {
+    every page: PageId {
+      (before, after) = ((old @map).locations.at(page), @map.locations.at(page))
+      after == before or was_moved(before, after)
+    }
+  }
+
   moves = homecoming.plan(@map.strays(), budget, edit space, edit changed)
   spec slots = moves.map(move => move.to)
   proof page_map.accounts_after_taking(@map, old space, space, slots)
@@ -417,6 +457,10 @@ fn Pager.bring_home(
     invariant Device.write.calls.size == i and @map.has_only_relocated(old @map)
     invariant if (old @map).accounts_for(old space, []) { @map.accounts_for(space, slots[i..]) }
     invariant @map.has_changed_only(old @map, changed)
+    invariant every done in moves[..i] {
+      was_moved((old @map).locations.at(done.stray.page), @map.locations.at(done.stray.page))
+    }
+
     invariant every other: PageId {
       @map.locations.at(other) == (old @map).locations.at(other)
         or any done in moves[..i] { done.stray.page == other }
