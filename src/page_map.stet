@@ -325,6 +325,7 @@ pub fn PageMap.home_count(self) -> Size {
 
 // Returns the root that commits this map, once its sections have their new locations.
 pub fn PageMap.next_root(edit self) -> List<u8> {
+  claim result == @root.encode() and identical(@root.tables, old @root.tables)
   claim @root.layout == old @root.layout and @root.sections == old @root.sections
   claim if @root.settled_homes is some(count) {
     @root.layout.placement is :near_home
@@ -341,9 +342,18 @@ pub fn PageMap.next_root(edit self) -> List<u8> {
 fn Layout.homes_per_section(self) -> Size { section_capacity / @width }
 pub fn Layout.section_of(self, home: Neighborhood) -> Section { home / @homes_per_section() }
 
+pub fn PageMap.encode_section(self, section: Section) -> List<u8> {
+  claim is_page_for(result, section, @root.layout, @homes, @locations)
+  claim every page: PageId {
+    if @is_in_section(page, section) { @locations.at(page) is not none }
+  }
+
+  section_page.encode(@entries_of(section))
+}
+
 // Returns a section's entries. Those with the same home are in the order that a scan reads them.
 pub fn PageMap.entries_of(self, section: Section) -> List<Entry> {
-  claim @is_listed_by(result, section)
+  claim are_entries_for(result, section, @root.layout, @homes, @locations)
 
   first_home = section * @root.layout.homes_per_section()
   end = min(first_home + @root.layout.homes_per_section(), @homes.residents.size)
@@ -445,7 +455,7 @@ pub fn PageMap.strays(self) -> List<Stray> {
 // the sections that have to be saved, once its pages have their new locations.
 pub fn PageMap.rearrange(edit self, draft: Draft) -> Set<Section> {
   claim @root.layout == old @root.layout and @root.sections == old @root.sections
-  claim @root.settled_homes == old @root.settled_homes
+  claim @root.settled_homes == old @root.settled_homes and @root.tables == draft.tables
   claim @is_whole == old @is_whole and @sections_read == old @sections_read
   claim if not draft.reshapes() { identical(@homes, old @homes) }
   claim if (old self).is_sound() { @is_rearranged(old self, draft) }

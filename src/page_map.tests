@@ -17,9 +17,7 @@ test "a map that's saved loads the same" {
   var map = sample_map(), disk = Device.simulated(SimulatedDisk {})
   disk.resize(:map, 2)
   for section in 0..2 {
-    map.root.sections.push(
-      disk.write_page(:map, 1 - section, section_page.encode(map.entries_of(section)))
-    )
+    map.root.sections.push(disk.write_page(:map, 1 - section, map.encode_section(section)))
   }
 
   disk.switch_root(map.root.encode())

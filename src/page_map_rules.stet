@@ -94,15 +94,47 @@ spec fn PageMap.has_gained(self, earlier: PageMap, entries: [Entry]) -> Bool {
 }
 
 // Whether these are the entries of all the pages whose homes are in a section, and of no others.
-pub spec fn PageMap.is_listed_by(self, entries: [Entry], section: Section) -> Bool {
+spec fn are_entries_for(
+  entries: [Entry],
+  section: Section,
+  layout: Layout,
+  homes: Homes,
+  locations: Locations,
+) -> Bool {
   (every entry in entries {
-    @holds(entry) and @root.layout.section_of(entry.home) == section
+    homes.at(entry.page) == entry.home
+      and locations.at(entry.page) == entry.location()
+      and layout.section_of(entry.home) == section
   })
     and every page: PageId {
-      if @is_in_section(page, section) {
+      if homes.at(page) is some(home) and layout.section_of(home) == section {
         any entry in entries { entry.page == page }
       }
     }
+}
+
+// Whether these bytes save just those entries.
+pub spec fn is_page_for(
+  contents: [u8],
+  section: Section,
+  layout: Layout,
+  homes: Homes,
+  locations: Locations,
+) -> Bool {
+  opaque
+  any entries: List<Entry> {
+    contents == section_page.section_bytes(entries)
+      and are_entries_for(entries, section, layout, homes, locations)
+  }
+}
+
+// Whether a section is where it was, and whatever it could have had is still right.
+pub spec fn PageMap.keeps_section(self, earlier: PageMap, section: Section) -> Bool {
+  @root.sections.get(section) == earlier.root.sections.get(section) and every entry: Entry {
+    if @root.layout.section_of(entry.home) == section {
+      @holds(entry) == earlier.holds(entry) and (@may_have(entry) or not earlier.may_have(entry))
+    }
+  }
 }
 
 pub spec fn PageMap.is_in_section(self, page: PageId, section: Section) -> Bool {

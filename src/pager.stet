@@ -1,13 +1,13 @@
 // Shadow paging. A commit writes a copy of each page that it changes, and of the sections of the
 // map that point to those, all in free slots. Once they're safe, it switches the root.
 import ./branch_index { BranchIndex }
-import ./device { Device, Location }
+import ./device { Area, Device, Location }
 import ./draft { Draft }
 import ./homecoming { PageId, Section }
 import ./homes { Homes, has_no_repeats }
 import ./page_map { Layout, PageMap, Root }
 import ./placement { Neighborhood, Slot, Space }
-import ./section_page
+import ./section_page { Entry }
 
 pub type Pager {
   pub readonly device: Device,
@@ -165,6 +165,26 @@ fn Pager.carry_out<E>(
     }
   }
 
+  // The new root names, for each section, a page that was written with the map's entries for it, or
+  // else the page that it named before, whose entries still hold.
+  claim if succeeds {
+    @map.root.sections.size >= old @map.root.sections.size and every section: Section {
+      ((old @map).has_read(section) and was_saved(@map, section))
+        or @map.keeps_section(old @map, section)
+    }
+  }
+
+  claim if succeeds {
+    @map.root.tables == draft.tables
+      and any Device.switch_root(_, saved) returned _ { saved == @map.root.encode() }
+  }
+
+  // Nor does it write over what it has just written, or cut that off.
+  claim before Device.write(_, area, slot, _) { is_unwritten(area, slot) }
+  claim before Device.resize(_, area, _) {
+    every Device.write(_, written, _, _) returned _ { written != area }
+  }
+
   claim before Device.write(_, _, _, _) { not Device.sync called }
   claim before Device.switch_root(_, _) { Device.sync returned _ }
   claim if succeeds { Device.switch_root returned _ }
@@ -219,6 +239,12 @@ fn Pager.carry_out<E>(
     if draft.writes(page) { placed.locations.at(page) == copied.locations.at(page) }
   }
 
+  prove every section in changed { start.has_read(section) }
+  prove every entry: Entry {
+    changed.has(start.root.layout.section_of(entry.home))
+      or placed.holds(entry) == start.holds(entry)
+  }
+
   @write_sections(changed.keys(), edit map_space)
 
   @map.write_hints(edit @device)
@@ -251,8 +277,22 @@ spec fn was_copied(draft: Draft, page: PageId, location: Location?) -> Bool {
   }
 }
 
+spec fn is_unwritten(area: Area, slot: Slot) -> Bool {
+  every Device.write(_, other_area, other_slot, _) returned _ {
+    other_area != area or other_slot != slot
+  }
+}
+
 spec fn was_moved(from: Location?, to: Location?) -> Bool {
   any Device.move_page(_, source, _) returned moved { source == from and moved == to }
+}
+
+spec fn was_saved(map: PageMap, section: Section) -> Bool {
+  any Device.write_page(_, area, _, contents) returned written {
+    area == :map
+      and map.root.sections.get(section) == written
+      and page_map.is_page_for(contents, section, map.root.layout, map.homes, map.locations)
+  }
 }
 
 pub fn nothing_promised(_pages: [PageId]) -> List<List<u8>> {
@@ -366,7 +406,13 @@ fn Pager.write_copies<E>(
   supply: fn([PageId]) -> List<List<u8>> fails E,
 ) {
   proved require @is_in_doubt and @map.knows_its_strays() and copies.are_for(draft)
+  proved require has_no_repeats(copies.slots)
+  claim every Device.write(_, area, slot, _) returned _ {
+    area == :pages and copies.slots.has(slot)
+  }
+
   claim before Device.write(_, area, slot, _) { area == :pages and copies.slots.has(slot) }
+  claim before Device.write(_, area, slot, _) { is_unwritten(area, slot) }
   claim if succeeds {
     Device.write.calls.size == copies.pages.size and @map.has_only_relocated(old @map)
   }
@@ -395,6 +441,7 @@ fn Pager.write_copies<E>(
     invariant Device.write.calls.size == i and @map.has_only_relocated(old @map)
     invariant if (old @map).accounts_for(space, slots) { @map.accounts_for(space, slots[i..]) }
     invariant every j in 0..i { @map.locations.at(pages[j])?.slot == slots[j] }
+    invariant every j in i..slots.size { is_unwritten(:pages, slots[j]) }
     invariant every j in 0..i { was_copied(draft, pages[j], @map.locations.at(pages[j])) }
     invariant every other: PageId {
       pages.has(other) or @map.locations.at(other) == (old @map).locations.at(other)
@@ -428,6 +475,14 @@ fn Pager.bring_home(
     Device.write.calls.size == result and result + changed.size <= old changed.size + budget
   }
 
+  claim before Device.write(_, area, slot, _) { is_unwritten(area, slot) }
+  claim if succeeds {
+    every section in changed {
+      (old changed).has(section) or any page: PageId { @map.is_in_section(page, section) }
+    }
+  }
+
+  claim every Device.write(_, area, _, _) returned _ { area == :pages }
   claim changed.has_all(old changed) and changed.size >= old changed.size
   claim if succeeds { @map.has_only_relocated(old @map) }
   claim if succeeds and (old @map).accounts_for(old space, []) { @map.accounts_for(space, []) }
@@ -457,6 +512,7 @@ fn Pager.bring_home(
     invariant Device.write.calls.size == i and @map.has_only_relocated(old @map)
     invariant if (old @map).accounts_for(old space, []) { @map.accounts_for(space, slots[i..]) }
     invariant @map.has_changed_only(old @map, changed)
+    invariant every j in i..moves.size { is_unwritten(:pages, moves[j].to) }
     invariant every done in moves[..i] {
       was_moved((old @map).locations.at(done.stray.page), @map.locations.at(done.stray.page))
     }
@@ -492,6 +548,19 @@ fn Pager.write_sections(edit self, sections: [Section], edit map_space: Space) {
     Device.write.calls.size == sections.size and @map.has_saved(old @map, sections)
   }
 
+  claim before Device.write(_, area, slot, _) { is_unwritten(area, slot) }
+  claim before Device.resize(_, _, _) { not Device.write called }
+  claim if succeeds {
+    every section in sections { was_saved(@map, section) }
+  }
+
+  claim if succeeds {
+    every section: Section {
+      sections.has(section)
+        or @map.root.sections.get(section) == old @map.root.sections.get(section)
+    }
+  }
+
   if @next_map_slot + sections.size > map_file_factor * @map.root.sections.size {
     @next_map_slot = 0
   }
@@ -499,11 +568,18 @@ fn Pager.write_sections(edit self, sections: [Section], edit map_space: Space) {
   slots = map_space.take_from(@next_map_slot, sections.size)
   if slots.last() is some(last) { @next_map_slot = last + 1 }
   @fit_map_file(map_space)
+  known = @map.root.sections.size
   for i, section in sections {
+    invariant every done in sections[..i] { was_saved(@map, done) }
+    invariant every j in i..slots.size { is_unwritten(:map, slots[j]) }
     invariant Device.write.calls.size == i and @map.has_saved(old @map, sections[..i])
 
-    location = @device.write_page(:map, slots[i], section_page.encode(@map.entries_of(section)))
+    location = @device.write_page(:map, slots[i], @map.encode_section(section))
     @map.root.sections.grow_to(section + 1, location)
     @map.root.sections[section] = location
+  }
+
+  for section in known..@map.root.sections.size {
+    if not sections.has(section) { panic("new sections come in a row") }
   }
 }

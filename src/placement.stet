@@ -309,7 +309,7 @@ pub fn Space.place(edit self, homes: [Neighborhood]) -> List<Slot> {
 
 // Takes the first `count` free slots from `start` on.
 pub fn Space.take_from(edit self, start: Slot, count: Size) -> List<Slot> {
-  claim result.size == count and @covers(old self)
+  claim result.size == count and @covers(old self) and has_no_repeats(result)
   claim every slot in result { @is_taken(slot) and not (old self).is_taken(slot) }
 
   var slots = List<Slot>(), slot = start
