@@ -14,6 +14,8 @@ import ./tables { Change, KeyRange }
 
 // Pages and roots are written only where the pager's claims cover them.
 claim never uses Device.write except [Pager.commit]
+claim never uses Device.resize except [Pager.commit]
+claim never uses Device.switch_root except [Pager.commit, Pager.create]
 
 // A page is read only by code that claims to have checked it.
 claim never uses Device.read except [Device.read_page]

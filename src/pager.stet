@@ -105,6 +105,18 @@ pub fn Pager.commit<E>(
       and any PageMap.rearrange(_, _) returned sections { result.map_writes == sections.size }
   }
 
+  // The other rules are `carry_out`'s, which gets the last state with more of its map read.
+  claim before Pager.carry_out(pager, given, _, limit, _) {
+    identical(given, draft) and limit == budget and pager.map.has_read_on_from(old @map)
+  }
+
+  claim if succeeds {
+    Pager.carry_out.calls.size == 1
+      and any Pager.carry_out(pager, _, _, _, _) returned receipt {
+        receipt == result and identical(pager.map, @map)
+      }
+  }
+
   if @is_in_doubt { panic("a store has to be opened again after a commit fails") }
   @is_in_doubt = true
   @forget_branches(draft)
@@ -179,7 +191,15 @@ fn Pager.carry_out<E>(
       and any Device.switch_root(_, saved) returned _ { saved == @map.root.encode() }
   }
 
-  // Nor does it write over what it has just written, or cut that off.
+  // The sections that the budget doesn't pay for are ones that the draft itself touches.
+  claim if succeeds {
+    any PageMap.rearrange(_, _) returned sections {
+      result.map_writes == sections.size
+        and every section in sections { @map.is_touched(old @map, draft, section) }
+    }
+  }
+
+  // It never writes over what it has just written, or cuts that off.
   claim before Device.write(_, area, slot, _) { is_unwritten(area, slot) }
   claim before Device.resize(_, area, _) {
     every Device.write(_, written, _, _) returned _ { written != area }

@@ -305,3 +305,29 @@ test "no slot that's nearer a copy's home was free, in the map that was saved" (
     }
   })
 }
+
+test "the sections that cost no budget are just those that the draft touches" (rounds: u8) {
+  check_each_commit(rounds, (before, after, draft, receipt) => {
+    var homes = draft.contents.map((page, _) => after.homes.find(page))
+    for (_, position) in draft.added {
+      if position is :before(neighbor) | :after(neighbor) {
+        homes.push(before.homes.find(neighbor))
+      }
+    }
+
+    for page in 0..draft.next_page {
+      (was, now) = (before.homes.find(page), after.homes.find(page))
+      if was != now { homes.extend([was, now]) }
+    }
+
+    // A section has two neighborhoods of this width.
+    expect receipt.map_writes == Set.of(homes.filter_map(home => home.map(at => at / 2))).size
+
+    var rewritten = 0
+    for i, location in after.root.sections {
+      if before.root.sections.get(i) != location { rewritten += 1 }
+    }
+
+    expect receipt.extra_writes == receipt.moves + rewritten - receipt.map_writes
+  })
+}
