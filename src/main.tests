@@ -219,6 +219,42 @@ test "whatever fails in a run of commits, those that were reported are kept" wit
   })
 }
 
+type Damage = zeroed | flipped | cut_off | lost_write
+
+test "whichever block is damaged, a read gives what was committed or says so" with scenarios {
+  with_strays(() => {
+    name = "grid/{each("root", "pages", "map", "map.hints")}"
+    var earlier = read_file_bytes(name) else panic("a store has this file")
+    _ = output_of("apply grid", "put breakers b1 tripped\nput lines l3 dead\n")
+    reads = scans + ["get grid breakers b1", "get grid lines l3"]
+    committed = reads.map(command => output_of(command))
+    sound = read_file_bytes(name) else panic("a store has this file")
+    earlier.grow_to(sound.size, 0)
+
+    damage = each(Damage.all)
+    for start in 0..sound.size by 4096 {
+      var contents = copy sound
+      end = min(start + 4096, sound.size)
+      match damage {
+        :zeroed => contents[start..end].fill(0)
+        :flipped => contents[start + 9] ^= 1
+        :cut_off => contents.truncate(start)
+        :lost_write => contents[start..end].copy_from(earlier[start..end])
+      }
+
+      write_file(name, contents)
+      for i, command in reads {
+        result = run_command(command)
+        if result.exit_code == 4 and name != "grid/map.hints" {
+          expect committed[i].starts_with(result.stdout) and result.stderr.contains("damaged")
+        } else {
+          expect result == CommandResult { exit_code: 0, stdout: committed[i] }
+        }
+      }
+    }
+  })
+}
+
 test "stats and show tell where the strays are, and what they cost a scan" with scenarios {
   with_strays(() => {
     expect output_of("show grid") == """

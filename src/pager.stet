@@ -105,6 +105,9 @@ pub fn Pager.commit<E>(
       and any PageMap.rearrange(_, _) returned sections { result.map_writes == sections.size }
   }
 
+  // No branch that it changes is left in the cache.
+  claim every page, _ in @branches { not draft.contents.has(page) and not draft.removed.has(page) }
+
   // The other rules are `carry_out`'s, which gets the last state with more of its map read.
   claim before Pager.carry_out(pager, given, _, limit, _) {
     identical(given, draft) and limit == budget and pager.map.has_read_on_from(old @map)
@@ -320,6 +323,8 @@ pub fn nothing_promised(_pages: [PageId]) -> List<List<u8>> {
 }
 
 fn Pager.forget_branches(edit self, draft: Draft) {
+  claim every page, _ in @branches { not draft.contents.has(page) and not draft.removed.has(page) }
+
   for page, _ in draft.contents { @branches.swap_remove(page) }
   for page in draft.removed { @branches.swap_remove(page) }
 }
