@@ -226,6 +226,8 @@ pub fn Finder.find(edit self, map: PageMap, device: Device, page: PageId) -> Loc
 }
 
 pub fn PageMap.write_hints(edit self, edit device: Device) {
+  claim identical(self, PageMap { ..old self, stale_hints: @stale_hints })
+
   for block in @stale_hints {
     first = block * hints_per_block
     device.write_hints(first, List.filled_by(min(hints_per_block, @root.next_page - first), i => {
@@ -325,6 +327,7 @@ pub fn PageMap.home_count(self) -> Size {
 
 // Returns the root that commits this map, once its sections have their new locations.
 pub fn PageMap.next_root(edit self) -> List<u8> {
+  claim if (old self).is_complete() and @vacated.is_empty() { @is_sound() }
   claim result == @root.encode() and identical(@root.tables, old @root.tables)
   claim @root.layout == old @root.layout and @root.sections == old @root.sections
   claim if @root.settled_homes is some(count) {
@@ -455,7 +458,7 @@ pub fn PageMap.strays(self) -> List<Stray> {
 // the sections that have to be saved, once its pages have their new locations.
 pub fn PageMap.rearrange(edit self, draft: Draft) -> Set<Section> {
   claim @root.layout == old @root.layout and @root.sections == old @root.sections
-  claim @root.settled_homes == old @root.settled_homes and @root.tables == draft.tables
+  claim @root.settled_homes == old @root.settled_homes and identical(@root.tables, draft.tables)
   claim @is_whole == old @is_whole and @sections_read == old @sections_read
   claim if not draft.reshapes() { identical(@homes, old @homes) }
   claim if (old self).is_sound() { @is_rearranged(old self, draft) }

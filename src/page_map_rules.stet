@@ -417,3 +417,40 @@ pub proof fn a_taken_slot_is_used(map: PageMap, space: Space) {
     if space.is_taken(slot) { map.uses(slot) }
   }
 }
+
+// Whether each page has a home and a location, in a section that the root names. It's all that a
+// sound map needs, apart from a root that's right about the strays.
+pub spec fn PageMap.is_complete(self) -> Bool {
+  opaque
+  @homes.is_settled() and @knows_its_strays() and every page: PageId {
+    if @homes.at(page) is some(home) {
+      section = @root.layout.section_of(home)
+      @locations.at(page) is not none
+        and section < @root.sections.size
+        and @has_read(section)
+        and (@is_whole or (@root.settled_homes is some(count) and home < count))
+    } else {
+      @locations.at(page) is none
+    }
+  }
+}
+
+// The four maps are a commit's: at its start, with its homes, with its locations, and once saved.
+pub proof fn saving_completes(
+  start: PageMap,
+  arranged: PageMap,
+  placed: PageMap,
+  saved: PageMap,
+  draft: Draft,
+  sections: Set<Section>,
+) {
+  require start.is_sound(), arranged.is_rearranged(start, draft)
+  require arranged.root.layout == start.root.layout, arranged.root.sections == start.root.sections
+  require arranged.root.settled_homes == start.root.settled_homes
+  require arranged.is_whole == start.is_whole, arranged.sections_read == start.sections_read
+  require start.is_whole
+    or (start.root.settled_homes is not none and identical(arranged.homes, start.homes))
+  require arranged.lists_all_changes(start, draft, sections)
+  require placed.has_only_relocated(arranged), saved.has_saved(placed, sections.keys())
+  claim saved.is_complete()
+}

@@ -208,6 +208,7 @@ fn Pager.carry_out<E>(
     every Device.write(_, written, _, _) returned _ { written != area }
   }
 
+  // These are what `commit`'s own claims rest on.
   claim before Device.write(_, _, _, _) { not Device.sync called }
   claim before Device.switch_root(_, _) { Device.sync returned _ }
   claim if succeeds { Device.switch_root returned _ }
@@ -229,6 +230,7 @@ fn Pager.carry_out<E>(
 
   spec start = @map
   var changed = @map.rearrange(draft)
+  spec arranged = @map
   proof if start.is_whole { page_map.accounts_after_removals(start, @map, draft, space) }
   map_writes = changed.size
   copies = place_copies(@map, draft, edit space)
@@ -269,11 +271,13 @@ fn Pager.carry_out<E>(
   }
 
   @write_sections(changed.keys(), edit map_space)
+  proof page_map.saving_completes(start, arranged, placed, @map, draft, changed)
 
   @map.write_hints(edit @device)
+  vacated = @map.vacated.take()
+  prove @map.is_complete()
   @device.sync()
   @device.switch_root(@map.next_root())
-  vacated = @map.vacated.take()
   if @map.is_whole {
     spec held = space
     freed = space.without(vacated)
