@@ -58,8 +58,6 @@ pub fn Draft.copies(self) -> List<PageId> {
     invariant has_no_repeats(pages) and every page in pages { page < end or @contents.has(page) }
 
     for page in first..first + count {
-      invariant has_no_repeats(pages) and every each in pages { each < end or @contents.has(each) }
-
       if page < end or @contents.has(page) { panic("a promised page is a new one") }
       pages.push(page)
       end = page + 1

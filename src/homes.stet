@@ -225,8 +225,6 @@ fn Homes.divide_crowded(edit self) {
 
   var neighborhood: Neighborhood = 0
   while neighborhood < @residents.size {
-    invariant @is_division_of(old self)
-
     if @residents[neighborhood].size > @capacity { @divide(neighborhood) }
     neighborhood += 1
   }
@@ -248,11 +246,9 @@ fn Homes.divide(edit self, crowded: Neighborhood) {
   pages = replace(edit @residents[crowded], [])
   var home = crowded, start = 0
   while start < pages.size {
-    invariant 0 <= start <= pages.size and are_indexed(@residents, @by_page)
     invariant @residents.size >= old @residents.size and (start > 0 or home == crowded)
     invariant @residents[crowded].is_empty() == (start == 0)
       and @residents[crowded].size <= @capacity
-    invariant every page: PageId { (@by_page.at(page) is none) == ((old self).at(page) is none) }
     invariant every page in pages[start..] {
       @by_page.at(page) == crowded and not @residents[crowded].has(page)
     }

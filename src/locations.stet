@@ -25,18 +25,6 @@ pub spec fn Locations.at(self, page: PageId) -> Location? {
   entry.1
 }
 
-// `entries` lists just the pages that have locations, and each of them once.
-pub proof fn lists_each_page(locations: Locations) {
-  claim every entry in locations.entries { locations.at(entry.0) == entry.1 }
-  claim every page: PageId {
-    if locations.at(page) is some(location) { locations.entries.has((page, location)) }
-  }
-
-  claim every i in 0..locations.entries.size {
-    every j in 0..i { locations.entries[i].0 != locations.entries[j].0 }
-  }
-}
-
 pub fn Locations.position(self, page: PageId) -> Size? {
   claim (result is none) == (@at(page) is none)
   claim if result is some(at) {

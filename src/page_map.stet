@@ -150,10 +150,7 @@ fn PageMap.add_section(edit self, section: Section, entries: [Entry]) {
   }
 
   @sections_read = proof_only(@sections_read + [section])
-  for i, entry in entries {
-    invariant identical(@root, old @root) and @is_whole == old @is_whole
-    invariant @sections_read == old @sections_read + [section]
-    invariant @has_gained(old self, entries[..i])
+  for entry in entries {
     invariant if (old self).is_sound() { @is_sound() }
 
     if not @root.is_right_for(section, entry) or @homes.find(entry.page) is not none {
@@ -298,8 +295,6 @@ fn PageMap.free_slots_in(self, home: Neighborhood) -> List<Slot> {
   live = @homes.residents[home].map(page => @location_of(page).slot)
   var free = List<Slot>()
   for slot in home * width..(home + 1) * width {
-    invariant every each in free { each / width == home and not live.has(each) }
-
     if not live.has(slot) { free.push(slot) }
   }
 
@@ -311,7 +306,6 @@ pub fn PageMap.whole_space(self) -> Space {
   claim if succeeds and @vacated.is_empty() { @accounts_for(result, []) }
 
   live = @live_slots(:pages)
-  proof locations.lists_each_page(@locations)
 
   // Otherwise a slot that one page leaves would be called free while another is in it.
   if placement.find_repeat(live) is some(slot) { fail Damaged.slot(:pages, slot) }
@@ -362,7 +356,6 @@ pub fn PageMap.entries_of(self, section: Section) -> List<Entry> {
   end = min(first_home + @root.layout.homes_per_section(), @homes.residents.size)
   var entries = List<Entry>(), position: Size = 0
   entries.reserve(section_capacity)
-  proof locations.lists_each_page(@locations)
   for home in first_home..end {
     invariant every entry in entries { @holds(entry) and first_home <= entry.home < end }
     invariant every page: PageId {
@@ -373,7 +366,6 @@ pub fn PageMap.entries_of(self, section: Section) -> List<Entry> {
 
     spec before = entries
     for i, page in @homes.residents[home] {
-      invariant every entry in entries { @holds(entry) and first_home <= entry.home < end }
       invariant before.is_prefix_of(entries) and entries.size == before.size + i
       invariant every j in 0..i { entries[before.size + j].page == @homes.residents[home][j] }
 
@@ -504,11 +496,7 @@ fn add_homes_of_copies(edit changed: Set<Neighborhood>, homes: Homes, draft: Dra
 
   pages = draft.copies()
   for i, page in pages {
-    invariant changed.has_all(old changed)
     invariant every done in pages[..i] { homes.at(done) is some(home) and changed.has(home) }
-    invariant every home in changed {
-      (old changed).has(home) or any done in pages { homes.at(done) == home }
-    }
 
     changed.add(homes.home_of(page))
   }
@@ -593,9 +581,7 @@ fn add_pages(edit homes: Homes, draft: Draft) {
 fn PageMap.note_new_homes(edit self, changed: [Neighborhood]) {
   claim @has_noted(old self, changed)
 
-  for i, home in changed {
-    invariant @has_noted(old self, changed[..i])
-
+  for home in changed {
     pages = copy @homes.residents.get(home) else []
     spec before = @away
     for j, page in pages {

@@ -339,15 +339,14 @@ fn Pager.space_for(edit self, draft: Draft) -> Space {
   claim if succeeds { @space is none and @map.is_ready_for(draft, result) }
 
   if @space.take() is some(kept) {
+    // The last commit left every live slot taken.
     proof page_map.an_account_guards(@map, kept)
     return kept
   }
 
   if @map.space_at_home(edit @device, draft) is some(partial) { return partial }
   @map.read_whole(edit @device)
-  whole = @map.whole_space()
-  proof page_map.an_account_guards(@map, whole)
-  whole
+  @map.whole_space()
 }
 
 // Sizes the file to hold the taken slots, and every neighborhood that's a home.
@@ -385,7 +384,6 @@ fn place_copies(map: PageMap, draft: Draft, edit space: Space) -> Copies {
 
   // In this order, pages that are written together lie in a row.
   var pages = draft.copies()
-  spec unsorted = pages
   pages.sort_by_int(page => map.homes.order_of(page))
 
   // The first free slot of the file is the one that's nearest to the first neighborhood.
@@ -394,10 +392,6 @@ fn place_copies(map: PageMap, draft: Draft, edit space: Space) -> Copies {
   }
 
   homes = homes_of(map.homes, pages)
-  prove every home: Neighborhood {
-    homes.count_of(home) == unsorted.count(page => map.homes.at(page) == home)
-  }
-
   slots = space.place(homes)
   var spills: Size = 0
   for i, slot in slots {
@@ -415,14 +409,7 @@ fn homes_of(homes: Homes, pages: [PageId]) -> List<Neighborhood> {
 
   var found = List<Neighborhood>()
   found.reserve(pages.size)
-  for i, page in pages {
-    invariant every home: Neighborhood {
-      found.count_of(home) == pages[..i].count(each => homes.at(each) == home)
-    }
-
-    found.push(homes.home_of(page))
-  }
-
+  for page in pages { found.push(homes.home_of(page)) }
   found
 }
 
@@ -467,14 +454,9 @@ fn Pager.write_copies<E>(
   Copies { pages, slots, .. } = copies
   var supplied = List<List<u8>>()  // last first
   for i, page in pages {
-    invariant Device.write.calls.size == i and @map.has_only_relocated(old @map)
+    // The slots that are still to be written are reserved, and belong to no page yet.
     invariant if (old @map).accounts_for(space, slots) { @map.accounts_for(space, slots[i..]) }
-    invariant every j in 0..i { @map.locations.at(pages[j])?.slot == slots[j] }
     invariant every j in i..slots.size { is_unwritten(:pages, slots[j]) }
-    invariant every j in 0..i { was_copied(draft, pages[j], @map.locations.at(pages[j])) }
-    invariant every other: PageId {
-      pages.has(other) or @map.locations.at(other) == (old @map).locations.at(other)
-    }
 
     if not draft.contents.has(page) and supplied.is_empty() {
       supplied = supply(
@@ -601,7 +583,6 @@ fn Pager.write_sections(edit self, sections: [Section], edit map_space: Space) {
   for i, section in sections {
     invariant every done in sections[..i] { was_saved(@map, done) }
     invariant every j in i..slots.size { is_unwritten(:map, slots[j]) }
-    invariant Device.write.calls.size == i and @map.has_saved(old @map, sections[..i])
 
     location = @device.write_page(:map, slots[i], @map.encode_section(section))
     @map.root.sections.grow_to(section + 1, location)

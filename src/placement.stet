@@ -76,8 +76,6 @@ pub fn Space.count_free(self, neighborhood: Neighborhood) -> Size {
 
   var count: Size = 0
   for slot in neighborhood * @width..(neighborhood + 1) * @width {
-    invariant count == range_list(neighborhood * @width, slot).count(each => not @is_taken(each))
-
     if slot >= @taken.size or not @taken[slot] { count += 1 }
   }
 
@@ -107,8 +105,6 @@ proof fn taking_leaves_less_room(
   slots = range_list(start, start + before.width)
   if slot / before.width == neighborhood {
     count_differs_at(slots, slot - start, s => not before.is_taken(s), s => not after.is_taken(s))
-  } else {
-    count_same(slots, s => not before.is_taken(s), s => not after.is_taken(s))
   }
 }
 
@@ -212,6 +208,7 @@ fn Space.take_nearest(edit self, home: Neighborhood, known_full: Size) -> Slot {
 
   var distance = known_full
   loop {
+    // Nothing has been taken, since everything nearer is full.
     invariant self == old self and @is_full_within(home, distance)
 
     if @take_in(home + distance) is some(slot) { return slot }

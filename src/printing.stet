@@ -115,10 +115,6 @@ fn locate_leaves(pager: Pager, edit finder: Finder, leaves: [List<PageId>]) -> L
   var locations = List<Location>()
   locations.reserve(leaves.size)
   while locations.size < leaves.size {
-    invariant every i, location in locations {
-      leaves[leaves.size - 1 - i] is [page] and was_found(page, location)
-    }
-
     [page] = leaves[leaves.size - 1 - locations.size] else break
     locations.push(finder.find(pager.map, pager.device, page) else break)
   }
@@ -154,7 +150,6 @@ fn Lines.add_leaves(edit self, pager: Pager, locations: [Location], range: KeyRa
   @text.reserve(locations.size * page_size)
   while left.first() is some(next) {
     invariant left == locations[@leaves.size..]
-    invariant @rest == (old @rest)[..old @rest.size - @leaves.size]
 
     near = left[..left.find_where(each => each.slot / width != next.slot / width) else left.size]
     var first = next.slot, last = next.slot
@@ -168,7 +163,6 @@ fn Lines.add_leaves(edit self, pager: Pager, locations: [Location], range: KeyRa
 
     for i, location in near {
       invariant @leaves.size == locations.size - left.size + i
-      invariant @rest == (old @rest)[..old @rest.size - @leaves.size]
 
       page = slots[(location.slot - first) * page_size..][..page_size + slack]
       if checksum(page[..page_size]) != location.checksum { return }

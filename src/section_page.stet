@@ -62,7 +62,6 @@ pub fn encode(entries: List<Entry>) -> List<u8> {
   var out = List.filled(page_size, u8(0))
   var end = put_header(edit out, entries.size)
   for i, entry in entries {
-    invariant end <= out.size
     invariant out[..end] == header_bytes(entries.size) + entries[..i].flat_map(entry_bytes)
 
     end = put_entry(edit out, end, entry)
