@@ -31,8 +31,8 @@
   skipped. If any line is wrong, none of the script's commits is made.
 - If a commit changes a key twice, the last change counts. One that changes nothing is still a
   commit, and still moves strays.
-- A commit that fails or is killed before its report may have happened. If it did, a power loss can
-  still undo it, until the next writer opens the store.
+- A commit that fails or is killed before its report may have happened. If it did, a power loss, or
+  the loss of both copies of its root, can still undo it, until the next writer opens the store.
 - A writer waits for all other commands on its store, and a reader waits for a writer.
 - Of two equally near neighborhoods, a spill takes the later. The farthest strays move first.
 - Each table has neighborhoods of its own, so it takes at least one.
