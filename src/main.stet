@@ -8,6 +8,7 @@ import ./pager { Pager, Receipt }
 import ./printing
 import ./script { BadLine, Value, Word }
 import ./simulation { Workload }
+import ./slot_file { SlotFile }
 import ./store_files { StoreFiles }
 import ./survey
 import ./tables { Change, KeyRange }
@@ -18,6 +19,8 @@ claim never uses Device.resize except [Pager.commit]
 claim never uses Device.switch_root except [Pager.commit, Pager.create]
 
 // A page is read only by code that claims to have checked it.
+claim never uses SlotFile.read except [Device.read]
+claim never uses SlotFile.peek except [Device.peek]
 claim never uses Device.read except [Device.read_page]
 claim never uses Device.peek except [Device.peek_page, printing.print_records]
 
