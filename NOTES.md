@@ -34,6 +34,8 @@
 - A commit that fails or is killed before its report may have happened. If it did, a power loss, or
   the loss of both copies of its root, can still undo it, until the next writer opens the store.
 - A writer waits for all other commands on its store, and a reader waits for a writer.
+- A command keeps to the store that it has locked, even if that's then renamed or replaced. A store
+  may be reached through a link, but none of its four files may be one.
 - Of two equally near neighborhoods, a spill takes the later. The farthest strays move first.
 - Each table has neighborhoods of its own, so it takes at least one.
 - A page is freed when its last record goes, and a neighborhood is vacant when its last page goes.

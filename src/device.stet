@@ -15,6 +15,14 @@ pub type Area = pages | map
 // A device holds two rows of slots, and a root that says which of their pages are committed.
 pub type Device = files(StoreFiles) | simulated(SimulatedDisk)
 
+// Returns a device for another reader of the same slots.
+pub fn Device.open_again(self) -> Device {
+  match self {
+    :files(files) => :files(files.open_again())
+    :simulated(simulated) => :simulated(simulated)
+  }
+}
+
 // Returns none for a slot past the end.
 fn Device.read(edit self, area: Area, slot: Slot) -> List<u8>? {
   match edit self {

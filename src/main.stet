@@ -29,6 +29,7 @@ claim never uses files except [
   Pager.create,
   Pager.commit,
   StoreFiles.create,
+  StoreFiles.open_again,
   StoreFiles.open_to_read,
   StoreFiles.open_to_write,
 ]
@@ -119,7 +120,7 @@ fn print_value(store: Path, name: Str, key: Str) {
 
 fn print_records(store: Path, name: Str, options: ScanOptions) {
   range = KeyRange { from: options.from else "", to: options.to }
-  printing.print_records(() => open_to_read(store), name, range)
+  printing.print_records(open_to_read(store), name, range)
 }
 
 fn print_survey(store: Path, format: fn(Pager, [survey.TableSurvey]) -> Text) {

@@ -279,7 +279,7 @@ fn run_while(arguments: Str, input: Str = "", change: concurrent fn()) -> Comman
   result
 }
 
-const most_operations = 100
+const most_operations = 160
 
 fn swap_folders() {
   scenarios.main_host().run_function(() => {

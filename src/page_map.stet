@@ -99,7 +99,7 @@ pub fn PageMap.open(device: Device) -> PageMap {
   PageMap.unread(Root.decode(device.read_root()) else fail Damaged.root)
 }
 
-fn PageMap.unread(take root: Root) -> PageMap {
+pub fn PageMap.unread(take root: Root) -> PageMap {
   claim identical(result.root, root) and result.is_unread()
 
   PageMap { homes: Homes(root.layout.width - root.layout.spare), root }

@@ -59,6 +59,14 @@ pub fn Pager.open(take device: Device) -> Pager {
   Pager { device, map }
 }
 
+// Returns another reader of this reader's state. It has the same root, whatever the files hold by
+// now, so any other state's page fails its checksum.
+pub fn Pager.open_again(self) -> Pager {
+  claim if succeeds { identical(result.map.root, @map.root) }
+
+  Pager { device: @device.open_again(), map: PageMap.unread(@map.root) }
+}
+
 // Reads a page of the last committed state.
 pub fn Pager.read(edit self, page: PageId) -> List<u8> {
   location = @locate(page)

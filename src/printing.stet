@@ -3,7 +3,7 @@
 // order. Whatever is unusual, such as damage or a node of several pages, is left to the plain scan.
 import cores
 import io
-import ./device { Damaged, Device, Location, checksum, page_size }
+import ./device { Device, Location, checksum, page_size }
 import ./homecoming { PageId }
 import ./leaf_lines { slack }
 import ./node { Node, StoredNode }
@@ -14,13 +14,11 @@ import ./tables { KeyRange }
 // Starting the other cores takes about as long as printing this many branches does.
 const branches_on_one_core = 3
 
-// `open` has to give the same state each time, as it does while a reader has the store locked.
-pub fn print_records(open: fn() -> Pager fails io.Error | Damaged, name: Str, range: KeyRange) {
+pub fn print_records(take pager: Pager, name: Str, range: KeyRange) {
   // Tables are read unchecked only into a `Lines`, and nothing else is printed.
   claim never uses Device.peek except [Device.peek_page, Lines.add_leaves]
   claim never uses Stdout except [Lines.print]
 
-  var pager = open()
   top = copy pager.map.root.tables.get(name) else return
   var walk = Walk { pager, levels: [Level { nodes: [top] }] }
   for _ in 0..branches_on_one_core {
@@ -28,15 +26,15 @@ pub fn print_records(open: fn() -> Pager fails io.Error | Damaged, name: Str, ra
     lines_under(walk.pager, node, range).print(edit walk.pager, range)
   }
 
-  var reader = open()
+  var reader = walk.pager.open_again(), printer = walk.pager.open_again()
   if walk.pager.map.is_whole { reader.read_whole_map() }  // The hints have failed the walk.
   _ = cores.fold_stream(
     walk,
     (edit source) => source.next(range),
     :in_order,
-    open(),
+    printer,
     (take node) => lines_under(reader, node, range),
-    (edit printer, take lines) => lines.print(edit printer, range),
+    (edit own, take lines) => lines.print(edit own, range),
   )
 }
 

@@ -1,5 +1,6 @@
 import sim
 import system { FakeDisk, FakeStdout }
+import ./device { Damaged }
 import ./page_map { Layout }
 import ./store_files { StoreFiles }
 import ./tables { Change }
@@ -36,7 +37,7 @@ fn compare_with_plain_scan(range: KeyRange) -> Damaged? {
     expected_damage = e
   }
 
-  print_records(open_store, "t", range) catch Damaged(e) { damage = e }
+  print_records(open_store(), "t", range) catch Damaged(e) { damage = e }
   expect Stdout.out == expected.bytes and damage == expected_damage
   damage
 }

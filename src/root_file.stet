@@ -8,6 +8,8 @@ import crc
 import io
 import ./slot_file { sync_contents }
 
+const file_name = "root"
+
 // No two copies share one of the disk's blocks.
 const block_size = 4096
 
@@ -25,7 +27,6 @@ data Saved { generation: u64, root: List<u8> }
 type Places = [Saved?; 4]
 
 pub type RootFile {
-  path: Path,
   file: io.File? = none,  // none until there's a file that has sides
   capacity: Size = 0,     // of each copy
   generation: u64 = 0,    // how many times the root has been switched
@@ -36,27 +37,29 @@ pub type RootFile {
 }
 
 // The file is made by the first switch.
-pub fn RootFile.new(path: Path) -> RootFile { RootFile { path } }
+pub fn RootFile.new() -> RootFile { RootFile {} }
 
-pub fn RootFile.open_to_read(path: Path) -> RootFile { RootFile.load(path, io.open(path)) }
+pub fn RootFile.open_to_read(folder: io.Folder) -> RootFile {
+  RootFile.load(folder.open(file_name))
+}
 
-pub fn RootFile.open_to_write(path: Path) -> RootFile {
-  var opened = RootFile.load(path, io.open_to_write(path, create: false))
+pub fn RootFile.open_to_write(folder: io.Folder) -> RootFile {
+  var opened = RootFile.load(folder.open_to_write(file_name, create: false))
 
   // The last writer may have died after it switched the root and before that was safe. A power loss
   // would then bring back the root before it, whose slots this writer is about to use again. A sync
   // wouldn't do, since it doesn't save what a failed one has lost. This also drops any earlier root
   // that hasn't been sealed.
-  if not opened.is_safe { opened.replace_file(copy opened.root) }
+  if not opened.is_safe { opened.replace_file(folder, copy opened.root) }
   opened
 }
 
-fn RootFile.load(path: Path, take file: io.File) -> RootFile {
+fn RootFile.load(take file: io.File) -> RootFile {
   header = file.read_exact(0, signature.size + 8) else []
-  if not header.starts_with(signature) { return RootFile { path, root: file.read_all() } }
+  if not header.starts_with(signature) { return RootFile { root: file.read_all() } }
 
-  capacity = Size.of(header.load_le64(signature.size)) else return RootFile { path }
-  if capacity < block_size or file.size() != block_size + 4 * capacity { return RootFile { path } }
+  capacity = Size.of(header.load_le64(signature.size)) else return RootFile {}
+  if capacity < block_size or file.size() != block_size + 4 * capacity { return RootFile {} }
 
   var places: Places = [none, none, none, none]
   for i in 0..4 {
@@ -65,7 +68,7 @@ fn RootFile.load(path: Path, take file: io.File) -> RootFile {
 
   Saved { generation, root } = newest(places)
   is_sealed = places.count(place => place == Saved { generation, root: [] }) == 2
-  RootFile { path, file, capacity, generation, is_safe: is_sealed or root.is_empty(), root }
+  RootFile { file, capacity, generation, is_safe: is_sealed or root.is_empty(), root }
 }
 
 // Whether a place starts with a copy of this root, or with a seal if the root is empty.
@@ -160,7 +163,7 @@ pub proof fn survives_damage(places: Places, side: Size, last: Saved) {
 }
 
 // When this returns, the new root survives a power loss, and no earlier one does.
-pub fn RootFile.switch(edit self, root: [u8]) {
+pub fn RootFile.switch(edit self, folder: io.Folder, root: [u8]) {
   require not root.is_empty()
   claim if succeeds { @root == root and @generation == old @generation + 1 }
 
@@ -180,29 +183,31 @@ pub fn RootFile.switch(edit self, root: [u8]) {
       and side == old @generation % 2
   }
 
-  claim never uses files except [RootFile.write_side, io.save, io.open_to_write]
+  claim never uses files except [RootFile.write_side, io.Folder.save, io.Folder.open_to_write]
 
   @generation += 1
   if @file is some(file) and copy_header_size + root.size <= @capacity {
     @write_side(file, Size(@generation % 2), root)
     @seal(file)
   } else {
-    @replace_file(root)
+    @replace_file(folder, root)
   }
 
   @root = root
 }
 
 spec fn is_saved(root: [u8]) -> Bool {
-  io.save returned _ or any RootFile.write_side(_, _, _, contents) returned _ { contents == root }
+  io.Folder.save returned _
+    or any RootFile.write_side(_, _, _, contents) returned _ { contents == root }
 }
 
 // Saves a new file, with room for this root.
-fn RootFile.replace_file(edit self, root: [u8]) {
-  claim before io.save(path, contents, is_durable) {
+fn RootFile.replace_file(edit self, folder: io.Folder, root: [u8]) {
+  claim before io.Folder.save(target, name, contents, _, is_durable) {
     capacity = (contents.size - block_size) / 4
     at = block_size + Int(old @generation % 2) * 2 * capacity
-    path == old @path
+    target.handle == folder.handle
+      and name == file_name
       and is_durable
       and contents.size == block_size + 4 * capacity
       and is_side(contents[at..at + 2 * capacity], old @generation, root)
@@ -214,9 +219,9 @@ fn RootFile.replace_file(edit self, root: [u8]) {
   contents.grow_to(@start_of(Size(@generation % 2)), 0)
   contents.extend(@side_holding(root))
   contents.grow_to(block_size + 4 * @capacity, 0)
-  io.save(@path, contents)
+  folder.save(file_name, contents)
 
-  file = io.open_to_write(@path, create: false)
+  file = folder.open_to_write(file_name, create: false)
   @seal(file)
   @file = file
 }

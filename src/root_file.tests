@@ -2,29 +2,31 @@ import system { FakeDisk }
 
 with Fs, Disk, FileInfo, FileControl = FakeDisk.new()
 
+fn here() -> io.Folder { io.Folder.open_to_edit(".") }
+
 fn switched_to(roots: [Str]) -> RootFile {
-  var file = RootFile("root")
-  for root in roots { file.switch(root) }
+  var file = RootFile()
+  for root in roots { file.switch(here(), root) }
   file
 }
 
-fn saved_root() -> List<u8> { RootFile.open_to_read("root").root }
+fn saved_root() -> List<u8> { RootFile.open_to_read(here()).root }
 
 test "the last root is read, whatever its size" {
-  var file = RootFile("root")
+  var file = RootFile()
   for i, size in [1, 9, 4076, 4077, 2, 20_000, 3] {
     root = List.filled(size, u8(i))
-    if i % 3 == 2 { file = RootFile.open_to_write("root") }
-    file.switch(root)
+    if i % 3 == 2 { file = RootFile.open_to_write(here()) }
+    file.switch(here(), root)
     expect saved_root() == root
   }
 }
 
 test "a file from the earlier version is read, and then replaced" {
   Fs.files["root"] = copy "just a root".bytes
-  var file = RootFile.open_to_write("root")
+  var file = RootFile.open_to_write(here())
   expect file.root == "just a root".bytes
-  file.switch("the next")
+  file.switch(here(), "the next")
   expect saved_root() == "the next".bytes
 }
 
@@ -34,7 +36,7 @@ test "a power loss leaves the old root or the new, even if it garbles what it te
   Disk.garbles_torn_writes = true
   Disk.power_loss_after = each(0..8)
   var is_reported = true
-  file.switch(next) catch _ { is_reported = false }
+  file.switch(here(), next) catch _ { is_reported = false }
   Disk.restart(each(0..10))
   expect saved_root() == next.bytes or (not is_reported and saved_root() == "second".bytes)
 }
@@ -42,8 +44,8 @@ test "a power loss leaves the old root or the new, even if it garbles what it te
 test "a root whose sync failed is safe once a writer has seen it" {
   var file = switched_to(["first", "second"])
   Disk.failing_syncs = 1
-  expect file.switch("third") fails io.Error { .. }
-  expect RootFile.open_to_write("root").root == "third".bytes
+  expect file.switch(here(), "third") fails io.Error { .. }
+  expect RootFile.open_to_write(here()).root == "third".bytes
   Disk.restart(each(0..10))
   expect saved_root() == "third".bytes
 }
@@ -83,7 +85,7 @@ test "nor does it in a file whose earlier root was only half sealed, as it used 
   var file = switched_to(each(["first", "second"], ["first", "second", "third"]))
   earlier = copy Fs.files["root"]
   second_place = file.start_of(Size(file.generation % 2)) + block_size
-  file.switch("last")
+  file.switch(here(), "last")
   Fs.files["root"][second_place..][..block_size].copy_from(earlier[second_place..][..block_size])
   expect saved_root() == "last".bytes
 
@@ -94,8 +96,8 @@ test "nor does it in a file whose earlier root was only half sealed, as it used 
 test "a writer that finds a root unsealed leaves no earlier one" {
   var file = switched_to(["first", "second"])
   Disk.failing_syncs = 1
-  expect file.switch("last") fails io.Error { .. }
-  _ = RootFile.open_to_write("root")
+  expect file.switch(here(), "last") fails io.Error { .. }
+  _ = RootFile.open_to_write(here())
   Disk.restart(0)
   spoil(each(0..32))
   expect is_last_or_damaged()

@@ -13,6 +13,10 @@ pub type StoreFiles {
   map: SlotFile,
   root: RootFile,
   hints: io.File?,  // A reader may find none, and a writer makes it.
+
+  // The store's path may come to name another store, so files are only opened through this. A
+  // reader that `open_again` has made has none.
+  folder: io.Folder? = none,
 }
 
 // Linux caches a file in units as large as the writes that made it, and a later write of one page
@@ -38,48 +42,68 @@ fn StoreFiles.of(
 }
 
 // Makes the files for a new store, which exists once it has a root.
-pub fn StoreFiles.create(folder: Path) -> StoreFiles {
-  io.make_folders(folder)
-  lock = lock_to_write(folder)
+pub fn StoreFiles.create(path: Path) -> StoreFiles {
+  io.make_folders(path)
+  (folder, lock) = lock_to_write(path)
 
   // An interrupted creation leaves only empty files. Anything else is somebody's data.
   for name in ["root", "pages", "map", "map.hints"] {
-    if io.stat("{folder}/{name}") is some(found) and found.size > 0 {
-      fail io.error("{folder}/{name}", :exists)
-    }
+    if folder.stat(name) is some(found) and found.size > 0 { fail folder.error(name, :exists) }
   }
 
-  (pages, map) = (io.open_to_write("{folder}/pages"), io.open_to_write("{folder}/map"))
-  StoreFiles.of(lock, pages, map, RootFile("{folder}/root"), hints_to_write(folder))
+  (pages, map) = (folder.open_to_write("pages"), folder.open_to_write("map"))
+  StoreFiles { ..StoreFiles.of(lock, pages, map, RootFile(), hints_to_write(folder)), folder }
 }
 
-pub fn StoreFiles.open_to_read(folder: Path) -> StoreFiles {
-  lock = io.lock("{folder}/", shared: true)
-  (pages, map) = (io.open("{folder}/pages"), io.open("{folder}/map"))
-  root = RootFile.open_to_read("{folder}/root")
-  hints: io.File? = io.open("{folder}/map.hints") catch io.Error { reason: :missing, .. } { none }
+pub fn StoreFiles.open_to_read(path: Path) -> StoreFiles {
+  (folder, lock) = lock_folder(path, is_shared: true)
+  StoreFiles { ..StoreFiles.read_in(folder, lock), folder }
+}
+
+// Opens a reader's files for another reader.
+pub fn StoreFiles.open_again(self) -> StoreFiles {
+  folder = @folder else panic("only the first reader opens others")
+  StoreFiles.read_in(folder, folder.lock(shared: true))
+}
+
+fn StoreFiles.read_in(folder: io.Folder, take lock: io.Lock) -> StoreFiles {
+  (pages, map) = (folder.open("pages"), folder.open("map"))
+  root = RootFile.open_to_read(folder)
+  hints: io.File? = folder.open("map.hints") catch io.Error { reason: :missing, .. } { none }
   StoreFiles.of(lock, pages, map, root, hints)
 }
 
-fn lock_to_write(folder: Path) -> io.Lock {
-  lock = io.lock("{folder}/")
+// Another folder may take this one's place during the wait, and then that's the one to lock.
+fn lock_folder(path: Path, is_shared: Bool) -> (io.Folder, io.Lock) {
+  loop {
+    folder = if is_shared { io.Folder.open_to_read(path) } else { io.Folder.open_to_edit(path) }
+    lock = folder.lock(shared: is_shared)
+    if io.stat(path) is some(named) and folder.stat() is some(held) and held.is_same_file(named) {
+      return (folder, lock)
+    }
+  }
+}
+
+fn lock_to_write(path: Path) -> (io.Folder, io.Lock) {
+  (folder, lock) = lock_folder(path, is_shared: false)
 
   // The last writer may have died after it replaced the root's file and before that was safe. A
   // power loss would then bring back the root before it, whose slots this writer is about to use
   // again.
-  io.sync(folder)
-  lock
+  folder.sync()
+  (folder, lock)
 }
 
-pub fn StoreFiles.open_to_write(folder: Path) -> StoreFiles {
-  lock = lock_to_write(folder)
-  pages = io.open_to_write("{folder}/pages", create: false)
-  map = io.open_to_write("{folder}/map", create: false)
-  StoreFiles.of(lock, pages, map, RootFile.open_to_write("{folder}/root"), hints_to_write(folder))
+pub fn StoreFiles.open_to_write(path: Path) -> StoreFiles {
+  (folder, lock) = lock_to_write(path)
+  pages = folder.open_to_write("pages", create: false)
+  map = folder.open_to_write("map", create: false)
+  root = RootFile.open_to_write(folder)
+  StoreFiles { ..StoreFiles.of(lock, pages, map, root, hints_to_write(folder)), folder }
 }
 
-fn hints_to_write(folder: Path) -> io.File {
-  io.open_to_write("{folder}/map.hints", durable: false)
+fn hints_to_write(folder: io.Folder) -> io.File {
+  folder.open_to_write("map.hints", durable: false)
 }
 
 pub fn StoreFiles.file(self, area: Area) -> edit SlotFile {
@@ -98,7 +122,10 @@ pub fn StoreFiles.sync(edit self) {
 }
 
 pub fn StoreFiles.read_root(self) -> List<u8> { @root.root }
-pub fn StoreFiles.switch_root(edit self, root: [u8]) { @root.switch(root) }
+
+pub fn StoreFiles.switch_root(edit self, root: [u8]) {
+  @root.switch(@folder else panic("only a writer commits"), root)
+}
 
 // A hint takes 4 bytes. One that doesn't fit in those is just wrong.
 pub fn StoreFiles.read_hint(self, page: PageId) -> Section? {

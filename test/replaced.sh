@@ -35,3 +35,13 @@ awk 'BEGIN {
 [ "$("$PROGRAM" apply grid script | swap_after_a_line second first | wc -l)" -eq 2001 ]
 "$PROGRAM" scan grid t | cmp - ones
 [ "$("$PROGRAM" get second a k)" = last ]
+
+# A writer that's still waiting for its turn goes on with the store that has the name by then.
+"$PROGRAM" scan grid t | {
+  read -r _
+  "$PROGRAM" put grid a k late > /dev/null &
+  sleep 0.2
+  swap_after_a_line first second > /dev/null
+  wait
+}
+[ "$("$PROGRAM" get grid a k)" = late ]
