@@ -116,3 +116,36 @@ test "an update copies just its leaf, and one that changes nothing copies nothin
   expect commit(edit pager, [opening, Change { table: "a", key: "absent", value: none }], 0).copies
     == 0
 }
+
+// How many pages a `get` reads.
+fn pages_to_get(edit pager: Pager, key: Str) -> Size {
+  before = slots_read(pager)
+  expect get(edit pager, "a", key) is not none
+  slots_read(pager) - before
+}
+
+fn slots_read(pager: Pager) -> Size {
+  :simulated(disk) = pager.device else panic("these tests use a simulated disk")
+  disk.slots_read.size
+}
+
+fn put_all(edit pager: Pager, keys: [Text], value: Str?) {
+  _ = commit(edit pager, keys.map(key => Change { table: "a", key, value }), 0)
+}
+
+test "long keys that are put from last to first take about a page each" {
+  var pager = empty_store()
+  for i in reverse 0..100 { put_all(edit pager, [i.zero_pad(3).pad_end(1400, 'k')], "v") }
+  expect pager.map.locations.entries.size <= 200
+}
+
+test "a log that's thinned after each burst stays shallow" {
+  var pager = empty_store()
+  for day in 0..40 {
+    keys = List.filled_by(40, i => "{day.zero_pad(2)}-{i.zero_pad(2)}".pad_end(200, 'k'))
+    put_all(edit pager, keys, "v".repeat(3000))
+    put_all(edit pager, keys[1..39], none)
+  }
+
+  expect pages_to_get(edit pager, "00-00".pad_end(200, 'k')) <= 4
+}
