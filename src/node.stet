@@ -30,6 +30,9 @@ pub fn Child.weight(self) -> Size { @first_key.size + 8 * @pages.size + 7 }
 // Cuts items of these weights into runs of about equal weight, one for each node, and returns where
 // each starts and ends. A run fits in a page unless it needs more to have `min_items`.
 pub fn split(weights: [Size], min_items: Size) -> List<(Size, Size)> {
+  // No node is made with too few items, unless that's all there are.
+  claim result.size <= 1 or every run in result { run.1 - run.0 >= min_items }
+
   var runs = List<(Size, Size)>(), splitter = Splitter(weights.sum(), min_items)
   for at, weight in weights {
     if splitter.starts_run(weight) { runs.push((at, at)) }

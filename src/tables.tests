@@ -1,4 +1,5 @@
 import random
+import sim
 import system { FakeDisk }
 import ./page_map { Layout, Placement }
 import ./simulated_disk { SimulatedDisk }
@@ -148,4 +149,34 @@ test "a log that's thinned after each burst stays shallow" {
   }
 
   expect pages_to_get(edit pager, "00-00".pad_end(200, 'k')) <= 4
+}
+
+// The most branches that are above any leaf under a node.
+fn height_of(edit pager: Pager, pages: [PageId]) -> Size {
+  stored = StoredNode.read(edit pager, pages)
+  :branch(children) = stored.decode() else return 0
+  var highest: Size = 0
+  for child in children { highest = max(highest, height_of(edit pager, child.pages)) }
+  highest + 1
+}
+
+test "whatever is put and deleted, it takes twice the puts to add a level" (rounds: u8) {
+  var pager = empty_store(), puts = 0
+  key_sizes = sim.one_of([[700, 700], [1400, 1400], [5000, 5000], [8, 5000]])
+  (burst, step) = (sim.one_of([1, 2, 12]), sim.one_of([-1, 1, 0]))
+  for round in 0..rounds % 32 {
+    // The rounds go backward, forward or anywhere.
+    at = if step == 0 { Sim.below(1000) } else { 500 + step * round }
+    keys = List.filled_by(burst, i => {
+      "{at.zero_pad(3)}-{i.zero_pad(2)}".pad_end(sim.one_of(key_sizes), 'k')
+    })
+
+    put_all(edit pager, keys, "v".repeat(3000))
+    put_all(edit pager, keys[1..].first_items(sim.one_of([0, max(burst - 2, 0), burst])), none)
+
+    // A put makes two new leaves at most, and a level takes two nodes of the one below.
+    puts += burst
+    top = copy pager.map.root.tables["a"]
+    expect 1 << height_of(edit pager, top) <= 2 * puts
+  }
 }
