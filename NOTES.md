@@ -40,6 +40,8 @@
 - Each table has neighborhoods of its own, so it takes at least one.
 - A page is freed when its last record goes, and a neighborhood is vacant when its last page goes.
   Neither is merged before that. Each commit starts by cutting unused neighborhoods off the file's end.
+- A table's tree needs twice the puts for each level that it gains, whatever the keys and their order.
+  One that an earlier release made deep stays so until its records are put in a new table.
 - A command only notices damage in the pages that it reads, of the tables or of the map. `stats` and
   `show` read them all.
 - The file `root` has two copies of the root and two seals. Damage to one of the four does no harm,

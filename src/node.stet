@@ -28,21 +28,42 @@ pub fn Record.weight(self) -> Size { @key.size + @value.size + 6 }
 pub fn Child.weight(self) -> Size { @first_key.size + 8 * @pages.size + 7 }
 
 // Cuts items of these weights into runs of about equal weight, one for each node, and returns where
-// each starts and ends. A run fits in a page unless it needs more to have `min_items`.
+// each starts and ends. A run fits in a page unless it needs more for all to have `min_items`.
 pub fn split(weights: [Size], min_items: Size) -> List<(Size, Size)> {
-  // No node is made with too few items, unless that's all there are.
+  // Each item is in one run, and no run has too few, unless that's all there are.
+  claim every i, run in result {
+    run.0 == if i == 0 { 0 } else { result[i - 1].1 }
+  }
+
+  claim (result.last()?.1 else 0) == weights.size
   claim result.size <= 1 or every run in result { run.1 - run.0 >= min_items }
 
   var runs = List<(Size, Size)>(), splitter = Splitter(weights.sum(), min_items)
   for at, weight in weights {
+    invariant splitter.min_items == min_items
+    invariant splitter.items == if runs.last() is some((start, end)) { end - start } else { 0 }
+    invariant every i in 1..runs.size { runs[i - 1].1 - runs[i - 1].0 >= min_items }
+    invariant every i in 0..runs.size {
+      runs[i].0 == if i == 0 { 0 } else { runs[i - 1].1 }
+    }
+
+    invariant (runs.last()?.1 else 0) == at
+
     if splitter.starts_run(weight) { runs.push((at, at)) }
     runs[runs.size - 1].1 += 1
+  }
+
+  // A last run that's short takes from the one before, or all of it if that would leave it short.
+  if runs is [.., (start, _), (last_start, end)] and end - last_start < min_items {
+    cut = end - min_items
+    runs.truncate(runs.size - 2)
+    runs.extend(if cut - start < min_items { [(start, end)] } else { [(start, cut), (cut, end)] })
   }
 
   runs
 }
 
-// Does what `split` does, an item at a time.
+// Cuts as `split` does, an item at a time, but may leave the last run short.
 pub type Splitter { share: Size, min_items: Size, items: Size = 0, filled: Size = 0 }
 
 pub fn Splitter.new(total_weight: Size, min_items: Size) -> Splitter {

@@ -6,9 +6,11 @@ test "items that fit a page stay together, and others are split evenly" {
   expect split(List.filled(42, Size(100)), 1) == [(0, 21), (21, 42)]
 }
 
-test "a large record gets a node of its own, and large keys still come in pairs" {
+test "a large record gets a node of its own, and large keys come at least in pairs" {
   expect split([10, 9000, 10], 1) == [(0, 1), (1, 2), (2, 3)]
-  expect split([9000, 9000, 9000], 2) == [(0, 2), (2, 3)]
+  expect split([9000, 9000, 9000], 2) == [(0, 3)]
+  expect split([9000, 9000, 9000, 9000, 9000], 2) == [(0, 2), (2, 5)]
+  expect split([1000, 1000, 1000, 3000], 2) == [(0, 2), (2, 4)]
 }
 
 test "a node whose items' weights fit a page takes one page" {

@@ -1,6 +1,9 @@
 // Tables of records, in key order. Each is a B+ tree, and exists for as long as it has a record.
 //
 // A scan reads a branch and then its children, and each new page is put at its place in that order.
+//
+// A tree only grows or shrinks at its top, and a split gives each branch two children or more. That
+// keeps it shallow. Earlier releases didn't, so a tree's leaves may be at different depths.
 import ./branch_index { BranchIndex }
 import ./draft { Draft }
 import ./homecoming { PageId }
@@ -33,7 +36,7 @@ pub fn commit(edit pager: Pager, changes: [Change], budget: Size) -> Receipt {
 
 fn update_table(edit pager: Pager, edit draft: Draft, name: Str, changes: [Change]) {
   level = if pager.map.root.tables.get(name) is some(top) {
-    update_node(edit pager, edit draft, top, changes) else return
+    update_node(edit pager, edit draft, top, changes, is_top: true) else return
   } else {
     save_leaves(edit draft, merged([], changes), [])
   }
@@ -54,6 +57,7 @@ fn update_node(
   edit draft: Draft,
   pages: [PageId],
   changes: [Change],
+  is_top: Bool = false,
 ) -> List<Child>? {
   if not pager.branches.has(pages[0]) {
     stored = StoredNode.read(edit pager, pages)
@@ -84,11 +88,16 @@ fn update_node(
   if replacements.is_empty() { return none }
   stored = StoredNode.read(edit pager, pages)
   :branch(children) = stored.decode() else fail stored.damage()
-  unless_same(
-    save_branches(edit draft, replaced(children, replacements), pages),
-    children[0].first_key,
-    pages,
-  )
+  updated = replaced(children, replacements)
+
+  // At the top, an only child takes its branch's place. Elsewhere it gets a new branch beside it,
+  // since the old one may be far away by now.
+  if updated.size <= 1 {
+    draft.remove(pages)
+    return if is_top { updated } else { save_branches(edit draft, updated, []) }
+  }
+
+  unless_same(save_branches(edit draft, updated, pages), children[0].first_key, pages)
 }
 
 fn update_leaf(
@@ -150,12 +159,6 @@ fn save_leaves(edit draft: Draft, records: [Record], old_pages: [PageId]) -> Lis
 }
 
 fn save_branches(edit draft: Draft, children: [Child], old_pages: [PageId]) -> List<Child> {
-  // An only child takes its branch's place.
-  if children.size <= 1 {
-    draft.remove(old_pages)
-    return children
-  }
-
   // With two children or more to a branch, each level is smaller than the one below it.
   var saved = List<Child>()
   for (start, end) in node.split(children.map(child => child.weight()), 2) {

@@ -4,6 +4,7 @@ import system { FakeDisk }
 import ./page_map { Layout, Placement }
 import ./simulated_disk { SimulatedDisk }
 import ./survey
+import ./uneven_tree
 
 with Fs, Disk, FileInfo, FileControl = FakeDisk.new()
 
@@ -75,8 +76,18 @@ table Bulk       | size: Size {
 type Digit = Int where 0 <= it <= 9
 data Edit { is_first_table: Bool, key: Digit, key_bulk: Bulk, value: (Digit, Bulk)? }
 
-test "tables agree with a plain map" (commits: List<(List<Edit>, Digit)>, placement: Placement) {
+test "tables agree with a plain map" (
+  commits: List<(List<Edit>, Digit)>,
+  placement: Placement,
+  starts_uneven: Bool,
+) {
   var pager = empty_store(placement), model: Model = Map()
+  if starts_uneven {
+    keys = List.filled_by(10, digit => "{digit}")
+    uneven_tree.commit_table(edit pager, "a", keys.map(key => Record { key, value: "old" }))
+    for key in keys { model[("a", key)] = "old" }
+  }
+
   for (edits, budget) in commits {
     var texts = List<(Text, Text, Text?)>()
     for step in edits {
@@ -149,6 +160,15 @@ test "a log that's thinned after each burst stays shallow" {
   }
 
   expect pages_to_get(edit pager, "00-00".pad_end(200, 'k')) <= 4
+}
+
+test "a branch that's left with one leaf doesn't keep a neighborhood to itself" {
+  var pager = empty_store()
+  keys = List.filled_by(40, i => i.zero_pad(2).pad_end(200, 'k'))
+  put_all(edit pager, keys, "v".repeat(3000))
+  put_all(edit pager, keys[1..39], none)
+  [.., branch, leaf] = survey.survey(edit pager)[0].pages else panic("the table has two leaves")
+  expect pager.map.homes.home_of(branch) == pager.map.homes.home_of(leaf)
 }
 
 // The most branches that are above any leaf under a node.
