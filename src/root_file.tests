@@ -41,6 +41,18 @@ test "a power loss leaves the old root or the new, even if it garbles what it te
   expect saved_root() == next.bytes or (not is_reported and saved_root() == "second".bytes)
 }
 
+test "a spoiled copy of a large root does no harm, even if the next switch is torn" {
+  (last, next) = ("last".repeat(3000), "next".repeat(3000))
+  _ = switched_to(["first", last])
+  Fs.files["root"][block_size + 1] ^= 1
+  var file = RootFile.open_to_write(here())
+  Disk.power_loss_after = each(0..8)
+  file.switch(here(), next) catch _ {}
+  Disk.restart(each(0..10))
+  expect not saved_root().is_empty()
+  expect saved_root() == last.bytes or saved_root() == next.bytes
+}
+
 test "a root whose sync failed is safe once a writer has seen it" {
   var file = switched_to(["first", "second"])
   Disk.failing_syncs = 1
