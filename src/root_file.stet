@@ -67,8 +67,25 @@ fn RootFile.load(take file: io.File) -> RootFile {
   }
 
   Saved { generation, root } = newest(places)
-  is_sealed = places.count(place => place == Saved { generation, root: [] }) == 2
-  RootFile { file, capacity, generation, is_safe: is_sealed or root.is_empty(), root }
+  is_safe = root.is_empty() or can_switch_in_place(places)
+  RootFile { file, capacity, generation, is_safe, root }
+}
+
+fn can_switch_in_place(places: Places) -> Bool {
+  // The root is still read if the next switch destroys all of the side that it writes.
+  claim if result and not newest(places).root.is_empty() {
+    last = newest(places)
+    kept: Places = if last.generation % 2 == 0 {
+      [places[0], places[1], none, none]
+    } else {
+      [none, none, places[2], places[3]]
+    }
+
+    newest(kept) == last
+  }
+
+  seal = Saved { generation: newest(places).generation, root: [] }
+  places.count(place => place == seal) == 2
 }
 
 // Whether a place starts with a copy of this root, or with a seal if the root is empty.
