@@ -45,7 +45,8 @@
 - A command only notices damage in the pages that it reads, of the tables or of the map. `stats` and
   `show` read them all.
 - The file `root` has two copies of the root and two seals. Damage to one of the four does no harm,
-  and isn't reported. If only the second copy is left, the store is called damaged.
+  and isn't reported. The next writer mends it. If only the second copy is left, the store is
+  called damaged.
 - A store from the first release opens, but after its next commit that release calls it damaged.
 - A commit that would move a damaged stray fails, and with `--budget 0` it doesn't try. Nothing
   repairs a damaged page.

@@ -49,7 +49,7 @@ pub fn RootFile.open_to_write(folder: io.Folder) -> RootFile {
   // The last writer may have died after it switched the root and before that was safe. A power loss
   // would then bring back the root before it, whose slots this writer is about to use again. A sync
   // wouldn't do, since it doesn't save what a failed one has lost. This also drops any earlier root
-  // that hasn't been sealed.
+  // that hasn't been sealed, and mends a copy that's damaged.
   if not opened.is_safe { opened.replace_file(folder, copy opened.root) }
   opened
 }
@@ -71,6 +71,7 @@ fn RootFile.load(take file: io.File) -> RootFile {
   RootFile { file, capacity, generation, is_safe, root }
 }
 
+// Whether both copies of the root are whole, and both seals.
 fn can_switch_in_place(places: Places) -> Bool {
   // The root is still read if the next switch destroys all of the side that it writes.
   claim if result and not newest(places).root.is_empty() {
@@ -84,8 +85,12 @@ fn can_switch_in_place(places: Places) -> Bool {
     newest(kept) == last
   }
 
-  seal = Saved { generation: newest(places).generation, root: [] }
-  places.count(place => place == seal) == 2
+  found = newest(places)
+  seal = Saved { generation: found.generation, root: [] }
+  side = Size(found.generation % 2)
+  every i in 0..4 {
+    places[i] == if i / 2 == side { found } else { seal }
+  }
 }
 
 // Whether a place starts with a copy of this root, or with a seal if the root is empty.
