@@ -30,5 +30,11 @@ expect_exit 1 "$PROGRAM" get grid breakers b3
 expect_exit 2 "$PROGRAM" put grid breakers b3 "$(printf 'a\377')"
 expect_text err UTF-8
 
+# Output that can't be written is a failure like any other file's.
+for command in 'get grid breakers b1' 'scan grid breakers' 'stats grid' 'show grid' 'tidy grid'; do
+  expect_exit 3 sh -c '"$PROGRAM" '"$command > /dev/full"
+  expect_text err 'the disk is full'
+done
+
 expect_exit 0 "$PROGRAM" --help
 expect_text out usage
