@@ -115,7 +115,8 @@ fn apply_script(store: Path, file: Path?, options: CommitOptions) {
 
 fn print_value(store: Path, name: Str, key: Str) {
   var pager = open_to_read(store)
-  Console.print(tables.get(edit pager, name, key) else fail NoSuchRecord {})
+  value = tables.get(edit pager, name, key) else fail NoSuchRecord {}
+  io.write_stdout("{value}\n")
 }
 
 fn print_records(store: Path, name: Str, options: ScanOptions) {
