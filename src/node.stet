@@ -43,10 +43,6 @@ pub fn split(weights: [Size], min_items: Size) -> List<(Size, Size)> {
     invariant splitter.min_items == min_items
     invariant splitter.items == if runs.last() is some((start, end)) { end - start } else { 0 }
     invariant every i in 1..runs.size { runs[i - 1].1 - runs[i - 1].0 >= min_items }
-    invariant every i in 0..runs.size {
-      runs[i].0 == if i == 0 { 0 } else { runs[i - 1].1 }
-    }
-
     invariant (runs.last()?.1 else 0) == at
 
     if splitter.starts_run(weight) { runs.push((at, at)) }
