@@ -12,6 +12,17 @@
 - **May a script's file change while it's applied?** Here one of over 1 MiB mustn't, since it's read
   again rather than held. If it does, `apply` stops with exit code 3 before it uses a changed byte,
   and the commits that it has reported stay.
+- **Should a script that's cut short be refused?** Here it isn't. If its writer dies in the middle of
+  a value, `apply` commits the part that it got, and succeeds. The alternative is to require a line
+  end, or a `commit`, at the end of every script.
+- **Should a damaged stray stop other commits?** Here any commit that would move it fails, even one to
+  another table, and only `--budget 0` gets past. Nothing repairs a damaged page or deletes its
+  records. The alternative is to leave it where it is, with a warning.
+- **May a scan feed `put`?** Here a writer waits for all readers, so `scan | while read …; do put …`
+  waits forever once the scan fills the pipe. Piping it into `apply` works. The alternative is a
+  limit on the wait.
+- **Should a store outlive damage to its root's header?** Here the first bytes of `root` have no
+  second copy. If they're damaged, so is the whole store, though its root may be whole.
 
 ## Rules that must always hold
 1. No page of the last committed state is overwritten before the next commit is safe.
@@ -25,6 +36,7 @@
 ## Other rules
 - A table's name and a key are each one word of UTF-8, and a value is one line, which may be empty.
   None may have an ASCII control character, apart from tabs in a value. None has a limit on its size.
+- The private characters U+10FE80 to U+10FEFF are refused in an argument, though not in a script.
 - Keys are ordered by their bytes, and `--from` and `--to` include their ends.
 - A table exists while it has a record. A scan of any other name prints nothing, and succeeds.
 - A script's words are separated by one space. Blank lines, and those that start with `#`, are
@@ -48,6 +60,4 @@
   and isn't reported. The next writer mends it. If only the second copy is left, the store is
   called damaged.
 - A store from the first release opens, but after its next commit that release calls it damaged.
-- A commit that would move a damaged stray fails, and with `--budget 0` it doesn't try. Nothing
-  repairs a damaged page.
 - A first-free store has no strays, and moves nothing.
