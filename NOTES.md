@@ -1,26 +1,12 @@
 # Notes
 
 ## Open questions
-- **What counts against the budget for extra writes?** The spec doesn't say. Here it's every page
-  that a commit writes only because of its moves: each page that's moved, and each page of the map
-  that wouldn't have been written otherwise. So one move costs one write or two.
-- **Is a slot free in the commit that vacates it?** Here it isn't, since it still holds a page of
-  the last committed state. It's free from the next commit on.
-- **Where is a new page's home?** Here it's the home of the page beside it in its table. If that
-  would eat into the spare slots, the neighborhood's pages are divided, in order, between it and
-  vacant neighborhoods. Those that get a new home are strays until later commits move them.
-- **May a script's file change while it's applied?** Here one of over 1 MiB mustn't, since it's read
-  again rather than held. If it does, `apply` stops with exit code 3 before it uses a changed byte,
-  and the commits that it has reported stay.
 - **Should a script that's cut short be refused?** Here it isn't. If its writer dies in the middle of
   a value, `apply` commits the part that it got, and succeeds. The alternative is to require a line
   end, or a `commit`, at the end of every script.
 - **Should a damaged stray stop other commits?** Here any commit that would move it fails, even one to
   another table, and only `--budget 0` gets past. Nothing repairs a damaged page or deletes its
   records. The alternative is to leave it where it is, with a warning.
-- **May a scan feed `put`?** Here a writer waits for all readers, so `scan | while read …; do put …`
-  waits forever once the scan fills the pipe. Piping it into `apply` works. The alternative is a
-  limit on the wait.
 - **Should a store outlive damage to its root's header?** Here the first bytes of `root` have no
   second copy. If they're damaged, so is the whole store, though its root may be whole.
 
@@ -41,13 +27,23 @@
 - A table exists while it has a record. A scan of any other name prints nothing, and succeeds.
 - A script's words are separated by one space. Blank lines, and those that start with `#`, are
   skipped. If any line is wrong, none of the script's commits is made.
+- A script's file of over 1 MiB is read again rather than held, so it mustn't change while it's
+  applied. If it does, `apply` stops with exit code 3 before it uses a changed byte, and the commits
+  that it has reported stay.
 - If a commit changes a key twice, the last change counts. One that changes nothing is still a
   commit, and still moves strays.
 - A commit that fails or is killed before its report may have happened. If it did, a power loss, or
   the loss of both copies of its root, can still undo it, until the next writer opens the store.
-- A writer waits for all other commands on its store, and a reader waits for a writer.
+- A writer waits for all other commands on its store, and a reader waits for a writer. Neither wait
+  has a limit.
 - A command keeps to the store that it has locked, even if that's then renamed or replaced. A store
   may be reached through a link, but none of its four files may be one.
+- The budget counts every page that a commit writes only because of its moves: each page that's
+  moved, and each page of the map that wouldn't have been written otherwise. So a move costs 1 or 2.
+- A slot that a commit vacates is free from the next commit on.
+- A new page's home is that of the page beside it in its table. If that would eat into the spare
+  slots, the neighborhood's pages are divided, in order, between it and vacant neighborhoods. Those
+  that get a new home are strays until later commits move them.
 - Of two equally near neighborhoods, a spill takes the later. The farthest strays move first.
 - Each table has neighborhoods of its own, so it takes at least one.
 - A page is freed when its last record goes, and a neighborhood is vacant when its last page goes.
