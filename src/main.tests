@@ -161,6 +161,22 @@ test "a script makes its commits in turn, and none if a line is wrong" with scen
   })
 }
 
+test "a script that's cut in a put or a delete makes none of its commits" with scenarios {
+  scenarios.run(main, autostart: false, () => {
+    _ = output_of("init grid --width 4 --spare 1")
+    write_file("cut.txt", "put lines l7 400 kV\r\ndelete lines l7\r")
+    expect run_command("apply grid", input: "put lines l6 275 kV\ncommit\nput lines l7 40")
+      == CommandResult { exit_code: 2, stderr: "shadow: line 3: its line end is missing\n" }
+    expect run_command("apply grid cut.txt")
+      == CommandResult { exit_code: 2, stderr: "shadow: line 2: its line end is missing\n" }
+    expect output_of("scan grid lines") == ""
+
+    last_line = each("commit", "# the end", " ")
+    expect output_of("apply grid", "put lines l7 400 kV\n{last_line}").starts_with("commit 1:")
+    expect output_of("scan grid lines") == "l7 400 kV\n"
+  })
+}
+
 // A script that fills a page with each of the first `count` records of the table `lines`.
 fn page_sized_puts(count: Size, letter: Str) -> Text {
   List.filled_by(count, i => "put lines l{i} {letter.repeat(3000)}\n").join("")
