@@ -48,6 +48,33 @@ test "a script does the same however it's cut up" (lines: u8) {
   compare_with_plain(text, sim.one_of([1, 2, 9]))
 }
 
+test "wherever a script is cut, it's refused or does what its whole lines do" (lines: u8) {
+  var text = ""
+  for _ in 0..=lines % 12 {
+    key = sim.one_of(["1", "12", "é"])
+    text.add(sim.one_of(["put a {key} 400 kΩ", "put a {key} ", "delete a {key}", "commit", "# a"]))
+    text.add(sim.one_of(["\n", "\r\n"]))
+  }
+
+  block_size = sim.one_of([1, 2, 9])
+  for size in 0..text.size {
+    kept = text.bytes[..size]
+    whole = kept[..(kept.find_last('\n') else -1) + 1]
+    Fs.files["script"] = kept
+    checked = CheckedScript.read("script", block_size) catch BadLine(e) {
+      expect whole != kept and e.number == whole.count(byte => byte == '\n') + 1
+      continue
+    }
+
+    var pager = empty_store(), plain = empty_store()
+    checked.apply(edit pager, 0, _ => {})
+    _ = tables.commit(edit plain, script.parse(whole).flatten(), 0)
+    for key in ["1", "12", "é"] {
+      expect tables.get(edit pager, "a", key) == tables.get(edit plain, "a", key)
+    }
+  }
+}
+
 test "nothing is applied that wasn't checked, if a long script changes meanwhile" {
   Fs.files["script"] = copy "put a k v\ncommit\n".repeat(20).bytes
   checked = CheckedScript.read("script", 1)

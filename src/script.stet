@@ -60,6 +60,9 @@ pub fn Lines.new(script: [u8]) -> Lines {
 const controls = ascii_set_where(is_control)
 
 pub inline fn Lines.next(edit self) -> Line? {
+  // A change comes from one whole line, with its line feed.
+  claim if succeeds and result is some(:change(_)) { is_one_line(@text.bytes[old @at..@at]) }
+
   rest = @text[@at..]
   if rest.is_empty() and not @has_more { return none }
 
@@ -75,6 +78,10 @@ pub inline fn Lines.next(edit self) -> Line? {
     else fail BadLine { number: @count + 1 }
   (@at, @count) = (@at + min(text.size + 1, rest.size), @count + 1)
   line
+}
+
+spec fn is_one_line(bytes: [u8]) -> Bool {
+  bytes.last() == '\n' and every i in 0..bytes.size - 1 { bytes[i] != '\n' }
 }
 
 // Returns the next record that's put in a table, and where its line starts.
