@@ -1,9 +1,6 @@
 # Notes
 
 ## Open questions
-- **Should a script that's cut short be refused?** Here it isn't. If its writer dies in the middle of
-  a value, `apply` commits the part that it got, and succeeds. The alternative is to require a line
-  end, or a `commit`, at the end of every script.
 - **Should a damaged stray stop other commits?** Here any commit that would move it fails, even one to
   another table, and only `--budget 0` gets past. Nothing repairs a damaged page or deletes its
   records. The alternative is to leave it where it is, with a warning.
@@ -18,6 +15,7 @@
 4. Moving a page home never changes any record.
 5. Moving pages home never exceeds the commit's budget for extra writes.
 6. A read gives exactly what was committed, in key order, or else says that the store is damaged.
+7. Part of a `put` or `delete` line is never taken for the whole.
 
 ## Other rules
 - A table's name and a key are each one word of UTF-8, and a value is one line, which may be empty.
@@ -27,6 +25,8 @@
 - A table exists while it has a record. A scan of any other name prints nothing, and succeeds.
 - A script's words are separated by one space. Blank lines, and those that start with `#`, are
   skipped. If any line is wrong, none of the script's commits is made.
+- A last line with no line feed is said to lack its line end if it's any start of a `put` or a
+  `delete`, even `pu`. Any other wrong line gets the usual message.
 - A script's file of over 1 MiB is read again rather than held, so it mustn't change while it's
   applied. If it does, `apply` stops with exit code 3 before it uses a changed byte, and the commits
   that it has reported stay.

@@ -20,7 +20,11 @@ fn disk_of(pager: Pager) -> read SimulatedDisk {
 fn compare_with_plain(text: Str, block_size: BlockSize) {
   Fs.files["script"] = copy text.bytes
   commits = script.parse(text) catch e {
-    expect CheckedScript.read("script", block_size) fails BadLine { number: e.number }
+    expect CheckedScript.read("script", block_size) fails BadLine {
+      number: e.number,
+      problem: e.problem,
+    }
+
     return
   }
 
@@ -111,13 +115,13 @@ test "a load makes the same store as a plain commit, and so does what's nearly o
     }
   }
 
-  compare_with_plain(text + sim.one_of(["", "commit\nput a 1 v"]), sim.one_of([3, 64]))
+  compare_with_plain(text + sim.one_of(["", "commit\nput a 1 v\n"]), sim.one_of([3, 64]))
 }
 
 test "only sorted puts to new tables are loaded" {
   puts = List.filled_by(600, i => "put t {i.zero_pad(3)} {"v".repeat(2100)}\n").join("")
   (last_line, is_load) =
-    each(("", true), ("put t 599 v", false), ("delete t 600", false), ("put old k v", false))
+    each(("", true), ("put t 599 v\n", false), ("delete t 600\n", false), ("put old k v\n", false))
   Fs.files["script"] = copy (puts + last_line).bytes
   var pager = empty_store()
   _ = tables.commit(edit pager, [tables.Change { table: "old", key: "k", value: "v" }], 0)

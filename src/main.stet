@@ -155,10 +155,7 @@ fn main() -> u8 {
   run(command) catch failure {
     return match failure {
       NoSuchRecord(_) => io.report(1, "shadow: no such record")
-      BadLine(e) => io.report(
-        2,
-        "shadow: line {e.number}: expected put TABLE KEY VALUE, delete TABLE KEY or commit",
-      )
+      BadLine(e) => io.report(2, "shadow: line {e.number}: {e.problem.message}")
       io.Error(e) => io.report(3, "shadow: {e}")
       Damaged(e) => io.report(4, "shadow: {e}")
     }

@@ -2,7 +2,7 @@
 // it can be applied a batch at a time.
 import cores
 import ./runs { Runs }
-import ./script { BadLine, Lines }
+import ./script { BadLine, Lines, Problem }
 import ./script_text { ScriptText }
 
 // Some whole commits, as offsets in the script. Unless it's just one, it's within one chunk.
@@ -61,8 +61,8 @@ fn read_chunk(text: ScriptText, start: Size, chunk_size: Size) -> Chunk {
 // What's known of some whole lines.
 type Stretch {
   end: Size,
-  lines: Size = 0,  // up to the first that's wrong
-  is_wrong: Bool = false,
+  lines: Size = 0,               // up to the first that's wrong
+  problem: Problem? = none,      // with that one
   commit_ends: List<Size> = [],  // of its first commit and its last
   first_runs: Runs = Runs(),     // before its first commit, if it has one
   last_runs: Runs = Runs(),      // after its last, or else of all its lines
@@ -72,8 +72,8 @@ fn Stretch.of(text: [u8], start: Size) -> Stretch {
   var stretch = Stretch { end: start + text.size }, lines = Lines(text)
   loop {
     line_start = start + lines.at
-    next = lines.next() catch _ {
-      stretch.is_wrong = true
+    next = lines.next() catch e {
+      stretch.problem = e.problem
       none
     }
 
@@ -119,7 +119,7 @@ fn Progress.end_line(edit self) { @add_stretch(Stretch.of(@line.take(), @checked
 
 fn Progress.add_stretch(edit self, stretch: Stretch) {
   @lines += stretch.lines
-  if stretch.is_wrong { fail BadLine { number: @lines + 1 } }
+  if stretch.problem is some(problem) { fail BadLine { number: @lines + 1, problem } }
   @runs.append(stretch.first_runs)
   for end in stretch.commit_ends { @end_batch(end) }
   @runs.append(stretch.last_runs)

@@ -22,7 +22,12 @@ fn was_utf8(argument: Str) -> Bool { system.raw_name_bytes(argument) == argument
 
 fn is_control(byte: u8) -> Bool { byte < ' ' or byte == 0x7f }
 
-pub data BadLine { number: Size }
+pub data BadLine { number: Size, problem: Problem }
+
+pub table Problem | message: LogLine {
+  malformed       | "expected put TABLE KEY VALUE, delete TABLE KEY or commit"
+  cut_short       | "its line end is missing"
+}
 
 pub type Line = change(Change) | commit | nothing
 
@@ -44,17 +49,18 @@ pub fn parse(script: [u8]) -> List<List<Change>> {
 }
 
 pub type Lines {
-  text: Str,       // up to the first line that isn't UTF-8
-  has_more: Bool,  // whether there is such a line
+  text: Str,      // up to the first line that isn't UTF-8
+  invalid: [u8],  // from that line on
   pub readonly at: Size = 0,
   pub readonly count: Size = 0,  // of those that have been returned
 }
 
 pub fn Lines.new(script: [u8]) -> Lines {
-  if script.utf8() is some(text) { return Lines { text, has_more: false } }
+  if script.utf8() is some(text) { return Lines { text, invalid: [] } }
   valid = script[..script.find_invalid_utf8() else 0]
   whole = if valid.find_last('\n') is some(last) { valid[..last + 1] } else { [] }
-  Lines { text: whole.utf8() else panic("these bytes are before the invalid ones"), has_more: true }
+  text = whole.utf8() else panic("these bytes are before the invalid ones")
+  Lines { text, invalid: script[whole.size..] }
 }
 
 const controls = ascii_set_where(is_control)
@@ -64,7 +70,10 @@ pub inline fn Lines.next(edit self) -> Line? {
   claim if succeeds and result is some(:change(_)) { is_one_line(@text.bytes[old @at..@at]) }
 
   rest = @text[@at..]
-  if rest.is_empty() and not @has_more { return none }
+  if rest.is_empty() {
+    if @invalid.is_empty() { return none }
+    fail @refusal(@invalid)
+  }
 
   // Most lines are puts whose first control character is the one that ends them.
   size = rest.bytes.find_in_or_end(controls)
@@ -73,11 +82,20 @@ pub inline fn Lines.next(edit self) -> Line? {
     return :change(change)
   }
 
-  (text, _) = rest.cut('\n')
-  line = (if rest.is_empty() { none } else { parse_line(text) })
-    else fail BadLine { number: @count + 1 }
+  (text, after) = rest.cut('\n')
+  line = parse_line(text) else fail @refusal(rest)
+  if line is :change(_) and after is none { fail @refusal(rest) }
   (@at, @count) = (@at + min(text.size + 1, rest.size), @count + 1)
   line
+}
+
+// Says what's wrong with the line that `rest` starts with. A cut may fall anywhere in a change,
+// even in its first word or inside a character.
+fn Lines.refusal(self, rest: [u8]) -> BadLine {
+  is_change =
+    ["put ", "delete "].any(verb => rest.starts_with(verb) or verb.bytes.starts_with(rest))
+  is_cut_short = is_change and not rest.has('\n')
+  BadLine { number: @count + 1, problem: if is_cut_short { :cut_short } else { :malformed } }
 }
 
 spec fn is_one_line(bytes: [u8]) -> Bool {

@@ -24,9 +24,21 @@ for script in sorted shuffled; do
   cmp grid/pages "$script.grid/pages"
 done
 
-# Rewriting the whole table spills most of it.
 table 1 > expected
 sed 's/^/put lines /' expected > rewrite
+
+# A script that's cut in its last value makes none of its commits, from a file or a pipe.
+{ echo commit; head -c -2 rewrite; } > cut_short
+cp grid/root root_before
+for command in '"$PROGRAM" apply grid cut_short' 'cat cut_short | "$PROGRAM" apply grid'; do
+  code=0
+  sh -c "$command" 2> err || code=$?
+  [ $code = 2 ]
+  [ "$(cat err)" = "shadow: line $((records + 1)): its line end is missing" ]
+  cmp grid/root root_before
+done
+
+# Rewriting the whole table spills most of it.
 "$PROGRAM" apply grid rewrite > /dev/null
 [ "$(strays)" -gt 5000 ]
 "$PROGRAM" scan grid lines | cmp - expected
