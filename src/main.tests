@@ -203,6 +203,77 @@ test "tidy brings strays home and changes no record" with scenarios {
   })
 }
 
+// Follows README.md's example as far as `show`, and damages the stray in slot 14. Another is in 15.
+fn with_damaged_stray(scene: fn()) {
+  scenarios.run(main, autostart: false, () => {
+    _ = output_of("init grid --width 8 --spare 2")
+    _ = output_of("put grid breakers b17 'open since noon'")
+    for (first, count, value) in [(1, 3000, "live at 400 kV"), (700, 801, "tripped")] {
+      puts = List.filled_by(count, i => "put lines line-{(first + i).zero_pad(4)} {value}\n")
+      _ = output_of("apply grid", puts.join(""))
+    }
+
+    var pages = read_file_bytes("grid/pages") else panic("a store has this file")
+    pages[14 * 4096 + 9] ^= 1
+    write_file("grid/pages", pages)
+    scene()
+  })
+}
+
+fn warning_of(slot: Size) -> Text {
+  "shadow: warning: the stray at slot {slot} of the pages file is damaged, and stays there\n"
+}
+
+test "a damaged stray stays where it is, and the sound one goes home" with scenarios {
+  with_damaged_stray(() => {
+    expect run_command("put grid breakers b17 closed --budget {each(1, 2, 16)}").stdout
+      == "commit 4: copies=1 spills=0 map_writes=1 moves=1 extra_writes=1\n"
+    expect run_command("tidy grid --budget 2") == CommandResult {
+      stdout: "commit 5: copies=0 spills=0 map_writes=0 moves=0 extra_writes=0\n",
+      stderr: warning_of(14),
+    }
+
+    // However many of its commits meet the page, a command warns once.
+    result = run_command("apply grid", input: "commit\nput breakers b18 open\ncommit\ncommit\n")
+    expect (result.exit_code, result.stdout.count("\n"), result.stderr) == (0, 3, warning_of(14))
+
+    deletes = List.filled_by(3000, i => "delete lines line-{(i + 1).zero_pad(4)}\n")
+    write_file("deletes", deletes.join(""))
+    for command in ["scan grid lines", "apply grid deletes", "stats grid", "show grid"] {
+      refused = run_command(command)
+      expect (refused.exit_code, refused.stderr)
+        == (4, "shadow: the store is damaged at slot 14 of its pages file\n")
+    }
+  })
+}
+
+test "a store that has lost all its pages still takes a new table" with scenarios {
+  scenarios.run(main, autostart: false, () => {
+    _ = output_of("init grid --width 4 --spare 1")
+    changes = "put lines a {"x".repeat(2500)}\nput lines b {"y".repeat(2500)}\ncommit\n"
+      + "put lines a live\nput lines b tripped\ncommit"
+    expect output_of("apply grid", changes) == """
+      commit 1: copies=3 spills=0 map_writes=1 moves=0 extra_writes=0
+      commit 2: copies=2 spills=1 map_writes=1 moves=0 extra_writes=0
+
+      """
+    write_file("grid/pages", "every page is lost\n")
+    expect run_command("put grid breakers b17 closed") == CommandResult {
+      stdout: "commit 3: copies=1 spills=0 map_writes=1 moves=0 extra_writes=0\n",
+      stderr: warning_of(4),
+    }
+
+    expect run_command("tidy grid") == CommandResult {
+      stdout: "commit 4: copies=0 spills=0 map_writes=0 moves=0 extra_writes=0\n",
+      stderr: warning_of(4),
+    }
+
+    expect output_of("get grid breakers b17") == "closed\n"
+    refused = run_command("get grid lines b")
+    expect (refused.exit_code, refused.stdout) == (4, "") and refused.stderr.contains("damaged")
+  })
+}
+
 test "whatever fails while strays move, no record changes" with scenarios {
   with_strays(() => {
     before = scans.map(scan => output_of(scan))
