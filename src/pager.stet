@@ -1,7 +1,7 @@
 // Shadow paging. A commit writes a copy of each page that it changes, and of the sections of the
 // map that point to those, all in free slots. Once they're safe, it switches the root.
 import ./branch_index { BranchIndex }
-import ./device { Area, Device, Location }
+import ./device { Area, Damaged, Device, Location }
 import ./draft { Draft }
 import ./homecoming { PageId, Section }
 import ./homes { Homes, has_no_repeats }
@@ -209,6 +209,9 @@ fn Pager.carry_out<E>(
         and every section in sections { @map.is_touched(old @map, draft, section) }
     }
   }
+
+  // The draft has read all that it needs, so no damage to another page can stop it.
+  claim never fails Damaged(_)
 
   // It never writes over what it has just written, or cuts that off.
   claim before Device.write(_, area, slot, _) { is_unwritten(area, slot) }

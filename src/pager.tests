@@ -1,6 +1,5 @@
 import sim
 import system { FakeDisk }
-import ./device { Damaged }
 import ./page_map { Placement }
 import ./plain_pager { PlainPager }
 import ./simulated_disk { SimulatedDisk }
@@ -260,6 +259,46 @@ test "the pager places and reports as the plain one does, however often it's ope
       var disk = copy pager.disk()
       if Sim.below(4) == 0 { spoil_hints(edit disk) }
       pager = Pager.open(:simulated(disk))
+      plain.reopen()
+    }
+
+    draft = any_draft(pager, edit scan)
+  }
+}
+
+fn Pager.spoil(edit self, slot: Slot) {
+  if edit @device is :simulated(disk) { disk.slots(:pages)[slot][9] = 1 }
+}
+
+test "damaged pages stay as they are, and the others move as if those weren't waiting" (
+  rounds: u8,
+) {
+  (width, spare) = sim.one_of([(4, 1), (43, 2), (64, 61)])
+  layout = Layout { width, spare, placement: :near_home }
+  var pager = Pager.create(:simulated(SimulatedDisk {}), layout), plain = PlainPager(layout)
+  var draft = pager.draft(), scan = List<PageId>()
+  for page in 0..200 {
+    scan.push(draft.add(if page == 0 { :apart } else { :after(page - 1) }, [0]))
+  }
+
+  for _ in 0..=rounds % 32 {
+    budget = sim.one_of([0, 1, 2, 3, 16])
+    expect pager.commit(draft, budget) == plain.commit(draft, budget)
+    var reopened = Pager.open(:simulated(pager.disk()))
+    for page in scan {
+      slot = plain.slots[page]
+      expect reopened.locate(page).slot == slot
+      if plain.damaged.has(page) {
+        expect reopened.read(page) fails Damaged.slot(:pages, slot)
+        expect pager.disk().slots(:pages)[slot][9] == 1
+      } else if slot / width != plain.homes.home_of(page) and Sim.below(6) == 0 {
+        pager.spoil(slot)
+        plain.damaged.add(page)
+      }
+    }
+
+    if Sim.below(8) == 0 {
+      pager = Pager.open(:simulated(pager.disk()))
       plain.reopen()
     }
 

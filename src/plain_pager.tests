@@ -12,6 +12,7 @@ pub data PlainPager {
   layout: Layout,
   homes: Homes,
   slots: Map<PageId, Slot> = Map(),
+  damaged: Set<PageId> = Set(),
   commits: Size = 0,
   file_slots: Size = 0,
 }
@@ -43,8 +44,10 @@ pub fn PlainPager.commit(edit self, draft: Draft, budget: Size) -> Receipt {
   targets: List<Neighborhood> =
     in_order.map(page => if is_near_home { @homes.home_of(page) } else { 0 })
   for i, slot in space.place(targets) { @slots[in_order[i]] = slot }
+  @damaged.retain(page => @slots.has(page) and not draft.contents.has(page))
   strays = @strays()
-  moves = homecoming.plan(strays, budget, edit space, edit changed)
+  sound = strays.filter(stray => not @damaged.has(stray.page))
+  moves = homecoming.plan(sound, budget, edit space, edit changed)
   for move in moves { @slots[move.stray.page] = move.to }
 
   @commits += 1
