@@ -1,9 +1,6 @@
 # Notes
 
 ## Open questions
-- **Should a damaged stray stop other commits?** Here any commit that would move it fails, even one to
-  another table, and only `--budget 0` gets past. Nothing repairs a damaged page or deletes its
-  records. The alternative is to leave it where it is, with a warning.
 - **Should a store outlive damage to its root's header?** Here the first bytes of `root` have no
   second copy. If they're damaged, so is the whole store, though its root may be whole.
 
@@ -16,6 +13,8 @@
 5. Moving pages home never exceeds the commit's budget for extra writes.
 6. A read gives exactly what was committed, in key order, or else says that the store is damaged.
 7. Part of a `put` or `delete` line is never taken for the whole.
+8. A damaged page is never moved, overwritten or passed off as sound, and never fails a commit that
+   only wanted to move it.
 
 ## Other rules
 - A table's name and a key are each one word of UTF-8, and a value is one line, which may be empty.
@@ -51,7 +50,8 @@
 - A table's tree needs twice the puts for each level that it gains, whatever the keys and their order.
   One that an earlier release made deep stays so until its records are put in a new table.
 - A command only notices damage in the pages that it reads, of the tables or of the map. `stats` and
-  `show` read them all.
+  `show` read them all. A commit reads a stray only when its turn has come, its home has room and the
+  budget would pay for it. Nothing repairs a damaged page or deletes its records.
 - The file `root` has two copies of the root and two seals. Damage to one of the four does no harm,
   and isn't reported. The next writer mends it. If only the second copy is left, the store is
   called damaged.

@@ -1,12 +1,51 @@
-// Neighborhoods have two slots here.
+import ./device { Device }
+import ./page_map { Layout, Root }
+import ./pager { Pager }
+import ./section_page { Entry }
+import ./simulated_disk { SimulatedDisk }
+
+// Neighborhoods have two slots here, so the second section starts with the home 64.
+const layout = Layout { width: 2, spare: 1, placement: :near_home }
 const near = Stray { page: 1, slot: 2, home: 0, section: 0 }
 const far = Stray { page: 2, slot: 9, home: 0, section: 0 }
-const other_section = Stray { page: 3, slot: 6, home: 1, section: 1 }
+const other_section = Stray { page: 3, slot: 132, home: 64, section: 1 }
 
-fn pages_moved(budget: Size, live: [Slot] = [], changed: [Section] = []) -> List<PageId> {
+// Opens a store that has these pages, each with its slot and its home.
+fn store_of(pages: [(PageId, Slot, Neighborhood)], damaged: [PageId]) -> Pager {
+  var disk = Device.simulated(SimulatedDisk {}), sections: [List<Entry>; 2] = [[], []]
+  disk.resize(:pages, 256)
+  disk.resize(:map, 2)
+  for (page, slot, home) in pages {
+    checksum = disk.write_page(:pages, slot, "sound").checksum
+    sections[layout.section_of(home)].push(Entry { page, home, slot, checksum })
+    if damaged.has(page) { _ = disk.write_page(:pages, slot, "spoiled") }
+  }
+
+  saved = List.filled_by(2, i => disk.write_page(:map, i, section_page.encode(sections[i])))
+  disk.switch_root(Root { layout, next_page: 20, sections: saved }.encode())
+  Pager.open(disk)
+}
+
+// Makes a commit that changes a page in each of the `changed` sections, while other pages are at
+// home in the `live` slots. Returns the strays that it reads and moves, in that order.
+fn pages_moved(
+  budget: Size,
+  live: [Slot] = [],
+  changed: [Section] = [],
+  damaged: [PageId] = [],
+) -> List<PageId> {
   strays = [near, far, other_section]
-  var space = Space.around(strays.map(stray => stray.slot) + live, 2), sections = Set.of(changed)
-  plan(strays, budget, edit space, edit sections).map(move => move.stray.page)
+  var pages = strays.map(stray => (stray.page, stray.slot, stray.home))
+  for slot in live { pages.push((4 + slot, slot, slot / 2)) }
+  pages.extend([(10, 20, 10), (11, 140, 70)])
+  var pager = store_of(pages, damaged), draft = pager.draft()
+  for section in changed { draft.contents[10 + section] = [] }
+  _ = pager.commit(draft, budget)
+
+  :simulated(disk) = pager.device else panic("these tests use a simulated disk")
+  disk.slots_read
+    .filter_map(slot => strays.first_where(stray => stray.slot == slot)?.page)
+    .filter(page => not pager.map.away.has(page))
 }
 
 test "the farthest stray goes first" { expect pages_moved(9) == [2, 3, 1] }
@@ -27,4 +66,11 @@ test "a map page that the commit writes anyway costs nothing more" {
 test "a stray whose home is full waits, and doesn't hold up the others" {
   expect pages_moved(9, live: [0]) == [2, 3]
   expect pages_moved(2, live: [0, 1]) == [3]
+}
+
+test "a damaged stray takes none of the budget, and no slot at home" {
+  expect pages_moved(2, damaged: [2]) == [3]
+  expect pages_moved(2, damaged: [2, 3]) == [1]
+  expect pages_moved(9, live: [0], damaged: [2]) == [3, 1]
+  expect pages_moved(1, changed: [0], damaged: [2]) == [1]
 }

@@ -90,10 +90,18 @@ fn commit_changes(store: Path, changes: [Change], options: CommitOptions) {
   report(tables.commit(edit pager, changes, options.budget))
 }
 
-fn report(receipt: Receipt) { io.write_stdout("{describe(receipt)}\n") }
+fn report(receipt: Receipt) {
+  for slot in receipt.damaged {
+    Log.line(
+      "shadow: warning: the stray at slot {slot} of the pages file is damaged, and stays there"
+    )
+  }
+
+  io.write_stdout("{describe(receipt)}\n")
+}
 
 fn describe(receipt: Receipt) -> Text {
-  Receipt { commit, copies, spills, map_writes, moves, extra_writes } = receipt
+  Receipt { commit, copies, spills, map_writes, moves, extra_writes, .. } = receipt
   "commit {commit}: copies={copies} spills={spills} map_writes={map_writes} "
     + "moves={moves} extra_writes={extra_writes}"
 }

@@ -226,8 +226,11 @@ fn warning_of(slot: Size) -> Text {
 
 test "a damaged stray stays where it is, and the sound one goes home" with scenarios {
   with_damaged_stray(() => {
-    expect run_command("put grid breakers b17 closed --budget {each(1, 2, 16)}").stdout
-      == "commit 4: copies=1 spills=0 map_writes=1 moves=1 extra_writes=1\n"
+    expect run_command("put grid breakers b17 closed --budget {each(1, 2, 16)}") == CommandResult {
+      stdout: "commit 4: copies=1 spills=0 map_writes=1 moves=1 extra_writes=1\n",
+      stderr: warning_of(14),
+    }
+
     expect run_command("tidy grid --budget 2") == CommandResult {
       stdout: "commit 5: copies=0 spills=0 map_writes=0 moves=0 extra_writes=0\n",
       stderr: warning_of(14),

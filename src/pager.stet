@@ -1,5 +1,6 @@
 // Shadow paging. A commit writes a copy of each page that it changes, and of the sections of the
 // map that point to those, all in free slots. Once they're safe, it switches the root.
+import io
 import ./branch_index { BranchIndex }
 import ./device { Area, Damaged, Device, Location }
 import ./draft { Draft }
@@ -19,6 +20,9 @@ pub type Pager {
 
   // A commit that fails may or may not have switched the root, so only a new Pager can go on.
   is_in_doubt: Bool = false,
+
+  // The strays that it has found damaged. They aren't tried again, unless a commit replaces them.
+  damaged: Set<PageId> = Set(),
 
   space: Space? = none,  // the tables' live slots, kept from the last commit
   next_map_slot: Slot = 0,
@@ -47,6 +51,9 @@ pub data Receipt {
   map_writes: Size,    // sections of the map that those changes touched
   moves: Size,         // strays brought home
   extra_writes: Size,  // those moves, and the sections that only they touched
+
+  // The strays that it would have moved but found damaged. A Pager lists each only once.
+  damaged: List<Slot> = [],
 }
 
 pub fn Pager.create(take device: Device, layout: Layout) -> Pager {
@@ -130,20 +137,21 @@ pub fn Pager.commit<E>(
 
   if @is_in_doubt { panic("a store has to be opened again after a commit fails") }
   @is_in_doubt = true
-  @forget_branches(draft)
+  @forget_changed_pages(draft)
   receipt = @carry_out(draft, @space_for(draft), budget, supply)
   @is_in_doubt = false
   receipt
 }
 
-// Makes the commit, now that the map has all the sections that it needs.
+// Makes the commit, now that the map has all the sections that it needs. No damage can stop it from
+// here on, so `Damaged` isn't among its failures.
 fn Pager.carry_out<E>(
   edit self,
   draft: Draft,
   take space: Space,
   budget: Size,
   supply: fn([PageId]) -> List<List<u8>> fails E,
-) -> Receipt {
+) -> Receipt fails io.Error | E {
   proved require @is_in_doubt and @space is none and @map.is_ready_for(draft, space)
   claim before Device.write(_, area, slot, _) {
     match area {
@@ -210,9 +218,6 @@ fn Pager.carry_out<E>(
     }
   }
 
-  // The draft has read all that it needs, so no damage to another page can stop it.
-  claim never fails Damaged(_)
-
   // It never writes over what it has just written, or cuts that off.
   claim before Device.write(_, area, slot, _) { is_unwritten(area, slot) }
   claim before Device.resize(_, area, _) {
@@ -269,7 +274,7 @@ fn Pager.carry_out<E>(
   }
 
   // The moves come second, so that they only get slots that no copy needs.
-  moves = @bring_home(budget, edit space, edit changed)
+  (moves, damaged) = @bring_home(budget, edit space, edit changed)
   spec placed = @map
   prove every page: PageId {
     if draft.writes(page) { placed.locations.at(page) == copied.locations.at(page) }
@@ -303,6 +308,7 @@ fn Pager.carry_out<E>(
     map_writes,
     moves,
     extra_writes: moves + changed.size - map_writes,
+    damaged,
   }
 }
 
@@ -337,10 +343,14 @@ pub fn nothing_promised(_pages: [PageId]) -> List<List<u8>> {
   panic("this draft promises no pages")
 }
 
-fn Pager.forget_branches(edit self, draft: Draft) {
+fn Pager.forget_changed_pages(edit self, draft: Draft) {
   claim every page, _ in @branches { not draft.contents.has(page) and not draft.removed.has(page) }
 
-  for page, _ in draft.contents { @branches.swap_remove(page) }
+  for page, _ in draft.contents {
+    @branches.swap_remove(page)
+    @damaged.swap_remove(page)
+  }
+
   for page in draft.removed { @branches.swap_remove(page) }
 }
 
@@ -484,17 +494,18 @@ fn Pager.write_copies<E>(
   }
 }
 
-// Returns how many strays it moved.
+// Moves as many strays as the budget pays for, and adds their sections to `changed`. Returns how
+// many it moved, and the slots of those that it found damaged.
 fn Pager.bring_home(
   edit self,
   budget: Size,
   edit space: Space,
   edit changed: Set<Section>,
-) -> Size {
+) -> (Size, List<Slot>) {
   proved require @is_in_doubt and @map.knows_its_strays()
   claim before Device.write(_, area, slot, _) { area == :pages and not (old space).is_taken(slot) }
   claim if succeeds {
-    Device.write.calls.size == result and result + changed.size <= old changed.size + budget
+    Device.write.calls.size == result.0 and result.0 + changed.size <= old changed.size + budget
   }
 
   claim before Device.write(_, area, slot, _) { is_unwritten(area, slot) }
@@ -510,48 +521,42 @@ fn Pager.bring_home(
   claim if succeeds and (old @map).accounts_for(old space, []) { @map.accounts_for(space, []) }
   claim if succeeds { @map.has_changed_only(old @map, changed) }
 
-  // Only a stray moves, and only if its home has room.
-  claim if succeeds {
-    every page: PageId {
-      @map.locations.at(page) == (old @map).locations.at(page)
-        or ((old @map).is_stray(page)
-          and @map.homes.at(page) is some(home)
-          and not (old space).is_full(home))
+  // Only a stray moves, and it ends at home, in a slot that was free.
+  claim if succeeds { has_only_moved_home(old @map, @map, old space) }
+
+  var moves: Size = 0, unspent = budget, damaged = List<Slot>()
+  for stray in homecoming.in_turn(@map.strays(), space.width) {
+    cost = homecoming.cost(stray.section, changed)
+    if cost > unspent or @damaged.has(stray.page) { continue }
+    to = space.first_free_in(stray.home) else continue
+    @move(stray.page, to, edit space) catch Damaged(_) {
+      @damaged.add(stray.page)
+      damaged.push(stray.slot)
+      continue
     }
+
+    changed.add(stray.section)
+    (moves, unspent) = (moves + 1, unspent - cost)
   }
 
-  claim if succeeds {
-    every page: PageId {
-      (before, after) = ((old @map).locations.at(page), @map.locations.at(page))
-      after == before or was_moved(before, after)
-    }
+  (moves, damaged)
+}
+
+spec fn has_only_moved_home(before: PageMap, after: PageMap, space: Space) -> Bool {
+  every page: PageId {
+    after.locations.at(page) == before.locations.at(page)
+      or (before.is_stray(page)
+        and after.locations.at(page) is some(location)
+        and after.homes.at(page) == location.slot / space.width
+        and not space.is_taken(location.slot)
+        and was_moved(before.locations.at(page), location))
   }
+}
 
-  moves = homecoming.plan(@map.strays(), budget, edit space, edit changed)
-  spec slots = moves.map(move => move.to)
-  proof page_map.accounts_after_taking(@map, old space, space, slots)
-  for i, move in moves {
-    invariant Device.write.calls.size == i and @map.has_only_relocated(old @map)
-    invariant if (old @map).accounts_for(old space, []) { @map.accounts_for(space, slots[i..]) }
-    invariant @map.has_changed_only(old @map, changed)
-    invariant every j in i..moves.size { is_unwritten(:pages, moves[j].to) }
-    invariant every done in moves[..i] {
-      was_moved((old @map).locations.at(done.stray.page), @map.locations.at(done.stray.page))
-    }
-
-    invariant every other: PageId {
-      @map.locations.at(other) == (old @map).locations.at(other)
-        or any done in moves[..i] { done.stray.page == other }
-    }
-
-    page = move.stray.page
-    location = @device.move_page(@map.location_of(page), move.to)
-    spec before = @map
-    @map.relocate(page, location)
-    proof page_map.accounts_after_relocating(before, @map, page, location, space, slots[i..])
-  }
-
-  moves.size
+fn Pager.move(edit self, page: PageId, to: Slot, edit space: Space) {
+  location = @device.move_page(@map.location_of(page), to)
+  space.occupy(to)
+  @map.relocate(page, location)
 }
 
 fn Pager.write_sections(edit self, sections: [Section], edit map_space: Space) {

@@ -3,6 +3,7 @@ import system { FakeDisk }
 import ./page_map { Placement }
 import ./plain_pager { PlainPager }
 import ./simulated_disk { SimulatedDisk }
+import ./store_files { StoreFiles }
 
 with Fs, Disk, FileInfo, FileControl = FakeDisk.new()
 
@@ -86,6 +87,17 @@ test "a map that has two pages in one slot is damaged, and takes no commit" {
   disk.switch_root(root.encode())
   var reopened = Pager.open(disk)
   expect reopened.update([0]) fails Damaged.slot(:pages, 0)
+}
+
+test "a disk that fails to read a stray isn't taken for damage" {
+  layout = Layout { width: 4, spare: 1, placement: :near_home }
+  var pager = Pager.create(:files(StoreFiles.create("grid")), layout), draft = pager.draft()
+  _ = draft.add(:after(draft.add(:apart, [0])), [1])
+  _ = draft.add(:after(1), [2])
+  _ = pager.commit(draft, 0)
+  expect pager.update([0, 1, 2]).spills == 2
+  Disk.read_at.answer_next(:failed(:denied))
+  expect pager.update([], budget: 9) fails io.Error { .. }
 }
 
 type Budget = Size where it <= 6

@@ -134,7 +134,7 @@ pub fn Space.extent(self) -> Size {
   @taken.size.round_up(@width)
 }
 
-fn Space.occupy(edit self, slot: Slot) {
+pub fn Space.occupy(edit self, slot: Slot) {
   claim @width == old @width
   claim every other: Int {
     @is_taken(other) == (other == slot or (old self).is_taken(other))
@@ -142,6 +142,17 @@ fn Space.occupy(edit self, slot: Slot) {
 
   if slot >= @taken.size { @taken.grow_to(slot + 1, false) }
   @taken[slot] = true
+}
+
+pub fn Space.first_free_in(self, neighborhood: Neighborhood) -> Slot? {
+  claim (result is none) == @is_full(neighborhood)
+  claim if result is some(slot) { slot / @width == neighborhood and not @is_taken(slot) }
+
+  for slot in neighborhood * @width..(neighborhood + 1) * @width {
+    if slot >= @taken.size or not @taken[slot] { return slot }
+  }
+
+  none
 }
 
 // Takes the first free slot of a neighborhood, or returns none if it's full.
@@ -165,20 +176,15 @@ pub fn Space.take_in(edit self, neighborhood: Neighborhood) -> Slot? {
     }
   }
 
-  for slot in neighborhood * @width..(neighborhood + 1) * @width {
-    if slot >= @taken.size or not @taken[slot] {
-      @occupy(slot)
-      prove every other: Neighborhood {
-        @room_in(other) == (old self).room_in(other) - if other == neighborhood { 1 } else { 0 }
-      } by {
-        taking_leaves_less_room(old self, self, slot, other)
-      }
-
-      return slot
-    }
+  slot = try @first_free_in(neighborhood)
+  @occupy(slot)
+  prove every other: Neighborhood {
+    @room_in(other) == (old self).room_in(other) - if other == neighborhood { 1 } else { 0 }
+  } by {
+    taking_leaves_less_room(old self, self, slot, other)
   }
 
-  none
+  slot
 }
 
 // Whether every neighborhood that's less than `distance` from `home` is full.

@@ -13,6 +13,7 @@ pub data PlainPager {
   homes: Homes,
   slots: Map<PageId, Slot> = Map(),
   damaged: Set<PageId> = Set(),
+  warned_of: Set<PageId> = Set(),  // since it was opened
   commits: Size = 0,
   file_slots: Size = 0,
 }
@@ -24,6 +25,7 @@ pub fn PlainPager.new(layout: Layout) -> PlainPager {
 // A saved map lists the pages by their homes.
 pub fn PlainPager.reopen(edit self) {
   @slots = Map.of(@homes.residents.flatten(), page => (page, @slots[page]))
+  @warned_of.clear()
 }
 
 pub fn PlainPager.commit(edit self, draft: Draft, budget: Size) -> Receipt {
@@ -45,10 +47,23 @@ pub fn PlainPager.commit(edit self, draft: Draft, budget: Size) -> Receipt {
     in_order.map(page => if is_near_home { @homes.home_of(page) } else { 0 })
   for i, slot in space.place(targets) { @slots[in_order[i]] = slot }
   @damaged.retain(page => @slots.has(page) and not draft.contents.has(page))
+  @warned_of = @warned_of.intersection(@damaged)
+
   strays = @strays()
-  sound = strays.filter(stray => not @damaged.has(stray.page))
-  moves = homecoming.plan(sound, budget, edit space, edit changed)
-  for move in moves { @slots[move.stray.page] = move.to }
+  var moves: Size = 0, damaged = List<Slot>()
+  for stray in strays.sorted_by(stray => -(stray.slot / width - stray.home).abs()) {
+    spent = moves + changed.size - map_writes
+    cost = if changed.has(stray.section) { 1 } else { 2 }
+    if spent + cost > budget or space.count_free(stray.home) == 0 { continue }
+    if @damaged.has(stray.page) {
+      if not @warned_of.has(stray.page) { damaged.push(stray.slot) }
+      @warned_of.add(stray.page)
+    } else {
+      @slots[stray.page] = space.take_in(stray.home) else panic("its home has room")
+      changed.add(stray.section)
+      moves += 1
+    }
+  }
 
   @commits += 1
   @file_slots = max(space.extent(), if is_near_home { @homes.residents.size * width } else { 0 })
@@ -57,8 +72,9 @@ pub fn PlainPager.commit(edit self, draft: Draft, budget: Size) -> Receipt {
     copies: pages.size,
     spills: strays.count(stray => draft.contents.has(stray.page)),
     map_writes,
-    moves: moves.size,
-    extra_writes: moves.size + changed.size - map_writes,
+    moves,
+    extra_writes: moves + changed.size - map_writes,
+    damaged,
   }
 }
 
