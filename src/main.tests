@@ -64,6 +64,19 @@ test "a scan of a damaged store says so" with scenarios {
   })
 }
 
+test "a bad byte at the start of the root does no harm, and a writer mends it" with scenarios {
+  with_store(() => {
+    sound = read_file_bytes("grid/root") else panic("a store has this file")
+    var root = copy sound
+    root[3] ^= 1
+    write_file("grid/root", root)
+    expect output_of("get grid breakers b1") == "open since noon\n"
+    expect output_of("apply grid", "") == ""
+    expect read_file_bytes("grid/root") == sound
+    expect output_of("put grid breakers b1 closed").starts_with("commit 3:")
+  })
+}
+
 test "a root that's mostly zeroed is damaged, and doesn't give an earlier value" with scenarios {
   scenarios.run(main, autostart: false, () => {
     _ = output_of("init s")
