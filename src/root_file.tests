@@ -62,6 +62,71 @@ test "a root whose sync failed is safe once a writer has seen it" {
   expect saved_root() == "third".bytes
 }
 
+// Damages one block of the file, in each of many ways.
+fn damage_block(block: Size) {
+  var contents = copy Fs.files["root"]
+  (start, end) = (block * block_size, (block + 1) * block_size)
+  match each(0..5) {
+    0 => contents[start..end].fill(each(0, 0xff))
+    1 => contents[start + each(3, 4, 12, 20, 26, 33, block_size - 1)] ^= 1
+    2 => contents[start + 27] ^= 0x30  // This turns one likely capacity into another.
+    3 => {
+      other = copy contents[end % contents.size..][..block_size]
+      contents[start..end].copy_from(other)
+    }
+    else => if end == contents.size { contents.truncate(each(start, end - 1)) }
+  }
+
+  Fs.files["root"] = contents
+}
+
+fn blocks_in_file() -> Size { Fs.files["root"].size / block_size }
+
+test "damage to any one block does no harm, and the next writer leaves no trace of it" {
+  (last, next) = each(("last", "next"), ("last".repeat(1500), "next".repeat(1500)))
+  _ = switched_to(each([last], ["first", last]))
+  sound = copy Fs.files["root"]
+  var writer = RootFile.open_to_write(here())
+  writer.switch(here(), next)
+  expected = replace(edit Fs.files["root"], sound)
+
+  damage_block(each(0..blocks_in_file()))
+  expect saved_root() == last.bytes
+  writer = RootFile.open_to_write(here())
+  writer.switch(here(), next)
+  expect Fs.files["root"] == expected
+}
+
+test "nor does it after a writer has died, while it mended the file or switched the root" {
+  _ = switched_to(["first", "last"])
+  if each(true, false) { Fs.files["root"][3 * block_size] ^= 1 }
+  next = "next".repeat(each(1, 1500))
+  Disk.power_loss_after = each(0..24)
+  {
+    var writer = RootFile.open_to_write(here())
+    writer.switch(here(), next)
+  } catch _ {}
+
+  Disk.restart(0)
+  found = saved_root()
+  expect found == "last".bytes or found == next.bytes
+  block = each(0..blocks_in_file())
+  Fs.files["root"][block * block_size] ^= 1
+  expect saved_root() == found
+}
+
+test "nor does damage to the header after a switch that was torn" {
+  (last, next) = ("last".repeat(1500), "next".repeat(1500))
+  var file = switched_to(["first", last])
+  Disk.garbles_torn_writes = each(true, false)
+  Disk.power_loss_after = each(0..4)
+  file.switch(here(), next) catch _ {}
+  Disk.restart(each(0..10))
+  found = saved_root()
+  Fs.files["root"][..block_size].fill(0)
+  expect saved_root() == found
+}
+
 // Spoils the blocks that have a bit in `blocks`.
 fn spoil(blocks: Int) {
   is_zeroed = each(true, false)
