@@ -1,8 +1,7 @@
 # Notes
 
 ## Open questions
-- **Should a store outlive damage to its root's header?** Here the first bytes of `root` have no
-  second copy. If they're damaged, so is the whole store, though its root may be whole.
+None.
 
 ## Rules that must always hold
 1. No page of the last committed state is overwritten before the next commit is safe.
@@ -15,6 +14,7 @@
 7. Part of a `put` or `delete` line is never taken for the whole.
 8. A damaged page is never moved, overwritten or passed off as sound, and never fails a commit that
    only wanted to move it.
+9. No single damaged block of `root` loses a reported commit, and no damage gives an earlier one.
 
 ## Other rules
 - A table's name and a key are each one word of UTF-8, and a value is one line, which may be empty.
@@ -52,8 +52,11 @@
 - A command only notices damage in the pages that it reads, of the tables or of the map. `stats` and
   `show` read them all. A commit reads a stray only when its turn has come, its home has room and the
   budget would pay for it. Nothing repairs a damaged page or deletes its records.
-- The file `root` has two copies of the root and two seals. Damage to one of the four does no harm,
-  and isn't reported. The next writer mends it. If only the second copy is left, the store is
-  called damaged.
+- The file `root` has a header, two copies of the root and two seals. Damage to one of the five does no
+  harm, and isn't reported, and nor does cutting off the last block. The next writer mends it.
+- If only the root's second copy is left, the store is called damaged, as that may be an earlier root
+  that an older release left. Until the next writer, the seals count as lost if a power loss tore
+  them, or if the last release died just after saving `root` afresh.
 - A store from the first release opens, but after its next commit that release calls it damaged.
+  Until that commit, its root has only one copy.
 - A first-free store has no strays, and moves nothing.

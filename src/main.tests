@@ -57,7 +57,7 @@ test "a scan of a damaged store says so" with scenarios {
       ("pages", "the store is damaged at slot 1 of its pages file"),
     )
     var contents = read_file_bytes("grid/{file}") else panic("a store has this file")
-    contents[if file == "root" { 9 } else { 4096 + 9 }] ^= 1
+    for block in 1..if file == "root" { 5 } else { 2 } { contents[block * 4096 + 9] ^= 1 }
     write_file("grid/{file}", contents)
     expect run_command("scan grid breakers")
       == CommandResult { exit_code: 4, stderr: "shadow: {message}\n" }
@@ -347,10 +347,12 @@ test "whichever block is damaged, a read gives what was committed or says so" wi
         :lost_write => contents[start..end].copy_from(earlier[start..end])
       }
 
+      is_one_block = damage is not :cut_off or end == sound.size
+      is_harmless = name == "grid/map.hints" or (name == "grid/root" and is_one_block)
       write_file(name, contents)
       for i, command in reads {
         result = run_command(command)
-        if result.exit_code == 4 and name != "grid/map.hints" {
+        if result.exit_code == 4 and not is_harmless {
           expect committed[i].starts_with(result.stdout) and result.stderr.contains("damaged")
         } else {
           expect result == CommandResult { exit_code: 0, stdout: committed[i] }

@@ -13,8 +13,8 @@ const file_name = "root"
 // No two copies share one of the disk's blocks.
 const block_size = 4096
 
-// The header is this, and then the bytes that each copy may take. A file without it is from an
-// earlier version, and is just a root.
+// The header is this, and then the bytes that each copy may take. A file with neither the header
+// nor a whole side is from an earlier version, and is just a root.
 const signature = "shadow pages, root file 2\n"
 
 // A copy is a checksum of the rest, the root's generation and its size, and then the root. A seal
@@ -49,26 +49,75 @@ pub fn RootFile.open_to_write(folder: io.Folder) -> RootFile {
   // The last writer may have died after it switched the root and before that was safe. A power loss
   // would then bring back the root before it, whose slots this writer is about to use again. A sync
   // wouldn't do, since it doesn't save what a failed one has lost. This also drops any earlier root
-  // that hasn't been sealed, and mends a copy that's damaged.
+  // that hasn't been sealed, and mends a copy or a header that's damaged.
   if not opened.is_safe { opened.replace_file(folder, copy opened.root) }
   opened
 }
 
 fn RootFile.load(take file: io.File) -> RootFile {
-  header = file.read_exact(0, signature.size + 8) else []
-  if not header.starts_with(signature) { return RootFile { root: file.read_all() } }
+  contents = file.read_all()
+  places = find_places(contents)
+    else return RootFile { root: if contents.starts_with(signature) { [] } else { contents } }
 
-  capacity = Size.of(header.load_le64(signature.size)) else return RootFile {}
-  if capacity < block_size or file.size() != block_size + 4 * capacity { return RootFile {} }
+  capacity = capacity_for(contents.size)
+  Saved { generation, root } = newest(places)
+  is_intact =
+    contents.size == block_size + 4 * capacity and contents.starts_with(first_block(capacity))
+  is_safe = root.is_empty() or (is_intact and can_switch_in_place(places))
+  RootFile { file, capacity, generation, is_safe, root }
+}
+
+fn header(capacity: Size) -> List<u8> { concat([signature, u64(capacity).le_bytes()]) }
+
+fn first_block(capacity: Size) -> List<u8> {
+  claim result.size == block_size
+
+  var block = header(capacity)
+  block.grow_to(block_size, 0)
+  block
+}
+
+// The header may be damaged, so the capacity comes from the file's size. It's the same if the last
+// block has been cut off.
+fn capacity_for(file_size: Size) -> Size { file_size / (4 * block_size) * block_size }
+
+fn find_places(contents: [u8]) -> Places? {
+  // If either side is whole, each place is read from where it was written, whatever the header
+  // says.
+  claim every blocks: Size {
+    capacity = blocks * block_size
+    if contents.size == block_size + 4 * capacity and has_whole_side(contents, capacity) {
+      result is some(places)
+        and every i in 0..4 { places[i] == Saved.decode(place_in(contents, capacity, i)) }
+    }
+  }
+
+  capacity = capacity_for(contents.size)
+  if capacity == 0 { return none }
 
   var places: Places = [none, none, none, none]
   for i in 0..4 {
-    places[i] = Saved.decode(file.read_exact(block_size + i * capacity, capacity) else [])
+    places[i] = Saved.decode(contents[block_size + i * capacity..].first_items(capacity))
   }
 
-  Saved { generation, root } = newest(places)
-  is_safe = root.is_empty() or can_switch_in_place(places)
-  RootFile { file, capacity, generation, is_safe, root }
+  // A file that has been cut or added to gives the wrong capacity, and could pass off an earlier
+  // root. So the header has to bear it out, or else the two places of a side, which match at no
+  // other.
+  has_pair = [0, 2].any(i => places[i] is not none and places[i] == places[i + 1])
+  if has_pair or contents.starts_with(header(capacity)) { places } else { none }
+}
+
+spec fn place_in(contents: [u8], capacity: Int, i: Int) -> [u8] {
+  contents[block_size + i * capacity..block_size + (i + 1) * capacity]
+}
+
+spec fn has_whole_side(contents: [u8], capacity: Int) -> Bool {
+  any saved: Saved {
+    any side in 0..2 {
+      holds(place_in(contents, capacity, 2 * side), saved.generation, saved.root)
+        and holds(place_in(contents, capacity, 2 * side + 1), saved.generation, saved.root)
+    }
+  }
 }
 
 // Whether both copies of the root are whole, and both seals.
@@ -228,19 +277,25 @@ fn RootFile.replace_file(edit self, folder: io.Folder, root: [u8]) {
   claim before io.Folder.save(target, name, contents, _, is_durable) {
     capacity = (contents.size - block_size) / 4
     at = block_size + Int(old @generation % 2) * 2 * capacity
+    seal_at = block_size + (1 - Int(old @generation % 2)) * 2 * capacity
     target.handle == folder.handle
       and name == file_name
       and is_durable
       and contents.size == block_size + 4 * capacity
       and is_side(contents[at..at + 2 * capacity], old @generation, root)
+      and holds(contents[seal_at..seal_at + capacity], old @generation, [])
   }
 
   @file = none
   @capacity = (copy_header_size + root.size).round_up(block_size)
-  var contents = concat([signature, u64(@capacity).le_bytes()])
-  contents.grow_to(@start_of(Size(@generation % 2)), 0)
-  contents.extend(@side_holding(root))
-  contents.grow_to(block_size + 4 * @capacity, 0)
+
+  // With one seal, the file can lose a block from the start. The other waits until the file is
+  // safe, so that the next writer can tell.
+  var seals = @copy_of([])
+  seals.grow_to(2 * @capacity, 0)
+  copies = @side_holding(root)
+  sides = if @generation % 2 == 0 { copies + seals } else { seals + copies }
+  contents = first_block(@capacity) + sides
   folder.save(file_name, contents)
 
   file = folder.open_to_write(file_name, create: false)

@@ -140,11 +140,13 @@ fn spoil(blocks: Int) {
   }
 }
 
-// A file with no signature is passed on whole, as a root of the first release, and then fails that
-// root's own checksum.
+// If a file has no signature and no root is found in it, it's passed on whole, as a root of the
+// first release, and then fails that root's own checksum.
 fn is_last_or_damaged() -> Bool {
-  if not Fs.files["root"].starts_with(signature) { return saved_root() == Fs.files["root"] }
-  saved_root() == "last".bytes or saved_root().is_empty()
+  found = saved_root()
+  found == "last".bytes
+    or found.is_empty()
+    or (not Fs.files["root"].starts_with(signature) and found == Fs.files["root"])
 }
 
 test "damage to any blocks, or a cut, never brings back an earlier root" {
@@ -153,7 +155,7 @@ test "damage to any blocks, or a cut, never brings back an earlier root" {
   damaged = each(0..32)
   spoil(damaged)
   expect is_last_or_damaged()
-  if damaged.count_ones() == 1 and damaged > 1 { expect saved_root() == "last".bytes }
+  if damaged.count_ones() == 1 { expect saved_root() == "last".bytes }
   Fs.files["root"].truncate(3 * block_size)
   expect is_last_or_damaged()
 }
@@ -168,6 +170,38 @@ test "nor does it in a file whose earlier root was only half sealed, as it used 
 
   spoil(each(0..32))
   expect is_last_or_damaged()
+}
+
+test "nor does a change of size, which makes the places seem to be elsewhere" {
+  var file = switched_to(["big".repeat(each(1, 2000, 3000))])
+  for _ in 0..each(1, 2) { file.switch(here(), "earlier") }
+  earlier = copy Fs.files["root"]
+  second_place = file.start_of(Size(file.generation % 2)) + file.capacity
+  file.switch(here(), "last")
+  var sound = copy Fs.files["root"]
+  if each(true, false) {
+    sound[second_place..][..block_size].copy_from(earlier[second_place..][..block_size])
+  }
+
+  for places in 0..32 {
+    var contents = copy sound
+    if places >= 16 { contents[0] ^= 1 }
+    for i in 0..4 {
+      contents[block_size + i * file.capacity] ^= u8((places >> i) % 2)
+    }
+
+    contents.grow_by(4 * block_size, 0)
+    for size in 0..=contents.size by block_size {
+      Fs.files["root"] = contents[..size]
+      expect is_last_or_damaged()
+    }
+  }
+}
+
+test "a root from the earlier version is read, even if it's as long as a file with sides" {
+  root = List.filled(5 * block_size, u8(7))
+  Fs.files["root"] = root
+  expect saved_root() == root
 }
 
 test "a writer that finds a root unsealed leaves no earlier one" {
