@@ -41,3 +41,31 @@ settled=$(time_commits lines 1 16)
 fill lines 2
 expect_quick 'strays that move' lines 3 16
 [ "$(grep -c ' extra_writes=16$' receipts)" = 1000 ]
+
+# Nor may it matter why they wait. The budget may pay for none of them, or only for a few.
+fill lines 4
+expect_quick 'no budget' lines 5 0
+expect_quick 'a budget of 1' lines 6 1
+
+# They may be damaged, as they are once the file is cut off at the end of the tables' homes.
+two_tables() {
+  rm -r grid
+  "$PROGRAM" init grid
+  fill breakers 0
+  fill lines 0
+}
+
+two_tables
+homes_end=$(wc -c < grid/pages)
+fill lines 1
+truncate -s "$homes_end" grid/pages
+expect_quick 'damaged strays' breakers 2 16
+[ "$(sort -u warnings | grep -c damaged)" -gt 20000 ]
+[ -z "$(sort warnings | uniq -d)" ]
+
+# Their homes may be full. A new table's are where another's strays lie, and it spills into theirs.
+two_tables
+fill lines 1
+fill meters 0
+expect_quick 'full homes' breakers 2 16
+[ "$("$PROGRAM" stats grid | awk '$1 == "meters" { print $4 }')" -gt 10000 ]
