@@ -74,3 +74,13 @@ test "a damaged stray takes none of the budget, and no slot at home" {
   expect pages_moved(9, live: [0], damaged: [2]) == [3, 1]
   expect pages_moved(1, changed: [0], damaged: [2]) == [1]
 }
+
+test "a tie goes to the first in the map, where the last page takes the place of one removed" {
+  var pager = store_of([(1, 0, 0), (2, 10, 3), (3, 12, 4)], [])
+  _ = pager.commit(pager.draft(), 0)
+  var draft = pager.draft()
+  removes = each(true, false)
+  if removes { draft.remove([1]) } else { draft.contents[1] = [] }
+  _ = pager.commit(draft, 1)
+  expect pager.map.away.keys() == [if removes { 2 } else { 3 }]
+}

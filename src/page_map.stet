@@ -89,6 +89,10 @@ pub data PageMap {
 
   vacated: List<Slot> = [],        // by the commit that's under way
   stale_hints: Set<Size> = Set(),  // the blocks of them that the next commit is to write
+
+  // The homes whose strays have changed, or that have had a slot freed, since the queue was
+  // updated.
+  stale_homes: Set<Neighborhood> = Set(),
 }
 
 // Reads the last committed root. There's nothing to repair after a crash, since whatever an
@@ -336,7 +340,7 @@ pub fn PageMap.next_root(edit self) -> List<u8> {
   @root.encode()
 }
 
-fn Layout.homes_per_section(self) -> Size { section_capacity / @width }
+pub fn Layout.homes_per_section(self) -> Size { section_capacity / @width }
 pub fn Layout.section_of(self, home: Neighborhood) -> Section { home / @homes_per_section() }
 
 pub fn PageMap.encode_section(self, section: Section) -> List<u8> {
@@ -411,7 +415,9 @@ fn PageMap.note_if_away(edit self, page: PageId, slot: Slot) {
 
   (layout, home) = (@root.layout, @homes.home_of(page))
   if layout.placement is :first_free { return }
-  if slot / layout.width == home { @away.swap_remove(page) } else { @away.add(page) }
+  is_away = slot / layout.width != home
+  if is_away or @away.has(page) { @stale_homes.add(home) }
+  if is_away { @away.add(page) } else { @away.swap_remove(page) }
 }
 
 pub fn PageMap.live_slots(self, area: Area) -> List<Slot> {
@@ -524,6 +530,11 @@ fn PageMap.reshape(edit self, draft: Draft) -> Set<Neighborhood> {
     }
   }
 
+  // The last entries will fill the gaps that removals leave, which changes their turns.
+  for (page, _) in @locations.entries.last_items(draft.removed.size) {
+    @stale_homes.add(@homes.home_of(page))
+  }
+
   // Additions come first, since a page may be placed beside one that the draft goes on to remove.
   add_pages(edit @homes, draft)
   spec after_additions = @homes
@@ -581,6 +592,7 @@ fn add_pages(edit homes: Homes, draft: Draft) {
 fn PageMap.note_new_homes(edit self, changed: [Neighborhood]) {
   claim @has_noted(old self, changed)
 
+  @stale_homes.extend(changed)
   for home in changed {
     pages = copy @homes.residents.get(home) else []
     spec before = @away

@@ -53,6 +53,13 @@ pub spec fn PageMap.is_stray(self, page: PageId) -> Bool {
     and location.slot / @root.layout.width != home
 }
 
+// Whether it has this page among its strays, with that home and section.
+pub spec fn PageMap.lists(self, stray: Stray) -> Bool {
+  @away.has(stray.page)
+    and @homes.at(stray.page) == stray.home
+    and stray.section == @root.layout.section_of(stray.home)
+}
+
 pub spec fn PageMap.knows_its_strays(self) -> Bool {
   every page: PageId { @away.has(page) == @is_stray(page) }
 }

@@ -4,7 +4,7 @@ import io
 import ./branch_index { BranchIndex }
 import ./device { Area, Damaged, Device, Location }
 import ./draft { Draft }
-import ./homecoming { PageId, Section }
+import ./homecoming { PageId, Queue, Section }
 import ./homes { Homes, has_no_repeats }
 import ./page_map { Layout, PageMap, Root }
 import ./placement { Neighborhood, Slot, Space }
@@ -21,9 +21,7 @@ pub type Pager {
   // A commit that fails may or may not have switched the root, so only a new Pager can go on.
   is_in_doubt: Bool = false,
 
-  // The strays that it has found damaged. They aren't tried again, unless a commit replaces them.
-  damaged: Set<PageId> = Set(),
-
+  queue: Queue = Queue(),
   space: Space? = none,  // the tables' live slots, kept from the last commit
   next_map_slot: Slot = 0,
   map_slots: Size = 0,  // the most that this Pager has needed
@@ -291,6 +289,7 @@ fn Pager.carry_out<E>(
 
   @map.write_hints(edit @device)
   vacated = @map.vacated.take()
+  for slot in vacated { @map.stale_homes.add(slot / space.width) }
   prove @map.is_complete()
   @device.sync()
   @device.switch_root(@map.next_root())
@@ -348,7 +347,7 @@ fn Pager.forget_changed_pages(edit self, draft: Draft) {
 
   for page, _ in draft.contents {
     @branches.swap_remove(page)
-    @damaged.swap_remove(page)
+    @queue.damaged.swap_remove(page)
   }
 
   for page in draft.removed { @branches.swap_remove(page) }
@@ -524,19 +523,19 @@ fn Pager.bring_home(
   // Only a stray moves, and it ends at home, in a slot that was free.
   claim if succeeds { has_only_moved_home(old @map, @map, old space) }
 
+  for home in replace(edit @map.stale_homes, Set()) { @queue.update(@map, home) }
+
   var moves: Size = 0, unspent = budget, damaged = List<Slot>()
-  for stray in homecoming.in_turn(@map.strays(), space.width) {
-    cost = homecoming.cost(stray.section, changed)
-    if cost > unspent or @damaged.has(stray.page) { continue }
-    to = space.first_free_in(stray.home) else continue
-    @move(stray.page, to, edit space) catch Damaged(_) {
-      @damaged.add(stray.page)
+  while @queue.next(@map, space, changed, unspent) is some((stray, to)) {
+    if @try_move(stray.page, to, edit space) {
+      (moves, unspent) = (moves + 1, unspent - homecoming.cost(stray.section, changed))
+      changed.add(stray.section)
+    } else {
+      @queue.damaged.add(stray.page)
       damaged.push(stray.slot)
-      continue
     }
 
-    changed.add(stray.section)
-    (moves, unspent) = (moves + 1, unspent - cost)
+    @queue.update(@map, stray.home)
   }
 
   (moves, damaged)
@@ -553,10 +552,12 @@ spec fn has_only_moved_home(before: PageMap, after: PageMap, space: Space) -> Bo
   }
 }
 
-fn Pager.move(edit self, page: PageId, to: Slot, edit space: Space) {
-  location = @device.move_page(@map.location_of(page), to)
+// Returns false if the page is damaged.
+fn Pager.try_move(edit self, page: PageId, to: Slot, edit space: Space) -> Bool {
+  location = @device.move_page(@map.location_of(page), to) catch Damaged(_) { return false }
   space.occupy(to)
   @map.relocate(page, location)
+  true
 }
 
 fn Pager.write_sections(edit self, sections: [Section], edit map_space: Space) {
