@@ -501,7 +501,7 @@ fn Pager.bring_home(
   edit space: Space,
   edit changed: Set<Section>,
 ) -> (Size, List<Slot>) {
-  proved require @is_in_doubt and @map.knows_its_strays()
+  proved require @is_in_doubt and @map.knows_its_strays() and space.width == @map.root.layout.width
   claim before Device.write(_, area, slot, _) { area == :pages and not (old space).is_taken(slot) }
   claim if succeeds {
     Device.write.calls.size == result.0 and result.0 + changed.size <= old changed.size + budget
@@ -527,6 +527,19 @@ fn Pager.bring_home(
 
   var moves: Size = 0, unspent = budget, damaged = List<Slot>()
   while @queue.next(@map, space, changed, unspent) is some((stray, to)) {
+    invariant Device.write.calls.size == moves and @map.has_only_relocated(old @map)
+    invariant moves + changed.size + unspent == old changed.size + budget
+    invariant if (old @map).accounts_for(old space, []) { @map.accounts_for(space, []) }
+    invariant @map.has_changed_only(old @map, changed) and space.covers(old space)
+    invariant every Device.write(_, area, slot, _) returned _ {
+      area == :pages and space.is_taken(slot)
+    }
+
+    invariant has_only_moved_home(old @map, @map, old space)
+    invariant every section in changed {
+      (old changed).has(section) or any page: PageId { @map.is_in_section(page, section) }
+    }
+
     if @try_move(stray.page, to, edit space) {
       (moves, unspent) = (moves + 1, unspent - homecoming.cost(stray.section, changed))
       changed.add(stray.section)
@@ -548,15 +561,40 @@ spec fn has_only_moved_home(before: PageMap, after: PageMap, space: Space) -> Bo
         and after.locations.at(page) is some(location)
         and after.homes.at(page) == location.slot / space.width
         and not space.is_taken(location.slot)
+        and not space.is_full(location.slot / space.width)
         and was_moved(before.locations.at(page), location))
   }
 }
 
 // Returns false if the page is damaged.
 fn Pager.try_move(edit self, page: PageId, to: Slot, edit space: Space) -> Bool {
+  proved require @is_in_doubt and @map.knows_its_strays() and not space.is_taken(to)
+  claim before Device.write(_, area, slot, _) {
+    area == :pages and slot == to and not Device.write called
+  }
+
+  claim every Device.write(_, area, slot, _) returned _ { area == :pages and slot == to }
+  claim if succeeds {
+    Device.write.calls.size == (if result { 1 } else { 0 }) and @map.has_only_relocated(old @map)
+  }
+
+  claim if succeeds and (old @map).accounts_for(old space, []) { @map.accounts_for(space, []) }
+  claim if succeeds and result {
+    space.has_taken(old space, [to])
+      and @map.locations.at(page) is some(location)
+      and location.slot == to
+      and @map.has_relocated(old @map, page, location)
+      and was_moved((old @map).locations.at(page), location)
+  }
+
+  // A damaged page stays where it is, and takes no slot.
+  claim if succeeds and not result { identical(@map, old @map) and space == old space }
+
   location = @device.move_page(@map.location_of(page), to) catch Damaged(_) { return false }
   space.occupy(to)
+  proof page_map.accounts_after_taking(@map, old space, space, [to])
   @map.relocate(page, location)
+  proof page_map.accounts_after_relocating(old @map, @map, page, location, space, [to])
   true
 }
 
