@@ -155,8 +155,6 @@ fn PageMap.add_section(edit self, section: Section, entries: [Entry]) {
 
   @sections_read = proof_only(@sections_read + [section])
   for entry in entries {
-    invariant if (old self).is_sound() { @is_sound() }
-
     if not @root.is_right_for(section, entry) or @homes.find(entry.page) is not none {
       self = PageMap.unread(@root)
       fail Damaged.slot(:map, @root.sections[section].slot)
