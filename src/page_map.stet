@@ -90,8 +90,7 @@ pub data PageMap {
   vacated: List<Slot> = [],        // by the commit that's under way
   stale_hints: Set<Size> = Set(),  // the blocks of them that the next commit is to write
 
-  // The homes whose strays have changed, or that have had a slot freed, since the queue was
-  // updated.
+  // The homes that the queue of strays has to look at again: their strays or room have changed.
   stale_homes: Set<Neighborhood> = Set(),
 }
 
@@ -429,7 +428,7 @@ pub fn PageMap.live_slots(self, area: Area) -> List<Slot> {
   }
 }
 
-// They're in the map's order, which decides between those that are equally far from home.
+// They're in the map's order. This is for reports, since it's too slow for each commit.
 pub fn PageMap.strays(self) -> List<Stray> {
   claim every stray in result {
     @away.has(stray.page)

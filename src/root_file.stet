@@ -82,8 +82,7 @@ fn first_block(capacity: Size) -> List<u8> {
 fn capacity_for(file_size: Size) -> Size { file_size / (4 * block_size) * block_size }
 
 fn find_places(contents: [u8]) -> Places? {
-  // If either side is whole, each place is read from where it was written, whatever the header
-  // says.
+  // If either side is whole, each place is read where it was written, whatever the header says.
   claim every blocks: Size {
     capacity = blocks * block_size
     if contents.size == block_size + 4 * capacity and has_whole_side(contents, capacity) {
@@ -101,8 +100,8 @@ fn find_places(contents: [u8]) -> Places? {
   }
 
   // A file that has been cut or added to gives the wrong capacity, and could pass off an earlier
-  // root. So the header has to bear it out, or else the two places of a side, which match at no
-  // other.
+  // root. So either the header has to agree, or a side's two places have to match, which they only
+  // do at the right capacity.
   has_pair = [0, 2].any(i => places[i] is not none and places[i] == places[i + 1])
   if has_pair or contents.starts_with(header(capacity)) { places } else { none }
 }
