@@ -1,13 +1,16 @@
 # Notes
 
 ## Open questions
-None.
+1. Should a table that's repacked alone match its load even if that rewrites other tables? A branch
+   holds its children's page ids, and those that other tables have can't be used. So a branch whose keys
+   are over 2,000 bytes, and that a load would end within a few bytes of a page's end, can take one page
+   more. I kept "never rewrites another's pages". A repack of the whole store always matches.
 
 ## Rules that must always hold
 1. No page of the last committed state is overwritten before the next commit is safe.
 2. After a crash, a commit is all there or not there at all, and one that was reported is there.
 3. A copy goes in its home neighborhood whenever a slot there is free, and otherwise in the nearest
-   neighborhood that has one.
+   neighborhood that has one. A repacked page's home is wherever its commit puts it.
 4. Moving a page home never changes any record.
 5. Moving pages home never exceeds the commit's budget for extra writes.
 6. A read gives exactly what was committed, in key order, or else says that the store is damaged.
@@ -15,6 +18,9 @@ None.
 8. A damaged page is never moved, overwritten or passed off as sound, and never fails a commit that
    only wanted to move it.
 9. No single damaged block of `root` loses a reported commit, and no damage gives an earlier one.
+10. A repack never changes, loses or adds a record, wherever it's interrupted.
+11. Repacking one table never moves or rewrites another's pages.
+12. A repack overwrites or cuts off no page of the last committed state.
 
 ## Other rules
 - A table's name and a key are each one word of UTF-8, and a value is one line, which may be empty.
@@ -46,9 +52,10 @@ None.
 - Of two equally near neighborhoods, a spill takes the later. The farthest strays move first.
 - Each table has neighborhoods of its own, so it takes at least one.
 - A page is freed when its last record goes, and a neighborhood is vacant when its last page goes.
-  Neither is merged before that. Each commit starts by cutting unused neighborhoods off the file's end.
+  Only a repack merges either before that. Each commit starts by cutting unused neighborhoods off the
+  file's end.
 - A table's tree needs twice the puts for each level that it gains, whatever the keys and their order.
-  One that an earlier release made deep stays so until its records are put in a new table.
+  One that an earlier release made deep stays so until it's repacked.
 - A command only notices damage in the pages that it reads, of the tables or of the map. `stats` and
   `show` read them all. A commit reads a stray only when its turn has come, its home has room and the
   budget would pay for it. Nothing repairs a damaged page or deletes its records.
@@ -60,3 +67,12 @@ None.
 - A store from the first release opens, but after its next commit that release calls it damaged.
   Until that commit, its root has only one copy.
 - A first-free store has no strays, and moves nothing.
+- A repack makes up to three commits. If pages are in the way of its tables' place, the first puts the
+  packed tables in the lowest other row that's free. The next puts them in place, and the last cuts the
+  file. An interruption can leave them in that other row, or leave the file long.
+- A repack gives its pages the lowest ids that no other table has, which keeps `map.hints` from growing.
+  So it may rewrite a table whose figures stay the same. Only a table's own repack frees its ids.
+- A repack's `slots` starts from the real size of `pages`, and counts part of a slot as a whole one.
+- A repack refuses a first-free store before it looks for the table, and looks for the table before it
+  reads the map. Like any writer, it first mends `root` and makes a missing `map.hints`, even if it
+  then fails or has nothing to do.
