@@ -2,6 +2,7 @@
 import ./homecoming { PageId }
 import ./homes { Position, has_no_repeats }
 import ./page_map { Tables }
+import ./placement { Neighborhood }
 
 pub data Draft {
   tables: Tables,
@@ -10,9 +11,12 @@ pub data Draft {
   added: List<(PageId, Position)> = [],
   removed: List<PageId> = [],
 
-  // Rows of new pages whose contents only come during the commit: how many each has, by its first
-  // page. Only that one is in `added`, and each of the others follows the one before.
+  // Rows of pages whose contents only come during the commit: how many each has, by its first
+  // page. If that one is in `added`, each of the others follows the one before.
   promised: Map<PageId, Size> = Map(),
+
+  // Promised pages, new or not, whose homes it chooses itself. They're in the order of a scan.
+  assigned: List<(PageId, Neighborhood)> = [],
 }
 
 pub fn Draft.add(edit self, position: Position, take contents: List<u8>) -> PageId {
@@ -32,9 +36,15 @@ pub fn Draft.promise(edit self, count: Size) {
   @next_page += count
 }
 
-// Whether it adds or removes any page, and doesn't just change some.
+// Promises pages, and gives each this home in place of any that it has.
+pub fn Draft.assign(edit self, take homes: List<(PageId, Neighborhood)>) {
+  for page in homes.map(pair => pair.0).sorted() { @promised[page] = 1 }
+  @assigned = homes
+}
+
+// Whether it adds or removes any page or chooses its home, and doesn't just change some.
 pub fn Draft.reshapes(self) -> Bool {
-  not (@added.is_empty() and @removed.is_empty() and @promised.is_empty())
+  not (@added.is_empty() and @removed.is_empty() and @promised.is_empty() and @assigned.is_empty())
 }
 
 pub spec fn Draft.writes(self, page: PageId) -> Bool { @contents.has(page) or @promises(page) }
@@ -58,7 +68,7 @@ pub fn Draft.copies(self) -> List<PageId> {
     invariant has_no_repeats(pages) and every page in pages { page < end or @contents.has(page) }
 
     for page in first..first + count {
-      if page < end or @contents.has(page) { panic("a promised page is a new one") }
+      if page < end or @contents.has(page) { panic("a page is only written once") }
       pages.push(page)
       end = page + 1
     }

@@ -159,6 +159,20 @@ pub fn Homes.remove(edit self, page: PageId) {
   @changed.add(home)
 }
 
+// Makes a page, new or not, the last resident of a neighborhood. Any that it skips to get there
+// count as changed, since the saved map can't have a gap.
+pub fn Homes.assign(edit self, page: PageId, home: Neighborhood) {
+  claim @follows(old self)
+  claim every other: PageId {
+    @at(other) == if other == page { home } else { (old self).at(other) }
+  }
+
+  if @find(page) is not none { @remove(page) }
+  for skipped in @residents.size..home { @changed.add(skipped) }
+  @changed.add(home)
+  @restore(page, home)
+}
+
 // Orders pages by their homes, and those that share one as a scan reads them.
 pub fn Homes.order_of(self, page: PageId) -> Int { @home_of(page) * @capacity + @rank_of(page) }
 

@@ -534,6 +534,7 @@ fn PageMap.reshape(edit self, draft: Draft) -> Set<Neighborhood> {
 
   // Additions come first, since a page may be placed beside one that the draft goes on to remove.
   add_pages(edit @homes, draft)
+  assign_homes(edit @homes, draft)
   spec after_additions = @homes
   for i, page in draft.removed {
     invariant @homes.follows(after_additions)
@@ -583,6 +584,14 @@ fn add_pages(edit homes: Homes, draft: Draft) {
       homes.add(next, :after(next - 1))
     }
   }
+}
+
+fn assign_homes(edit homes: Homes, draft: Draft) {
+  claim homes.follows(old homes)
+  claim every page: PageId { (old homes).at(page) is none or homes.at(page) is not none }
+  claim if draft.assigned.is_empty() { identical(homes, old homes) }
+
+  for (page, home) in draft.assigned { homes.assign(page, home) }
 }
 
 // Pages that have been given new homes are still where they were.

@@ -198,9 +198,11 @@ pub spec fn PageMap.is_touched(self, earlier: PageMap, draft: Draft, section: Se
 }
 
 // Whether a neighborhood ends up with other pages, or the draft adds one beside one of its own. A
-// vacant one may also be filled and then emptied, by a draft that both adds and removes pages.
+// vacant one may also be filled and then emptied, by a draft that both adds and removes pages. One
+// that assigns homes may reshape any.
 spec fn is_reshaped(before: Homes, after: Homes, draft: Draft, home: Neighborhood) -> Bool {
   after.pages_at(home) != before.pages_at(home)
+    or not draft.assigned.is_empty()
     or (any page in before.pages_at(home) { draft.adds_beside(page) })
     or (before.pages_at(home).is_empty()
       and not draft.added.is_empty()

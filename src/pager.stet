@@ -119,7 +119,7 @@ pub fn Pager.commit<E>(
   }
 
   // No branch that it changes is left in the cache.
-  claim every page, _ in @branches { not draft.contents.has(page) and not draft.removed.has(page) }
+  claim every page, _ in @branches { not draft.writes(page) and not draft.removed.has(page) }
 
   // The other rules are `carry_out`'s, which gets the last state with more of its map read.
   claim before Pager.carry_out(pager, given, _, limit, _) {
@@ -343,9 +343,9 @@ pub fn nothing_promised(_pages: [PageId]) -> List<List<u8>> {
 }
 
 fn Pager.forget_changed_pages(edit self, draft: Draft) {
-  claim every page, _ in @branches { not draft.contents.has(page) and not draft.removed.has(page) }
+  claim every page, _ in @branches { not draft.writes(page) and not draft.removed.has(page) }
 
-  for page, _ in draft.contents {
+  for page in draft.copies() {
     @branches.swap_remove(page)
     @queue.damaged.swap_remove(page)
   }

@@ -100,6 +100,32 @@ test "a disk that fails to read a stray isn't taken for damage" {
   expect pager.update([], budget: 9) fails io.Error { .. }
 }
 
+// Writes pages afresh in these homes, each with its id and a 2.
+fn Pager.assign(edit self, homes: [(PageId, Neighborhood)], removed: [PageId] = []) {
+  var draft = @draft()
+  draft.assign(homes)
+  draft.remove(removed)
+  for (page, _) in homes { draft.next_page = max(draft.next_page, page + 1) }
+  _ = @commit(draft, 0, pages => pages.map(page => [u8(page), 2]))
+}
+
+test "pages that are assigned homes lie there in order, whether they're new or not" {
+  var pager = nine_pages()
+  old_root = copy pager.disk().root
+  pager.assign([(4, 3), (9, 3), (0, 3), (3, 4)], removed: [5])
+  expect pager.map.homes.residents == [[1, 2], [], [6, 7, 8], [4, 9, 0], [3]]
+  expect [4, 9, 0, 3].map(page => pager.locate(page).slot) == [12, 13, 14, 16]
+  expect pager.read(4)[..2] == [4, 2] and pager.map.strays().is_empty()
+  expect pages_on(SimulatedDisk { ..pager.disk(), root: old_root }) == pages_on(nine_pages().disk())
+}
+
+test "a home that's assigned far past the end leaves no gap in the map" {
+  var pager = nine_pages()
+  pager.assign([(8, 100)])
+  expect pager.map.root.sections.size == 4
+  expect whole_map_on(pager.disk()).homes.residents == pager.map.homes.residents
+}
+
 type Budget = Size where it <= 6
 type Edit = add_after(u8) | change(u8) | remove(u8)
 
