@@ -17,6 +17,9 @@ pub data Draft {
 
   // Promised pages, new or not, whose homes it chooses itself. They're in the order of a scan.
   assigned: List<(PageId, Neighborhood)> = [],
+
+  // Whether to drop the map's sections that are past its last home.
+  trims_map: Bool = false,
 }
 
 pub fn Draft.add(edit self, position: Position, take contents: List<u8>) -> PageId {

@@ -320,6 +320,19 @@ pub fn PageMap.home_count(self) -> Size {
   @root.settled_homes else panic("a map with strays is read whole before it's changed")
 }
 
+// How many sections it takes to hold the homes.
+pub fn PageMap.sections_needed(self) -> Size {
+  @homes.residents.size.ceil_div(@root.layout.homes_per_section())
+}
+
+// Drops the sections that are past the last home. Only a whole map knows where that is.
+pub fn PageMap.trim(edit self) {
+  claim @has_trimmed(old self)
+  claim if (old self).is_complete() { @is_complete() }
+
+  if @is_whole { @root.sections.truncate(@sections_needed()) }
+}
+
 // Returns the root that commits this map, once its sections have their new locations.
 pub fn PageMap.next_root(edit self) -> List<u8> {
   claim if (old self).is_complete() and @vacated.is_empty() { @is_sound() }

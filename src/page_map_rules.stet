@@ -390,6 +390,20 @@ pub spec fn PageMap.has_saved(self, earlier: PageMap, sections: [Section]) -> Bo
     }
 }
 
+// Whether it differs from `earlier` only in having lost its last sections, which have no pages.
+pub spec fn PageMap.has_trimmed(self, earlier: PageMap) -> Bool {
+  identical(self, PageMap { ..earlier, root: Root { ..earlier.root, sections: @root.sections } })
+    and @root.sections.is_prefix_of(earlier.root.sections)
+    and every section in @root.sections.size..earlier.root.sections.size { @has_dropped(section) }
+}
+
+// Whether the root names no such section, and no page belongs in it.
+pub spec fn PageMap.has_dropped(self, section: Int) -> Bool {
+  @is_whole and section >= @root.sections.size and every page: PageId {
+    if @homes.at(page) is some(home) { @root.layout.section_of(home) != section }
+  }
+}
+
 // Whether a slot is in a neighborhood that's nearer to a page's home than the page is.
 pub spec fn PageMap.is_nearer_home(self, page: PageId, slot: Slot) -> Bool {
   width = @root.layout.width

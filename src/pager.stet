@@ -195,11 +195,17 @@ fn Pager.carry_out<E>(
   }
 
   // The new root names, for each section, a page that was written with the map's entries for it, or
-  // else the page that it named before, whose entries still hold.
+  // else the page that it named before, whose entries still hold. A draft that trims the map may
+  // also drop sections that have no pages.
+  claim if succeeds and not draft.trims_map {
+    @map.root.sections.size >= old @map.root.sections.size
+  }
+
   claim if succeeds {
-    @map.root.sections.size >= old @map.root.sections.size and every section: Section {
+    every section: Section {
       ((old @map).has_read(section) and was_saved(@map, section))
         or @map.keeps_section(old @map, section)
+        or (draft.trims_map and @map.has_dropped(section))
     }
   }
 
@@ -286,6 +292,7 @@ fn Pager.carry_out<E>(
 
   @write_sections(changed.keys(), edit map_space)
   proof page_map.saving_completes(start, arranged, placed, @map, draft, changed)
+  if draft.trims_map { @map.trim() }
 
   @map.write_hints(edit @device)
   vacated = @map.vacated.take()

@@ -126,6 +126,17 @@ test "a home that's assigned far past the end leaves no gap in the map" {
   expect whole_map_on(pager.disk()).homes.residents == pager.map.homes.residents
 }
 
+test "trimming the map drops just the sections past its last home, and it can grow again" {
+  var pager = nine_pages()
+  pager.assign([(7, 40), (8, 100)])
+  pager.assign([(8, 2)])
+  expect pager.map.root.sections.size == 4
+  _ = pager.commit(Draft { ..pager.draft(), trims_map: true }, 0)
+  expect pager.map.root.sections.size == 2 and pages_on(pager.disk()).size == 9
+  pager.assign([(8, 100)])
+  expect whole_map_on(pager.disk()).homes.residents == pager.map.homes.residents
+}
+
 type Budget = Size where it <= 6
 type Edit = add_after(u8) | change(u8) | remove(u8)
 
