@@ -1,7 +1,7 @@
 // The nodes of a table's B+ tree. A node usually takes one page. It takes as many as it needs if a
 // key or a value is larger than that, so neither has a limit.
 import bytes { Bytes }
-import ./device { Damaged, page_size }
+import ./device { Damaged, Device, Location, page_size }
 import ./draft { Draft }
 import ./homecoming { PageId }
 import ./homes { Position }
@@ -86,6 +86,12 @@ pub fn StoredNode.read(edit pager: Pager, pages: [PageId]) -> StoredNode {
   var contents = pager.read(pages[0])
   for page in pages[1..] { contents.append(pager.read(page)) }
   StoredNode { contents, first_slot: pager.map.location_of(pages[0]).slot }
+}
+
+pub fn StoredNode.read_at(edit device: Device, locations: [Location]) -> StoredNode {
+  var contents = device.read_page(:pages, locations[0])
+  for location in locations[1..] { contents.append(device.read_page(:pages, location)) }
+  StoredNode { contents, first_slot: locations[0].slot }
 }
 
 pub fn StoredNode.decode(self) -> Node { Node.decode(@contents) else fail @damage() }

@@ -9,7 +9,9 @@ import ./simulated_disk { Travel }
 pub data TableSurvey {
   name: Text,
   records: Size = 0,
-  pages: List<PageId> = [],  // in the order that a scan reads them
+  weight: Size = 0,                 // of all its records
+  pages: List<PageId> = [],         // in the order that a scan reads them
+  leaves: List<(Size, Size)> = [],  // where each starts and ends among those
 }
 
 // Reads every page. Fails unless each table's keys are in order, and each page of the map is in
@@ -43,10 +45,14 @@ fn survey_table(edit pager: Pager, name: Str) -> TableSurvey {
     decoded = stored.decode()
     if first_key is some(key) and key != decoded.first_key() { fail stored.damage() }
     match decoded {
-      :leaf(records) => for record in records {
-        if last_key is some(last) and last >= record.key { fail stored.damage() }
-        last_key = record.key
-        found.records += 1
+      :leaf(records) => {
+        found.leaves.push((found.pages.size - pages.size, found.pages.size))
+        for record in records {
+          if last_key is some(last) and last >= record.key { fail stored.damage() }
+          last_key = record.key
+          found.records += 1
+          found.weight += record.weight()
+        }
       }
       :branch(children) => for child in reverse children {
         pending.push((child.pages, child.first_key))

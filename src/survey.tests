@@ -22,7 +22,9 @@ test "a survey finds flaws that checksums can't" {
   _ = pager.commit(draft, 0)
 
   match flaw {
-    :sound => expect survey(edit pager) == [TableSurvey { name: "t", records: 2, pages: [2, 0, 1] }]
+    :sound => expect survey(edit pager) == [
+      TableSurvey { name: "t", records: 2, weight: 14, pages: [2, 0, 1], leaves: [(1, 2), (2, 3)] },
+    ]
     :lost_page => expect survey(edit pager) fails Damaged.lost_pages
     :keys_out_of_order | :wrong_first_key | :shared_page =>
       expect survey(edit pager) fails Damaged.slot(:pages, 2)
