@@ -7,6 +7,7 @@ import ./placement { Neighborhood }
 pub data Draft {
   tables: Tables,
   next_page: PageId,
+  ids_in_use: Set<PageId> = Set(),          // those from `next_page` on that `add` has to skip
   contents: Map<PageId, List<u8>> = Map(),  // of each page that's new or changed
   added: List<(PageId, Position)> = [],
   removed: List<PageId> = [],
@@ -23,6 +24,7 @@ pub data Draft {
 }
 
 pub fn Draft.add(edit self, position: Position, take contents: List<u8>) -> PageId {
+  while @ids_in_use.has(@next_page) { @next_page += 1 }
   page = @next_page
   @next_page += 1
   @added.push((page, position))
