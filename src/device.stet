@@ -43,6 +43,14 @@ fn Device.write(edit self, area: Area, slot: Slot, page: [u8]) {
   }
 }
 
+// In bytes. A crash may have left a part of a slot.
+pub fn Device.size(self, area: Area) -> Size {
+  match self {
+    :files(files) => files.file(area).size
+    :simulated(simulated) => simulated.slots(area).size * page_size
+  }
+}
+
 // Adds empty slots, or drops the last ones, so that the area has this many.
 pub fn Device.resize(edit self, area: Area, slots: Size) {
   claim before SlotFile.resize(file, size) {

@@ -7,8 +7,8 @@ import ./placement { Slot }
 pub type SlotFile {
   file: io.File,
   largest_write: Size,
-  size: Size,         // in bytes, counting what's pending
-  wanted_size: Size,  // what `sync` grows it to
+  pub readonly size: Size,  // in bytes, counting what's pending
+  wanted_size: Size,        // what `sync` grows it to
   pending: List<u8> = [],
   pending_at: Size = 0,
 

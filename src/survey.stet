@@ -15,11 +15,12 @@ pub data TableSurvey {
 }
 
 // Reads every page. Fails unless each table's keys are in order, and each page of the map is in
-// one table and has a slot to itself.
-pub fn survey(edit pager: Pager) -> List<TableSurvey> {
+// one table and has a slot to itself. With `only`, it leaves out all the other tables.
+pub fn survey(edit pager: Pager, only: Str? = none) -> List<TableSurvey> {
   pager.read_whole_map()
   var surveys = List<TableSurvey>(), slots = Set<Size>()
   for name in pager.map.root.tables.keys().sorted() {
+    if only is some(wanted) and name != wanted { continue }
     found = survey_table(edit pager, name)
     for page in found.pages {
       slot = pager.map.location_of(page).slot
@@ -30,7 +31,7 @@ pub fn survey(edit pager: Pager) -> List<TableSurvey> {
     surveys.push(found)
   }
 
-  if slots.size != pager.map.locations.entries.size { fail Damaged.lost_pages }
+  if only is none and slots.size != pager.map.locations.entries.size { fail Damaged.lost_pages }
   surveys
 }
 
