@@ -1,7 +1,12 @@
 // Lays tables out as a load would. A plan only reads, and checks all that the repack will need.
-import ./device { page_size }
+//
+// No live page may be overwritten, so if any is in the tables' place, they're first packed in
+// another row. Each commit leaves an ordinary store, and a plan that's made from it has the same
+// end.
+import ./device { Location, page_size }
+import ./draft { Draft }
 import ./homecoming { PageId }
-import ./packing { Packing }
+import ./packing { Packing, PageMaker }
 import ./page_map { PageMap }
 import ./pager { Pager }
 import ./placement { Neighborhood }
@@ -12,7 +17,8 @@ pub type Refusal = no_homes | no_such_table
 
 pub type Plan {
   packing: Packing,
-  start: Neighborhood,  // of the row that the tables end up in
+  kept: Set<Neighborhood>,  // where other tables have pages or homes
+  start: Neighborhood,      // of the row that the tables end up in
   next_page: PageId,
   slots: Size,  // in the file, at the end
 }
@@ -40,6 +46,7 @@ pub fn plan(edit pager: Pager, name: Str?) -> Plan {
     next_page: max(packed.next_page, end_of(others)),
     slots: max(start + packed.length, end_of(kept.keys())) * layout.width,
     packing: packed,
+    kept,
   }
 }
 
@@ -67,6 +74,68 @@ fn lowest_row(taken: Set<Neighborhood>, length: Size) -> Neighborhood {
   }
 
   start
+}
+
+// Makes no commit if there's nothing left to do. The pager has to be as the plan found it.
+pub fn Plan.carry_out(self, edit pager: Pager) {
+  if not @is_in_place(pager.map) {
+    row = @first_row(pager.map)
+    @rebuild(edit pager, row)
+    if row != @start { @shift(edit pager) }
+    if not @is_in_place(pager.map) { panic("a repack puts each page where it was planned") }
+  }
+
+  // The slots that a commit vacates can only be cut off by the next.
+  map = pager.map
+  if pager.device.size(:pages) != @slots * page_size
+      or map.root.next_page != @next_page
+      or map.root.sections.size != map.sections_needed() {
+    _ = pager.commit(Draft { ..pager.draft(), next_page: @next_page, trims_map: true }, 0)
+  }
+}
+
+fn Plan.is_in_place(self, map: PageMap) -> Bool {
+  width = map.root.layout.width
+  @packing.tables.all(packed => {
+    map.root.tables[packed.found.name] == packed.top and packed.pages.all(page => {
+      slot = @start * width + page.slot
+      map.locations.get(page.id) == Location { slot, checksum: page.checksum }
+        and map.homes.find(page.id) == slot / width
+    })
+  })
+}
+
+// It's the tables' own row if no page is there, and otherwise the lowest that's clear of it.
+fn Plan.first_row(self, map: PageMap) -> Neighborhood {
+  var taken = copy @kept
+  for slot in map.live_slots(:pages) { taken.add(slot / map.root.layout.width) }
+  if not taken.any(near => @start <= near < @start + @packing.length) { return @start }
+  for near in @start..@start + @packing.length { taken.add(near) }
+  lowest_row(taken, @packing.length)
+}
+
+// Commits the packed tables in place of the old ones, whose ids they may take.
+fn Plan.rebuild(self, edit pager: Pager, row: Neighborhood) {
+  var draft = pager.draft()
+  draft.assign(@packing.homes_from(row, pager.map.root.layout.width))
+  draft.next_page = @next_page
+  for packed in @packing.tables {
+    draft.tables[packed.found.name] = packed.top
+    draft.remove(packed.found.pages.filter(page => not draft.promised.has(page)))
+  }
+
+  var maker = PageMaker(pager.map, @packing), device = pager.device.open_again()
+  _ = pager.commit(draft, 0, pages => pages.map(page => maker.make(@packing, edit device, page)))
+}
+
+// Commits copies of the packed pages in their own row.
+fn Plan.shift(self, edit pager: Pager) {
+  var draft = pager.draft(), device = pager.device.open_again()
+  draft.assign(@packing.homes_from(@start, pager.map.root.layout.width))
+  locations = copy pager.map.locations
+  _ = pager.commit(draft, 0, pages => {
+    pages.map(page => device.read_page(:pages, locations.get(page) else panic("it's been packed")))
+  })
 }
 
 // What the repack will change. The pager has to be as the plan found it.

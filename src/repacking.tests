@@ -1,8 +1,10 @@
+import sim
 import system { FakeDisk }
 import ./device { Damaged }
 import ./page_map { Layout, Placement }
 import ./simulated_disk { SimulatedDisk }
 import ./tables { Change }
+import ./worn_store { any_store, disk_of, loaded_from, names_in, records_of, reopened }
 
 with Fs, Disk, FileInfo, FileControl = FakeDisk.new()
 
@@ -59,4 +61,127 @@ test "a page that's in no table stops a plan for the whole store" {
   _ = pager.commit(draft, 0)
   expect plan(edit pager, none) fails Damaged.lost_pages
   expect report_for(edit pager, "a").ends_with("slots=8->8\n")
+}
+
+// Returns its report.
+fn repack(edit pager: Pager, name: Str?) -> Text {
+  pager = reopened(pager)
+  planned = plan(edit pager, name)
+  report = planned.report(pager)
+  planned.carry_out(edit pager)
+  report
+}
+
+// What `stats` and `show` print.
+fn pictures_of(pager: Pager) -> (Text, Text) {
+  var reader = reopened(pager)
+  surveys = survey.survey(edit reader)
+  (survey.statistics(reader, surveys), survey.picture(reader, surveys))
+}
+
+// A table's slots, in the order of a scan.
+fn slots_of(pager: Pager, name: Str) -> List<Size> {
+  var reader = reopened(pager)
+  found = survey.survey(edit reader, name)
+  found[0].pages.map(page => reader.map.location_of(page).slot)
+}
+
+fn file_slots(pager: Pager) -> Size { disk_of(pager).slots(:pages).size }
+
+fn plain_report(before: Pager, after: Pager, names: [Text]) -> Text {
+  lines = names.map(name => {
+    (was, now) = (Travel.over(slots_of(before, name), 1), Travel.over(slots_of(after, name), 1))
+    "{name}: pages={was.pages}->{now.pages} distance={was.distance}->{now.distance}\n"
+  })
+
+  lines.join("") + "slots={file_slots(before)}->{file_slots(after)}\n"
+}
+
+fn expect_nothing_to_do(edit pager: Pager, name: Str?) {
+  before = reopened(pager)
+  _ = repack(edit pager, name)
+  expect SimulatedDisk { ..disk_of(pager), slots_read: [] }
+    == SimulatedDisk { ..disk_of(before), slots_read: [] }
+}
+
+test "a store that's repacked is laid out as if it had just been loaded" (rounds: u8) {
+  var pager = any_store(rounds)
+  for _ in 0..2 {
+    (before, names) = (reopened(pager), names_in(pager))
+    loaded = loaded_from(pager, names)
+    expect repack(edit pager, none) == plain_report(before, loaded, names)
+    expect pictures_of(pager) == pictures_of(loaded) and file_slots(pager) == file_slots(loaded)
+    expect records_of(pager, names_in(pager)) == records_of(before, names)
+    expect pager.map.root.next_page == loaded.map.root.next_page
+    expect pager.map.root.sections.size == loaded.map.root.sections.size
+    expect_nothing_to_do(edit pager, none)
+    worn_store.wear(edit pager)
+  }
+}
+
+// The other tables' pages, each with its home, its slot and the bytes that are there.
+fn pages_of_others(pager: Pager, name: Str) -> List<(PageId, Size, Size, List<u8>)> {
+  var reader = reopened(pager)
+  surveys = survey.survey(edit reader)
+  surveys.filter(found => found.name != name).flat_map(found => found.pages).map(page => {
+    slot = reader.map.location_of(page).slot
+    (page, reader.map.homes.home_of(page), slot, disk_of(pager).slots(:pages)[slot])
+  })
+}
+
+test "a table that's repacked gets its load's layout in the lowest row, and no other changes" (
+  rounds: u8,
+) {
+  var pager = any_store(rounds)
+  width = pager.map.root.layout.width
+  for name in names_in(pager) {
+    (before, alone) = (reopened(pager), loaded_from(pager, [name]))
+    others = pages_of_others(pager, name)
+    used = others.flat_map(page => [page.1, page.2 / width])
+    length = file_slots(alone) / width
+    var start = 0
+    while used.any(near => start <= near < start + length) { start += 1 }
+
+    report = repack(edit pager, name)
+    expect report == plain_report(before, pager, [name])
+    expect slots_of(pager, name) == slots_of(alone, name).map(slot => start * width + slot)
+    expect pager.map.strays().all(stray => others.any(page => page.0 == stray.page))
+    expect pages_of_others(pager, name) == others
+    expect file_slots(pager) == width * max(start + length, (used.max() else 0) + 1)
+    expect records_of(pager, names_in(pager)) == records_of(before, names_in(before))
+    expect_nothing_to_do(edit pager, name)
+  }
+}
+
+test "the file never has more than one packed copy beyond its first or last size" (rounds: u8) {
+  var pager = any_store(rounds)
+  name: Str? = if pager.map.root.tables.has("b") and Sim.below(2) == 0 { "b" } else { none }
+  first = file_slots(pager)
+  packed = file_slots(loaded_from(pager, if name is none { names_in(pager) } else { ["b"] }))
+  planned = plan(edit pager, name)
+  row = planned.first_row(pager.map)
+  planned.rebuild(edit pager, row)
+  expect file_slots(pager) <= max(first, planned.slots) + packed
+
+  // If it's interrupted now, the next goes straight to the tables' row.
+  again = plan(edit pager, name)
+  expect again.start == planned.start
+  expect again.is_in_place(pager.map) or again.first_row(pager.map) == again.start
+}
+
+test "nights of changes and repacks don't use up page ids or sections" (by_table: Bool) {
+  var pager = empty_store()
+  for night in 0..20 {
+    for name in ["a", "b"] {
+      keys = List.filled_by(8, i => "{night.zero_pad(2)}-{i}")
+      set(edit pager, name, keys, "x".repeat(3000))
+      set(edit pager, name, List.filled_by(8, i => "{(night - 1).zero_pad(2)}-{i}"), none)
+    }
+
+    for name in if by_table { [some("a"), some("b")] } else { [none] } {
+      _ = repack(edit pager, name)
+    }
+
+    expect pager.map.root.next_page <= 27 and pager.map.root.sections.size == 1
+  }
 }
