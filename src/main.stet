@@ -6,6 +6,7 @@ import ./device { Damaged, Device }
 import ./page_map { Layout, Placement, Width }
 import ./pager { Pager, Receipt }
 import ./printing
+import ./repacking { Refusal }
 import ./script { BadLine, Value, Word }
 import ./simulation { Workload }
 import ./slot_file { SlotFile }
@@ -46,6 +47,8 @@ type Command =
   | apply(store: cli.File, script: cli.File?, CommitOptions)
   // commit nothing but moves that bring strays home
   | tidy(store: cli.File, CommitOptions)
+  // lay out a table, or all of them, as if freshly loaded
+  | repack(store: cli.File, table: Word?, RepackOptions)
   // print a record's value
   | get(store: cli.File, table: Word, key: Word)
   // print a table's records in key order
@@ -68,6 +71,10 @@ data PlacementOption {
 
 data CommitOptions {
   budget: Size = 16,  // extra writes that a commit may spend on bringing strays home
+}
+
+data RepackOptions {
+  dry_run: Bool,  // print what a repack would, and write nothing
 }
 
 data ScanOptions {
@@ -121,6 +128,21 @@ fn apply_script(store: Path, file: Path?, options: CommitOptions) {
   checked.apply(edit pager, options.budget, report)
 }
 
+fn repack(store: Path, name: Str?, options: RepackOptions) {
+  claim if options.dry_run {
+    StoreFiles.open_to_write never called and Pager.commit never called
+  }
+
+  // Nothing is committed until the plan has checked the tables, or printed until all is safe.
+  claim before Pager.commit(_, _, _, _) { repacking.plan returned _ and not io.write_stdout called }
+
+  var pager = if options.dry_run { open_to_read(store) } else { open_to_write(store) }
+  plan = repacking.plan(edit pager, name)
+  lines = plan.report(pager)
+  if not options.dry_run { plan.carry_out(edit pager) }
+  io.write_stdout(lines)
+}
+
 fn print_value(store: Path, name: Str, key: Str) {
   var pager = open_to_read(store)
   value = tables.get(edit pager, name, key) else fail NoSuchRecord {}
@@ -147,6 +169,7 @@ fn run(command: Command) {
       commit_changes(store.path(), [Change { table: name, key, value: none }], options)
     :apply(store, file, options) => apply_script(store.path(), file?.path(), options)
     :tidy(store, options) => commit_changes(store.path(), [], options)
+    :repack(store, name, options) => repack(store.path(), name, options)
     :get(store, name, key) => print_value(store.path(), name, key)
     :scan(store, name, options) => print_records(store.path(), name, options)
     :stats(store) => print_survey(store.path(), survey.statistics)
@@ -163,6 +186,8 @@ fn main() -> u8 {
   run(command) catch failure {
     return match failure {
       NoSuchRecord(_) => io.report(1, "shadow: no such record")
+      Refusal(:no_such_table) => io.report(1, "shadow: no such table")
+      Refusal(:no_homes) => io.report(2, "shadow: a first-free store has no homes to repack")
       BadLine(e) => io.report(2, "shadow: line {e.number}: {e.problem.message}")
       io.Error(e) => io.report(3, "shadow: {e}")
       Damaged(e) => io.report(4, "shadow: {e}")

@@ -452,6 +452,112 @@ test "stats and show tell where the strays are, and what they cost a scan" with 
   })
 }
 
+fn puts_of(name: Str, keys: [Text], value: Str) -> Text {
+  keys.map(key => "put {name} {key} {value}\n").join("")
+}
+
+// In the store `yard`, `lines` has grown in the middle, `relays` has thinned and `spares` has gone.
+fn with_yard(scene: fn()) {
+  scenarios.run(main, autostart: false, () => {
+    _ = output_of("init yard --width 4 --spare 1")
+    spares = List.filled_by(6, i => "s{i + 1}")
+    changes = [
+      puts_of("lines", List.filled_by(12, i => "l{(10 * i + 10).zero_pad(3)}"), "x".repeat(1500)),
+      "put meters m1 50 Hz\n",
+      puts_of("relays", List.filled_by(8, i => "r0{i + 1}"), "y".repeat(1500)),
+      puts_of("spares", spares, "z".repeat(1500)),
+      "commit\n",
+      puts_of("lines", List.filled_by(6, i => "l{(20 * i + 15).zero_pad(3)}"), "x".repeat(1500)),
+      "commit\ncommit\n",
+      [1, 3, 5, 7].map(i => "put relays r0{i} armed\ndelete relays r0{i + 1}\n").join(""),
+      spares.map(key => "delete spares {key}\n").join(""),
+      "commit\ncommit\n",
+    ]
+    _ = output_of("apply yard", changes.join(""))
+    scene()
+  })
+}
+
+fn files_of(store: Str) -> List<List<u8>?> {
+  ["root", "pages", "map", "map.hints"].map(name => read_file_bytes("{store}/{name}"))
+}
+
+test "a table is repacked, and then the whole store" with scenarios {
+  with_yard(() => {
+    expect output_of("repack yard --dry-run") == """
+      lines: pages=13->10 distance=152->13
+      meters: pages=1->1 distance=0->0
+      relays: pages=5->1 distance=11->0
+      slots=44->24
+
+      """
+    expect output_of("repack yard lines") == "lines: pages=13->10 distance=152->13\nslots=44->40\n"
+    expect output_of("show yard") == """
+          0  ....
+          1  ....
+          2  ....
+          3  #...  meters
+          4  ##.#  relays
+          5  ..##  relays
+          6  ###.  lines
+          7  ###.  lines
+          8  ##..  lines
+          9  ##..  lines
+
+      """
+    expect output_of("repack yard") == """
+      lines: pages=10->10 distance=13->13
+      meters: pages=1->1 distance=0->0
+      relays: pages=5->1 distance=11->0
+      slots=40->24
+
+      """
+    expect output_of("scan yard relays") == "r01 armed\nr03 armed\nr05 armed\nr07 armed\n"
+    expect run_command("repack yard spares")
+      == CommandResult { exit_code: 1, stderr: "shadow: no such table\n" }
+  })
+}
+
+test "a dry run prints what the repack will, and neither it nor a repeat writes" with scenarios {
+  with_yard(() => {
+    command = each("repack yard", "repack yard lines", "repack yard meters", "repack yard relays")
+    before = files_of("yard")
+    predicted = output_of("{command} --dry-run")
+    expect files_of("yard") == before
+    expect output_of(command) == predicted
+    after = files_of("yard")
+    expect output_of(command) == output_of("{command} --dry-run") and files_of("yard") == after
+  })
+}
+
+test "an empty store has nothing to repack, and a first-free one is refused" with scenarios {
+  scenarios.run(main, autostart: false, () => {
+    option = each("", "--dry-run")
+    _ = output_of("init empty")
+    expect output_of("repack empty {option}") == "slots=0->0\n"
+    expect output_of("tidy empty").starts_with("commit 1:")
+    _ = output_of("init plain --placement first-free")
+    expect run_command("repack plain {option}") == CommandResult {
+      exit_code: 2,
+      stderr: "shadow: a first-free store has no homes to repack\n",
+    }
+
+    expect run_command("repack elsewhere {option}").exit_code == 3
+    expect run_command("repack empty --budget 2 {option}").exit_code == 2
+  })
+}
+
+test "a store from the first release can be repacked" with scenarios {
+  scenarios.run(main, autostart: false, () => {
+    write_first_release_store()
+    predicted = output_of("repack grid --dry-run")
+    expect read_file_bytes("grid/map.hints") is none
+    expect output_of("repack grid") == predicted
+    expect output_of("show grid") == "    0  #..  breakers\n"
+    expect output_of("scan grid breakers") == "b1 open\nb2 closed\n"
+  })
+}
+
 test "simulate prints a column for each policy" with scenarios {
   scenarios.run(main, autostart: false, () => {
     expect output_of("simulate --records 1 --commits 1 --updates 0") == """

@@ -8,7 +8,8 @@ import ./slot_file { SlotFile }
 // Readers share the lock, and a writer has it alone. A reader needs it too, since the second commit
 // after the one that it's reading may use that one's slots again.
 pub type StoreFiles {
-  lock: io.Lock,
+  lock: io.Lock?,  // A reader that a writer has opened has none, and relies on the writer's.
+  is_writer: Bool = false,
   pages: SlotFile,
   map: SlotFile,
   root: RootFile,
@@ -26,7 +27,7 @@ const table_pages_per_write = 4
 const map_pages_per_write = 32
 
 fn StoreFiles.of(
-  take lock: io.Lock,
+  take lock: io.Lock?,
   take pages: io.File,
   take map: io.File,
   take root: RootFile,
@@ -52,7 +53,11 @@ pub fn StoreFiles.create(path: Path) -> StoreFiles {
   }
 
   (pages, map) = (folder.open_to_write("pages"), folder.open_to_write("map"))
-  StoreFiles { ..StoreFiles.of(lock, pages, map, RootFile(), hints_to_write(folder)), folder }
+  StoreFiles {
+    ..StoreFiles.of(lock, pages, map, RootFile(), hints_to_write(folder)),
+    folder,
+    is_writer: true,
+  }
 }
 
 pub fn StoreFiles.open_to_read(path: Path) -> StoreFiles {
@@ -60,13 +65,13 @@ pub fn StoreFiles.open_to_read(path: Path) -> StoreFiles {
   StoreFiles { ..StoreFiles.read_in(folder, lock), folder }
 }
 
-// Opens a reader's files for another reader.
+// Opens these files for another reader.
 pub fn StoreFiles.open_again(self) -> StoreFiles {
   folder = @folder else panic("only the first reader opens others")
-  StoreFiles.read_in(folder, folder.lock(shared: true))
+  StoreFiles.read_in(folder, if @is_writer { none } else { folder.lock(shared: true) })
 }
 
-fn StoreFiles.read_in(folder: io.Folder, take lock: io.Lock) -> StoreFiles {
+fn StoreFiles.read_in(folder: io.Folder, take lock: io.Lock?) -> StoreFiles {
   (pages, map) = (folder.open("pages"), folder.open("map"))
   root = RootFile.open_to_read(folder)
   hints: io.File? = folder.open("map.hints") catch io.Error { reason: :missing, .. } { none }
@@ -99,7 +104,11 @@ pub fn StoreFiles.open_to_write(path: Path) -> StoreFiles {
   pages = folder.open_to_write("pages", create: false)
   map = folder.open_to_write("map", create: false)
   root = RootFile.open_to_write(folder)
-  StoreFiles { ..StoreFiles.of(lock, pages, map, root, hints_to_write(folder)), folder }
+  StoreFiles {
+    ..StoreFiles.of(lock, pages, map, root, hints_to_write(folder)),
+    folder,
+    is_writer: true,
+  }
 }
 
 fn hints_to_write(folder: io.Folder) -> io.File {
