@@ -70,6 +70,11 @@ pub fn Device.sync(edit self) {
   if edit self is :files(files) { files.sync() }
 }
 
+// Makes the size that an area was found with survive a power loss.
+pub fn Device.sync_size(self, area: Area) {
+  if self is :files(files) { files.file(area).sync_as_it_is() }
+}
+
 pub fn Device.read_root(self) -> List<u8> {
   match self {
     :files(files) => files.read_root()

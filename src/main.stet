@@ -27,6 +27,7 @@ claim never uses Device.peek except [Device.peek_page, printing.print_records]
 
 claim never uses files except [
   files.read,
+  Disk.sync,
   Pager.create,
   Pager.commit,
   StoreFiles.create,

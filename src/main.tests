@@ -130,6 +130,8 @@ table Concurrent | arguments: Str {
   delete         | "delete grid breakers b1"
   tidy           | "tidy grid"
   scan           | "scan grid breakers"
+  repack         | "repack grid"
+  dry_run        | "repack grid --dry-run"
 }
 
 test "two commands at once act as if one ran after the other" (
@@ -555,6 +557,96 @@ test "a store from the first release can be repacked" with scenarios {
     expect output_of("repack grid") == predicted
     expect output_of("show grid") == "    0  #..  breakers\n"
     expect output_of("scan grid breakers") == "b1 open\nb2 closed\n"
+  })
+}
+
+test "whichever block is damaged, a repack stops before it writes or leaves it be" with scenarios {
+  with_yard(() => {
+    (file, command) = (each("pages", "map"), each("repack yard", "repack yard relays"))
+    sound = files_of("yard")
+    lines = output_of("{command} --dry-run")
+    contents = read_file_bytes("yard/{file}") else panic("a store has this file")
+    var stopped = 0
+    for at in 9..contents.size by 4096 {
+      for i, name in ["root", "pages", "map", "map.hints"] {
+        write_file("yard/{name}", sound[i] else panic("a store has this file"))
+      }
+
+      var spoiled = copy contents
+      spoiled[at] ^= 1
+      write_file("yard/{file}", spoiled)
+      (before, checked) = (files_of("yard"), run_command("stats yard"))
+      is_needed = command == "repack yard" or run_command("scan yard relays").exit_code == 4
+      predicted = run_command("{command} --dry-run")
+      expect run_command(command) == predicted
+      if checked.exit_code == 4 and is_needed {
+        expect predicted == checked and files_of("yard") == before
+        stopped += 1
+      } else {
+        expect predicted == CommandResult { stdout: lines }
+        expect run_command("stats yard").stderr == checked.stderr
+      }
+    }
+
+    expect stopped == if file == "map" { 1 } else if command == "repack yard" { 19 } else { 5 }
+  })
+}
+
+// Makes a store whose repack has to go by another row, with a stray of `lines` in the way.
+fn make_spilled_store(name: Str) {
+  _ = output_of("init {name} --width 3 --spare 1")
+  changes = page_sized_puts(3, "a") + "put relays r1 armed\ncommit\n" + page_sized_puts(3, "b")
+  _ = output_of("apply {name}", changes)
+}
+
+fn records_in(store: Str) -> List<Text> {
+  ["lines", "relays"].map(name => output_of("scan {store} {name}"))
+}
+
+fn layout_of(store: Str) -> (Text, Text, Int?) {
+  (output_of("stats {store}"), output_of("show {store}"), read_file_bytes("{store}/pages")?.size)
+}
+
+// Passes on the repack for the store `grid`, and checks that the scene leaves that able to finish.
+fn with_repack(scene: fn(Str)) {
+  scenarios.run(main, autostart: false, () => {
+    name = each("", "lines", "relays")
+    for store in ["grid", "model"] { make_spilled_store(store) }
+    _ = output_of("repack model {name}")
+    scene("repack grid {name}")
+    expect records_in("grid") == records_in("model")
+    _ = output_of("stats grid")
+    _ = output_of("repack grid {name}")
+    scenarios.power_loss()
+    expect layout_of("grid") == layout_of("model") and records_in("grid") == records_in("model")
+  })
+}
+
+test "whatever fails in a repack, no record changes, and the next one finishes it" with scenarios {
+  set_time_limit(120s)
+  with_repack(command => {
+    predicted = output_of("{command} --dry-run")
+    result = simulate(() => run_command(command))
+    if result.exit_code == 0 {
+      scenarios.power_loss()
+      expect result.stdout == predicted and layout_of("grid") == layout_of("model")
+    } else if result.exit_code == 3 {
+      expect result.stdout == ""
+    }
+  })
+}
+
+test "wherever the disk fills up, a repack says so, and the next one finishes it" with scenarios {
+  with_repack(command => {
+    blocks = each(0..10)
+    scenarios.main_host().edit_disk(disk => disk.free_bytes = 4096 * blocks)
+    result = run_command(command)
+    if result.exit_code != 0 or blocks == 0 {
+      expect (result.exit_code, result.stdout) == (3, "") and result.stderr.contains("full")
+    }
+
+    expect records_in("grid") == records_in("model")
+    scenarios.main_host().edit_disk(disk => disk.free_bytes = 1 << 30)
   })
 }
 

@@ -91,6 +91,9 @@ pub fn Plan.carry_out(self, edit pager: Pager) {
       or map.root.next_page != @next_page
       or map.root.sections.size != map.sections_needed() {
     _ = pager.commit(Draft { ..pager.draft(), next_page: @next_page, trims_map: true }, 0)
+  } else {
+    // An earlier repack may have died after it cut the file, and before that was safe.
+    pager.device.sync_size(:pages)
   }
 }
 

@@ -137,6 +137,9 @@ pub fn SlotFile.sync(edit self) {
   sync_contents(@file)
 }
 
+// Makes durable what's in the file already, and writes nothing.
+pub fn SlotFile.sync_as_it_is(self) { sync_contents(@file) }
+
 // Makes a file's bytes and size durable. Its times would take another write.
 pub fn sync_contents(file: io.File) {
   if Disk.sync(file.handle, false) is :failed(reason) { fail file.error(reason) }
