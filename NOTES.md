@@ -71,7 +71,8 @@
   packed tables in the lowest other row that's free. The next puts them in place, and the last cuts the
   file. An interruption can leave them in that other row, or leave the file long.
 - A repack gives its pages the lowest ids that no other table has, which keeps `map.hints` from growing.
-  So it may rewrite a table whose figures stay the same. Only a table's own repack frees its ids.
+  So it may rewrite a table whose figures stay the same. Later commits take the longest row of ids that
+  it left unused, except in a load of a new table.
 - A repack's `slots` starts from the real size of `pages`, and counts part of a slot as a whole one.
 - A repack refuses a first-free store before it looks for the table, and looks for the table before it
   reads the map. Like any writer, it first mends `root` and makes a missing `map.hints`, even if it

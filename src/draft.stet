@@ -1,12 +1,13 @@
 // The changes to pages that one commit is to make. They stay in memory until then.
 import ./homecoming { PageId }
 import ./homes { Position, has_no_repeats }
-import ./page_map { Tables }
+import ./page_map { IdRow, Tables }
 import ./placement { Neighborhood }
 
 pub data Draft {
   tables: Tables,
   next_page: PageId,
+  free_ids: IdRow? = none,                  // which `add` takes first
   ids_in_use: Set<PageId> = Set(),          // those from `next_page` on that `add` has to skip
   contents: Map<PageId, List<u8>> = Map(),  // of each page that's new or changed
   added: List<(PageId, Position)> = [],
@@ -24,12 +25,22 @@ pub data Draft {
 }
 
 pub fn Draft.add(edit self, position: Position, take contents: List<u8>) -> PageId {
-  while @ids_in_use.has(@next_page) { @next_page += 1 }
-  page = @next_page
-  @next_page += 1
+  page = @new_id()
   @added.push((page, position))
   @contents[page] = contents
   page
+}
+
+fn Draft.new_id(edit self) -> PageId {
+  if @free_ids is some(row) {
+    first = row.first
+    @free_ids = if row.count > 1 { IdRow { first: first + 1, count: row.count - 1 } } else { none }
+    return first
+  }
+
+  while @ids_in_use.has(@next_page) { @next_page += 1 }
+  @next_page += 1
+  @next_page - 1
 }
 
 // Adds a row of pages that starts a table, from `next_page` on.

@@ -1,6 +1,7 @@
 // Makes new tables from a commit's sorted puts, without holding their records or their leaves. One
 // pass over the script finds where the leaves end. Once they all have slots, another makes their
-// pages, a few at a time. The result is just what `tables.commit` would have made.
+// pages, a few at a time. The result is just what `tables.commit` would have made, except that the
+// leaves don't take ids that a repack has freed.
 import cores
 import ./draft { Draft }
 import ./homecoming { PageId }

@@ -29,6 +29,8 @@ pub data Layout { width: Width, spare: Size, placement: Placement } where 0 < sp
 // The pages that hold the top node of each table's tree, by the table's name.
 pub type Tables = Map<Text, List<PageId>>
 
+pub data IdRow { first: PageId, count: Size } where count > 0
+
 pub data Root {
   layout: Layout,
   commits: Size = 0,
@@ -38,6 +40,9 @@ pub data Root {
 
   // How many neighborhoods there are, if every page is known to be at home.
   settled_homes: Size? = none,
+
+  // Ids below `next_page` that a repack found unused, which new pages take first.
+  free_ids: IdRow? = none,
 }
 
 pub Root is Bytes {
@@ -477,7 +482,7 @@ pub fn PageMap.rearrange(edit self, draft: Draft) -> Set<Section> {
     every section in result { @is_touched(old self, draft, section) }
   }
 
-  (@root.tables, @root.next_page) = (draft.tables, draft.next_page)
+  (@root.tables, @root.next_page, @root.free_ids) = (draft.tables, draft.next_page, draft.free_ids)
   var changed = if draft.reshapes() { @reshape(draft) } else { Set<Neighborhood>() }
   add_homes_of_copies(edit changed, @homes, draft)
   prove if (old self).is_sound() {

@@ -86,7 +86,7 @@ pub fn Pager.locate(edit self, page: PageId) -> Location {
 pub fn Pager.read_whole_map(edit self) { @map.read_whole(edit @device) }
 
 pub fn Pager.draft(self) -> Draft {
-  Draft { tables: @map.root.tables, next_page: @map.root.next_page }
+  Draft { tables: @map.root.tables, next_page: @map.root.next_page, free_ids: @map.root.free_ids }
 }
 
 // Commits the draft, and spends up to `budget` more writes on bringing strays home. `supply`

@@ -7,7 +7,7 @@ import ./device { Location, page_size }
 import ./draft { Draft }
 import ./homecoming { PageId }
 import ./packing { Packing, PageMaker }
-import ./page_map { PageMap }
+import ./page_map { IdRow, PageMap }
 import ./pager { Pager }
 import ./placement { Neighborhood }
 import ./simulated_disk { Travel }
@@ -20,6 +20,7 @@ pub type Plan {
   kept: Set<Neighborhood>,  // where other tables have pages or homes
   start: Neighborhood,      // of the row that the tables end up in
   next_page: PageId,
+  free_ids: IdRow?,
   slots: Size,  // in the file, at the end
 }
 
@@ -44,6 +45,7 @@ pub fn plan(edit pager: Pager, name: Str?) -> Plan {
   Plan {
     start,
     next_page: max(packed.next_page, end_of(others)),
+    free_ids: longest_gap(others, packed.next_page),
     slots: max(start + packed.length, end_of(kept.keys())) * layout.width,
     packing: packed,
     kept,
@@ -58,6 +60,18 @@ fn pages_outside(map: PageMap, surveys: [survey.TableSurvey]) -> List<PageId> {
 // The first number that's past all of these.
 fn end_of(numbers: [Size]) -> Size {
   if numbers.max() is some(last) { last + 1 } else { 0 }
+}
+
+// The hints have a place for every id. Unless later commits take these again, the tables that
+// aren't repacked would keep pushing the ids up.
+fn longest_gap(pages: [PageId], from: PageId) -> IdRow? {
+  var longest: IdRow? = none, first = from
+  for page in pages.sorted() {
+    if page - first > (longest?.count else 0) { longest = IdRow { first, count: page - first } }
+    first = max(first, page + 1)
+  }
+
+  longest
 }
 
 // Returns where the lowest row of this many neighborhoods starts that has none of those.
@@ -88,13 +102,17 @@ pub fn Plan.carry_out(self, edit pager: Pager) {
   // The slots that a commit vacates can only be cut off by the next.
   map = pager.map
   if pager.device.size(:pages) != @slots * page_size
-      or map.root.next_page != @next_page
+      or (map.root.next_page, map.root.free_ids) != (@next_page, @free_ids)
       or map.root.sections.size != map.sections_needed() {
-    _ = pager.commit(Draft { ..pager.draft(), next_page: @next_page, trims_map: true }, 0)
+    _ = pager.commit(Draft { ..@draft(pager), trims_map: true }, 0)
   } else {
     // An earlier repack may have died after it cut the file, and before that was safe.
     pager.device.sync_size(:pages)
   }
+}
+
+fn Plan.draft(self, pager: Pager) -> Draft {
+  Draft { ..pager.draft(), next_page: @next_page, free_ids: @free_ids }
 }
 
 fn Plan.is_in_place(self, map: PageMap) -> Bool {
@@ -119,9 +137,8 @@ fn Plan.first_row(self, map: PageMap) -> Neighborhood {
 
 // Commits the packed tables in place of the old ones, whose ids they may take.
 fn Plan.rebuild(self, edit pager: Pager, row: Neighborhood) {
-  var draft = pager.draft()
+  var draft = @draft(pager)
   draft.assign(@packing.homes_from(row, pager.map.root.layout.width))
-  draft.next_page = @next_page
   for packed in @packing.tables {
     draft.tables[packed.found.name] = packed.top
     draft.remove(packed.found.pages.filter(page => not draft.promised.has(page)))
@@ -133,7 +150,7 @@ fn Plan.rebuild(self, edit pager: Pager, row: Neighborhood) {
 
 // Commits copies of the packed pages in their own row.
 fn Plan.shift(self, edit pager: Pager) {
-  var draft = pager.draft(), device = pager.device.open_again()
+  var draft = @draft(pager), device = pager.device.open_again()
   draft.assign(@packing.homes_from(@start, pager.map.root.layout.width))
   locations = copy pager.map.locations
   _ = pager.commit(draft, 0, pages => {

@@ -13,6 +13,10 @@ expect lowest_row(Set.of([0, 3, 7]), 2) == 1
 expect lowest_row(Set.of([0, 3, 7]), 3) == 4
 expect lowest_row(Set.of([0, 3, 7]), 4) == 8
 
+expect longest_gap([1, 0, 2], 1) is none
+expect longest_gap([20, 1, 9, 12], 3) == IdRow { first: 13, count: 7 }
+expect longest_gap([20, 1, 19], 3) == IdRow { first: 3, count: 16 }
+
 fn empty_store(placement: Placement = :near_home) -> Pager {
   Pager.create(:simulated(SimulatedDisk {}), Layout { width: 4, spare: 1, placement })
 }
@@ -153,6 +157,21 @@ test "a table that's repacked gets its load's layout in the lowest row, and no o
   }
 }
 
+test "commits after a repack give no page an id that's in use" (rounds: u8) {
+  var pager = any_store(rounds)
+  for _ in 0..4 {
+    name = sim.one_of(["a", "b", "c"])
+    if pager.map.root.tables.has(name) { _ = repack(edit pager, name) }
+    worn_store.wear(edit pager)
+    root = copy pager.map.root
+    surveys = survey.survey(edit pager)
+    for page in surveys.flat_map(found => found.pages) {
+      expect page < root.next_page
+      if root.free_ids is some(row) { expect not (row.first <= page < row.first + row.count) }
+    }
+  }
+}
+
 test "the file never has more than one packed copy beyond its first or last size" (rounds: u8) {
   var pager = any_store(rounds)
   name: Str? = if pager.map.root.tables.has("b") and Sim.below(2) == 0 { "b" } else { none }
@@ -169,19 +188,29 @@ test "the file never has more than one packed copy beyond its first or last size
   expect again.is_in_place(pager.map) or again.first_row(pager.map) == again.start
 }
 
-test "nights of changes and repacks don't use up page ids or sections" (by_table: Bool) {
-  var pager = empty_store()
-  for night in 0..20 {
+type Routine = whole_store | each_table | one_in_turn | always_the_same
+
+test "nights of changes and repacks don't use up page ids or sections" {
+  var pager = empty_store(), most_ids = List<PageId>()
+  routine = each(Routine.all)
+  for night in 0..40 {
     for name in ["a", "b"] {
       keys = List.filled_by(8, i => "{night.zero_pad(2)}-{i}")
       set(edit pager, name, keys, "x".repeat(3000))
       set(edit pager, name, List.filled_by(8, i => "{(night - 1).zero_pad(2)}-{i}"), none)
     }
 
-    for name in if by_table { [some("a"), some("b")] } else { [none] } {
-      _ = repack(edit pager, name)
+    most_ids.push(pager.map.root.next_page)
+    names: List<Str?> = match routine {
+      :whole_store => [none]
+      :each_table => ["a", "b"]
+      :one_in_turn => [if night % 2 == 0 { "a" } else { "b" }]
+      :always_the_same => ["a"]
     }
 
-    expect pager.map.root.next_page <= 27 and pager.map.root.sections.size == 1
+    for name in names { _ = repack(edit pager, name) }
+    expect pager.map.root.sections.size == 1 and records_of(pager, ["a", "b"]).size == 16
   }
+
+  expect most_ids[10..].all(late => most_ids[..10].any(early => late <= early))
 }
