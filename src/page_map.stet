@@ -47,13 +47,34 @@ pub data Root {
 
 pub Root is Bytes {
   is_saved = true
+  version = 3
+
+  fn upgrade(take old: RootV2) -> Root { old.into_root() }
+}
+
+data RootV2 {
+  layout: Layout,
+  commits: Size = 0,
+  next_page: PageId = 0,
+  tables: Tables = Map(),
+  sections: List<Location> = [],
+  settled_homes: Size? = none,
+}
+
+fn RootV2.into_root(take self) -> Root {
+  RootV2 { layout, commits, next_page, tables, sections, settled_homes } = take self
+  Root { layout, commits, next_page, tables, sections, settled_homes }
+}
+
+pub RootV2 is Bytes {
+  is_saved = true
   version = 2
 
   // It was always the next section that was added.
-  fn upgrade(take old: RootV1) -> Root {
+  fn upgrade(take old: RootV1) -> RootV2 {
     RootV1 { layout, commits, next_page, tables, sections } = take old
     in_order = sections.into_list().sorted_by(entry => entry.0)
-    Root { layout, commits, next_page, tables, sections: in_order.map(entry => entry.1) }
+    RootV2 { layout, commits, next_page, tables, sections: in_order.map(entry => entry.1) }
   }
 }
 
@@ -67,14 +88,27 @@ data RootV1 {
 
 pub RootV1 is Bytes
 
+// With no free ids, it's saved as the last release would, which can then still open the store.
+// Otherwise its checksum is inverted, which says which of the two it is.
 pub fn Root.encode(self) -> List<u8> {
-  body = bytes.encode(self)
+  if @free_ids is not none {
+    body = bytes.encode(self)
+    return concat([(~checksum(body)).le_bytes(), body])
+  }
+
+  Root { layout, commits, next_page, tables, sections, settled_homes, .. } = self
+  body = bytes.encode(RootV2 { layout, commits, next_page, tables, sections, settled_homes })
   concat([checksum(body).le_bytes(), body])
 }
 
 fn Root.decode(saved: [u8]) -> Root? {
-  if try saved.le32(0) != checksum(saved[4..]) { return none }
-  bytes.try_decode<Root>(saved[4..])
+  stored = try saved.le32(0)
+  expected = checksum(saved[4..])
+  if stored == expected {
+    return (try bytes.try_decode<RootV2>(saved[4..])).into_root()
+  }
+
+  if stored == ~expected { bytes.try_decode<Root>(saved[4..]) } else { none }
 }
 
 pub proof fn a_root_reads_back(root: Root) { claim Root.decode(root.encode()) == root }
