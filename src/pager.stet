@@ -228,6 +228,9 @@ fn Pager.carry_out<E>(
     every Device.write(_, written, _, _) returned _ { written != area }
   }
 
+  // With no budget, it moves nothing.
+  claim if budget == 0 { Device.move_page never called }
+
   // These are what `commit`'s own claims rest on.
   claim before Device.write(_, _, _, _) { not Device.sync called }
   claim before Device.switch_root(_, _) { Device.sync returned _ }
@@ -292,7 +295,17 @@ fn Pager.carry_out<E>(
 
   @write_sections(changed.keys(), edit map_space)
   proof page_map.saving_completes(start, arranged, placed, @map, draft, changed)
+  spec untrimmed = @map
+  prove every section: Section {
+    (start.has_read(section) and was_saved(untrimmed, section))
+      or untrimmed.keeps_section(start, section)
+  }
+
   if draft.trims_map { @map.trim() }
+  prove every section: Section {
+    @map.root.sections.get(section) == untrimmed.root.sections.get(section)
+      or (draft.trims_map and @map.has_dropped(section))
+  }
 
   @map.write_hints(edit @device)
   vacated = @map.vacated.take()
@@ -352,12 +365,20 @@ pub fn nothing_promised(_pages: [PageId]) -> List<List<u8>> {
 fn Pager.forget_changed_pages(edit self, draft: Draft) {
   claim every page, _ in @branches { not draft.writes(page) and not draft.removed.has(page) }
 
-  for page in draft.copies() {
+  pages = draft.copies()
+  for i, page in pages {
+    invariant every done in pages[..i] { not @branches.has(done) }
+
     @branches.swap_remove(page)
     @queue.damaged.swap_remove(page)
   }
 
-  for page in draft.removed { @branches.swap_remove(page) }
+  for i, page in draft.removed {
+    invariant every done in pages { not @branches.has(done) }
+    invariant every done in draft.removed[..i] { not @branches.has(done) }
+
+    @branches.swap_remove(page)
+  }
 }
 
 fn Pager.space_for(edit self, draft: Draft) -> Space {
@@ -521,6 +542,7 @@ fn Pager.bring_home(
     }
   }
 
+  claim if budget == 0 { Device.move_page never called }
   claim every Device.write(_, area, _, _) returned _ { area == :pages }
   claim changed.has_all(old changed) and changed.size >= old changed.size
   claim if succeeds { @map.has_only_relocated(old @map) }

@@ -31,30 +31,34 @@ pub fn Refill.next(edit self, edit device: Device) -> Leaf? {
   }
 
   run = try @cutter.take_run()
-  leaf = Node.leaf(run.map(held => Record { key: held.key, value: held.value }))
+  leaf = Node.leaf(run.map(each => Record { key: each.key, value: each.value }))
   Leaf { first_key: leaf.first_key(), contents: leaf.encode() }
 }
 
 data HeldRecord { key: Text, value: Text }
 
-// The records that have been read, in a run for each new leaf.
-type Cutter { splitter: Splitter, runs: List<List<HeldRecord>> = [] }
+fn held(record: Record) -> HeldRecord { HeldRecord { key: record.key, value: record.value } }
+
+// The records that have been read, and how many of them each new leaf gets.
+type Cutter { splitter: Splitter, records: List<HeldRecord> = [], runs: List<Size> = [] }
+  claim @runs.sum() == @records.size
 
 fn Cutter.add(edit self, records: [Record]) {
   // Each record is added once, as it is, and in its turn.
-  claim @runs.flatten()
-    == old @runs.flatten()
-      + records.map(record => HeldRecord { key: record.key, value: record.value })
+  claim @records == old @records + records.map(held)
 
   for record in records {
-    if @splitter.starts_run(record.weight()) { @runs.push([]) }
-    @runs[@runs.size - 1].push(HeldRecord { key: record.key, value: record.value })
+    if @splitter.starts_run(record.weight()) { @runs.push(0) }
+    @runs[@runs.size - 1] += 1
+    @records.push(held(record))
   }
 }
 
 fn Cutter.take_run(edit self) -> List<HeldRecord>? {
-  claim (result is none) == (old @runs).is_empty()
-  claim (result else []) + @runs.flatten() == old @runs.flatten()
+  claim if result is none { @records.is_empty() }
+  claim (result else []) + @records == old @records
 
-  if @runs.is_empty() { none } else { @runs.remove(0) }
+  if @runs.is_empty() { return none }
+  rest = @records.split_off(@runs.remove(0))
+  replace(edit @records, rest)
 }

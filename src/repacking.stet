@@ -8,7 +8,7 @@ import ./draft { Draft }
 import ./homecoming { PageId }
 import ./packing { Packing, PageMaker }
 import ./page_map { IdRow, PageMap }
-import ./pager { Pager }
+import ./pager { Pager, nothing_promised }
 import ./placement { Neighborhood }
 import ./simulated_disk { Travel }
 import ./survey
@@ -17,7 +17,8 @@ pub type Refusal = no_homes | no_such_table
 
 pub type Plan {
   packing: Packing,
-  kept: Set<Neighborhood>,  // where other tables have pages or homes
+  others: Set<PageId>,      // the pages of the tables that aren't repacked
+  kept: Set<Neighborhood>,  // where those are, or have their homes
   start: Neighborhood,      // of the row that the tables end up in
   next_page: PageId,
   free_ids: IdRow?,
@@ -48,11 +49,16 @@ pub fn plan(edit pager: Pager, name: Str?) -> Plan {
     free_ids: longest_gap(others, packed.next_page),
     slots: max(start + packed.length, end_of(kept.keys())) * layout.width,
     packing: packed,
+    others: Set.of(others),
     kept,
   }
 }
 
 fn pages_outside(map: PageMap, surveys: [survey.TableSurvey]) -> List<PageId> {
+  claim every entry in map.locations.entries {
+    result.has(entry.0) or any found in surveys { found.pages.has(entry.0) }
+  }
+
   own = Set.of(surveys.flat_map(found => found.pages))
   map.locations.entries.map(entry => entry.0).filter(page => not own.has(page))
 }
@@ -92,6 +98,11 @@ fn lowest_row(taken: Set<Neighborhood>, length: Size) -> Neighborhood {
 
 // Makes no commit if there's nothing left to do. The pager has to be as the plan found it.
 pub fn Plan.carry_out(self, edit pager: Pager) {
+  // Its commits write and remove no other table's pages, and have no budget to move any.
+  claim before Pager.commit(_, draft, budget, _) {
+    budget == 0 and every page in @others { not draft.writes(page) and not draft.removed.has(page) }
+  }
+
   if not @is_in_place(pager.map) {
     row = @first_row(pager.map)
     @rebuild(edit pager, row)
@@ -104,11 +115,24 @@ pub fn Plan.carry_out(self, edit pager: Pager) {
   if pager.device.size(:pages) != @slots * page_size
       or (map.root.next_page, map.root.free_ids) != (@next_page, @free_ids)
       or map.root.sections.size != map.sections_needed() {
-    _ = pager.commit(Draft { ..@draft(pager), trims_map: true }, 0)
+    @commit(edit pager, Draft { ..@draft(pager), trims_map: true })
   } else {
     // An earlier repack may have died after it cut the file, and before that was safe.
     pager.device.sync_size(:pages)
   }
+}
+
+fn Plan.commit<E>(
+  self,
+  edit pager: Pager,
+  draft: Draft,
+  supply: fn([PageId]) -> List<List<u8>> fails E = nothing_promised,
+) {
+  if draft.copies().any(page => @others.has(page)) or draft.removed.any(page => @others.has(page)) {
+    panic("a repack leaves other tables' pages alone")
+  }
+
+  _ = pager.commit(draft, 0, supply)
 }
 
 fn Plan.draft(self, pager: Pager) -> Draft {
@@ -145,7 +169,7 @@ fn Plan.rebuild(self, edit pager: Pager, row: Neighborhood) {
   }
 
   var maker = PageMaker(pager.map, @packing), device = pager.device.open_again()
-  _ = pager.commit(draft, 0, pages => pages.map(page => maker.make(@packing, edit device, page)))
+  @commit(edit pager, draft, pages => pages.map(page => maker.make(@packing, edit device, page)))
 }
 
 // Commits copies of the packed pages in their own row.
@@ -153,7 +177,7 @@ fn Plan.shift(self, edit pager: Pager) {
   var draft = @draft(pager), device = pager.device.open_again()
   draft.assign(@packing.homes_from(@start, pager.map.root.layout.width))
   locations = copy pager.map.locations
-  _ = pager.commit(draft, 0, pages => {
+  @commit(edit pager, draft, pages => {
     pages.map(page => device.read_page(:pages, locations.get(page) else panic("it's been packed")))
   })
 }
