@@ -71,10 +71,10 @@
   packed tables in the lowest other row that's free. The next puts them in place, and the last cuts the
   file. An interruption can leave them in that other row, or leave the file long.
 - A repack gives its pages the lowest ids that no other table has, which keeps `map.hints` from growing.
-  So it may rewrite a table whose figures stay the same. Later commits take the longest row of ids that
-  it left unused, except in a load of a new table.
-- While that row has ids left, the release before `repack` calls the store damaged. Only a repack of one
-  table makes such a row, and one of the whole store ends it.
+  So it may rewrite a table whose figures stay the same. Later commits take the 256 longest rows of ids
+  that it left unused, except for the leaves of a sorted load of a new table.
+- While any of those ids are left, the release before `repack` calls the store damaged. Only a repack of
+  one table leaves any, and one of the whole store leaves none.
 - A repack's `slots` starts from the real size of `pages`, and counts part of a slot as a whole one.
 - A repack refuses a first-free store before it looks for the table, and looks for the table before it
   reads the map. Like any writer, it first mends `root` and makes a missing `map.hints`, even if it

@@ -7,8 +7,7 @@ import ./placement { Neighborhood }
 pub data Draft {
   tables: Tables,
   next_page: PageId,
-  free_ids: IdRow? = none,                  // which `add` takes first
-  ids_in_use: Set<PageId> = Set(),          // those from `next_page` on that `add` has to skip
+  free_ids: List<IdRow> = [],  // which `add` takes before that, from the last row to the first
   contents: Map<PageId, List<u8>> = Map(),  // of each page that's new or changed
   added: List<(PageId, Position)> = [],
   removed: List<PageId> = [],
@@ -32,13 +31,14 @@ pub fn Draft.add(edit self, position: Position, take contents: List<u8>) -> Page
 }
 
 fn Draft.new_id(edit self) -> PageId {
-  if @free_ids is some(row) {
-    first = row.first
-    @free_ids = if row.count > 1 { IdRow { first: first + 1, count: row.count - 1 } } else { none }
-    return first
+  if @free_ids.pop() is some(row) {
+    if row.count > 1 {
+      @free_ids.push(IdRow { first: row.first + 1, count: row.count - 1 })
+    }
+
+    return row.first
   }
 
-  while @ids_in_use.has(@next_page) { @next_page += 1 }
   @next_page += 1
   @next_page - 1
 }

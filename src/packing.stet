@@ -5,11 +5,15 @@ import ./draft { Draft }
 import ./homecoming { PageId }
 import ./homes { Homes, Position }
 import ./node { Child }
-import ./page_map { Layout, PageMap }
+import ./page_map { IdRow, Layout, PageMap }
 import ./placement { Neighborhood, Slot }
 import ./refilling { Refill }
 import ./survey { TableSurvey }
 import ./tables
+
+// Every commit writes the root, so that only keeps the longest rows of free ids. This many take
+// about half a block. The next repack finds the others again.
+const most_free_rows = 256
 
 pub data PackedPage { id: PageId, slot: Slot, checksum: u32 }
 
@@ -21,18 +25,25 @@ pub data PackedTable {
 }
 
 // Some tables, in a row of neighborhoods that starts at the file's first.
-pub data Packing { tables: List<PackedTable>, length: Size, next_page: PageId }
+pub data Packing {
+  tables: List<PackedTable>,
+  length: Size,
 
-// Their pages get the lowest ids that aren't `in_use`.
+  // The ids that are left for later pages.
+  next_page: PageId,
+  free_ids: List<IdRow>,
+}
+
+// Their pages get the lowest ids that aren't `in_use`, which are a load's own if none are.
 pub fn pack(
   map: PageMap,
   edit device: Device,
   take surveys: List<TableSurvey>,
-  take in_use: Set<PageId>,
+  in_use: [PageId],
 ) -> Packing {
   layout = map.root.layout
   var packed = List<PackedTable>(), length: Size = 0
-  var draft = Draft { tables: Map(), next_page: 0, ids_in_use: in_use }
+  var draft = draft_around(in_use)
   for found in take surveys {
     (leaves, checksums) = add_leaves(edit draft, Refill(map, found), edit device)
     tables.set_table(edit draft, found.name, leaves)
@@ -52,7 +63,24 @@ pub fn pack(
     packed.push(PackedTable { top: draft.tables[found.name], found, pages, branches })
   }
 
-  Packing { tables: packed, length, next_page: draft.next_page }
+  var free_ids = draft.free_ids.sorted_by(row => -row.count)
+  free_ids.truncate(most_free_rows)
+  free_ids.sort_by(row => -row.first)
+  Packing { tables: packed, length, next_page: draft.next_page, free_ids }
+}
+
+// The hints have a place for every id, so this draft fills the gaps first.
+fn draft_around(in_use: [PageId]) -> Draft {
+  var gaps = List<IdRow>(), next_page: PageId = 0
+  for page in in_use.sorted() {
+    if page > next_page {
+      gaps.push(IdRow { first: next_page, count: page - next_page })
+    }
+
+    next_page = page + 1
+  }
+
+  Draft { tables: Map(), next_page, free_ids: gaps.reversed() }
 }
 
 // Adds their pages with no contents, and returns the checksums that those will have.

@@ -42,7 +42,7 @@ pub data Root {
   settled_homes: Size? = none,
 
   // Ids below `next_page` that a repack found unused, which new pages take first.
-  free_ids: IdRow? = none,
+  free_ids: List<IdRow> = [],
 }
 
 pub Root is Bytes {
@@ -91,7 +91,7 @@ pub RootV1 is Bytes
 // With no free ids, it's saved as the last release would, which can then still open the store.
 // Otherwise its checksum is inverted, which says which of the two it is.
 pub fn Root.encode(self) -> List<u8> {
-  if @free_ids is not none {
+  if not @free_ids.is_empty() {
     body = bytes.encode(self)
     return concat([(~checksum(body)).le_bytes(), body])
   }

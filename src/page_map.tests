@@ -43,7 +43,7 @@ test "the strays are the pages outside their homes" {
 }
 
 test "a root that's changed or cut short anywhere is refused" {
-  free_ids = each<IdRow?>(none, IdRow { first: 3, count: 2 })
+  free_ids = each<List<IdRow>>([], [IdRow { first: 3, count: 2 }])
   saved = Root { layout, commits: 9, free_ids }.encode()
   expect Root.decode(saved) == Root { layout, commits: 9, free_ids }
   for at in 0..saved.size {

@@ -7,7 +7,7 @@ import ./device { Location, page_size }
 import ./draft { Draft }
 import ./homecoming { PageId }
 import ./packing { Packing, PageMaker }
-import ./page_map { IdRow, PageMap }
+import ./page_map { PageMap }
 import ./pager { Pager, nothing_promised }
 import ./placement { Neighborhood }
 import ./simulated_disk { Travel }
@@ -20,9 +20,7 @@ pub type Plan {
   others: Set<PageId>,      // the pages of the tables that aren't repacked
   kept: Set<Neighborhood>,  // where those are, or have their homes
   start: Neighborhood,      // of the row that the tables end up in
-  next_page: PageId,
-  free_ids: IdRow?,
-  slots: Size,  // in the file, at the end
+  slots: Size,              // in the file, at the end
 }
 
 // With no name, it's for the whole store.
@@ -41,12 +39,10 @@ pub fn plan(edit pager: Pager, name: Str?) -> Plan {
   }
 
   var device = pager.device.open_again()
-  packed = packing.pack(pager.map, edit device, surveys, Set.of(others))
+  packed = packing.pack(pager.map, edit device, surveys, others)
   start = lowest_row(kept, packed.length)
   Plan {
     start,
-    next_page: max(packed.next_page, end_of(others)),
-    free_ids: longest_gap(others, packed.next_page),
     slots: max(start + packed.length, end_of(kept.keys())) * layout.width,
     packing: packed,
     others: Set.of(others),
@@ -66,18 +62,6 @@ fn pages_outside(map: PageMap, surveys: [survey.TableSurvey]) -> List<PageId> {
 // The first number that's past all of these.
 fn end_of(numbers: [Size]) -> Size {
   if numbers.max() is some(last) { last + 1 } else { 0 }
-}
-
-// The hints have a place for every id. Unless later commits take these again, the tables that
-// aren't repacked would keep pushing the ids up.
-fn longest_gap(pages: [PageId], from: PageId) -> IdRow? {
-  var longest: IdRow? = none, first = from
-  for page in pages.sorted() {
-    if page - first > (longest?.count else 0) { longest = IdRow { first, count: page - first } }
-    first = max(first, page + 1)
-  }
-
-  longest
 }
 
 // Returns where the lowest row of this many neighborhoods starts that has none of those.
@@ -113,7 +97,8 @@ pub fn Plan.carry_out(self, edit pager: Pager) {
   // The slots that a commit vacates can only be cut off by the next.
   map = pager.map
   if pager.device.size(:pages) != @slots * page_size
-      or (map.root.next_page, map.root.free_ids) != (@next_page, @free_ids)
+      or map.root.next_page != @packing.next_page
+      or map.root.free_ids != @packing.free_ids
       or map.root.sections.size != map.sections_needed() {
     @commit(edit pager, Draft { ..@draft(pager), trims_map: true })
   } else {
@@ -136,7 +121,7 @@ fn Plan.commit<E>(
 }
 
 fn Plan.draft(self, pager: Pager) -> Draft {
-  Draft { ..pager.draft(), next_page: @next_page, free_ids: @free_ids }
+  Draft { ..pager.draft(), next_page: @packing.next_page, free_ids: @packing.free_ids }
 }
 
 fn Plan.is_in_place(self, map: PageMap) -> Bool {

@@ -13,10 +13,6 @@ expect lowest_row(Set.of([0, 3, 7]), 2) == 1
 expect lowest_row(Set.of([0, 3, 7]), 3) == 4
 expect lowest_row(Set.of([0, 3, 7]), 4) == 8
 
-expect longest_gap([1, 0, 2], 1) is none
-expect longest_gap([20, 1, 9, 12], 3) == IdRow { first: 13, count: 7 }
-expect longest_gap([20, 1, 19], 3) == IdRow { first: 3, count: 16 }
-
 fn empty_store(placement: Placement = :near_home) -> Pager {
   Pager.create(:simulated(SimulatedDisk {}), Layout { width: 4, spare: 1, placement })
 }
@@ -167,7 +163,7 @@ test "commits after a repack give no page an id that's in use" (rounds: u8) {
     surveys = survey.survey(edit pager)
     for page in surveys.flat_map(found => found.pages) {
       expect page < root.next_page
-      if root.free_ids is some(row) { expect not (row.first <= page < row.first + row.count) }
+      for row in root.free_ids { expect not (row.first <= page < row.first + row.count) }
     }
   }
 }
@@ -189,6 +185,23 @@ test "the file never has more than one packed copy beyond its first or last size
 }
 
 type Routine = whole_store | each_table | one_in_turn | always_the_same
+
+test "a table that's repacked each night doesn't make another's growth use up more ids" {
+  var pager = empty_store(), most_pages = 0
+  set(edit pager, "a", List.filled_by(20, i => "kept-{i}"), "x".repeat(3000))
+  for night in 0..12 {
+    // The new pages of the two tables take turns.
+    for turn in 0..3 {
+      set(edit pager, "a", List.filled_by(3, i => "{turn}-{i}"), "x".repeat(3000))
+      set(edit pager, "b", ["{night}-{turn}"], "x".repeat(3000))
+    }
+
+    most_pages = max(most_pages, pager.map.locations.entries.size)
+    expect pager.map.root.next_page <= most_pages + 1
+    set(edit pager, "a", List.filled_by(9, i => "{i / 3}-{i % 3}"), none)
+    _ = repack(edit pager, "a")
+  }
+}
 
 test "nights of changes and repacks don't use up page ids or sections" {
   var pager = empty_store(), most_ids = List<PageId>()
