@@ -1,10 +1,12 @@
 # Notes
 
 ## Open questions
-1. Should a table that's repacked alone match its load even if that rewrites other tables? A branch
-   holds its children's page ids, and those that other tables have can't be used. So a branch whose keys
-   are over 2,000 bytes, and that a load would end within a few bytes of a page's end, can take one page
-   more. I kept "never rewrites another's pages". A repack of the whole store always matches.
+1. What should `tidy --all` do about a stray that it can't bring home without breaking rule 5 or 8? I kept
+   those rules, and it fails. A lone move costs 2, so with strays and a budget of 0 or 1 it exits with 2
+   and makes no commit. With damaged strays, it moves all the others that it can, and then exits with 4.
+2. Does rule 13 still suit you? My earlier question understated it. The extra page is for each such
+   branch, not for the table: 64 keys of just 2,037 bytes took 190 pages, against a load's 127. Keys of
+   1,356 bytes and values of several megabytes can cause it too. README.md gives the limit.
 
 ## Rules that must always hold
 1. No page of the last committed state is overwritten before the next commit is safe.
@@ -21,6 +23,11 @@
 10. A repack never changes, loses or adds a record, wherever it's interrupted.
 11. Repacking one table never moves or rewrites another's pages.
 12. A repack overwrites or cuts off no page of the last committed state.
+13. A table that's repacked alone takes a page more than its load for a branch that its page ids don't
+    fit in, rather than rewrite another table. A repack of the whole store always matches a load.
+14. When `tidy --all` succeeds, no stray is left.
+15. `tidy --all` never changes a record or a page's home, or moves a page that's at home, wherever it's
+    interrupted.
 
 ## Other rules
 - A table's name and a key are each one word of UTF-8, and a value is one line, which may be empty.
@@ -67,6 +74,9 @@
 - A store from the first release opens, but after its next commit that release calls it damaged.
   Until that commit, its root has only one copy.
 - A first-free store has no strays, and moves nothing.
+- `tidy --all` makes the commits that repeating `tidy` would, and the budget is for each of them. It only
+  makes one that moves nothing if damage is in its way, and that's its last. With no strays it succeeds
+  whatever the budget, and reads no map if the store is first-free or its root says that there are none.
 - A repack makes up to three commits. If pages are in the way of its tables' place, the first puts the
   packed tables in the lowest other row that's free. The next puts them in place, and the last cuts the
   file. An interruption can leave them in that other row, or leave the file long.
