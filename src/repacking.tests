@@ -227,3 +227,19 @@ test "nights of changes and repacks don't use up page ids or sections" {
 
   expect most_ids[10..].all(late => most_ids[..10].any(early => late <= early))
 }
+
+test "a lone repack gives a branch another page for its ids, rather than touch another table" {
+  (records, key_size, branches, extra_pages) =
+    each((2, 2036, 1, 0), (2, 2037, 1, 1), (4, 2037, 3, 3), (3, 1356, 1, 1))
+  var pager = empty_store()
+  set(edit pager, "a", ["1"], "x".repeat(300 * 4096))  // This takes all the short ids.
+  set(edit pager, "b", List.filled_by(records, i => "{i}".pad_end(key_size, 'k')), "y".repeat(1500))
+  others = pages_of_others(pager, "b")
+  _ = repack(edit pager, "b")
+  expect slots_of(loaded_from(pager, ["b"]), "b").size == records + branches
+  expect slots_of(pager, "b").size == records + branches + extra_pages
+  expect pages_of_others(pager, "b") == others
+
+  _ = repack(edit pager, none)
+  expect pictures_of(pager) == pictures_of(loaded_from(pager, ["a", "b"]))
+}
