@@ -13,6 +13,7 @@ import ./slot_file { SlotFile }
 import ./store_files { StoreFiles }
 import ./survey
 import ./tables { Change, KeyRange }
+import ./tidying { BudgetTooSmall, least_budget }
 
 // Pages and roots are written only where the pager's claims cover them.
 claim never uses Device.write except [Pager.commit]
@@ -47,7 +48,7 @@ type Command =
   // run a script, from a file or standard input
   | apply(store: cli.File, script: cli.File?, CommitOptions)
   // commit nothing but moves that bring strays home
-  | tidy(store: cli.File, CommitOptions)
+  | tidy(store: cli.File, TidyOptions, CommitOptions)
   // lay out a table, or all of them, as if freshly loaded
   | repack(store: cli.File, table: Word?, RepackOptions)
   // print a record's value
@@ -72,6 +73,10 @@ data PlacementOption {
 
 data CommitOptions {
   budget: Size = 16,  // extra writes that a commit may spend on bringing strays home
+}
+
+data TidyOptions {
+  all: Bool,  // keep committing until every stray is home
 }
 
 data RepackOptions {
@@ -129,6 +134,12 @@ fn apply_script(store: Path, file: Path?, options: CommitOptions) {
   checked.apply(edit pager, options.budget, report)
 }
 
+fn tidy_all(store: Path, options: CommitOptions) {
+  var pager = open_to_write(store)
+  moved = tidying.bring_all_home(edit pager, options.budget, report)
+  io.write_stdout("moved={moved}\n")
+}
+
 fn repack(store: Path, name: Str?, options: RepackOptions) {
   claim if options.dry_run {
     StoreFiles.open_to_write never called and Pager.commit never called
@@ -169,7 +180,8 @@ fn run(command: Command) {
     :delete(store, name, key, options) =>
       commit_changes(store.path(), [Change { table: name, key, value: none }], options)
     :apply(store, file, options) => apply_script(store.path(), file?.path(), options)
-    :tidy(store, options) => commit_changes(store.path(), [], options)
+    :tidy(store, tidy, options) if tidy.all => tidy_all(store.path(), options)
+    :tidy(store, _, options) => commit_changes(store.path(), [], options)
     :repack(store, name, options) => repack(store.path(), name, options)
     :get(store, name, key) => print_value(store.path(), name, key)
     :scan(store, name, options) => print_records(store.path(), name, options)
@@ -189,6 +201,8 @@ fn main() -> u8 {
       NoSuchRecord(_) => io.report(1, "shadow: no such record")
       Refusal(:no_such_table) => io.report(1, "shadow: no such table")
       Refusal(:no_homes) => io.report(2, "shadow: a first-free store has no homes to repack")
+      BudgetTooSmall(_) =>
+        io.report(2, "shadow: --budget must be at least {least_budget} to bring a stray home")
       BadLine(e) => io.report(2, "shadow: line {e.number}: {e.problem.message}")
       io.Error(e) => io.report(3, "shadow: {e}")
       Damaged(e) => io.report(4, "shadow: {e}")

@@ -218,6 +218,67 @@ test "tidy brings strays home and changes no record" with scenarios {
   })
 }
 
+// Leaves four strays in the store `depot`. Two of them are in the home of the other two.
+fn fill_depot() {
+  changes = [
+    "put breakers b17 {"open ".repeat(1680)}open\nput lines l40 {"live ".repeat(1680)}live\n",
+    "put lines l40 {"dead ".repeat(1680)}dead\n",
+    "put breakers b17 {"shut ".repeat(1680)}shut\n",
+  ]
+  expect output_of("apply depot --budget 0", changes.join("commit\n") + "commit\n") == """
+    commit 1: copies=6 spills=0 map_writes=1 moves=0 extra_writes=0
+    commit 2: copies=3 spills=2 map_writes=1 moves=0 extra_writes=0
+    commit 3: copies=3 spills=2 map_writes=1 moves=0 extra_writes=0
+
+    """
+}
+
+test "tidy --all commits until every stray is home, and not at all if they are" with scenarios {
+  scenarios.run(main, autostart: false, () => {
+    _ = output_of("init depot --width 4 --spare 1")
+    expect output_of("tidy depot --all") == "moved=0\n"
+    fill_depot()
+    expect output_of("show depot") == "    0  ...#  breakers\n    1  ^^.#  lines\n    2  ^^..\n"
+    expect output_of("tidy depot --all") == """
+      commit 4: copies=0 spills=0 map_writes=0 moves=3 extra_writes=4
+      commit 5: copies=0 spills=0 map_writes=0 moves=1 extra_writes=2
+      moved=4
+
+      """
+    expect output_of("show depot") == "    0  ##.#  breakers\n    1  #.##  lines\n"
+    settled = files_of("depot")
+    expect output_of("tidy depot --all --budget {each(0, 1, 100)}") == "moved=0\n"
+    expect files_of("depot") == settled
+    expect output_of("tidy depot")
+      == "commit 6: copies=0 spills=0 map_writes=0 moves=0 extra_writes=0\n"
+  })
+}
+
+test "tidy --all makes no commit in a first-free store, or the first release's" with scenarios {
+  scenarios.run(main, autostart: false, () => {
+    _ = output_of("init plain --width 3 --spare 1 --placement first-free")
+    for letter in ["a", "b"] { _ = output_of("apply plain", page_sized_puts(5, letter)) }
+    write_first_release_store()
+    store = each("plain", "grid")
+    expect output_of("tidy {store} --all") == "moved=0\n"
+    expect output_of("tidy {store}").starts_with("commit 3:")
+  })
+}
+
+test "tidy --all refuses a budget that can't move a stray, and a missing store" with scenarios {
+  with_strays(() => {
+    before = files_of("grid")
+    expect run_command("tidy grid --all --budget {each(0, 1)}") == CommandResult {
+      exit_code: 2,
+      stderr: "shadow: --budget must be at least 2 to bring a stray home\n",
+    }
+
+    expect files_of("grid") == before
+    missing = run_command("tidy elsewhere --all")
+    expect (missing.exit_code, missing.stdout) == (3, "")
+  })
+}
+
 // Follows README.md's example as far as `show`, and damages the stray in slot 14. Another is in 15.
 fn with_damaged_stray(scene: fn()) {
   scenarios.run(main, autostart: false, () => {
@@ -261,6 +322,18 @@ test "a damaged stray stays where it is, and the sound one goes home" with scena
       refused = run_command(command)
       expect (refused.exit_code, refused.stderr)
         == (4, "shadow: the store is damaged at slot 14 of its pages file\n")
+    }
+  })
+}
+
+test "tidy --all brings the sound stray home, and then fails for the damaged one" with scenarios {
+  with_damaged_stray(() => {
+    stderr = warning_of(14) + "shadow: the store is damaged at slot 14 of its pages file\n"
+    for stdout in [
+      "commit 4: copies=0 spills=0 map_writes=0 moves=1 extra_writes=2\n",
+      "commit 5: copies=0 spills=0 map_writes=0 moves=0 extra_writes=0\n",
+    ] {
+      expect run_command("tidy grid --all") == CommandResult { exit_code: 4, stdout, stderr }
     }
   })
 }

@@ -32,7 +32,7 @@ expect_text err UTF-8
 
 # Output that can't be written is a failure like any other file's.
 for command in 'get grid breakers b1' 'scan grid breakers' 'stats grid' 'show grid' 'tidy grid' \
-  'repack grid'; do
+  'tidy grid --all' 'repack grid'; do
   expect_exit 3 sh -c '"$PROGRAM" '"$command > /dev/full"
   expect_text err 'the disk is full'
 done
