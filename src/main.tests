@@ -279,6 +279,56 @@ test "tidy --all refuses a budget that can't move a stray, and a missing store" 
   })
 }
 
+fn with_depot(scene: fn()) {
+  scenarios.run(main, autostart: false, () => {
+    _ = output_of("init depot --width 4 --spare 1")
+    fill_depot()
+    scene()
+  })
+}
+
+const depot_scans: List<Text> = ["scan depot breakers", "scan depot lines"]
+
+fn strays_in_depot() -> Int { output_of("show depot").count("^") }
+
+test "whatever fails in tidy --all, no record changes, and the next carries on" with scenarios {
+  with_depot(() => {
+    before = depot_scans.map(scan => output_of(scan))
+    result = simulate(() => run_command("tidy depot --all --budget 2"))
+    if each(true, false) { scenarios.power_loss() }
+    expect depot_scans.map(scan => output_of(scan)) == before
+
+    // Each commit moves one stray. The next may be there too, if the fault came before its report.
+    (reported, left) = (result.stdout.count("moves=1"), strays_in_depot())
+    expect 4 - left == reported or (4 - left == reported + 1 and result.exit_code != 0)
+    expect result.stdout.contains("moved=") == (result.exit_code == 0)
+    if result.exit_code == 0 { expect left == 0 and result.stdout.ends_with("\nmoved=4\n") }
+
+    // Even if this finds nothing left to do, its success has to outlast the power.
+    expect output_of("tidy depot --all").ends_with("moved={left}\n")
+    scenarios.power_loss()
+    expect strays_in_depot() == 0 and depot_scans.map(scan => output_of(scan)) == before
+  })
+}
+
+test "no other command gets in between the commits of tidy --all" with scenarios {
+  other = each("tidy depot --all", "put depot lines l40 live", "show depot")
+  with_depot(() => check_concurrent("tidy depot --all", other, reads: depot_scans + ["show depot"]))
+}
+
+test "tidy --all says if the map is damaged, and writes nothing" with scenarios {
+  with_depot(() => {
+    write_file("depot/map", "the map is lost\n")
+    before = files_of("depot")
+    expect run_command("tidy depot --all") == CommandResult {
+      exit_code: 4,
+      stderr: "shadow: the store is damaged at slot 2 of its map file\n",
+    }
+
+    expect files_of("depot") == before
+  })
+}
+
 // Follows README.md's example as far as `show`, and damages the stray in slot 14. Another is in 15.
 fn with_damaged_stray(scene: fn()) {
   scenarios.run(main, autostart: false, () => {
