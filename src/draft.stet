@@ -63,6 +63,11 @@ pub fn Draft.reshapes(self) -> Bool {
   not (@added.is_empty() and @removed.is_empty() and @promised.is_empty() and @assigned.is_empty())
 }
 
+// Whether it leaves these tables, and all pages, as they are.
+pub spec fn Draft.changes_nothing(self, tables: Tables) -> Bool {
+  identical(@tables, tables) and @contents.is_empty() and not @reshapes() and not @trims_map
+}
+
 pub spec fn Draft.writes(self, page: PageId) -> Bool { @contents.has(page) or @promises(page) }
 
 pub spec fn Draft.promises(self, page: PageId) -> Bool {

@@ -281,6 +281,7 @@ pub fn PageMap.write_hints(edit self, edit device: Device) {
 pub fn PageMap.space_at_home(edit self, edit device: Device, draft: Draft) -> Space? {
   proved require @is_sound()
   claim @is_sound() and @has_read_on_from(old self)
+  claim if old @is_whole { identical(self, old self) }
   claim if succeeds and result is some(space) { not @is_whole and @is_ready_for(draft, space) }
 
   homes = try @root.settled_homes
@@ -316,6 +317,7 @@ pub fn PageMap.space_at_home(edit self, edit device: Device, draft: Draft) -> Sp
 fn PageMap.locate_all(edit self, edit device: Device, pages: [PageId]) {
   proved require @is_sound()
   claim @is_sound() and @has_read_on_from(old self)
+  claim if old @is_whole { identical(self, old self) }
 
   for page in pages {
     invariant @is_sound() and @has_read_on_from(old self)

@@ -60,6 +60,27 @@ pub spec fn PageMap.lists(self, stray: Stray) -> Bool {
     and stray.section == @root.layout.section_of(stray.home)
 }
 
+// Whether every page is at home, in the sections that it hasn't read too.
+pub spec fn PageMap.has_no_strays(self) -> Bool {
+  @root.layout.placement is :first_free or every entry: Entry {
+    if @may_have(entry) { entry.slot / @root.layout.width == entry.home }
+  }
+}
+
+// Whether it has the tables, homes and pages of `earlier`, and all that has happened to those is
+// that strays have come home with the same checksums.
+pub spec fn PageMap.is_tidied_from(self, earlier: PageMap) -> Bool {
+  identical(@root.tables, earlier.root.tables)
+    and @root.layout == earlier.root.layout
+    and identical(@homes, earlier.homes)
+    and @is_whole == earlier.is_whole
+    and every page: PageId {
+      (before, after) = (earlier.locations.at(page), @locations.at(page))
+      after == before
+        or (earlier.is_stray(page) and not @is_stray(page) and after?.checksum == before?.checksum)
+    }
+}
+
 pub spec fn PageMap.knows_its_strays(self) -> Bool {
   every page: PageId { @away.has(page) == @is_stray(page) }
 }

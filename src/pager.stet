@@ -19,7 +19,7 @@ pub type Pager {
   pub branches: Map<PageId, BranchIndex> = Map(),
 
   // A commit that fails may or may not have switched the root, so only a new Pager can go on.
-  is_in_doubt: Bool = false,
+  pub readonly is_in_doubt: Bool = false,
 
   queue: Queue = Queue(),
   space: Space? = none,  // the tables' live slots, kept from the last commit
@@ -116,6 +116,11 @@ pub fn Pager.commit<E>(
       and result.copies == draft.contents.size + draft.promised.values().sum()
       and Device.write.calls.size == result.copies + result.map_writes + result.extra_writes
       and any PageMap.rearrange(_, _) returned sections { result.map_writes == sections.size }
+  }
+
+  // A draft that changes nothing only brings strays home.
+  claim if succeeds and old @map.is_whole and draft.changes_nothing(old @map.root.tables) {
+    @map.is_tidied_from(old @map)
   }
 
   // No branch that it changes is left in the cache.
@@ -236,6 +241,10 @@ fn Pager.carry_out<E>(
   claim before Device.switch_root(_, _) { Device.sync returned _ }
   claim if succeeds { Device.switch_root returned _ }
   claim PageMap.read_section never called
+  claim if succeeds and draft.changes_nothing(old @map.root.tables) {
+    @map.is_tidied_from(old @map)
+  }
+
   claim if succeeds { @map.is_sound() and keeps_account(@map, @space) }
   claim if succeeds {
     result.extra_writes <= budget
@@ -287,6 +296,7 @@ fn Pager.carry_out<E>(
     if draft.writes(page) { placed.locations.at(page) == copied.locations.at(page) }
   }
 
+  prove if draft.changes_nothing(start.root.tables) { placed.is_tidied_from(start) }
   prove every section in changed { start.has_read(section) }
   prove every entry: Entry {
     changed.has(start.root.layout.section_of(entry.home))
@@ -384,6 +394,7 @@ fn Pager.forget_changed_pages(edit self, draft: Draft) {
 fn Pager.space_for(edit self, draft: Draft) -> Space {
   proved require @is_in_doubt and @map.is_sound() and keeps_account(@map, @space)
   claim @map.has_read_on_from(old @map)
+  claim if old @map.is_whole { identical(@map, old @map) }
   claim if succeeds { @space is none and @map.is_ready_for(draft, result) }
 
   if @space.take() is some(kept) {
@@ -589,6 +600,7 @@ spec fn has_only_moved_home(before: PageMap, after: PageMap, space: Space) -> Bo
       or (before.is_stray(page)
         and after.locations.at(page) is some(location)
         and after.homes.at(page) == location.slot / space.width
+        and before.locations.at(page)?.checksum == location.checksum
         and not space.is_taken(location.slot)
         and not space.is_full(location.slot / space.width)
         and was_moved(before.locations.at(page), location))
@@ -612,6 +624,7 @@ fn Pager.try_move(edit self, page: PageId, to: Slot, edit space: Space) -> Bool 
     space.has_taken(old space, [to])
       and @map.locations.at(page) is some(location)
       and location.slot == to
+      and (old @map).locations.at(page)?.checksum == location.checksum
       and @map.has_relocated(old @map, page, location)
       and was_moved((old @map).locations.at(page), location)
   }
