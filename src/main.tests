@@ -292,6 +292,7 @@ const depot_scans: List<Text> = ["scan depot breakers", "scan depot lines"]
 fn strays_in_depot() -> Int { output_of("show depot").count("^") }
 
 test "whatever fails in tidy --all, no record changes, and the next carries on" with scenarios {
+  set_time_limit(120s)
   with_depot(() => {
     before = depot_scans.map(scan => output_of(scan))
     result = simulate(() => run_command("tidy depot --all --budget 2"))
@@ -304,8 +305,11 @@ test "whatever fails in tidy --all, no record changes, and the next carries on" 
     expect result.stdout.contains("moved=") == (result.exit_code == 0)
     if result.exit_code == 0 { expect left == 0 and result.stdout.ends_with("\nmoved=4\n") }
 
-    // Even if this finds nothing left to do, its success has to outlast the power.
-    expect output_of("tidy depot --all").ends_with("moved={left}\n")
+    // Until a writer opens the store, a late power cut may still undo that unreported commit.
+    second = output_of("tidy depot --all")
+    expect second.ends_with("moved={left}\n") or second.ends_with("moved={4 - reported}\n")
+
+    // Even if it found nothing left to do, its success has to outlast the power.
     scenarios.power_loss()
     expect strays_in_depot() == 0 and depot_scans.map(scan => output_of(scan)) == before
   })
