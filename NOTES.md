@@ -1,12 +1,7 @@
 # Notes
 
 ## Open questions
-1. What should `tidy --all` do about a stray that it can't bring home without breaking rule 5 or 8? I kept
-   those rules, and it fails. A lone move costs 2, so with strays and a budget of 0 or 1 it exits with 2
-   and makes no commit. With damaged strays, it moves all the others that it can, and then exits with 4.
-2. Does rule 13 still suit you? My earlier question understated it. The extra page is for each such
-   branch, not for the table: 64 keys of just 2,037 bytes took 190 pages, against a load's 127. Keys of
-   1,356 bytes and values of several megabytes can cause it too. README.md gives the limit.
+None.
 
 ## Rules that must always hold
 1. No page of the last committed state is overwritten before the next commit is safe.
@@ -24,10 +19,13 @@
 11. Repacking one table never moves or rewrites another's pages.
 12. A repack overwrites or cuts off no page of the last committed state.
 13. A table that's repacked alone takes a page more than its load for a branch that its page ids don't
-    fit in, rather than rewrite another table. A repack of the whole store always matches a load.
+    fit in, rather than rewrite another table. That's a page for each such branch, within README.md's
+    limit. A repack of the whole store always matches a load.
 14. When `tidy --all` succeeds, no stray is left.
 15. `tidy --all` never changes a record or a page's home, or moves a page that's at home, wherever it's
     interrupted.
+16. `tidy --all` fails rather than break rule 5 or 8. With strays and a budget of 0 or 1, it exits with 2
+    and makes no commit. With damaged strays, it moves all the others that it can, and then exits with 4.
 
 ## Other rules
 - A table's name and a key are each one word of UTF-8, and a value is one line, which may be empty.
@@ -40,8 +38,8 @@
 - A last line with no line feed is said to lack its line end if it's any start of a `put` or a
   `delete`, even `pu`. Any other wrong line gets the usual message.
 - A script's file of over 1 MiB is read again rather than held, so it mustn't change while it's
-  applied. If it does, `apply` stops with exit code 3 before it uses a changed byte, and the commits
-  that it has reported stay.
+  applied. If a byte that it had is changed or cut off, `apply` stops with exit code 3 before it uses
+  that byte, and the commits that it has reported stay.
 - If a commit changes a key twice, the last change counts. One that changes nothing is still a
   commit, and still moves strays.
 - A commit that fails or is killed before its report may have happened. If it did, a power loss, or
