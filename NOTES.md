@@ -26,6 +26,8 @@ None.
     interrupted.
 16. `tidy --all` fails rather than break rule 5 or 8. With strays and a budget of 0 or 1, it exits with 2
     and makes no commit. With damaged strays, it moves all the others that it can, and then exits with 4.
+17. Short reads never shut out a writer, and a stream of writers never shuts out a reader.
+18. A read sees just one commit's records.
 
 ## Other rules
 - A table's name and a key are each one word of UTF-8, and a value is one line, which may be empty.
@@ -44,8 +46,8 @@ None.
   commit, and still moves strays.
 - A commit that fails or is killed before its report may have happened. If it did, a power loss, or
   the loss of both copies of its root, can still undo it, until the next writer opens the store.
-- A writer waits for all other commands on its store, and a reader waits for a writer. Neither wait
-  has a limit.
+- An earlier release takes the same lock, so it's safe beside this one, but it doesn't wait its turn. A
+  jump of the clock can upset the turns too, and nothing else.
 - A command keeps to the store that it has locked, even if that's then renamed or replaced. A store
   may be reached through a link, but none of its four files may be one.
 - The budget counts every page that a commit writes only because of its moves: each page that's

@@ -94,7 +94,9 @@ ScanOptions is cli.Cli { from as "--from KEY", to as "--to KEY" }
 
 type NoSuchRecord {}
 
-fn open_to_read(store: Path) -> Pager { Pager.open(:files(StoreFiles.open_to_read(store))) }
+fn open_to_read(store: Path, is_get: Bool = false) -> Pager {
+  Pager.open(:files(StoreFiles.open_to_read(store, is_get)))
+}
 
 fn open_to_write(store: Path) -> Pager { Pager.open(:files(StoreFiles.open_to_write(store))) }
 
@@ -156,7 +158,7 @@ fn repack(store: Path, name: Str?, options: RepackOptions) {
 }
 
 fn print_value(store: Path, name: Str, key: Str) {
-  var pager = open_to_read(store)
+  var pager = open_to_read(store, is_get: true)
   value = tables.get(edit pager, name, key) else fail NoSuchRecord {}
   io.write_stdout("{value}\n")
 }

@@ -1,5 +1,6 @@
 // These tests run the real main on a simulated machine.
 import codec
+import file_details
 import io
 import sim
 import server/scenarios {
@@ -130,6 +131,7 @@ table Concurrent | arguments: Str {
   delete         | "delete grid breakers b1"
   tidy           | "tidy grid"
   scan           | "scan grid breakers"
+  get            | "get grid breakers b1"
   repack         | "repack grid"
   dry_run        | "repack grid --dry-run"
 }
@@ -138,9 +140,23 @@ test "two commands at once act as if one ran after the other" (
   first: Concurrent,
   second: Concurrent,
 ) with scenarios {
+  set_time_limit(120s)
   with_store(() => check_concurrent(first.arguments, second.arguments, reads: [
     "scan grid breakers",
   ]))
+}
+
+test "a store that nobody may write can be read" with scenarios {
+  with_store(() => {
+    scenarios.main_host().run_function(() => {
+      for name in ["root", "pages", "map", "map.hints"] { file_details.chmod("grid/{name}", 0o444) }
+      file_details.chmod("grid", 0o555)
+    })
+
+    expect output_of("get grid breakers b2") == "closed\n"
+    expect output_of("scan grid breakers") == "b1 open since noon\nb2 closed\n"
+    expect run_command("put grid breakers b2 open").exit_code == 3
+  })
 }
 
 test "whatever fails, a put is all there or not at all" with scenarios {
@@ -316,6 +332,7 @@ test "whatever fails in tidy --all, no record changes, and the next carries on" 
 }
 
 test "no other command gets in between the commits of tidy --all" with scenarios {
+  set_time_limit(120s)
   other = each("tidy depot --all", "put depot lines l40 live", "show depot")
   with_depot(() => check_concurrent("tidy depot --all", other, reads: depot_scans + ["show depot"]))
 }

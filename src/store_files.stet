@@ -1,6 +1,7 @@
 // A store's folder, which holds the files `pages`, `map`, `map.hints` and `root`.
 import io
 import ./device { Area }
+import ./doors { Turn }
 import ./homecoming { PageId, Section }
 import ./root_file { RootFile }
 import ./slot_file { SlotFile }
@@ -8,7 +9,7 @@ import ./slot_file { SlotFile }
 // Readers share the lock, and a writer has it alone. A reader needs it too, since the second commit
 // after the one that it's reading may use that one's slots again.
 pub type StoreFiles {
-  lock: io.Lock?,  // A reader that a writer has opened has none, and relies on the writer's.
+  turn: Turn?,  // A reader that a writer has opened has none, and relies on the writer's.
   is_writer: Bool = false,
   pages: SlotFile,
   map: SlotFile,
@@ -27,14 +28,14 @@ const table_pages_per_write = 4
 const map_pages_per_write = 32
 
 fn StoreFiles.of(
-  take lock: io.Lock?,
+  take turn: Turn?,
   take pages: io.File,
   take map: io.File,
   take root: RootFile,
   take hints: io.File?,
 ) -> StoreFiles {
   StoreFiles {
-    lock,
+    turn,
     pages: SlotFile(pages, table_pages_per_write),
     map: SlotFile(map, map_pages_per_write),
     root,
@@ -45,7 +46,7 @@ fn StoreFiles.of(
 // Makes the files for a new store, which exists once it has a root.
 pub fn StoreFiles.create(path: Path) -> StoreFiles {
   io.make_folders(path)
-  (folder, lock) = lock_to_write(path)
+  (folder, turn) = lock_to_write(path)
 
   // An interrupted creation leaves only empty files. Anything else is somebody's data.
   for name in ["root", "pages", "map", "map.hints"] {
@@ -54,58 +55,62 @@ pub fn StoreFiles.create(path: Path) -> StoreFiles {
 
   (pages, map) = (folder.open_to_write("pages"), folder.open_to_write("map"))
   StoreFiles {
-    ..StoreFiles.of(lock, pages, map, RootFile(), hints_to_write(folder)),
+    ..StoreFiles.of(turn, pages, map, RootFile(), hints_to_write(folder)),
     folder,
     is_writer: true,
   }
 }
 
-pub fn StoreFiles.open_to_read(path: Path) -> StoreFiles {
-  (folder, lock) = lock_folder(path, is_shared: true)
-  StoreFiles { ..StoreFiles.read_in(folder, lock), folder }
+pub fn StoreFiles.open_to_read(path: Path, is_get: Bool = false) -> StoreFiles {
+  (folder, turn) = lock_folder(path, is_shared: true, folder => Turn.to_read(folder, is_get))
+  StoreFiles { ..StoreFiles.read_in(folder, turn), folder }
 }
 
 // Opens these files for another reader.
 pub fn StoreFiles.open_again(self) -> StoreFiles {
   folder = @folder else panic("only the first reader opens others")
-  StoreFiles.read_in(folder, if @is_writer { none } else { folder.lock(shared: true) })
+  StoreFiles.read_in(folder, if @is_writer { none } else { Turn.to_read_along(folder) })
 }
 
-fn StoreFiles.read_in(folder: io.Folder, take lock: io.Lock?) -> StoreFiles {
+fn StoreFiles.read_in(folder: io.Folder, take turn: Turn?) -> StoreFiles {
   (pages, map) = (folder.open("pages"), folder.open("map"))
   root = RootFile.open_to_read(folder)
   hints: io.File? = folder.open("map.hints") catch io.Error { reason: :missing, .. } { none }
-  StoreFiles.of(lock, pages, map, root, hints)
+  StoreFiles.of(turn, pages, map, root, hints)
 }
 
 // Another folder may take this one's place during the wait, and then that's the one to lock.
-fn lock_folder(path: Path, is_shared: Bool) -> (io.Folder, io.Lock) {
+fn lock_folder(
+  path: Path,
+  is_shared: Bool,
+  lock: fn(io.Folder) -> Turn fails io.Error,
+) -> (io.Folder, Turn) {
   loop {
     folder = if is_shared { io.Folder.open_to_read(path) } else { io.Folder.open_to_edit(path) }
-    lock = folder.lock(shared: is_shared)
+    turn = lock(folder)
     if io.stat(path) is some(named) and folder.stat() is some(held) and held.is_same_file(named) {
-      return (folder, lock)
+      return (folder, turn)
     }
   }
 }
 
-fn lock_to_write(path: Path) -> (io.Folder, io.Lock) {
-  (folder, lock) = lock_folder(path, is_shared: false)
+fn lock_to_write(path: Path) -> (io.Folder, Turn) {
+  (folder, turn) = lock_folder(path, is_shared: false, Turn.to_write)
 
   // The last writer may have died after it replaced the root's file and before that was safe. A
   // power loss would then bring back the root before it, whose slots this writer is about to use
   // again.
   folder.sync()
-  (folder, lock)
+  (folder, turn)
 }
 
 pub fn StoreFiles.open_to_write(path: Path) -> StoreFiles {
-  (folder, lock) = lock_to_write(path)
+  (folder, turn) = lock_to_write(path)
   pages = folder.open_to_write("pages", create: false)
   map = folder.open_to_write("map", create: false)
   root = RootFile.open_to_write(folder)
   StoreFiles {
-    ..StoreFiles.of(lock, pages, map, root, hints_to_write(folder)),
+    ..StoreFiles.of(turn, pages, map, root, hints_to_write(folder)),
     folder,
     is_writer: true,
   }
