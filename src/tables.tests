@@ -200,3 +200,15 @@ test "whatever is put and deleted, it takes twice the puts to add a level" (roun
     expect 1 << height_of(edit pager, top) <= 2 * puts
   }
 }
+
+fn put(edit pager: Pager, key: Str, size: Size) -> Receipt {
+  commit(edit pager, [Change { table: "a", key, value: "v".repeat(size) }], 0)
+}
+
+test "falling puts after a large value share a page, and leave that value unwritten" {
+  var pager = empty_store()
+  _ = put(edit pager, "diagram", 50_000)
+  _ = put(edit pager, "event-9", 1)
+  for i in reverse 0..9 { expect put(edit pager, "event-{i}", 1).copies <= 2 }
+  expect pager.map.locations.entries.size == 15
+}
