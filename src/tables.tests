@@ -5,6 +5,7 @@ import ./page_map { Layout, Placement }
 import ./simulated_disk { SimulatedDisk }
 import ./survey
 import ./uneven_tree
+import ./worn_store
 
 with Fs, Disk, FileInfo, FileControl = FakeDisk.new()
 
@@ -211,4 +212,43 @@ test "falling puts after a large value share a page, and leave that value unwrit
   _ = put(edit pager, "event-9", 1)
   for i in reverse 0..9 { expect put(edit pager, "event-{i}", 1).copies <= 2 }
   expect pager.map.locations.entries.size == 15
+}
+
+// Puts a record of each size under a key that starts with "m", one to a commit. Returns how many
+// pages that has read or written, and how many the store then has.
+fn cost_of_puts(store: Pager, sizes: [Size], is_falling: Bool) -> (Size, Size) {
+  var pager = worn_store.reopened(store), work: Size = 0
+  for i, size in sizes {
+    (number, before) = (if is_falling { sizes.size - i } else { i }, slots_read(pager))
+    work += put(edit pager, "m{number.zero_pad(4)}", size).copies
+    work += slots_read(pager) - before
+  }
+
+  (work, pager.map.locations.entries.size)
+}
+
+test "after a value of over a page, falling puts cost at most twice what rising ones do" (
+  _run: u8,
+) {
+  // The value may be anywhere in a tree of any shape.
+  var pager = empty_store()
+  (key_size, other_value) = (sim.one_of([2, 1400]), "v".repeat(sim.one_of([1, 3000, 9000])))
+  others = List.filled_by(Sim.below(8), i => "{sim.one_of(["a", "z"])}{i}".pad_end(key_size, 'k'))
+  large = "v".repeat(sim.one_of([4097, 20_000, 400_000]))
+  records =
+    others.map(key => Record { key, value: other_value }) + [Record { key: "d", value: large }]
+  if Sim.below(2) == 0 {
+    uneven_tree.commit_table(edit pager, "a", records.sorted_by(record => record.key))
+  } else {
+    _ = commit(
+      edit pager,
+      records.map(each => Change { table: "a", key: each.key, value: each.value }),
+      0,
+    )
+  }
+
+  mix: List<Size> = sim.one_of([[1, 1], [200, 200], [5000, 5000], [1, 5000]])
+  sizes = List.filled_by(60, _ => sim.one_of(mix))
+  (rising, falling) = (cost_of_puts(pager, sizes, false), cost_of_puts(pager, sizes, true))
+  expect falling.0 <= 2 * rising.0 and falling.1 <= 2 * rising.1
 }
