@@ -1,7 +1,9 @@
 # Notes
 
 ## Open questions
-None.
+1. Should falling puts after a record that *nearly* fills a page share the next page too? The ticket only
+   names values of over a page, and keeps all other receipts, so I left them. After a value of 4,050 bytes,
+   each such put still takes a page of its own until a repack. It's quick, as it only rewrites one page.
 
 ## Rules that must always hold
 1. No page of the last committed state is overwritten before the next commit is safe.
@@ -61,6 +63,10 @@ None.
 - A page is freed when its last record goes, and a neighborhood is vacant when its last page goes.
   Only a repack merges either before that. Each commit starts by cutting unused neighborhoods off the
   file's end.
+- A put that falls between a record of over a page and the next leaf goes to that leaf, if it has fewer
+  pages, and leaves the large record unwritten. Otherwise, as at the table's end, it rewrites it.
+- After such a put, and until a repack, an earlier release may call the store damaged in `stats`, `show`
+  and `repack`. Its other commands still work.
 - A table's tree needs twice the puts for each level that it gains, whatever the keys and their order.
   One that an earlier release made deep stays so until it's repacked.
 - A command only notices damage in the pages that it reads, of the tables or of the map. `stats` and

@@ -12,6 +12,11 @@ const field_names: [u8] = [2, 0x94, 0x91, 0x79, 0xa0]
 const list_of_records = 160
 const text = 64
 
+// Whether this is the first page of a leaf that has just one record.
+pub fn has_one_record(page: [u8]) -> Bool {
+  page.strip_prefix(leaf_case)?.first() == list_of_records + 1
+}
+
 spec fn byte_of(leaf: [u8], at: Int) -> Int { leaf.get(at) else 0 }
 
 // Where a count or a size ends, and what it is.

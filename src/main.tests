@@ -213,6 +213,31 @@ fn page_sized_puts(count: Size, letter: Str) -> Text {
   List.filled_by(count, i => "put lines l{i} {letter.repeat(3000)}\n").join("")
 }
 
+test "a small record after a large value joins the next page, and leaves it unwritten"
+    with scenarios {
+  scenarios.run(main, autostart: false, () => {
+    _ = output_of("init plant")
+    changes = [
+      "put log diagram {"x".repeat(5000)}\nput log event-9 open\n"
+        + "put log zone-1 {"y".repeat(4050)}\nput log zone-2 {"z".repeat(4050)}\n",
+      "put log event-8 closed\ndelete log zone-1\n",
+      "put log event-7 tripped\ndelete log zone-2\n",
+    ]
+    expect output_of("apply plant", changes.join("commit\n") + "commit\n") == """
+      commit 1: copies=6 spills=0 map_writes=1 moves=0 extra_writes=0
+      commit 2: copies=2 spills=0 map_writes=1 moves=0 extra_writes=0
+      commit 3: copies=2 spills=0 map_writes=1 moves=0 extra_writes=0
+
+      """
+    expect output_of("stats plant") == """
+      table  records  pages  strays  distance  seeks
+      log          4      4       0         3      0
+
+      """
+    expect output_of("scan plant log --from e") == "event-7 tripped\nevent-8 closed\nevent-9 open\n"
+  })
+}
+
 // Rewrites more pages at once than there are spare slots for.
 fn with_strays(scene: fn()) {
   with_store(() => {

@@ -10,6 +10,7 @@ import ./pager { Pager }
 pub data Record { key: Str, value: Str }
 
 // A pointer to a node. It names pages and not slots, so it stays the same when they're copied.
+// For a leaf of one page, the key may be lower than its first, but is above all in earlier leaves.
 pub data Child { first_key: Text, pages: List<PageId> }
 
 // A node is never empty, and its items are in key order.

@@ -44,7 +44,11 @@ fn survey_table(edit pager: Pager, name: Str) -> TableSurvey {
     found.pages.extend(pages)
     stored = StoredNode.read(edit pager, pages)
     decoded = stored.decode()
-    if first_key is some(key) and key != decoded.first_key() { fail stored.damage() }
+    if first_key is some(key) and key != decoded.first_key() {
+      is_in_gap = key < decoded.first_key() and not (last_key is some(last) and last >= key)
+      if not (is_in_gap and decoded is :leaf(_) and pages.size == 1) { fail stored.damage() }
+    }
+
     match decoded {
       :leaf(records) => {
         found.leaves.push((found.pages.size - pages.size, found.pages.size))

@@ -4,10 +4,15 @@
 //
 // A tree only grows or shrinks at its top, and a split gives each branch two children or more. That
 // keeps it shallow. Earlier releases didn't, so a tree's leaves may be at different depths.
+//
+// A record of over a page has a leaf to itself. The keys that come just after it go to the next
+// leaf if that has fewer pages, or puts in falling order would each rewrite the large one.
 import ./branch_index { BranchIndex }
+import ./device { page_size }
 import ./draft { Draft }
 import ./homecoming { PageId }
 import ./homes { Position }
+import ./leaf_lines
 import ./node { Child, Node, Record, StoredNode }
 import ./pager { Pager, Receipt }
 
@@ -36,7 +41,8 @@ pub fn commit(edit pager: Pager, changes: [Change], budget: Size) -> Receipt {
 
 fn update_table(edit pager: Pager, edit draft: Draft, name: Str, changes: [Change]) {
   level = if pager.map.root.tables.get(name) is some(top) {
-    update_node(edit pager, edit draft, top, changes, is_top: true) else return
+    var handover: Handover? = none
+    update_node(edit pager, edit draft, top, changes, Place {}, edit handover) else return
   } else {
     save_leaves(edit draft, merged([], changes), [])
   }
@@ -50,39 +56,73 @@ pub fn set_table(edit draft: Draft, name: Str, take level: List<Child>) {
   if level is [top] { draft.tables[name] = top.pages } else { _ = draft.tables.swap_remove(name) }
 }
 
+// A child of a branch that's in the pager's cache, by that branch's first page.
+data Link { branch: PageId, child: Size }
+
+fn Link.key(self, pager: Pager) -> Str {
+  from pager
+
+  pager.branches[@branch].first_key(@child)?.utf8() else panic("a branch has each child's key")
+}
+
+// The links to a node, and to the one that has the keys after it. The top has neither.
+data Place { own: Link? = none, next: Link? = none }
+
+// The last `count` of a leaf's changes, which it has left to the next leaf. That one may have any
+// key from `lowest_key` on.
+data Handover { count: Size, lowest_key: Text }
+
 // Returns the nodes that take this one's place: an empty list if it's emptied, and several if it
-// splits. Returns none if its parent can stay as it is.
+// splits. Returns none if its parent can stay as it is. `handover` is from the leaf before this
+// node, and then from its own last leaf.
 fn update_node(
   edit pager: Pager,
   edit draft: Draft,
   pages: [PageId],
   changes: [Change],
-  is_top: Bool = false,
+  place: Place,
+  edit handover: Handover?,
 ) -> List<Child>? {
   if not pager.branches.has(pages[0]) {
+    passed_on = handover_from(edit pager, pages, changes, place)
+    own = changes[..changes.size - (passed_on?.count else 0)]
+    if own.is_empty() {
+      handover = passed_on
+      return none
+    }
+
     stored = StoredNode.read(edit pager, pages)
     match stored.decode() {
-      :leaf(records) => return update_leaf(edit draft, records, pages, changes)
+      :leaf(records) => {
+        key = if place.own is some(link) { link.key(pager) } else { records[0].key }
+        return update_leaf(edit draft, records, pages, own, key, replace(edit handover, passed_on))
+      }
       :branch(children) => pager.branches[pages[0]] = BranchIndex.of(children)
     }
   }
 
-  var replacements = List<(Size, List<Child>)>(), rest = changes
+  var replacements = List<(Size, List<Child>)>(), rest = changes, unvisited: Size = 0
   while rest.first() is some(change) {
     index = pager.branches[pages[0]]
-    at = index.child_for(change.key)
-    count = if index.first_key(at + 1) is some(next) {
-      rest.partition_point(each => each.key.bytes.less(next))
+    at = max(index.child_for(change.key), unvisited)
+    (count, next) = if index.first_key(at + 1) is some(end) {
+      (
+        rest.partition_point(each => each.key.bytes.less(end)),
+        Link { branch: pages[0], child: at + 1 },
+      )
     } else {
-      rest.size
+      (rest.size, place.next)
     }
 
     child_pages = copy index.pages_of(at)
-    if update_node(edit pager, edit draft, child_pages, rest[..count]) is some(nodes) {
+    below = Place { own: Link { branch: pages[0], child: at }, next }
+    if update_node(edit pager, edit draft, child_pages, rest[..count], below, edit handover)
+        is some(nodes) {
       replacements.push((at, nodes))
     }
 
-    rest = rest[count..]
+    if next == place.next { break }  // That was the last child.
+    (rest, unvisited) = (rest[count - (handover?.count else 0)..], at + 1)
   }
 
   if replacements.is_empty() { return none }
@@ -94,21 +134,68 @@ fn update_node(
   // since the old one may be far away by now.
   if updated.size <= 1 {
     draft.remove(pages)
-    return if is_top { updated } else { save_branches(edit draft, updated, []) }
+    return if place.own is none { updated } else { save_branches(edit draft, updated, []) }
   }
 
   unless_same(save_branches(edit draft, updated, pages), children[0].first_key, pages)
 }
 
+// Returns none unless the node is a large record's leaf, and stays one. It reads only its first
+// page.
+fn handover_from(edit pager: Pager, pages: [PageId], changes: [Change], place: Place) -> Handover? {
+  if pages.size == 1 { return none }
+  (key, next) = (Text((try place.own).key(pager)), try place.next)
+  count = changes.count(change => change.key > key)
+  if count == 0 or changes.any(change => change.key == key and not change.is_large()) {
+    return none
+  }
+
+  if not is_large_leaf(edit pager, pages) { return none }
+
+  next_pages = copy pager.branches[next.branch].pages_of(next.child)
+  if pages_in_first_leaf(edit pager, next_pages) >= pages.size { return none }
+  Handover { count, lowest_key: key + "\u{0}" }
+}
+
+fn Change.is_large(self) -> Bool {
+  @value is some(value) and Record { key: @key, value }.weight() > page_size
+}
+
+fn is_large_leaf(edit pager: Pager, pages: [PageId]) -> Bool {
+  pages.size > 1 and leaf_lines.has_one_record(pager.read(pages[0]))
+}
+
+fn pages_in_first_leaf(edit pager: Pager, pages: [PageId]) -> Size {
+  if is_large_leaf(edit pager, pages) { return pages.size }
+  stored = StoredNode.read(edit pager, pages)
+  :branch(children) = stored.decode() else return pages.size
+  pages_in_first_leaf(edit pager, children[0].pages)
+}
+
+// `key` is the one that its parent has for it.
 fn update_leaf(
   edit draft: Draft,
   records: [Record],
   pages: [PageId],
   changes: [Change],
+  key: Str,
+  handover: Handover?,
 ) -> List<Child>? {
   after = merged(records, changes)
   if after == records { return none }
-  unless_same(save_leaves(edit draft, after, pages), records[0].key, pages)
+  var leaves = save_leaves(edit draft, after, pages)
+
+  // A leaf that has taken a handed-over record keeps the lowest key that it may have. Its parent
+  // lists all of the large record's pages, and then needn't be rewritten for each such put either.
+  if edit leaves.first() is some(first) and first.pages.size == 1 {
+    if first.first_key < key {
+      if handover is some(handed) { first.first_key = handed.lowest_key }
+    } else if key < records[0].key {
+      first.first_key = key
+    }
+  }
+
+  unless_same(leaves, key, pages)
 }
 
 fn unless_same(take nodes: List<Child>, first_key: Str, pages: [PageId]) -> List<Child>? {

@@ -252,3 +252,28 @@ test "after a value of over a page, falling puts cost at most twice what rising 
   (rising, falling) = (cost_of_puts(pager, sizes, false), cost_of_puts(pager, sizes, true))
   expect falling.0 <= 2 * rising.0 and falling.1 <= 2 * rising.1
 }
+
+test "tables agree with a plain map, wherever records fall among large ones" (rounds: u8) {
+  var pager = empty_store(), model: Model = Map()
+  key_size = sim.one_of([2, 1400])
+  keys = List.filled_by(30, i => (10 + 2 * i).zero_pad(2).pad_end(key_size, 'k'))
+  if Sim.below(2) == 0 {
+    records = [3, 9, 10, 20, 27].map(i => (keys[i], "v".repeat(sim.one_of([1, 5000, 9000]))))
+    uneven_tree.commit_table(edit pager, "a", records.map(each => Record {
+      key: each.0,
+      value: each.1,
+    }))
+
+    for (key, value) in records { model[("a", key)] = value }
+  }
+
+  for round in 0..rounds % 24 {
+    edits: List<(Text, Text, Text?)> = List.filled_by(1 + Sim.below(5), _ => {
+      size = sim.one_of([0, 1, 1, 1, 2000, 5000, 9000])
+      value: Text? = if size == 0 { none } else { "{round % 10}".repeat(size) }
+      ("a", sim.one_of(keys), value)
+    })
+
+    commit_and_compare(edit pager, edit model, edits, 4)
+  }
+}
