@@ -1,0 +1,41 @@
+#!/bin/sh
+# Checks that large commits of the built program, $PROGRAM, take about as long as like ones that are
+# known to be quick. It counts the program's own processor time, so a slow disk doesn't matter.
+set -eu
+
+# Puts $2 records in the table $1. Their keys have $3 bytes of padding, and their values are $4
+# bytes that are made from $5.
+puts() {
+  awk -v name="$1" -v n="$2" -v round="$5" -v format="u%07d%0$3d %0$4d\n" \
+    'BEGIN { for (i = 0; i < n; i++) printf "put %s " format, name, i, 0, round }'
+}
+
+# Runs a command, and prints how many milliseconds it took.
+time_of() {
+  ("$PROGRAM" "$@" > /dev/null && times > spent) || exit 1
+  awk -F '[ms]' 'NR == 2 { printf "%d\n", ($1 * 60 + $2) * 1000 }' spent
+}
+
+# This leaves room for a busy machine. Time in the square of the pages is far over it.
+expect_like() {
+  echo "$1: $2 ms, against $3"
+  [ "$2" -le $((3 * $3 + 300)) ]
+}
+
+new_store() {
+  rm -rf grid
+  "$PROGRAM" init grid "$@"
+}
+
+puts a 80000 1 2100 0 > first
+puts a 80000 1 2100 1 > second
+
+time_to_rewrite() {
+  new_store --width 4 --spare 1 --placement "$1"
+  "$PROGRAM" apply grid first > /dev/null
+  time_of apply grid second
+}
+
+quick=$(time_to_rewrite first-free)
+taken=$(time_to_rewrite near-home)
+expect_like 'rewriting a table' "$taken" "$quick"
