@@ -83,3 +83,44 @@ test "each neighborhood is home to an unbroken run of the scan" (steps: List<Ste
     expect homes.residents[homes.home_of(run[0])] == run and run.size <= 4
   }
 }
+
+// A search that goes over the same neighborhoods again and again runs out of time here.
+test "growing into others' old room takes time in step with the pages, wherever it is" {
+  count = 400_000
+  var homes = table_of(count)
+  (first, end) = each((0, count - 4), (4, count - 4), (count / 4, 3 * count / 4))
+  for page in first..end { homes.remove(page) }
+  _ = homes.settle()
+
+  start = each(if first > 0 { 0 } else { end }, count - 1)
+  for page in count..2 * count {
+    homes.add(page, :after(if page == count { start } else { page - 1 }))
+  }
+
+  _ = homes.settle()
+  expect homes.residents.sum(pages => pages.size) == 2 * count - (end - first)
+}
+
+type Few = Size where it < 12
+
+test "a division takes the nearest vacancy, or the later of two" (rounds: List<(Few, Few)>) {
+  var homes = table_of(48), next_page = 48
+  for (emptied, grown) in rounds {
+    for page in copy homes.residents.get(emptied) else [] { homes.remove(page) }
+    _ = homes.settle()
+    neighbor = copy (homes.residents.get(grown) else []).first() else continue
+
+    var vacant = homes.residents.size
+    for near, pages in homes.residents {
+      is_nearest = vacant == homes.residents.size or (near - grown).abs() <= (vacant - grown).abs()
+      if pages.is_empty() and is_nearest { vacant = near }
+    }
+
+    while homes.residents[grown].size <= 4 {
+      homes.add(next_page, :after(neighbor))
+      next_page += 1
+    }
+
+    expect homes.settle().keys() == [grown, vacant]
+  }
+}

@@ -46,3 +46,15 @@ test "no free slot is nearer home than a copy's" (live: List<FewSlots>, homes: L
     }
   }
 }
+
+// A search that goes over the same full neighborhoods again and again runs out of time here.
+test "placing many copies takes time in step with them, in any layout" {
+  (width, residents) = each((2, 1), (8, 6), (32, 31))
+  pages = List.filled_by(400_000, i => Size(i / residents * width + i % residents))
+  var space = Space.around(pages, width)
+
+  // The commit rewrites all of them, a stretch in the middle, or every other thousand.
+  homes = pages.map(slot => Size(slot / width))
+  rewritten = each(homes, copy homes[50_000..350_000], homes.filter(home => home / 1000 % 2 == 0))
+  expect space.place(rewritten).size == rewritten.size
+}
