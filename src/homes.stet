@@ -1,5 +1,6 @@
 // Gives each page a home neighborhood, so that pages which a scan reads in a row share one.
 import ./homecoming { PageId }
+import ./outward { Search }
 import ./page_numbers { PageNumbers }
 import ./placement { Neighborhood }
 
@@ -13,7 +14,7 @@ pub type Homes {
   // The pages that each neighborhood is home to, in the order that a scan reads them.
   pub readonly residents: List<List<PageId>> = [],
   by_page: PageNumbers = PageNumbers(),
-  no_vacancy_below: Neighborhood = 0,
+  search: Search = Search {},  // for a vacancy
 
   // The neighborhoods that have gained or lost a page since the last `settle`.
   changed: Set<Neighborhood> = Set(),
@@ -132,7 +133,7 @@ pub fn Homes.add(edit self, page: PageId, position: Position) {
   (home, rank) = match position {
     :before(neighbor) => (@home_of(neighbor), @rank_of(neighbor))
     :after(neighbor) => (@home_of(neighbor), @rank_of(neighbor) + 1)
-    :apart => (vacancy_near(edit @residents, edit @no_vacancy_below, 0), 0)
+    :apart => (vacancy_near(edit @residents, edit @search, 0), 0)
   }
 
   if @find(page) is not none { panic("a page is only added once") }
@@ -155,7 +156,7 @@ pub fn Homes.remove(edit self, page: PageId) {
   rank = @rank_of(page)
   _ = @residents[home].remove(rank)
   @by_page.remove(page)
-  @no_vacancy_below = min(@no_vacancy_below, home)
+  @search.forget(home)
   @changed.add(home)
 }
 
@@ -185,23 +186,20 @@ fn Homes.rank_of(self, page: PageId) -> Size {
 // Returns the nearest neighborhood that's home to no page, and adds one if there's none.
 fn vacancy_near(
   edit residents: List<List<PageId>>,
-  edit no_vacancy_below: Neighborhood,
+  edit search: Search,
   wanted: Neighborhood,
 ) -> Neighborhood {
   claim result < residents.size and residents[result].is_empty()
   claim residents == old residents
     or (residents == old residents + [[]] and result == old residents.size)
 
-  while residents.get(no_vacancy_below) is some([_, ..]) { no_vacancy_below += 1 }
-
-  var best: Neighborhood? = none
-  for neighborhood in no_vacancy_below..residents.size {
-    if not residents[neighborhood].is_empty() { continue }
-    if best is some(earlier) and (earlier - wanted).abs() < (neighborhood - wanted).abs() { break }
-    best = neighborhood
+  search.start_at(wanted)
+  while search.start > 0 or search.end < residents.size {
+    near = if search.end < residents.size { search.next(wanted) } else { search.start - 1 }
+    if residents[near].is_empty() { return near }
+    search.pass(near)
   }
 
-  if best is some(vacant) { return vacant }
   residents.push([])
   residents.size - 1
 }
@@ -285,9 +283,7 @@ fn Homes.divide(edit self, crowded: Neighborhood) {
 
     left = pages.size - start
     run = pages[start..start + left.ceil_div(left.ceil_div(@capacity))]
-    if start > 0 {
-      home = vacancy_near(edit @residents, edit @no_vacancy_below, home)
-    }
+    if start > 0 { home = vacancy_near(edit @residents, edit @search, home) }
 
     @by_page.put_all(run, home)
     @residents[home] = run

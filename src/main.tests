@@ -604,6 +604,39 @@ test "whenever a store's folder is replaced, commits go to just one store" with 
   })
 }
 
+test "mixed tables with long keys are loaded, and a rewrite spills to the nearest room"
+    with scenarios {
+  scenarios.run(main, autostart: false, () => {
+    _ = output_of("init mill --width 4 --spare 1")
+    var changes = ""
+    for (letter, state) in [("a", "armed"), ("b", "tripped")] {
+      for i in 1..=6 {
+        changes.add("put readings u{i}{"0".repeat(1400)} {letter.repeat(1000)}\n")
+        if i is 1 | 4 { changes.add("put alarms u{i} {state}\n") }
+      }
+
+      changes.add("commit\n")
+    }
+
+    expect output_of("apply mill --budget 0", changes) == """
+      commit 1: copies=12 spills=0 map_writes=1 moves=0 extra_writes=0
+      commit 2: copies=7 spills=2 map_writes=1 moves=0 extra_writes=0
+
+      """
+    refused = run_command("tidy mill --all --budget 1")
+    expect (refused.exit_code, refused.stdout) == (2, "") and refused.stderr.contains("budget")
+    expect output_of("show mill") == """
+          0  .#..  alarms
+          1  ###v  readings
+          2  ..##  readings
+          3  ..##  readings
+          4  ..##  readings
+          5  ^...
+
+      """
+  })
+}
+
 test "stats and show tell where the strays are, and what they cost a scan" with scenarios {
   with_strays(() => {
     expect output_of("show grid") == """

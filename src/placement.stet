@@ -4,6 +4,7 @@
 // no end: the slots past the end of the file are free, and the file grows to hold those taken.
 
 import ./homes { has_no_repeats }
+import ./outward { Search }
 
 pub type Slot = Size
 pub type Neighborhood = Size
@@ -201,10 +202,14 @@ pub fn distance_from_home(slot: Slot, home: Neighborhood, width: Size) -> Size {
   (slot / width - home).abs()
 }
 
-// Takes a slot in the nearest neighborhood that has one. A tie goes to the later neighborhood,
-// which a scan is heading for anyway. The search starts `known_full` neighborhoods from home.
-fn Space.take_nearest(edit self, home: Neighborhood, known_full: Size) -> Slot {
-  proved require @is_full_within(home, known_full)
+spec fn Space.is_full_for(self, search: Search) -> Bool {
+  every near in search.start..search.end { @is_full(near) }
+}
+
+// Takes a slot in the nearest neighborhood that has one.
+fn Space.take_nearest(edit self, home: Neighborhood, edit search: Search) -> Slot {
+  proved require @is_full_for(search)
+  claim @is_full_for(search)
   claim @covers(old self) and @is_taken(result) and not (old self).is_taken(result)
   claim every other: Slot {
     if @is_taken(other) { other == result or (old self).is_taken(other) }
@@ -212,14 +217,14 @@ fn Space.take_nearest(edit self, home: Neighborhood, known_full: Size) -> Slot {
 
   claim (old self).is_full_within(home, distance_from_home(result, home, @width))
 
-  var distance = known_full
+  search.start_at(home)
   loop {
     // Nothing has been taken, since everything nearer is full.
-    invariant self == old self and @is_full_within(home, distance)
+    invariant self == old self and @is_full_for(search) and search.start <= home <= search.end
 
-    if @take_in(home + distance) is some(slot) { return slot }
-    if distance <= home and @take_in(home - distance) is some(slot) { return slot }
-    distance += 1
+    near = search.next(home)
+    if @take_in(near) is some(slot) { return slot }
+    search.pass(near)
   }
 }
 
@@ -260,7 +265,8 @@ spec fn Space.has_served(self, earlier: Space, homes: [Neighborhood], slots: [Sl
   }
 }
 
-// Takes a slot for each of a commit's copies, given their homes.
+// Takes a slot for each of a commit's copies, given their homes. It's quickest if those are in
+// order.
 pub fn Space.place(edit self, homes: [Neighborhood]) -> List<Slot> {
   claim result.size == homes.size and @covers(old self)
 
@@ -286,9 +292,9 @@ pub fn Space.place(edit self, homes: [Neighborhood]) -> List<Slot> {
   at_home = @take_in_each(homes)
   spec settled = self
 
-  var slots = List<Slot>()
+  var slots = List<Slot>(), search = Search {}
   for i, home in homes {
-    invariant slots.size == i and @covers(settled)
+    invariant slots.size == i and @covers(settled) and @is_full_for(search)
     invariant every j in 0..i {
       if at_home[j] is some(slot) { slot == slots[j] } else { not settled.is_taken(slots[j]) }
     }
@@ -301,10 +307,7 @@ pub fn Space.place(edit self, homes: [Neighborhood]) -> List<Slot> {
       @is_full_within(homes[j], distance_from_home(slots[j], homes[j], @width))
     }
 
-    // Copies with the same home mostly come in a row, and each resumes the last one's search.
-    resumes = i > 0 and homes[i - 1] == home
-    known_full = if resumes { distance_from_home(slots[i - 1], home, @width) } else { 0 }
-    slots.push(at_home[i] else @take_nearest(home, known_full))
+    slots.push(at_home[i] else @take_nearest(home, edit search))
   }
 
   slots
