@@ -39,3 +39,15 @@ time_to_rewrite() {
 quick=$(time_to_rewrite first-free)
 taken=$(time_to_rewrite near-home)
 expect_like 'rewriting a table' "$taken" "$quick"
+
+# Long keys make a tree with as many branches as leaves.
+puts a 300000 1 1400 0 > first
+puts a 300000 1400 1 0 > second
+new_store
+quick=$(time_of apply grid first)
+quick_repack=$(time_of repack grid)
+new_store
+taken=$(time_of apply grid second)
+expect_like 'loading long keys' "$taken" $((2 * quick))
+taken=$(time_of repack grid)
+expect_like 'repacking long keys' "$taken" $((2 * quick_repack))
