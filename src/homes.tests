@@ -1,3 +1,5 @@
+import random
+
 // A table of the pages 0 to `count - 1`, in neighborhoods that are home to four pages at most.
 fn table_of(count: Size) -> Homes {
   var homes = Homes(4)
@@ -59,6 +61,7 @@ test "vacancies at the end are forgotten, as they are in a saved map" {
 type Step = add_before(u8) | add_after(u8) | remove(u8)
 
 test "each neighborhood is home to an unbroken run of the scan" (steps: List<Step>) {
+  steps_per_commit = each(3, 1000)
   var homes = table_of(7), scan: List<PageId> = [0, 1, 2, 3, 4, 5, 6]
   for i, step in steps {
     page = 7 + i
@@ -74,7 +77,7 @@ test "each neighborhood is home to an unbroken run of the scan" (steps: List<Ste
       :remove(pick) => if scan.size > 1 { homes.remove(scan.remove(pick % scan.size)) }
     }
 
-    if i % 3 == 0 { _ = homes.settle() }
+    if i % steps_per_commit == 0 { _ = homes.settle() }
   }
 
   _ = homes.settle()
@@ -123,4 +126,23 @@ test "a division takes the nearest vacancy, or the later of two" (rounds: List<(
 
     expect homes.settle().keys() == [grown, vacant]
   }
+}
+
+type Growth = appended | prepended | in_levels | scattered
+
+// Anything that goes through a crowded neighborhood for each new page runs out of time here.
+test "adding many pages at once takes time in step with them, wherever they go" {
+  (count, growth) = (400_000, each(Growth.all))
+  var homes = table_of(1), rng = random.new(1)
+  for page in 1..count {
+    homes.add(page, match growth {
+      :appended => :after(page - 1)
+      :prepended => :before(page - 1)
+      :in_levels => if page < count / 2 { :after(page - 1) } else { :before(page - count / 2) }
+      :scattered => :after(rng.below(page))
+    })
+  }
+
+  _ = homes.settle()
+  expect homes.residents.size == count / 4
 }
