@@ -3,6 +3,7 @@ import ./homecoming { PageId }
 import ./outward { Search }
 import ./page_numbers { PageNumbers }
 import ./placement { Neighborhood }
+import ./scan_order
 
 // Where a new page comes in its table's scan. A table's first page is `apart` from all others.
 pub type Position = before(PageId) | after(PageId) | apart
@@ -14,6 +15,10 @@ pub type Homes {
   // The pages that each neighborhood is home to, in the order that a scan reads them.
   pub readonly residents: List<List<PageId>> = [],
   by_page: PageNumbers = PageNumbers(),
+
+  // Pages that were added to a crowded neighborhood, and so aren't at their positions in its list
+  // yet.
+  unplaced: Map<Neighborhood, List<(PageId, Position)>> = Map(),
   search: Search = Search {},  // for a vacancy
 
   // The neighborhoods that have gained or lost a page since the last `settle`.
@@ -130,16 +135,42 @@ pub fn Homes.add(edit self, page: PageId, position: Position) {
   // Earlier tables spread out first, or a new one would land between their neighborhoods.
   if position is :apart { @divide_crowded() }
 
-  (home, rank) = match position {
-    :before(neighbor) => (@home_of(neighbor), @rank_of(neighbor))
-    :after(neighbor) => (@home_of(neighbor), @rank_of(neighbor) + 1)
-    :apart => (vacancy_near(edit @residents, edit @search, 0), 0)
+  home = match position {
+    :before(neighbor) | :after(neighbor) => @home_of(neighbor)
+    :apart => vacancy_near(edit @residents, edit @search, 0)
   }
 
   if @find(page) is not none { panic("a page is only added once") }
+  rank = @rank_for(position, home) else {
+    @unplaced.get_or_insert(home, []).push((page, position))
+    @residents[home].size
+  }
+
   @residents[home].insert(rank, page)
   @by_page.put(page, home)
   @changed.add(home)
+}
+
+// Returns where a new page goes in its home's list, or none if that's too long to search or shift.
+fn Homes.rank_for(self, position: Position, home: Neighborhood) -> Size? {
+  pages = @residents[home]
+  is_last = position is :after(neighbor) and pages.last() == neighbor
+  if pages.size > @capacity and (not is_last or @unplaced.has(home)) { return none }
+
+  match position {
+    :before(neighbor) => @rank_of(neighbor)
+    :after(neighbor) => @rank_of(neighbor) + 1
+    :apart => 0
+  }
+}
+
+// Takes a neighborhood's pages out of their list, in the order of a scan.
+fn take_in_order(
+  edit pages: List<PageId>,
+  edit unplaced: Map<Neighborhood, List<(PageId, Position)>>,
+  home: Neighborhood,
+) -> List<PageId> {
+  scan_order.arranged(pages.take(), unplaced.swap_remove(home) else [])
 }
 
 pub fn Homes.remove(edit self, page: PageId) {
@@ -153,6 +184,7 @@ pub fn Homes.remove(edit self, page: PageId) {
   }
 
   home = @home_of(page)
+  @residents[home] = take_in_order(edit @residents[home], edit @unplaced, home)
   rank = @rank_of(page)
   _ = @residents[home].remove(rank)
   @by_page.remove(page)
@@ -255,7 +287,7 @@ fn Homes.divide(edit self, crowded: Neighborhood) {
       or (at != crowded and at < old @residents.size and pages == (old @residents)[at])
   }
 
-  pages = replace(edit @residents[crowded], [])
+  pages = take_in_order(edit @residents[crowded], edit @unplaced, crowded)
   var home = crowded, start = 0
   while start < pages.size {
     invariant @residents.size >= old @residents.size and (start > 0 or home == crowded)
