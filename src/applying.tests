@@ -128,3 +128,23 @@ test "only sorted puts to new tables are loaded" {
   expect loading.suits(pager, CheckedScript.read("script").outline.runs[0]) == is_load
   compare_with_plain(puts + last_line, 8192)
 }
+
+// Loads a script, and returns the most bytes of it that were read at once.
+fn largest_read_to_load(text: Str, block_size: BlockSize) -> Size {
+  Fs.files["script"] = copy text.bytes
+  var pager = empty_store()
+  checked = CheckedScript.read("script", block_size)
+  expect loading.suits(pager, checked.outline.runs[0])
+  checked.apply(edit pager, 0, _ => {})
+  Disk.read_at.calls.map(call => if call.result is :ok(size) { Size(size) } else { 0 }).max() else 0
+}
+
+test "a small table's lines among a large one's don't make a load hold the script" {
+  var text = ""
+  for i in 0..5000 {
+    text.add("put readings u{i.zero_pad(4)} {"0".repeat(100)}\n")
+    if i % 1000 == 0 { text.add("put alarms u{i.zero_pad(4)} tripped\n") }
+  }
+
+  expect 0 < largest_read_to_load(text, 64) <= text.size / 8
+}
