@@ -148,3 +148,26 @@ test "a small table's lines among a large one's don't make a load hold the scrip
 
   expect 0 < largest_read_to_load(text, 64) <= text.size / 8
 }
+
+test "a load reads a bounded part at a time, whatever is between a table's lines" (_run: u8) {
+  // A table may have many lines or few, and blank lines or comments may come between them all.
+  shares: List<Size> = List.filled_by(1 + Sim.below(4), _ => sim.one_of([1, 20, 500]))
+  filler = sim.one_of(["", "\n".repeat(500), "# nothing to report\n".repeat(25)])
+  var text = ""
+  for i in 0..if filler.is_empty() { 3000 } else { 600 } {
+    for number, share in shares {
+      if i % share == 0 {
+        text.add("put t{number} u{i.zero_pad(4)} {"v".repeat(50)}\n")
+      }
+    }
+
+    text.add(
+      if filler.is_empty() { "put readings u{i.zero_pad(4)} {"0".repeat(50)}\n" } else { filler }
+    )
+  }
+
+  // That's a few chunks, however long the script is.
+  block_size = sim.one_of([64, 200])
+  expect 0 < largest_read_to_load(text, block_size) <= 4 * blocks_per_chunk * block_size
+  compare_with_plain(text, block_size)
+}
