@@ -5,7 +5,7 @@
 import cores
 import ./draft { Draft }
 import ./homecoming { PageId }
-import ./node { Child, Node, Record, Splitter }
+import ./node { Child, HeldRecord, Node, Record, Splitter, held }
 import ./pager { Pager, Receipt }
 import ./runs { Run, Runs }
 import ./script { Lines }
@@ -43,12 +43,24 @@ pub fn load(
   pager.commit(draft, budget, pages => {
     jobs = jobs_for(planned, pages)
     var contents = List<List<u8>>()
-    for made in take cores.map(jobs, job => make_leaves(text, planned[job.table], job)) {
+    for made in take cores.map(
+      jobs,
+      job => make_leaves(text, line_starts, planned[job.table], job),
+    ) {
       contents.append(made)
     }
 
     contents
   })
+}
+
+// Cuts some whole lines into pieces that are small enough to hold. It skips the first place that it
+// could cut, so that a short stretch stays whole.
+fn pieces_of(line_starts: [Size], start: Size, end: Size) -> List<(Size, Size)> {
+  first = line_starts.partition_point(at => at <= start)
+  cuts = line_starts[first..line_starts.partition_point(at => at < end)]
+  edges = [start] + cuts[min(1, cuts.size)..] + [end]
+  List.filled_by(edges.size - 1, i => (edges[i], edges[i + 1]))
 }
 
 fn plan_table(
@@ -58,9 +70,8 @@ fn plan_table(
   name: Str,
   run: Run,
 ) -> Leaves {
-  edges = [run.start] + line_starts.filter(at => run.start < at < run.end) + [run.end]
   var cuts = cores.fold(
-    List.filled_by(edges.size - 1, i => (edges[i], edges[i + 1])),
+    pieces_of(line_starts, run.start, run.end),
     :in_order,
     Cuts { splitter: Splitter(run.weight, 1), first_page: draft.next_page },
     ((start, end)) => text.read_again(start, end, lines => Weights.of(lines, start, name)),
@@ -131,23 +142,44 @@ fn jobs_for(planned: [Leaves], pages: [PageId]) -> List<Job> {
   jobs
 }
 
-fn make_leaves(text: ScriptText, leaves: Leaves, job: Job) -> List<List<u8>> {
+// Any amount of other lines may come between a leaf's, so it may be made from several pieces.
+fn make_leaves(text: ScriptText, line_starts: [Size], leaves: Leaves, job: Job) -> List<List<u8>> {
   bounds = leaves.bounds[job.start..=job.end]
-  text.read_again(bounds[0], bounds[bounds.size - 1], part => {
-    var lines = Lines(part), records = List<Record>(), pages = List<List<u8>>()
-    while lines.next_record(leaves.table) is some((record, at)) {
-      if bounds[0] + at == bounds[pages.size + 1] { pages.push(encode_and_clear(edit records)) }
-      records.push(record)
-    }
+  last = bounds[bounds.size - 1]
+  var pages = List<List<u8>>(), earlier = List<HeldRecord>()
+  for (start, end) in pieces_of(line_starts, bounds[0], last) {
+    text.read_again(start, end, piece => {
+      var lines = Lines(piece), records = List<Record>()
+      while lines.next_record(leaves.table) is some((record, at)) {
+        if start + at == bounds[pages.size + 1] {
+          pages.push(encode_and_clear(edit earlier, edit records))
+        }
 
-    pages.push(encode_and_clear(edit records))
-    pages
-  })
+        records.push(record)
+      }
+
+      if end == last {
+        pages.push(encode_and_clear(edit earlier, edit records))
+      } else {
+        earlier.append(records.map(held))
+      }
+    })
+  }
+
+  pages
 }
 
-fn encode_and_clear(edit records: List<Record>) -> List<u8> {
+// Makes a leaf of the records from earlier pieces, and then those from this one.
+fn encode_and_clear(edit earlier: List<HeldRecord>, edit records: List<Record>) -> List<u8> {
   count = records.size
-  page = Node.leaf(records.take()).encode()
+  page = Node.leaf(
+    if earlier.is_empty() {
+      records.take()
+    } else {
+      earlier.map(each => each.record()) + records.take()
+    }
+  ).encode()
+  earlier.clear()
   records.reserve(count + 1)
   page
 }

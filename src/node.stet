@@ -9,6 +9,12 @@ import ./pager { Pager }
 
 pub data Record { key: Str, value: Str }
 
+// A record that outlasts the bytes that it was read from.
+pub data HeldRecord { key: Text, value: Text }
+
+pub fn held(record: Record) -> HeldRecord { HeldRecord { key: record.key, value: record.value } }
+pub fn HeldRecord.record(self) -> Record { Record { key: @key, value: @value } }
+
 // A pointer to a node. It names pages and not slots, so it stays the same when they're copied.
 // For a leaf of one page, the key may be lower than its first, but is above all in earlier leaves.
 pub data Child { first_key: Text, pages: List<PageId> }

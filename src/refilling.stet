@@ -1,6 +1,6 @@
 // Cuts a table's records into the leaves that a load would make, and holds only a few at a time.
 import ./device { Device, Location }
-import ./node { Node, Record, Splitter, StoredNode }
+import ./node { HeldRecord, Node, Record, Splitter, StoredNode, held }
 import ./page_map { PageMap }
 import ./survey { TableSurvey }
 
@@ -31,13 +31,9 @@ pub fn Refill.next(edit self, edit device: Device) -> Leaf? {
   }
 
   run = try @cutter.take_run()
-  leaf = Node.leaf(run.map(each => Record { key: each.key, value: each.value }))
+  leaf = Node.leaf(run.map(each => each.record()))
   Leaf { first_key: leaf.first_key(), contents: leaf.encode() }
 }
-
-data HeldRecord { key: Text, value: Text }
-
-fn held(record: Record) -> HeldRecord { HeldRecord { key: record.key, value: record.value } }
 
 // The records that have been read, and how many of them each new leaf gets.
 type Cutter { splitter: Splitter, records: List<HeldRecord> = [], runs: List<Size> = [] }
