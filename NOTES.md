@@ -63,8 +63,9 @@
 - A page is freed when its last record goes, and a neighborhood is vacant when its last page goes.
   Only a repack merges either before that. Each commit starts by cutting unused neighborhoods off the
   file's end.
-- A put that falls between a record of over a page and the next leaf goes to that leaf, if it has fewer
-  pages, and leaves the large record unwritten. Otherwise, as at the table's end, it rewrites it.
+- A put that falls between a record of over a page and the next leaf goes to that leaf, and leaves the
+  large record unwritten, if the put and the leaf each take at most half as many pages as it does. Otherwise,
+  as at the table's end, it rewrites that record.
 - After such a put, and until a repack, an earlier release may call the store damaged in `stats`, `show`
   and `repack`. Its other commands still work.
 - A table's tree needs twice the puts for each level that it gains, whatever the keys and their order.

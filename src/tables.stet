@@ -5,8 +5,8 @@
 // A tree only grows or shrinks at its top, and a split gives each branch two children or more. That
 // keeps it shallow. Earlier releases didn't, so a tree's leaves may be at different depths.
 //
-// A record of over a page has a leaf to itself. The keys that come just after it go to the next
-// leaf if that has fewer pages, or puts in falling order would each rewrite the large one.
+// A record of over a page has a leaf to itself. Puts in falling order just after it would each
+// rewrite it, so they go to the next leaf, if both they and that have at most half as many pages.
 import ./branch_index { BranchIndex }
 import ./device { page_size }
 import ./draft { Draft }
@@ -144,21 +144,22 @@ fn update_node(
 // page.
 fn handover_from(edit pager: Pager, pages: [PageId], changes: [Change], place: Place) -> Handover? {
   if pages.size == 1 { return none }
-  (key, next) = (Text((try place.own).key(pager)), try place.next)
-  count = changes.count(change => change.key > key)
-  if count == 0 or changes.any(change => change.key == key and not change.is_large()) {
-    return none
-  }
-
-  if not is_large_leaf(edit pager, pages) { return none }
+  (key, next, half) = (Text((try place.own).key(pager)), try place.next, pages.size / 2)
+  if changes.any(change => change.key == key and change.page_count() <= 1) { return none }
+  kept = (changes.find_last_where(each => each.key <= key or each.page_count() > half) else -1) + 1
+  if kept == changes.size or not is_large_leaf(edit pager, pages) { return none }
 
   next_pages = copy pager.branches[next.branch].pages_of(next.child)
-  if pages_in_first_leaf(edit pager, next_pages) >= pages.size { return none }
-  Handover { count, lowest_key: key + "\u{0}" }
+  if pages_in_first_leaf(edit pager, next_pages) > half { return none }
+
+  // No key comes between the last that it keeps and this one.
+  last_key: Str = if kept > 0 and changes[kept - 1].key > key { changes[kept - 1].key } else { key }
+  Handover { count: changes.size - kept, lowest_key: last_key + "\u{0}" }
 }
 
-fn Change.is_large(self) -> Bool {
-  @value is some(value) and Record { key: @key, value }.weight() > page_size
+// About how many pages its record fills.
+fn Change.page_count(self) -> Size {
+  Record { key: @key, value: @value else return 0 }.weight().ceil_div(page_size)
 }
 
 fn is_large_leaf(edit pager: Pager, pages: [PageId]) -> Bool {

@@ -214,6 +214,12 @@ test "falling puts after a large value share a page, and leave that value unwrit
   expect pager.map.locations.entries.size == 15
 }
 
+test "a put about as large as the value before it rewrites that, as at a table's end" {
+  var pager = empty_store()
+  for (key, size) in [("a", 5000), ("z", 1)] { _ = put(edit pager, key, size) }
+  expect put(edit pager, "b", 5000).copies == 5
+}
+
 // Puts a record of each size under a key that starts with "m", one to a commit. Returns how many
 // pages that has read or written, and how many the store then has.
 fn cost_of_puts(store: Pager, sizes: [Size], is_falling: Bool) -> (Size, Size) {
@@ -234,7 +240,7 @@ test "after a value of over a page, falling puts cost at most twice what rising 
   var pager = empty_store()
   (key_size, other_value) = (sim.one_of([2, 1400]), "v".repeat(sim.one_of([1, 3000, 9000])))
   others = List.filled_by(Sim.below(8), i => "{sim.one_of(["a", "z"])}{i}".pad_end(key_size, 'k'))
-  large = "v".repeat(sim.one_of([4097, 20_000, 400_000]))
+  large = "v".repeat(sim.one_of([4097, 9000, 20_000, 400_000]))
   records =
     others.map(key => Record { key, value: other_value }) + [Record { key: "d", value: large }]
   if Sim.below(2) == 0 {
@@ -269,7 +275,7 @@ test "tables agree with a plain map, wherever records fall among large ones" (ro
 
   for round in 0..rounds % 24 {
     edits: List<(Text, Text, Text?)> = List.filled_by(1 + Sim.below(5), _ => {
-      size = sim.one_of([0, 1, 1, 1, 2000, 5000, 9000])
+      size = sim.one_of([0, 1, 1, 1, 2000, 5000, 9000, 20_000])
       value: Text? = if size == 0 { none } else { "{round % 10}".repeat(size) }
       ("a", sim.one_of(keys), value)
     })

@@ -1,5 +1,5 @@
 #!/bin/sh
-# Checks that large commits of the built program, $PROGRAM, take about as long as like ones that are
+# Checks that costly workloads of the built program, $PROGRAM, take about as long as like ones that are
 # known to be quick. It counts the program's own processor time, so a slow disk doesn't matter.
 set -eu
 
@@ -51,3 +51,17 @@ taken=$(time_of apply grid second)
 expect_like 'loading long keys' "$taken" $((2 * quick))
 taken=$(time_of repack grid)
 expect_like 'repacking long keys' "$taken" $((2 * quick_repack))
+
+# Puts a thousand events after a value of 50 MB, one to a commit. The arguments are seq's.
+time_of_events() {
+  new_store
+  { printf 'put t diagram '; head -c 50000000 /dev/zero | tr '\0' x; echo; } |
+    "$PROGRAM" apply grid > /dev/null
+  seq -f 'put t event-%04g v' "$@" | awk '{ print; print "commit" }' > events
+  time_of apply grid events
+}
+
+quick=$(time_of_events 1 1000)
+taken=$(time_of_events 1000 -1 1)
+expect_like 'falling puts' "$taken" "$quick"
+[ "$("$PROGRAM" stats grid | awk 'NR == 2 { print $3 }')" -lt 12240 ]
