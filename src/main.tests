@@ -852,6 +852,44 @@ test "wherever the disk fills up, a repack says so, and the next one finishes it
   })
 }
 
+test "a first-free store takes a script with odd lines and keys, but no repack" with scenarios {
+  scenarios.run(main, autostart: false, () => {
+    expect output_of("init plain --width 4 --spare 1 --placement first-free") == ""
+    changes = "# shift change\r\nput breakers b1 open\r\nput breakers b1 closed\nput breakers B2 \n"
+      + "put breakers é9 held\topen\n\nput lines l1 live\ncommit\ndelete breakers absent\n"
+    expect output_of("apply plain", changes) == """
+      commit 1: copies=2 spills=0 map_writes=1 moves=0 extra_writes=0
+      commit 2: copies=0 spills=0 map_writes=0 moves=0 extra_writes=0
+
+      """
+    expect output_of("delete plain lines l1")
+      == "commit 3: copies=0 spills=0 map_writes=1 moves=0 extra_writes=0\n"
+    for (command, code, word) in [("init plain", 3, "exists"), ("repack plain", 2, "first-free")] {
+      refused = run_command(command)
+      expect (Int(refused.exit_code), refused.stdout) == (code, "")
+        and refused.stderr.contains(word)
+    }
+
+    expect output_of("scan plain breakers --to é9") == "B2 \nb1 closed\né9 held\topen\n"
+    expect output_of("show plain") == "    0  #...\n"
+  })
+}
+
+test "simulate with no commits reports just the load" with scenarios {
+  scenarios.run(main, autostart: false, () => {
+    expect output_of("simulate --records 1 --commits 0 --width 4 --spare 1") == """
+                                     first-free  near-home, no moves  near-home
+      scan distance after 0 commits           0                    0          0
+      seeks in the last scan                  0                    0          0
+      pages in the last scan                  3                    3          3
+      strays left                             -                    0          0
+      pages written                           0                    0          0
+      slots in the file                       4                   12         12
+
+      """
+  })
+}
+
 test "simulate prints a column for each policy" with scenarios {
   scenarios.run(main, autostart: false, () => {
     expect output_of("simulate --records 1 --commits 1 --updates 0") == """
