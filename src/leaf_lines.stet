@@ -1,21 +1,10 @@
 // Turns a leaf's page straight into the lines that a scan prints, without decoding its records.
 import ./device { page_size }
+import ./node { field_names, leaf_case, list_of_records, text_kind }
 import ./tables { KeyRange }
 
 // Text is copied this many bytes at a time, so both buffers need as many to spare at their ends.
 pub const slack = 64
-
-// This is how std/bytes writes a leaf (`stet doc BYTES.binary`): the case, the number of records,
-// their fields' names, and then each record's value and key.
-const leaf_case: [u8] = [0xc1, 0x1d, 0xeb]
-const field_names: [u8] = [2, 0x94, 0x91, 0x79, 0xa0]
-const list_of_records = 160
-const text = 64
-
-// Whether this is the first page of a leaf that has just one record.
-pub fn has_one_record(page: [u8]) -> Bool {
-  page.strip_prefix(leaf_case)?.first() == list_of_records + 1
-}
 
 spec fn byte_of(leaf: [u8], at: Int) -> Int { leaf.get(at) else 0 }
 
@@ -84,8 +73,8 @@ pub simd fn write_lines(page: [u8], range: KeyRange, edit out: [u8]) -> Size? {
 
     invariant end <= out.size and out[..end] == first_lines(leaf, range, done)
 
-    (value_size, value_at) = try number_at(page, at, text)
-    (key_size, key_at) = try number_at(page, value_at + value_size, text)
+    (value_size, value_at) = try number_at(page, at, text_kind)
+    (key_size, key_at) = try number_at(page, value_at + value_size, text_kind)
     at = key_at + key_size
     if at > page_size { return none }
     if is_limited and not range.has(page[key_at..at]) { continue }

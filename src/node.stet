@@ -24,6 +24,18 @@ pub type Node = leaf(List<Record>) | branch(List<Child>)
 
 Node is Bytes { is_saved = true }
 
+// This is how std/bytes writes a leaf (`stet doc BYTES.binary`): the case, the number of records,
+// their fields' names, and then each record's value and key.
+pub const leaf_case: [u8] = [0xc1, 0x1d, 0xeb]
+pub const field_names: [u8] = [2, 0x94, 0x91, 0x79, 0xa0]
+pub const list_of_records = 160
+pub const text_kind = 64
+
+// Whether this is the first page of a leaf that has just one record.
+pub fn has_one_record(page: [u8]) -> Bool {
+  page.strip_prefix(leaf_case)?.first() == list_of_records + 1
+}
+
 // The bytes of a page that are left for items after a node's header.
 pub const room = page_size - 32
 

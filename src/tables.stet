@@ -12,7 +12,6 @@ import ./device { page_size }
 import ./draft { Draft }
 import ./homecoming { PageId }
 import ./homes { Position }
-import ./leaf_lines
 import ./node { Child, Node, Record, StoredNode }
 import ./pager { Pager, Receipt }
 
@@ -163,7 +162,7 @@ fn Change.page_count(self) -> Size {
 }
 
 fn is_large_leaf(edit pager: Pager, pages: [PageId]) -> Bool {
-  pages.size > 1 and leaf_lines.has_one_record(pager.read(pages[0]))
+  pages.size > 1 and node.has_one_record(pager.read(pages[0]))
 }
 
 fn pages_in_first_leaf(edit pager: Pager, pages: [PageId]) -> Size {
