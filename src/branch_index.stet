@@ -11,12 +11,12 @@ pub type BranchIndex {
 
 pub fn BranchIndex.of(children: [Child]) -> BranchIndex {
   var index = BranchIndex { keys: [], key_ends: [], pages: [], page_ends: [] }
-  index.keys.reserve_exact(children.sum(child => child.first_key.size))
+  index.keys.reserve_exact(children.sum(child => child.lowest_key.size))
   index.key_ends.reserve_exact(children.size)
   index.pages.reserve_exact(children.size)
   has_long_child = children.any(child => child.pages.size != 1)
   for child in children {
-    index.keys.extend(child.first_key)
+    index.keys.extend(child.lowest_key)
     index.key_ends.push(index.keys.size)
     index.pages.extend(child.pages)
     if has_long_child { index.page_ends.push(index.pages.size) }
@@ -26,7 +26,7 @@ pub fn BranchIndex.of(children: [Child]) -> BranchIndex {
 }
 
 // Returns none past the last child.
-pub fn BranchIndex.first_key(self, child: Size) -> [u8]? {
+pub fn BranchIndex.lowest_key(self, child: Size) -> [u8]? {
   end = try @key_ends.get(child)
   @keys[start_of(@key_ends, child)..end]
 }

@@ -31,7 +31,7 @@ test "each way of writing a size is read, up to a full page" {
 test "a branch, or the start of a long leaf, has no lines" {
   value = "v".repeat(4083)
   expect lines_on(bytes.encode(Node.leaf([Record { key: "k", value }]))) is none
-  expect lines_on(bytes.encode(Node.branch([Child { first_key: "k", pages: [1] }]))) is none
+  expect lines_on(bytes.encode(Node.branch([Child { lowest_key: "k", pages: [1] }]))) is none
 }
 
 test "no page makes it panic" (rest: List<u8>, count: u8) {

@@ -112,8 +112,8 @@ fn Cuts.add(edit self, weights: Weights) {
   var key_at: Size = 0
   for (start, weight, key_size) in weights.records {
     if @splitter.starts_run(weight) {
-      first_key = weights.keys[key_at..key_at + key_size]
-      @leaves.push(Child { first_key, pages: [@first_page + @leaves.size] })
+      lowest_key = weights.keys[key_at..key_at + key_size]
+      @leaves.push(Child { lowest_key, pages: [@first_page + @leaves.size] })
       @starts.push(start)
     }
 

@@ -16,8 +16,20 @@ pub fn held(record: Record) -> HeldRecord { HeldRecord { key: record.key, value:
 pub fn HeldRecord.record(self) -> Record { Record { key: @key, value: @value } }
 
 // A pointer to a node. It names pages and not slots, so it stays the same when they're copied.
-// For a leaf of one page, the key may be lower than its first, but is above all in earlier leaves.
-pub data Child { first_key: Text, pages: List<PageId> }
+//
+// A search goes to this child for any key from `lowest_key` up to the next child's. That's the
+// node's first key, except that a leaf of one page may have a lower one, in the gap after the
+// table's earlier records. A handover gives it one.
+pub data Child { lowest_key: Text, pages: List<PageId> }
+
+pub Child is Bytes { lowest_key as "first_key" }
+
+// Whether its key follows that rule. `previous` is the key of the last record before the node.
+pub fn Child.has_right_key(self, node: Node, previous: Str?) -> Bool {
+  if @lowest_key == node.first_key() { return true }
+  is_after_previous = if previous is some(key) { key < @lowest_key } else { true }
+  node is :leaf(_) and @pages.size == 1 and is_after_previous and @lowest_key < node.first_key()
+}
 
 // A node is never empty, and its items are in key order.
 pub type Node = leaf(List<Record>) | branch(List<Child>)
@@ -44,7 +56,7 @@ const fill = room * 7 / 8
 
 // These are upper bounds on what an item takes in a node of one page.
 pub fn Record.weight(self) -> Size { @key.size + @value.size + 6 }
-pub fn Child.weight(self) -> Size { @first_key.size + 8 * @pages.size + 7 }
+pub fn Child.weight(self) -> Size { @lowest_key.size + 8 * @pages.size + 7 }
 
 // Cuts items of these weights into runs of about equal weight, one for each node, and returns where
 // each starts and ends. A run fits in a page unless it needs more for all to have `min_items`.
@@ -124,10 +136,11 @@ pub fn Node.decode(contents: [u8]) -> Node? {
 
 pub fn StoredNode.damage(self) -> Damaged { :slot(:pages, @first_slot) }
 
+// Of a branch, it's the lowest key of its first child.
 pub fn Node.first_key(self) -> Str {
   match self {
     :leaf(records) => records[0].key
-    :branch(children) => children[0].first_key
+    :branch(children) => children[0].lowest_key
   }
 }
 
@@ -146,5 +159,5 @@ pub fn Node.save(self, edit draft: Draft, old_pages: [PageId], position: Positio
   }
 
   if old_pages.size > pages.size { draft.remove(old_pages[pages.size..]) }
-  Child { first_key: @first_key(), pages }
+  Child { lowest_key: @first_key(), pages }
 }

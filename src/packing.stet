@@ -99,7 +99,7 @@ fn add_leaves(
       position = :after(page)
     }
 
-    leaves.push(Child { first_key: leaf.first_key, pages })
+    leaves.push(Child { lowest_key: leaf.first_key, pages })
   }
 
   (leaves, checksums)

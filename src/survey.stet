@@ -2,7 +2,7 @@
 import unicode
 import ./device { Damaged }
 import ./homecoming { PageId }
-import ./node { StoredNode }
+import ./node { Child, StoredNode }
 import ./pager { Pager }
 import ./simulated_disk { Travel }
 
@@ -38,16 +38,15 @@ pub fn survey(edit pager: Pager, only: Str? = none) -> List<TableSurvey> {
 fn survey_table(edit pager: Pager, name: Str) -> TableSurvey {
   var found = TableSurvey { name }, last_key: Text? = none
 
-  // Each node that's still to be read, with the first key that its parent gives for it.
-  var pending: List<(List<PageId>, Text?)> = [(pager.map.root.tables[name], none)]
-  while pending.pop() is some((pages, first_key)) {
+  // The nodes that are still to be read. The top has no parent to give it a key.
+  var pending: List<Child> = [Child { lowest_key: "", pages: pager.map.root.tables[name] }]
+  while pending.pop() is some(next) {
+    pages = next.pages
+    is_top = found.pages.is_empty()
     found.pages.extend(pages)
     stored = StoredNode.read(edit pager, pages)
     decoded = stored.decode()
-    if first_key is some(key) and key != decoded.first_key() {
-      is_in_gap = key < decoded.first_key() and not (last_key is some(last) and last >= key)
-      if not (is_in_gap and decoded is :leaf(_) and pages.size == 1) { fail stored.damage() }
-    }
+    if not (is_top or next.has_right_key(decoded, last_key)) { fail stored.damage() }
 
     match decoded {
       :leaf(records) => {
@@ -59,9 +58,7 @@ fn survey_table(edit pager: Pager, name: Str) -> TableSurvey {
           found.weight += record.weight()
         }
       }
-      :branch(children) => for child in reverse children {
-        pending.push((child.pages, child.first_key))
-      }
+      :branch(children) => for child in reverse children { pending.push(child) }
     }
   }
 

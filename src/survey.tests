@@ -9,7 +9,7 @@ type Flaw =
   | sound
   | key_in_gap
   | keys_out_of_order
-  | wrong_first_key
+  | key_too_high
   | key_too_low
   | shared_page
   | lost_page
@@ -22,9 +22,9 @@ test "a survey finds flaws that checksums can't" {
   left = Node.leaf([Record { key: "b", value: "" }]).save(edit draft, [], :apart)
   key = if flaw is :keys_out_of_order { "a" } else { "c" }
   var right = Node.leaf([Record { key, value: "" }]).save(edit draft, [], :after(left.pages[0]))
-  if flaw is :wrong_first_key { right.first_key = "d" }
-  if flaw is :key_too_low { right.first_key = "b" }
-  if flaw is :key_in_gap { right.first_key = "bb" }
+  if flaw is :key_too_high { right.lowest_key = "d" }
+  if flaw is :key_too_low { right.lowest_key = "b" }
+  if flaw is :key_in_gap { right.lowest_key = "bb" }
   draft.tables["t"] = Node.branch([left, right]).save(edit draft, [], :before(left.pages[0])).pages
   if flaw is :shared_page { draft.tables["u"] = right.pages }
   if flaw is :lost_page { _ = draft.add(:apart, []) }
@@ -35,7 +35,7 @@ test "a survey finds flaws that checksums can't" {
       TableSurvey { name: "t", records: 2, weight: 14, pages: [2, 0, 1], leaves: [(1, 2), (2, 3)] },
     ]
     :lost_page => expect survey(edit pager) fails Damaged.lost_pages
-    :keys_out_of_order | :wrong_first_key | :key_too_low | :shared_page =>
+    :keys_out_of_order | :key_too_high | :key_too_low | :shared_page =>
       expect survey(edit pager) fails Damaged.slot(:pages, 2)
   }
 }

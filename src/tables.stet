@@ -61,7 +61,7 @@ data Link { branch: PageId, child: Size }
 fn Link.key(self, pager: Pager) -> Str {
   from pager
 
-  pager.branches[@branch].first_key(@child)?.utf8() else panic("a branch has each child's key")
+  pager.branches[@branch].lowest_key(@child)?.utf8() else panic("a branch has each child's key")
 }
 
 // The links to a node, and to the one that has the keys after it. The top has neither.
@@ -104,7 +104,7 @@ fn update_node(
   while rest.first() is some(change) {
     index = pager.branches[pages[0]]
     at = max(index.child_for(change.key), unvisited)
-    (count, next) = if index.first_key(at + 1) is some(end) {
+    (count, next) = if index.lowest_key(at + 1) is some(end) {
       (
         rest.partition_point(each => each.key.bytes.less(end)),
         Link { branch: pages[0], child: at + 1 },
@@ -136,7 +136,7 @@ fn update_node(
     return if place.own is none { updated } else { save_branches(edit draft, updated, []) }
   }
 
-  unless_same(save_branches(edit draft, updated, pages), children[0].first_key, pages)
+  unless_same(save_branches(edit draft, updated, pages), children[0].lowest_key, pages)
 }
 
 // Returns none unless the node is a large record's leaf, and stays one. It reads only its first
@@ -188,18 +188,18 @@ fn update_leaf(
   // A leaf that has taken a handed-over record keeps the lowest key that it may have. Its parent
   // lists all of the large record's pages, and then needn't be rewritten for each such put either.
   if edit leaves.first() is some(first) and first.pages.size == 1 {
-    if first.first_key < key {
-      if handover is some(handed) { first.first_key = handed.lowest_key }
+    if first.lowest_key < key {
+      if handover is some(handed) { first.lowest_key = handed.lowest_key }
     } else if key < records[0].key {
-      first.first_key = key
+      first.lowest_key = key
     }
   }
 
   unless_same(leaves, key, pages)
 }
 
-fn unless_same(take nodes: List<Child>, first_key: Str, pages: [PageId]) -> List<Child>? {
-  if nodes is [only] and only.first_key == first_key and only.pages == pages { none } else { nodes }
+fn unless_same(take nodes: List<Child>, key: Str, pages: [PageId]) -> List<Child>? {
+  if nodes is [only] and only.lowest_key == key and only.pages == pages { none } else { nodes }
 }
 
 // The replacements are in order, and each has the position of the child that it's for.
@@ -299,8 +299,8 @@ fn KeyRange.reaches(self, key: [u8]) -> Bool {
 pub fn KeyRange.last_first(self, take children: List<Child>) -> List<List<PageId>> {
   var nodes = List<List<PageId>>()
   while children.pop() is some(child) {
-    is_first = child.first_key <= @from
-    if @reaches(child.first_key) { nodes.push(child.pages) }
+    is_first = child.lowest_key <= @from
+    if @reaches(child.lowest_key) { nodes.push(child.pages) }
     if is_first { break }
   }
 
