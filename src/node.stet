@@ -19,7 +19,7 @@ pub fn HeldRecord.record(self) -> Record { Record { key: @key, value: @value } }
 //
 // A search goes to this child for any key from `lowest_key` up to the next child's. That's the
 // node's first key, except that a leaf of one page may have a lower one, in the gap after the
-// table's earlier records. A handover gives it one.
+// table's earlier records. handover.stet says when it's given one.
 pub data Child { lowest_key: Text, pages: List<PageId> }
 
 pub Child is Bytes { lowest_key as "first_key" }

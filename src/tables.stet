@@ -4,12 +4,9 @@
 //
 // A tree only grows or shrinks at its top, and a split gives each branch two children or more. That
 // keeps it shallow. Earlier releases didn't, so a tree's leaves may be at different depths.
-//
-// A record of over a page has a leaf to itself. Puts in falling order just after it would each
-// rewrite it, so they go to the next leaf, if both they and that have at most half as many pages.
 import ./branch_index { BranchIndex }
-import ./device { page_size }
 import ./draft { Draft }
+import ./handover { Handover, LeafKeys }
 import ./homecoming { PageId }
 import ./homes { Position }
 import ./node { Child, Node, Record, StoredNode }
@@ -40,8 +37,7 @@ pub fn commit(edit pager: Pager, changes: [Change], budget: Size) -> Receipt {
 
 fn update_table(edit pager: Pager, edit draft: Draft, name: Str, changes: [Change]) {
   level = if pager.map.root.tables.get(name) is some(top) {
-    var handover: Handover? = none
-    update_node(edit pager, edit draft, top, changes, Place {}, edit handover) else return
+    update_node(edit pager, edit draft, top, changes, Place {}, none).nodes else return
   } else {
     save_leaves(edit draft, merged([], changes), [])
   }
@@ -56,74 +52,105 @@ pub fn set_table(edit draft: Draft, name: Str, take level: List<Child>) {
 }
 
 // A child of a branch that's in the pager's cache, by that branch's first page.
-data Link { branch: PageId, child: Size }
+pub data Link { branch: PageId, child: Size }
 
-fn Link.key(self, pager: Pager) -> Str {
+pub fn Link.lowest_key(self, pager: Pager) -> Str {
   from pager
 
   pager.branches[@branch].lowest_key(@child)?.utf8() else panic("a branch has each child's key")
 }
 
+pub fn Link.pages(self, pager: Pager) -> List<PageId> { pager.branches[@branch].pages_of(@child) }
+
 // The links to a node, and to the one that has the keys after it. The top has neither.
-data Place { own: Link? = none, next: Link? = none }
+pub data Place { own: Link? = none, next: Link? = none }
 
-// The last `count` of a leaf's changes, which it has left to the next leaf. That one may have any
-// key from `lowest_key` on.
-data Handover { count: Size, lowest_key: Text }
+data Updated {
+  // What takes the node's place: an empty list if it's emptied, and several if it splits. It's none
+  // if its parent can stay as it is.
+  nodes: List<Child>?,
+  passed_on: Handover?,  // by its last leaf, to the one after it
+}
 
-// Returns the nodes that take this one's place: an empty list if it's emptied, and several if it
-// splits. Returns none if its parent can stay as it is. `handover` is from the leaf before this
-// node, and then from its own last leaf.
+// `received` is what the leaf before this node has handed over, which `changes` starts with.
 fn update_node(
   edit pager: Pager,
   edit draft: Draft,
   pages: [PageId],
   changes: [Change],
   place: Place,
-  edit handover: Handover?,
-) -> List<Child>? {
+  take received: Handover?,
+) -> Updated {
   if not pager.branches.has(pages[0]) {
-    passed_on = handover_from(edit pager, pages, changes, place)
+    // This comes first, since a large leaf that hands over all of its changes needn't be read.
+    passed_on = Handover.from_node(edit pager, pages, changes, place)
     own = changes[..changes.size - (passed_on?.count else 0)]
-    if own.is_empty() {
-      handover = passed_on
-      return none
-    }
+    if own.is_empty() { return Updated { nodes: none, passed_on } }
 
     stored = StoredNode.read(edit pager, pages)
     match stored.decode() {
       :leaf(records) => {
-        key = if place.own is some(link) { link.key(pager) } else { records[0].key }
-        return update_leaf(edit draft, records, pages, own, key, replace(edit handover, passed_on))
+        key = if place.own is some(link) { link.lowest_key(pager) } else { records[0].key }
+        nodes = update_leaf(edit draft, records, pages, own, key, received)
+        return Updated { nodes, passed_on }
       }
       :branch(children) => pager.branches[pages[0]] = BranchIndex.of(children)
     }
   }
 
-  var replacements = List<(Size, List<Child>)>(), rest = changes, unvisited: Size = 0
+  (replacements, passed_on) =
+    update_children(edit pager, edit draft, pages[0], changes, place.next, received)
+  Updated { nodes: update_branch(edit pager, edit draft, pages, replacements, place), passed_on }
+}
+
+// What takes the place of some of a branch's children, in order, each with that child's position.
+type Replacements = List<(Size, List<Child>)>
+
+// Gives each child of a cached branch its changes. Also returns what the last has passed on, which
+// is for the node `after_branch`.
+fn update_children(
+  edit pager: Pager,
+  edit draft: Draft,
+  branch: PageId,
+  changes: [Change],
+  after_branch: Link?,
+  take received: Handover?,
+) -> (Replacements, Handover?) {
+  var replacements: Replacements = [], rest = changes, unvisited: Size = 0
+  var for_next_child = received
   while rest.first() is some(change) {
-    index = pager.branches[pages[0]]
-    at = max(index.child_for(change.key), unvisited)
-    (count, next) = if index.lowest_key(at + 1) is some(end) {
+    // A change that's been handed over has a key that leads to the child before.
+    index = pager.branches[branch]
+    own = Link { branch, child: max(index.child_for(change.key), unvisited) }
+    (count, next) = if index.lowest_key(own.child + 1) is some(end) {
       (
         rest.partition_point(each => each.key.bytes.less(end)),
-        Link { branch: pages[0], child: at + 1 },
+        Link { branch, child: own.child + 1 },
       )
     } else {
-      (rest.size, place.next)
+      (rest.size, after_branch)
     }
 
-    child_pages = copy index.pages_of(at)
-    below = Place { own: Link { branch: pages[0], child: at }, next }
-    if update_node(edit pager, edit draft, child_pages, rest[..count], below, edit handover)
-        is some(nodes) {
-      replacements.push((at, nodes))
-    }
+    (pages, place) = (copy index.pages_of(own.child), Place { own, next })
+    Updated { nodes, passed_on } =
+      update_node(edit pager, edit draft, pages, rest[..count], place, for_next_child)
+    if take nodes is some(new) { replacements.push((own.child, new)) }
+    for_next_child = passed_on
 
-    if next == place.next { break }  // That was the last child.
-    (rest, unvisited) = (rest[count - (handover?.count else 0)..], at + 1)
+    if next == after_branch { break }  // That was the last child.
+    (rest, unvisited) = (rest[count - (for_next_child?.count else 0)..], own.child + 1)
   }
 
+  (replacements, for_next_child)
+}
+
+fn update_branch(
+  edit pager: Pager,
+  edit draft: Draft,
+  pages: [PageId],
+  take replacements: Replacements,
+  place: Place,
+) -> List<Child>? {
   if replacements.is_empty() { return none }
   stored = StoredNode.read(edit pager, pages)
   :branch(children) = stored.decode() else fail stored.damage()
@@ -139,71 +166,30 @@ fn update_node(
   unless_same(save_branches(edit draft, updated, pages), children[0].lowest_key, pages)
 }
 
-// Returns none unless the node is a large record's leaf, and stays one. It reads only its first
-// page.
-fn handover_from(edit pager: Pager, pages: [PageId], changes: [Change], place: Place) -> Handover? {
-  if pages.size == 1 { return none }
-  (key, next, half) = (Text((try place.own).key(pager)), try place.next, pages.size / 2)
-  if changes.any(change => change.key == key and change.page_count() <= 1) { return none }
-  kept = (changes.find_last_where(each => each.key <= key or each.page_count() > half) else -1) + 1
-  if kept == changes.size or not is_large_leaf(edit pager, pages) { return none }
-
-  next_pages = copy pager.branches[next.branch].pages_of(next.child)
-  if pages_in_first_leaf(edit pager, next_pages) > half { return none }
-
-  // No key comes between the last that it keeps and this one.
-  last_key: Str = if kept > 0 and changes[kept - 1].key > key { changes[kept - 1].key } else { key }
-  Handover { count: changes.size - kept, lowest_key: last_key + "\u{0}" }
-}
-
-// About how many pages its record fills.
-fn Change.page_count(self) -> Size {
-  Record { key: @key, value: @value else return 0 }.weight().ceil_div(page_size)
-}
-
-fn is_large_leaf(edit pager: Pager, pages: [PageId]) -> Bool {
-  pages.size > 1 and node.has_one_record(pager.read(pages[0]))
-}
-
-fn pages_in_first_leaf(edit pager: Pager, pages: [PageId]) -> Size {
-  if is_large_leaf(edit pager, pages) { return pages.size }
-  stored = StoredNode.read(edit pager, pages)
-  :branch(children) = stored.decode() else return pages.size
-  pages_in_first_leaf(edit pager, children[0].pages)
-}
-
-// `key` is the one that its parent has for it.
 fn update_leaf(
   edit draft: Draft,
   records: [Record],
   pages: [PageId],
   changes: [Change],
-  key: Str,
-  handover: Handover?,
+  lowest_key: Str,
+  received: Handover?,
 ) -> List<Child>? {
   after = merged(records, changes)
   if after == records { return none }
   var leaves = save_leaves(edit draft, after, pages)
-
-  // A leaf that has taken a handed-over record keeps the lowest key that it may have. Its parent
-  // lists all of the large record's pages, and then needn't be rewritten for each such put either.
-  if edit leaves.first() is some(first) and first.pages.size == 1 {
-    if first.lowest_key < key {
-      if handover is some(handed) { first.lowest_key = handed.lowest_key }
-    } else if key < records[0].key {
-      first.lowest_key = key
-    }
+  if edit leaves.first() is some(leaf) and leaf.pages.size == 1 {
+    before = LeafKeys { lowest: lowest_key, first: records[0].key }
+    if handover.key_in_gap(before, after[0].key, received) is some(key) { leaf.lowest_key = key }
   }
 
-  unless_same(leaves, key, pages)
+  unless_same(leaves, lowest_key, pages)
 }
 
 fn unless_same(take nodes: List<Child>, key: Str, pages: [PageId]) -> List<Child>? {
   if nodes is [only] and only.lowest_key == key and only.pages == pages { none } else { nodes }
 }
 
-// The replacements are in order, and each has the position of the child that it's for.
-fn replaced(children: [Child], take replacements: List<(Size, List<Child>)>) -> List<Child> {
+fn replaced(children: [Child], take replacements: Replacements) -> List<Child> {
   var updated = List<Child>(), next: Size = 0
   for (at, nodes) in take replacements {
     updated.extend(children[next..at])
