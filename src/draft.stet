@@ -74,10 +74,6 @@ pub spec fn Draft.promises(self, page: PageId) -> Bool {
   any first, count in @promised { first <= page < first + count }
 }
 
-pub spec fn Draft.adds_beside(self, page: PageId) -> Bool {
-  any addition in @added { addition.1.is_beside(page) }
-}
-
 // The pages that it writes.
 pub fn Draft.copies(self) -> List<PageId> {
   claim result.size == @contents.size + @promised.values().sum()

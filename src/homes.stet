@@ -15,10 +15,6 @@ pub type Homes {
   // The pages that each neighborhood is home to, in the order that a scan reads them.
   pub readonly residents: List<List<PageId>> = [],
   by_page: PageNumbers = PageNumbers(),
-
-  // Pages that were added to a crowded neighborhood, and so aren't at their positions in its list
-  // yet.
-  unplaced: Map<Neighborhood, List<(PageId, Position)>> = Map(),
   search: Search = Search {},  // for a vacancy
 
   // The neighborhoods that have gained or lost a page since the last `settle`.
@@ -108,8 +104,59 @@ pub spec fn Position.is_beside(self, page: PageId) -> Bool {
   self is :before(neighbor) | :after(neighbor) and neighbor == page
 }
 
-// Gives a new page its neighbor's home, which may leave that crowded until `settle`.
-pub fn Homes.add(edit self, page: PageId, position: Position) {
+pub spec fn adds_beside(added: [(PageId, Position)], page: PageId) -> Bool {
+  any addition in added { addition.1.is_beside(page) }
+}
+
+// Whether it's `earlier` with some of these pages added.
+pub spec fn Homes.has_grown(self, earlier: Homes, added: [(PageId, Position)]) -> Bool {
+  @follows(earlier)
+    and (every page: PageId { earlier.at(page) is none or @at(page) is not none })
+    and every home: Neighborhood {
+      if @has_changed(home) and not earlier.has_changed(home) {
+        earlier.pages_at(home).size > earlier.capacity
+          or (any page in earlier.pages_at(home) { adds_beside(added, page) })
+          or (earlier.pages_at(home).is_empty() and not @pages_at(home).is_empty())
+      }
+    }
+}
+
+// Gives each new page its neighbor's home, which may leave that crowded until `settle`. A page that
+// has a length in `rows` starts a row of that many ids, each of which follows the one before.
+pub fn Homes.add_all(edit self, added: [(PageId, Position)], rows: Map<PageId, Size> = Map()) {
+  claim @has_grown(old self, added)
+  claim if added.is_empty() { identical(self, old self) }
+
+  var unplaced: Unplaced = Map()
+  for (page, position) in added {
+    invariant @has_grown(old self, added) and @has_changed_all(unplaced)
+
+    @add(page, position, edit unplaced)
+    for next in page + 1..page + (rows.get(page) else 1) {
+      invariant @has_grown(old self, added) and @has_changed_all(unplaced)
+      invariant @at(next - 1) is some(home) and @has_changed(home)
+
+      @add(next, :after(next - 1), edit unplaced)
+    }
+  }
+
+  if not added.is_empty() { @put_in_order(unplaced) }
+}
+
+// A crowded list is too long to search and shift for each new page. So `add_all` puts those at its
+// end, notes them here, and puts the list in order before it returns. No other method sees one that
+// isn't.
+type Unplaced = Map<Neighborhood, List<(PageId, Position)>>
+
+spec fn Homes.has_changed_all(self, unplaced: Unplaced) -> Bool {
+  every home: Neighborhood {
+    if unplaced.has(home) { @has_changed(home) }
+  }
+}
+
+fn Homes.add(edit self, page: PageId, position: Position, edit unplaced: Unplaced) {
+  proved require @has_changed_all(unplaced)
+  claim @has_changed_all(unplaced)
   claim @follows(old self) and (old self).at(page) is none
   claim every other: PageId {
     (@at(other) is none) == (other != page and (old self).at(other) is none)
@@ -133,7 +180,10 @@ pub fn Homes.add(edit self, page: PageId, position: Position) {
   }
 
   // Earlier tables spread out first, or a new one would land between their neighborhoods.
-  if position is :apart { @divide_crowded() }
+  if position is :apart {
+    @put_in_order(replace(edit unplaced, Map()))
+    @divide_crowded()
+  }
 
   home = match position {
     :before(neighbor) | :after(neighbor) => @home_of(neighbor)
@@ -141,22 +191,23 @@ pub fn Homes.add(edit self, page: PageId, position: Position) {
   }
 
   if @find(page) is not none { panic("a page is only added once") }
-  rank = @rank_for(position, home) else {
-    @unplaced.get_or_insert(home, []).push((page, position))
-    @residents[home].size
+  pages = @residents[home]
+  is_last = position is :after(neighbor) and pages.last() == neighbor and not unplaced.has(home)
+  if is_last {
+    @residents[home].push(page)
+  } else if pages.size <= @capacity {
+    @residents[home].insert(@rank_for(position), page)
+  } else {
+    @residents[home].push(page)
+    unplaced.get_or_insert(home, []).push((page, position))
   }
 
-  @residents[home].insert(rank, page)
   @by_page.put(page, home)
   @changed.add(home)
 }
 
-// Returns where a new page goes in its home's list, or none if that's too long to search or shift.
-fn Homes.rank_for(self, position: Position, home: Neighborhood) -> Size? {
-  pages = @residents[home]
-  is_last = position is :after(neighbor) and pages.last() == neighbor
-  if pages.size > @capacity and (not is_last or @unplaced.has(home)) { return none }
-
+// Where a new page goes in its home's list.
+fn Homes.rank_for(self, position: Position) -> Size {
   match position {
     :before(neighbor) => @rank_of(neighbor)
     :after(neighbor) => @rank_of(neighbor) + 1
@@ -164,13 +215,25 @@ fn Homes.rank_for(self, position: Position, home: Neighborhood) -> Size? {
   }
 }
 
-// Takes a neighborhood's pages out of their list, in the order of a scan.
-fn take_in_order(
-  edit pages: List<PageId>,
-  edit unplaced: Map<Neighborhood, List<(PageId, Position)>>,
-  home: Neighborhood,
-) -> List<PageId> {
-  scan_order.arranged(pages.take(), unplaced.swap_remove(home) else [])
+fn Homes.put_in_order(edit self, unplaced: Unplaced) {
+  proved require @has_changed_all(unplaced)
+  claim @is_reordering_of(old self)
+
+  for home, pages in unplaced {
+    invariant @is_reordering_of(old self)
+
+    @residents[home] = scan_order.arranged(@residents[home].take(), pages)
+  }
+}
+
+// Whether it's `earlier`, but for the order in some neighborhoods that had changed already.
+spec fn Homes.is_reordering_of(self, earlier: Homes) -> Bool {
+  @follows(earlier)
+    and (every page: PageId { @at(page) == earlier.at(page) })
+    and every home: Neighborhood {
+      @has_changed(home) == earlier.has_changed(home)
+        and @pages_at(home).size == earlier.pages_at(home).size
+    }
 }
 
 pub fn Homes.remove(edit self, page: PageId) {
@@ -184,7 +247,6 @@ pub fn Homes.remove(edit self, page: PageId) {
   }
 
   home = @home_of(page)
-  @residents[home] = take_in_order(edit @residents[home], edit @unplaced, home)
   rank = @rank_of(page)
   _ = @residents[home].remove(rank)
   @by_page.remove(page)
@@ -206,10 +268,10 @@ pub fn Homes.assign(edit self, page: PageId, home: Neighborhood) {
   @restore(page, home)
 }
 
-// Orders pages by their homes, and those that share one as a scan reads them.
+// Orders pages by their homes, and those that share one as a scan reads them. No neighborhood may
+// be crowded, so call it after `settle`.
 pub fn Homes.order_of(self, page: PageId) -> Int { @home_of(page) * @capacity + @rank_of(page) }
 
-// This searches from the end, since a bulk load adds thousands of pages there.
 fn Homes.rank_of(self, page: PageId) -> Size {
   @residents[@home_of(page)].find_last_where(each => each == page)
     else panic("a page is among its home's residents")
@@ -287,7 +349,7 @@ fn Homes.divide(edit self, crowded: Neighborhood) {
       or (at != crowded and at < old @residents.size and pages == (old @residents)[at])
   }
 
-  pages = take_in_order(edit @residents[crowded], edit @unplaced, crowded)
+  pages = @residents[crowded].take()
   var home = crowded, start = 0
   while start < pages.size {
     invariant @residents.size >= old @residents.size and (start > 0 or home == crowded)

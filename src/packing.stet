@@ -108,7 +108,7 @@ fn add_leaves(
 // The homes that a table's pages would get in an empty store.
 fn homes_for(added: [(PageId, Position)], layout: Layout) -> Homes {
   var homes = Homes(layout.width - layout.spare)
-  for (page, position) in added { homes.add(page, position) }
+  homes.add_all(added)
   _ = homes.settle()
   homes
 }

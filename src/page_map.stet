@@ -9,7 +9,7 @@ import bytes { Bytes }
 import ./device { Area, Damaged, Device, Location, checksum }
 import ./draft { Draft }
 import ./homecoming { PageId, Section, Stray }
-import ./homes { Homes, has_no_repeats, homes_follow_lists }
+import ./homes { Homes, adds_beside, has_no_repeats, homes_follow_lists }
 import ./locations { Locations }
 import ./placement { Neighborhood, Slot, Space }
 import ./section_page { Entry }
@@ -587,7 +587,7 @@ fn PageMap.reshape(edit self, draft: Draft) -> Set<Neighborhood> {
   }
 
   // Additions come first, since a page may be placed beside one that the draft goes on to remove.
-  add_pages(edit @homes, draft)
+  @homes.add_all(draft.added, draft.promised)
   assign_homes(edit @homes, draft)
   spec after_additions = @homes
   for i, page in draft.removed {
@@ -620,24 +620,6 @@ fn PageMap.reshape(edit self, draft: Draft) -> Set<Neighborhood> {
   proof homes_follow_lists(old @homes, @homes)
   @note_new_homes(changed.keys())
   changed
-}
-
-fn add_pages(edit homes: Homes, draft: Draft) {
-  claim has_grown(old homes, homes, draft)
-  claim if draft.added.is_empty() { identical(homes, old homes) }
-
-  for i, (page, position) in draft.added {
-    invariant has_grown(old homes, homes, draft)
-    invariant if i == 0 { identical(homes, old homes) }
-
-    homes.add(page, position)
-    for next in page + 1..page + (draft.promised.get(page) else 1) {
-      invariant has_grown(old homes, homes, draft)
-      invariant homes.at(next - 1) is some(home) and homes.has_changed(home)
-
-      homes.add(next, :after(next - 1))
-    }
-  }
 }
 
 fn assign_homes(edit homes: Homes, draft: Draft) {

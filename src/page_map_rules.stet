@@ -224,23 +224,10 @@ pub spec fn PageMap.is_touched(self, earlier: PageMap, draft: Draft, section: Se
 spec fn is_reshaped(before: Homes, after: Homes, draft: Draft, home: Neighborhood) -> Bool {
   after.pages_at(home) != before.pages_at(home)
     or not draft.assigned.is_empty()
-    or (any page in before.pages_at(home) { draft.adds_beside(page) })
+    or (any page in before.pages_at(home) { adds_beside(draft.added, page) })
     or (before.pages_at(home).is_empty()
       and not draft.added.is_empty()
       and not draft.removed.is_empty())
-}
-
-// What's true of the homes while a draft's pages are added.
-spec fn has_grown(before: Homes, after: Homes, draft: Draft) -> Bool {
-  after.follows(before)
-    and (every page: PageId { before.at(page) is none or after.at(page) is not none })
-    and every home: Neighborhood {
-      if after.has_changed(home) and not before.has_changed(home) {
-        before.pages_at(home).size > before.capacity
-          or (any page in before.pages_at(home) { draft.adds_beside(page) })
-          or (before.pages_at(home).is_empty() and not after.pages_at(home).is_empty())
-      }
-    }
 }
 
 spec fn PageMap.may_be_stray(self, page: PageId) -> Bool {

@@ -31,7 +31,7 @@ pub fn PlainPager.reopen(edit self) {
 pub fn PlainPager.commit(edit self, draft: Draft, budget: Size) -> Receipt {
   (width, is_near_home) = (@layout.width, @layout.placement is :near_home)
   var space = Space.around(@slots.values(), width)
-  for (page, position) in draft.added { @homes.add(page, position) }
+  @homes.add_all(draft.added)
   for page in draft.removed {
     @homes.remove(page)
     _ = @slots.swap_remove(page)

@@ -12,7 +12,6 @@ pub fn arranged(take pages: List<PageId>, unplaced: [(PageId, Position)]) -> Lis
   claim every page: PageId { result.has(page) == (old pages).has(page) }
   claim if has_no_repeats(old pages) { has_no_repeats(result) }
 
-  if unplaced.is_empty() { return pages }
   ranks = ranks_of(pages, unplaced)
   pages.sort_by_int(page => number_of(ranks, page))
   pages
