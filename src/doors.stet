@@ -11,6 +11,10 @@ import io
 import system
 import tasks
 
+// What a command has the store for. Any read but a `get` counts as a scan.
+pub type Role = reader(Read) | writer
+pub type Read = get | scan
+
 // Each kind of mark has a lane, which is a range of offsets with one for every Moment.
 table Door | readers: Lane | writers: Lane {
   outer    | 0             | 1
@@ -29,7 +33,10 @@ fn offset_of(lane: Lane, moment: Moment) -> Int { start_of(lane) + (1 << 59) + m
 // Marks grow old together, at the start of a period. If they did so one by one, a crowd of writers
 // would let in a steady trickle of readers, and none of them would ever find the store empty.
 const period = 1.5s
-const longest_wait = 3s
+
+// This limits one try for a door or for a writer's lock, and not the whole wait. After it, a reader
+// goes through the door anyway, and a writer opens its doors and starts again.
+const longest_try = 3s
 
 // A writer only gives way to one that came this much earlier. A strict order would slow them all.
 const head_start = 100ms
@@ -39,10 +46,17 @@ fn first_fresh_moment() -> Moment { Clock.now().round_down(period) - period }
 // Both the lock and the marks last until this is dropped.
 pub type Turn { lock: io.Lock, doors: Doors? }
 
-pub fn Turn.to_read(folder: io.Folder, is_get: Bool) -> Turn {
-  doors = Doors.open(folder, is_writer: false)
+pub fn Turn.wait(folder: io.Folder, role: Role) -> Turn {
+  match role {
+    :reader(kind) => Turn.to_read(folder, kind)
+    :writer => Turn.to_write(folder)
+  }
+}
+
+fn Turn.to_read(folder: io.Folder, kind: Read) -> Turn {
+  doors = Doors.open(folder, :reader(kind))
   if doors is some(found) {
-    if not is_get { found.enter(:outer) }
+    if kind is :scan { found.enter(:outer) }
     found.enter(:inner)
   }
 
@@ -54,7 +68,7 @@ pub fn Turn.to_read_along(folder: io.Folder) -> Turn {
   Turn { lock: folder.lock(shared: true), doors: none }
 }
 
-pub fn Turn.to_write(folder: io.Folder) -> Turn {
+fn Turn.to_write(folder: io.Folder) -> Turn {
   start = Clock.monotonic()
   var has_warned = false
   loop {
@@ -70,25 +84,24 @@ pub fn Turn.to_write(folder: io.Folder) -> Turn {
 
 // If it doesn't get the lock, it leaves the doors open.
 fn Turn.try_to_write(folder: io.Folder) -> Turn? {
-  (arrival, doors) = (Clock.now(), Doors.open(folder, is_writer: true))
+  (arrival, doors) = (Clock.now(), Doors.open(folder, :writer))
   if doors is some(found) {
     if found.have_old_reader() or not found.close(:outer) or not found.close(:inner) { return none }
     found.wait_for_writers(:inner, arrival - head_start)
   }
 
-  lock = folder.lock(longest_wait) catch io.Error { reason: :busy, .. } { return none }
+  lock = folder.lock(longest_try) catch io.Error { reason: :busy, .. } { return none }
   Turn { lock, doors }
 }
 
 type Doors { file: io.File }
 
 // A store that's being made has none. Any other failure is met again once the store is locked.
-fn Doors.open(folder: io.Folder, is_writer: Bool) -> Doors? {
-  file = (if is_writer {
-    folder.open_to_write("pages", create: false)
-  } else {
-    folder.open("pages")
-  }) catch _ {
+fn Doors.open(folder: io.Folder, role: Role) -> Doors? {
+  file = match role {
+    :reader(_) => folder.open("pages")
+    :writer => folder.open_to_write("pages", create: false)
+  } catch _ {
     return none
   }
 
@@ -140,7 +153,7 @@ fn Doors.try_lock(self, at: Int, count: Int, mode: system.Lock) -> Bool {
 
 // Returns false if it has given up.
 fn Doors.wait_for(self, is_ready: fn() -> Bool fails io.Error) -> Bool {
-  end = Clock.monotonic() + longest_wait
+  end = Clock.monotonic() + longest_try
   while not is_ready() {
     if Clock.monotonic() >= end { return false }
     pause(@file.name, 1ms)

@@ -3,6 +3,7 @@ import cli
 import io
 import ./applying { CheckedScript }
 import ./device { Damaged, Device }
+import ./doors { Read }
 import ./page_map { Layout, Placement, Width }
 import ./pager { Pager, Receipt }
 import ./printing
@@ -94,8 +95,8 @@ ScanOptions is cli.Cli { from as "--from KEY", to as "--to KEY" }
 
 type NoSuchRecord {}
 
-fn open_to_read(store: Path, is_get: Bool = false) -> Pager {
-  Pager.open(:files(StoreFiles.open_to_read(store, is_get)))
+fn open_to_read(store: Path, kind: Read) -> Pager {
+  Pager.open(:files(StoreFiles.open_to_read(store, kind)))
 }
 
 fn open_to_write(store: Path) -> Pager { Pager.open(:files(StoreFiles.open_to_write(store))) }
@@ -150,7 +151,7 @@ fn repack(store: Path, name: Str?, options: RepackOptions) {
   // Nothing is committed until the plan has checked the tables, or printed until all is safe.
   claim before Pager.commit(_, _, _, _) { repacking.plan returned _ and not io.write_stdout called }
 
-  var pager = if options.dry_run { open_to_read(store) } else { open_to_write(store) }
+  var pager = if options.dry_run { open_to_read(store, :scan) } else { open_to_write(store) }
   plan = repacking.plan(edit pager, name)
   lines = plan.report(pager)
   if not options.dry_run { plan.carry_out(edit pager) }
@@ -158,18 +159,18 @@ fn repack(store: Path, name: Str?, options: RepackOptions) {
 }
 
 fn print_value(store: Path, name: Str, key: Str) {
-  var pager = open_to_read(store, is_get: true)
+  var pager = open_to_read(store, :get)
   value = tables.get(edit pager, name, key) else fail NoSuchRecord {}
   io.write_stdout("{value}\n")
 }
 
 fn print_records(store: Path, name: Str, options: ScanOptions) {
   range = KeyRange { from: options.from else "", to: options.to }
-  printing.print_records(open_to_read(store), name, range)
+  printing.print_records(open_to_read(store, :scan), name, range)
 }
 
 fn print_survey(store: Path, format: fn(Pager, [survey.TableSurvey]) -> Text) {
-  var pager = open_to_read(store)
+  var pager = open_to_read(store, :scan)
   surveys = survey.survey(edit pager)
   io.with_stdout(add => add(format(pager, surveys)))
 }

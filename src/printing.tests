@@ -9,7 +9,7 @@ import ./uneven_tree
 
 with Fs, Disk, FileInfo, FileControl = FakeDisk.new(), Stdout = FakeStdout {}
 
-fn open_store() -> Pager { Pager.open(:files(StoreFiles.open_to_read("grid"))) }
+fn open_store() -> Pager { Pager.open(:files(StoreFiles.open_to_read("grid", :scan))) }
 
 fn key_of(number: Int) -> Text { number.zero_pad(4).pad_end(700, 'k') }
 

@@ -1,25 +1,30 @@
 // A store's folder, which holds the files `pages`, `map`, `map.hints` and `root`.
 import io
 import ./device { Area }
-import ./doors { Turn }
+import ./doors { Read, Role, Turn }
 import ./homecoming { PageId, Section }
 import ./root_file { RootFile }
 import ./slot_file { SlotFile }
 
-// Readers share the lock, and a writer has it alone. A reader needs it too, since the second commit
-// after the one that it's reading may use that one's slots again.
 pub type StoreFiles {
-  turn: Turn?,  // A reader that a writer has opened has none, and relies on the writer's.
-  is_writer: Bool = false,
+  holder: Holder,
   pages: SlotFile,
   map: SlotFile,
   root: RootFile,
   hints: io.File?,  // A reader may find none, and a writer makes it.
-
-  // The store's path may come to name another store, so files are only opened through this. A
-  // reader that `open_again` has made has none.
-  folder: io.Folder? = none,
 }
+
+// Who has the files open. Readers share the lock, and a writer has it alone. A reader needs it too,
+// since the second commit after the one that it's reading may use that one's slots again.
+type Holder =
+  | reader(LockedFolder)
+  | writer(LockedFolder)
+  // These are further readers of one command. A writer's relies on the writer's lock.
+  | readers_helper(Turn)
+  | writers_helper
+
+// The store's path may come to name another store, so files are only opened through `folder`.
+type LockedFolder { turn: Turn, folder: io.Folder }
 
 // Linux caches a file in units as large as the writes that made it, and a later write of one page
 // costs more the larger its unit is. So only the map, which is always written in runs, has long
@@ -28,14 +33,14 @@ const table_pages_per_write = 4
 const map_pages_per_write = 32
 
 fn StoreFiles.of(
-  take turn: Turn?,
+  take holder: Holder,
   take pages: io.File,
   take map: io.File,
   take root: RootFile,
   take hints: io.File?,
 ) -> StoreFiles {
   StoreFiles {
-    turn,
+    holder,
     pages: SlotFile(pages, table_pages_per_write),
     map: SlotFile(map, map_pages_per_write),
     root,
@@ -46,7 +51,8 @@ fn StoreFiles.of(
 // Makes the files for a new store, which exists once it has a root.
 pub fn StoreFiles.create(path: Path) -> StoreFiles {
   io.make_folders(path)
-  (folder, turn) = lock_to_write(path)
+  locked = lock_to_write(path)
+  folder = locked.folder
 
   // An interrupted creation leaves only empty files. Anything else is somebody's data.
   for name in ["root", "pages", "map", "map.hints"] {
@@ -54,70 +60,73 @@ pub fn StoreFiles.create(path: Path) -> StoreFiles {
   }
 
   (pages, map) = (folder.open_to_write("pages"), folder.open_to_write("map"))
-  StoreFiles {
-    ..StoreFiles.of(turn, pages, map, RootFile(), hints_to_write(folder)),
-    folder,
-    is_writer: true,
-  }
-}
-
-pub fn StoreFiles.open_to_read(path: Path, is_get: Bool = false) -> StoreFiles {
-  (folder, turn) = lock_folder(path, is_shared: true, folder => Turn.to_read(folder, is_get))
-  StoreFiles { ..StoreFiles.read_in(folder, turn), folder }
-}
-
-// Opens these files for another reader.
-pub fn StoreFiles.open_again(self) -> StoreFiles {
-  folder = @folder else panic("only the first reader opens others")
-  StoreFiles.read_in(folder, if @is_writer { none } else { Turn.to_read_along(folder) })
-}
-
-fn StoreFiles.read_in(folder: io.Folder, take turn: Turn?) -> StoreFiles {
-  (pages, map) = (folder.open("pages"), folder.open("map"))
-  root = RootFile.open_to_read(folder)
-  hints: io.File? = folder.open("map.hints") catch io.Error { reason: :missing, .. } { none }
-  StoreFiles.of(turn, pages, map, root, hints)
-}
-
-// Another folder may take this one's place during the wait, and then that's the one to lock.
-fn lock_folder(
-  path: Path,
-  is_shared: Bool,
-  lock: fn(io.Folder) -> Turn fails io.Error,
-) -> (io.Folder, Turn) {
-  loop {
-    folder = if is_shared { io.Folder.open_to_read(path) } else { io.Folder.open_to_edit(path) }
-    turn = lock(folder)
-    if io.stat(path) is some(named) and folder.stat() is some(held) and held.is_same_file(named) {
-      return (folder, turn)
-    }
-  }
-}
-
-fn lock_to_write(path: Path) -> (io.Folder, Turn) {
-  (folder, turn) = lock_folder(path, is_shared: false, Turn.to_write)
-
-  // The last writer may have died after it replaced the root's file and before that was safe. A
-  // power loss would then bring back the root before it, whose slots this writer is about to use
-  // again.
-  folder.sync()
-  (folder, turn)
+  hints = hints_to_write(folder)
+  StoreFiles.of(:writer(locked), pages, map, RootFile(), hints)
 }
 
 pub fn StoreFiles.open_to_write(path: Path) -> StoreFiles {
-  (folder, turn) = lock_to_write(path)
+  locked = lock_to_write(path)
+  folder = locked.folder
   pages = folder.open_to_write("pages", create: false)
   map = folder.open_to_write("map", create: false)
-  root = RootFile.open_to_write(folder)
-  StoreFiles {
-    ..StoreFiles.of(turn, pages, map, root, hints_to_write(folder)),
-    folder,
-    is_writer: true,
-  }
+  (root, hints) = (RootFile.open_to_write(folder), hints_to_write(folder))
+  StoreFiles.of(:writer(locked), pages, map, root, hints)
 }
 
 fn hints_to_write(folder: io.Folder) -> io.File {
   folder.open_to_write("map.hints", durable: false)
+}
+
+pub fn StoreFiles.open_to_read(path: Path, kind: Read) -> StoreFiles {
+  locked = lock_folder(path, :reader(kind))
+  (pages, map, root, hints) = files_to_read(locked.folder)
+  StoreFiles.of(:reader(locked), pages, map, root, hints)
+}
+
+// Opens these files for another reader.
+pub fn StoreFiles.open_again(self) -> StoreFiles {
+  match @holder {
+    :reader(locked) => helper_in(locked.folder, :readers_helper(Turn.to_read_along(locked.folder)))
+    :writer(locked) => helper_in(locked.folder, :writers_helper)
+    :readers_helper(_) | :writers_helper => panic("a helper opens no others")
+  }
+}
+
+fn helper_in(folder: io.Folder, take helper: Holder) -> StoreFiles {
+  (pages, map, root, hints) = files_to_read(folder)
+  StoreFiles.of(helper, pages, map, root, hints)
+}
+
+fn files_to_read(folder: io.Folder) -> (io.File, io.File, RootFile, io.File?) {
+  (pages, map) = (folder.open("pages"), folder.open("map"))
+  root = RootFile.open_to_read(folder)
+  hints: io.File? = folder.open("map.hints") catch io.Error { reason: :missing, .. } { none }
+  (pages, map, root, hints)
+}
+
+// Another folder may take this one's place during the wait, and then that's the one to lock.
+fn lock_folder(path: Path, role: Role) -> LockedFolder {
+  loop {
+    folder = match role {
+      :reader(_) => io.Folder.open_to_read(path)
+      :writer => io.Folder.open_to_edit(path)
+    }
+
+    turn = Turn.wait(folder, role)
+    if io.stat(path) is some(named) and folder.stat() is some(held) and held.is_same_file(named) {
+      return LockedFolder { turn, folder }
+    }
+  }
+}
+
+fn lock_to_write(path: Path) -> LockedFolder {
+  locked = lock_folder(path, :writer)
+
+  // The last writer may have died after it replaced the root's file and before that was safe. A
+  // power loss would then bring back the root before it, whose slots this writer is about to use
+  // again.
+  locked.folder.sync()
+  locked
 }
 
 pub fn StoreFiles.file(self, area: Area) -> edit SlotFile {
@@ -138,7 +147,8 @@ pub fn StoreFiles.sync(edit self) {
 pub fn StoreFiles.read_root(self) -> List<u8> { @root.root }
 
 pub fn StoreFiles.switch_root(edit self, root: [u8]) {
-  @root.switch(@folder else panic("only a writer commits"), root)
+  :writer(locked) = @holder else panic("only a writer commits")
+  @root.switch(locked.folder, root)
 }
 
 // A hint takes 4 bytes. One that doesn't fit in those is just wrong.

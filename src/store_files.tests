@@ -20,7 +20,8 @@ fn make_store() {
 fn visit(kind: Kind, work: fn()) -> Visit {
   asked = Clock.monotonic()
   _files = match kind {
-    :get | :scan => StoreFiles.open_to_read("grid", is_get: kind is :get)
+    :get => StoreFiles.open_to_read("grid", :get)
+    :scan => StoreFiles.open_to_read("grid", :scan)
     :write => StoreFiles.open_to_write("grid")
   }
 
