@@ -1,6 +1,6 @@
 // A branch's children, packed so that they're quick to search and small to keep.
-import ./homecoming { PageId }
 import ./node { Child }
+import ./page_ids { PageId }
 
 pub type BranchIndex {
   keys: List<u8>,

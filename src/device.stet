@@ -1,6 +1,6 @@
 // What the store needs from a disk, and checked reads and writes of its pages.
 import crc
-import ./homecoming { PageId, Section }
+import ./page_ids { PageId, Section }
 import ./placement { Slot }
 import ./root_file { RootFile }
 import ./simulated_disk { SimulatedDisk }

@@ -1,7 +1,7 @@
 // The changes to pages that one commit is to make. They stay in memory until then.
-import ./homecoming { PageId }
 import ./homes { Position, has_no_repeats }
-import ./page_map { IdRow, Tables }
+import ./page_ids { IdRow, PageId }
+import ./page_map { Tables }
 import ./placement { Neighborhood }
 
 pub data Draft {

@@ -6,8 +6,8 @@
 // straight to it and leave its key as it is, so they don't rewrite its parent either, which lists
 // all of the large record's pages.
 import ./device { page_size }
-import ./homecoming { PageId }
 import ./node { Record, StoredNode }
+import ./page_ids { PageId }
 import ./pager { Pager }
 import ./tables { Change, Place }
 

@@ -1,13 +1,9 @@
 // Chooses which strays a commit brings home. A stray is a page that's outside its home
 // neighborhood.
 import sorted { SortedSet }
+import ./page_ids { PageId, Section }
 import ./page_map { Layout, PageMap }
 import ./placement { Neighborhood, Slot, Space, distance_from_home }
-
-pub type PageId = Size
-
-// A part of the page map that's saved as one page.
-pub type Section = Size
 
 pub data Stray { page: PageId, slot: Slot, home: Neighborhood, section: Section }
 

@@ -1,6 +1,6 @@
 // Gives each page a home neighborhood, so that pages which a scan reads in a row share one.
-import ./homecoming { PageId }
 import ./outward { Search }
+import ./page_ids { PageId }
 import ./page_numbers { PageNumbers }
 import ./placement { Neighborhood }
 import ./scan_order

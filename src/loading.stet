@@ -4,8 +4,8 @@
 // leaves don't take ids that a repack has freed.
 import cores
 import ./draft { Draft }
-import ./homecoming { PageId }
 import ./node { Child, HeldRecord, Node, Record, Splitter, held }
+import ./page_ids { PageId }
 import ./pager { Pager, Receipt }
 import ./runs { Run, Runs }
 import ./script { Lines }

@@ -1,6 +1,6 @@
 // Where each page is. This is a Map in all but its index, and keeps a Map's order.
 import ./device { Location }
-import ./homecoming { PageId }
+import ./page_ids { PageId }
 import ./page_numbers { PageNumbers }
 import ./placement { Slot }
 

@@ -3,8 +3,8 @@
 import bytes { Bytes }
 import ./device { Damaged, Device, Location, page_size }
 import ./draft { Draft }
-import ./homecoming { PageId }
 import ./homes { Position }
+import ./page_ids { PageId }
 import ./pager { Pager }
 
 pub data Record { key: Str, value: Str }

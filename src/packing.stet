@@ -2,10 +2,10 @@
 // branches are held. The leaves are made once to plan them, and again when they're written.
 import ./device { Device, checksum, page_size }
 import ./draft { Draft }
-import ./homecoming { PageId }
 import ./homes { Homes, Position }
 import ./node { Child }
-import ./page_map { IdRow, Layout, PageMap }
+import ./page_ids { IdRow, PageId }
+import ./page_map { Layout, PageMap }
 import ./placement { Neighborhood, Slot }
 import ./refilling { Refill }
 import ./survey { TableSurvey }

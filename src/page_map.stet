@@ -8,9 +8,10 @@ part page_map_rules
 import bytes { Bytes }
 import ./device { Area, Damaged, Device, Location, checksum }
 import ./draft { Draft }
-import ./homecoming { PageId, Section, Stray }
+import ./homecoming { Stray }
 import ./homes { Homes, adds_beside, has_no_repeats, homes_follow_lists }
 import ./locations { Locations }
+import ./page_ids { IdRow, PageId, Section }
 import ./placement { Neighborhood, Slot, Space }
 import ./section_page { Entry }
 
@@ -28,8 +29,6 @@ pub data Layout { width: Width, spare: Size, placement: Placement } where 0 < sp
 
 // The pages that hold the top node of each table's tree, by the table's name.
 pub type Tables = Map<Text, List<PageId>>
-
-pub data IdRow { first: PageId, count: Size } where count > 0
 
 pub data Root {
   layout: Layout,

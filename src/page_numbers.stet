@@ -1,7 +1,7 @@
 // A number for each of some pages. Pages that are made together have ids in a row, and are mostly
 // looked up together, so this keeps them in blocks. That's a third of the size of a Map, and
 // faster.
-import ./homecoming { PageId }
+import ./page_ids { PageId }
 
 const block_size = 16
 const absent = -1

@@ -4,8 +4,9 @@ import io
 import ./branch_index { BranchIndex }
 import ./device { Area, Damaged, Device, Location }
 import ./draft { Draft }
-import ./homecoming { PageId, Queue, Section }
+import ./homecoming { Queue }
 import ./homes { Homes, has_no_repeats }
+import ./page_ids { PageId, Section }
 import ./page_map { Layout, PageMap, Root }
 import ./placement { Neighborhood, Slot, Space }
 import ./section_page { Entry }

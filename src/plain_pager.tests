@@ -1,8 +1,9 @@
 // The plain version of the pager's bookkeeping, which the real one is compared with. It has the
 // whole map in memory, and works everything out afresh in each commit.
 import ./draft { Draft }
-import ./homecoming { PageId, Stray }
+import ./homecoming { Stray }
 import ./homes { Homes }
+import ./page_ids { PageId }
 import ./page_map { Layout }
 import ./pager { Receipt }
 import ./placement { Neighborhood, Slot, Space }

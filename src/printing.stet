@@ -4,9 +4,9 @@
 import cores
 import io
 import ./device { Device, Location, checksum, page_size }
-import ./homecoming { PageId }
 import ./leaf_lines { slack }
 import ./node { Node, StoredNode }
+import ./page_ids { PageId }
 import ./page_map { Finder }
 import ./pager { Pager }
 import ./tables { KeyRange }

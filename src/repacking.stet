@@ -5,8 +5,8 @@
 // end.
 import ./device { Location, page_size }
 import ./draft { Draft }
-import ./homecoming { PageId }
 import ./packing { Packing, PageMaker }
+import ./page_ids { PageId }
 import ./page_map { PageMap }
 import ./pager { Pager, nothing_promised }
 import ./placement { Neighborhood }

@@ -1,7 +1,7 @@
 // Puts a crowded neighborhood's pages in the order of a scan, all at once. A load gives one
 // neighborhood all of its pages at first, so inserting each in turn would take quadratic time.
-import ./homecoming { PageId }
 import ./homes { Position, has_no_repeats }
+import ./page_ids { PageId }
 import ./page_numbers { PageNumbers }
 
 // `pages` are in the order that they were added, and so are `unplaced`. Each of those goes at its

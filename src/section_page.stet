@@ -2,7 +2,7 @@
 // SavedSection (`stet doc BYTES.binary`), written and read by hand for speed.
 import bytes { Bytes }
 import ./device { Location, page_size }
-import ./homecoming { PageId }
+import ./page_ids { PageId }
 import ./placement { Neighborhood, Slot }
 
 pub data Entry { page: PageId, home: Neighborhood, slot: Slot, checksum: u32 }

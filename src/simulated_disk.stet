@@ -1,6 +1,6 @@
 // A disk in memory, which measures how far its head travels to read the tables' pages.
 import ./device { Area }
-import ./homecoming { PageId, Section }
+import ./page_ids { PageId, Section }
 import ./placement { Slot }
 
 // The head's path over some reads. The trip to the first of them doesn't count.

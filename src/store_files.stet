@@ -2,7 +2,7 @@
 import io
 import ./device { Area }
 import ./doors { Read, Role, Turn }
-import ./homecoming { PageId, Section }
+import ./page_ids { PageId, Section }
 import ./root_file { RootFile }
 import ./slot_file { SlotFile }
 

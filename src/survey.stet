@@ -1,8 +1,8 @@
 // Reports on how a store's tables lie on the disk, and checks that they're sound.
 import unicode
 import ./device { Damaged }
-import ./homecoming { PageId }
 import ./node { Child, StoredNode }
+import ./page_ids { PageId }
 import ./pager { Pager }
 import ./simulated_disk { Travel }
 

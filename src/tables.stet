@@ -7,9 +7,9 @@
 import ./branch_index { BranchIndex }
 import ./draft { Draft }
 import ./handover { Handover, LeafKeys }
-import ./homecoming { PageId }
 import ./homes { Position }
 import ./node { Child, Node, Record, StoredNode }
+import ./page_ids { PageId }
 import ./pager { Pager, Receipt }
 
 // With no value, it deletes the record.

@@ -1,6 +1,6 @@
 import sim
 import system { FakeDisk }
-import ./homecoming { PageId }
+import ./page_ids { PageId }
 import ./page_map { Layout, PageMap, Placement }
 import ./simulated_disk { SimulatedDisk }
 import ./tables { Change }
