@@ -1,8 +1,8 @@
 // The changes to pages that one commit is to make. They stay in memory until then.
 import ./homes { Position, has_no_repeats }
 import ./page_ids { IdRow, PageId }
-import ./page_map { Tables }
 import ./placement { Neighborhood }
+import ./root { Tables }
 
 pub data Draft {
   tables: Tables,

@@ -1,6 +1,7 @@
 import ./device { Device }
-import ./page_map { Layout, Root }
+import ./page_map { Layout }
 import ./pager { Pager }
+import ./root { Root }
 import ./section_page { Entry }
 import ./simulated_disk { SimulatedDisk }
 

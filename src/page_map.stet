@@ -5,14 +5,14 @@
 // never trusted, or synced: if the page isn't in its section, the whole map is read.
 part page_map_rules
 
-import bytes { Bytes }
-import ./device { Area, Damaged, Device, Location, checksum }
+import ./device { Area, Damaged, Device, Location }
 import ./draft { Draft }
 import ./homecoming { Stray }
 import ./homes { Homes, adds_beside, has_no_repeats, homes_follow_lists }
 import ./locations { Locations }
-import ./page_ids { IdRow, PageId, Section }
+import ./page_ids { PageId, Section }
 import ./placement { Neighborhood, Slot, Space }
+import ./root { Root }
 import ./section_page { Entry }
 
 // An entry takes 29 bytes at most, so this many always fit in a page.
@@ -26,91 +26,6 @@ pub type Placement = near_home | first_free
 
 // What's chosen when a store is made. `width` and `spare` count a neighborhood's slots.
 pub data Layout { width: Width, spare: Size, placement: Placement } where 0 < spare < width
-
-// The pages that hold the top node of each table's tree, by the table's name.
-pub type Tables = Map<Text, List<PageId>>
-
-pub data Root {
-  layout: Layout,
-  commits: Size = 0,
-  next_page: PageId = 0,
-  tables: Tables = Map(),
-  sections: List<Location> = [],
-
-  // How many neighborhoods there are, if every page is known to be at home.
-  settled_homes: Size? = none,
-
-  // Ids below `next_page` that a repack found unused, which new pages take first.
-  free_ids: List<IdRow> = [],
-}
-
-pub Root is Bytes {
-  is_saved = true
-  version = 3
-
-  fn upgrade(take old: RootV2) -> Root { old.into_root() }
-}
-
-data RootV2 {
-  layout: Layout,
-  commits: Size = 0,
-  next_page: PageId = 0,
-  tables: Tables = Map(),
-  sections: List<Location> = [],
-  settled_homes: Size? = none,
-}
-
-fn RootV2.into_root(take self) -> Root {
-  RootV2 { layout, commits, next_page, tables, sections, settled_homes } = take self
-  Root { layout, commits, next_page, tables, sections, settled_homes }
-}
-
-pub RootV2 is Bytes {
-  is_saved = true
-  version = 2
-
-  // It was always the next section that was added.
-  fn upgrade(take old: RootV1) -> RootV2 {
-    RootV1 { layout, commits, next_page, tables, sections } = take old
-    in_order = sections.into_list().sorted_by(entry => entry.0)
-    RootV2 { layout, commits, next_page, tables, sections: in_order.map(entry => entry.1) }
-  }
-}
-
-data RootV1 {
-  layout: Layout,
-  commits: Size = 0,
-  next_page: PageId = 0,
-  tables: Tables = Map(),
-  sections: Map<Section, Location> = Map(),
-}
-
-pub RootV1 is Bytes
-
-// With no free ids, it's saved as the last release would, which can then still open the store.
-// Otherwise its checksum is inverted, which says which of the two it is.
-pub fn Root.encode(self) -> List<u8> {
-  if not @free_ids.is_empty() {
-    body = bytes.encode(self)
-    return concat([(~checksum(body)).le_bytes(), body])
-  }
-
-  Root { layout, commits, next_page, tables, sections, settled_homes, .. } = self
-  body = bytes.encode(RootV2 { layout, commits, next_page, tables, sections, settled_homes })
-  concat([checksum(body).le_bytes(), body])
-}
-
-fn Root.decode(saved: [u8]) -> Root? {
-  stored = try saved.le32(0)
-  expected = checksum(saved[4..])
-  if stored == expected {
-    return (try bytes.try_decode<RootV2>(saved[4..])).into_root()
-  }
-
-  if stored == ~expected { bytes.try_decode<Root>(saved[4..]) } else { none }
-}
-
-pub proof fn a_root_reads_back(root: Root) { claim Root.decode(root.encode()) == root }
 
 // Hints are written for this many page ids at a time.
 const hints_per_block = 1024
@@ -200,12 +115,6 @@ fn PageMap.add_section(edit self, section: Section, entries: [Entry]) {
     @homes.restore(entry.page, entry.home)
     @relocate(entry.page, entry.location())
   }
-}
-
-fn Root.is_right_for(self, section: Section, entry: Entry) -> Bool {
-  if @layout.section_of(entry.home) != section { return false }
-  count = @settled_homes else return true
-  entry.home < count and entry.slot / @layout.width == entry.home
 }
 
 // Reads as much of the map as it takes to find a page.

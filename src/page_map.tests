@@ -1,4 +1,3 @@
-import codec
 import ./simulated_disk { SimulatedDisk }
 
 // Each section holds two of these neighborhoods.
@@ -40,22 +39,6 @@ test "the strays are the pages outside their homes" {
     Stray { page: 3, slot: 64, home: 0, section: 0 },
     Stray { page: 4, slot: 0, home: 3, section: 1 },
   ]
-}
-
-test "a root that's changed or cut short anywhere is refused" {
-  free_ids = each<List<IdRow>>([], [IdRow { first: 3, count: 2 }])
-  saved = Root { layout, commits: 9, free_ids }.encode()
-  expect Root.decode(saved) == Root { layout, commits: 9, free_ids }
-  for at in 0..saved.size {
-    var changed = copy saved
-    changed[at] ^= 1
-    expect Root.decode(changed) is none and Root.decode(saved[..at]) is none
-  }
-}
-
-test "a root with no free ids has the bytes that the last release gave it" {
-  expect codec.hex(Root { layout }.encode())
-    == "fedb7b05870000441e4d2fe637da543eb656de020060e000834f3abd4a98fb04c0adfc184060"
 }
 
 type Flaw = wrong_section | listed_twice | stray_though_settled | home_past_the_end

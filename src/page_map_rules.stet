@@ -10,16 +10,6 @@ pub spec fn PageMap.holds(self, entry: Entry) -> Bool {
   @homes.at(entry.page) == entry.home and @locations.at(entry.page) == entry.location()
 }
 
-// Whether a state with this root could have this entry.
-pub spec fn Root.allows(self, entry: Entry) -> Bool {
-  @layout.section_of(entry.home) < @sections.size
-    and if @settled_homes is some(count) {
-      entry.home < count and entry.slot / @layout.width == entry.home
-    } else {
-      true
-    }
-}
-
 // Whether the committed state could have this entry, for all that the map has read. A section that
 // hasn't been read could have any entry that the root allows.
 pub spec fn PageMap.may_have(self, entry: Entry) -> Bool {

@@ -7,8 +7,9 @@ import ./draft { Draft }
 import ./homecoming { Queue }
 import ./homes { Homes, has_no_repeats }
 import ./page_ids { PageId, Section }
-import ./page_map { Layout, PageMap, Root }
+import ./page_map { Layout, PageMap }
 import ./placement { Neighborhood, Slot, Space }
+import ./root { Root }
 import ./section_page { Entry }
 
 pub type Pager {
