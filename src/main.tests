@@ -95,9 +95,9 @@ test "a root that's mostly zeroed is damaged, and doesn't give an earlier value"
   })
 }
 
-// These are the files that the first release left after `init grid --width 3 --spare 1` and two
+// These are the files that the bare-root release left after `init grid --width 3 --spare 1` and two
 // puts.
-fn write_first_release_store() {
+fn write_bare_root_store() {
   pages = [
     "c11deba102949179a046636c6f736564426232",
     "c11deba202949179a0446f70656e42623146636c6f736564426232",
@@ -113,9 +113,9 @@ fn write_first_release_store() {
 
 fn from_hex(digits: Str) -> List<u8> { codec.from_hex(digits) else panic("these are hex digits") }
 
-test "a store from the first release opens, and whatever fails, takes a commit" with scenarios {
+test "a store from the bare-root release opens, and whatever fails, takes a commit" with scenarios {
   scenarios.run(main, autostart: false, () => {
-    write_first_release_store()
+    write_bare_root_store()
     expect output_of("scan grid breakers") == "b1 open\nb2 closed\n"
     reported = simulate(() => run_command("put grid breakers b1 tripped")).exit_code == 0
     scenarios.power_loss()
@@ -295,11 +295,11 @@ test "tidy --all commits until every stray is home, and not at all if they are" 
   })
 }
 
-test "tidy --all makes no commit in a first-free store, or the first release's" with scenarios {
+test "tidy --all makes no commit in a first-free store, or a bare-root one" with scenarios {
   scenarios.run(main, autostart: false, () => {
     _ = output_of("init plain --width 3 --spare 1 --placement first-free")
     for letter in ["a", "b"] { _ = output_of("apply plain", page_sized_puts(5, letter)) }
-    write_first_release_store()
+    write_bare_root_store()
     store = each("plain", "grid")
     expect output_of("tidy {store} --all") == "moved=0\n"
     expect output_of("tidy {store}").starts_with("commit 3:")
@@ -751,9 +751,9 @@ test "an empty store has nothing to repack, and a first-free one is refused" wit
   })
 }
 
-test "a store from the first release can be repacked" with scenarios {
+test "a store from the bare-root release can be repacked" with scenarios {
   scenarios.run(main, autostart: false, () => {
-    write_first_release_store()
+    write_bare_root_store()
     predicted = output_of("repack grid --dry-run")
     expect read_file_bytes("grid/map.hints") is none
     expect output_of("repack grid") == predicted

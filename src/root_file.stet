@@ -14,7 +14,7 @@ const file_name = "root"
 const block_size = 4096
 
 // The header is this, and then the bytes that each copy may take. A file with neither the header
-// nor a whole side is from an earlier version, and is just a root.
+// nor a whole side is from the bare-root release, and is just a root.
 const signature = "shadow pages, root file 2\n"
 
 // A copy is a checksum of the rest, the root's generation and its size, and then the root. A seal
@@ -178,7 +178,7 @@ fn newest(places: Places) -> Saved {
 
   var best = Saved { generation: 0, root: [] }
 
-  // The release before this one sealed only a side's first place. So a root that's alone in a
+  // The half-sealing release sealed only a side's first place. So a root that's alone in a
   // second place may be an earlier one.
   if places is [none, _, none, none] | [none, none, none, _] { return best }
 

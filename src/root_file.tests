@@ -22,7 +22,7 @@ test "the last root is read, whatever its size" {
   }
 }
 
-test "a file from the earlier version is read, and then replaced" {
+test "a file from the bare-root release is read, and then replaced" {
   Fs.files["root"] = copy "just a root".bytes
   var file = RootFile.open_to_write(here())
   expect file.root == "just a root".bytes
@@ -140,8 +140,8 @@ fn spoil(blocks: Int) {
   }
 }
 
-// If a file has no signature and no root is found in it, it's passed on whole, as a root of the
-// first release, and then fails that root's own checksum.
+// If a file has no signature and no root is found in it, it's passed on whole, as a bare root, and
+// then fails that root's own checksum.
 fn is_last_or_damaged() -> Bool {
   found = saved_root()
   found == "last".bytes
@@ -160,7 +160,7 @@ test "damage to any blocks, or a cut, never brings back an earlier root" {
   expect is_last_or_damaged()
 }
 
-test "nor does it in a file whose earlier root was only half sealed, as it used to be" {
+test "nor does it in a file that the half-sealing release left" {
   var file = switched_to(each(["first", "second"], ["first", "second", "third"]))
   earlier = copy Fs.files["root"]
   second_place = file.start_of(Size(file.generation % 2)) + block_size
@@ -198,7 +198,7 @@ test "nor does a change of size, which makes the places seem to be elsewhere" {
   }
 }
 
-test "a root from the earlier version is read, even if it's as long as a file with sides" {
+test "a bare root is read, even if it's as long as a file with sides" {
   root = List.filled(5 * block_size, u8(7))
   Fs.files["root"] = root
   expect saved_root() == root

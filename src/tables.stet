@@ -3,7 +3,7 @@
 // A scan reads a branch and then its children, and each new page is put at its place in that order.
 //
 // A tree only grows or shrinks at its top, and a split gives each branch two children or more. That
-// keeps it shallow. Earlier releases didn't, so a tree's leaves may be at different depths.
+// keeps it shallow. Releases before shallow trees left some whose leaves are at different depths.
 import ./branch_index { BranchIndex }
 import ./draft { Draft }
 import ./handover { Handover, LeafKeys }

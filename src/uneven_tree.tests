@@ -1,4 +1,4 @@
-// Earlier releases left trees whose leaves are at different depths. This makes one.
+// Releases before shallow trees left some whose leaves are at different depths. This makes one.
 import sim
 import ./homes { Position }
 import ./node { Child, Node, Record }
