@@ -270,18 +270,12 @@ spec fn Space.has_served(self, earlier: Space, homes: [Neighborhood], slots: [Sl
 pub fn Space.place(edit self, homes: [Neighborhood]) -> List<Slot> {
   claim result.size == homes.size and @covers(old self)
 
-  // Each copy gets a slot that was free, and no two get the same one.
-  claim every slot in result { @is_taken(slot) and not (old self).is_taken(slot) }
-  claim every i in 0..result.size {
-    every j in 0..i { result[i] != result[j] }
-  }
+  // Each copy gets a slot that was free, no two get the same one, and no others are taken.
+  claim @has_taken(old self, result)
 
   claim if (old self).has_room_for(homes) {
     every i, home in homes { result[i] / @width == home }
   }
-
-  // It takes no others.
-  claim @has_taken(old self, result)
 
   // A copy is away from home only if its home is full, and so is every nearer neighborhood.
   claim every i, home in homes {
