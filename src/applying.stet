@@ -1,5 +1,5 @@
 // Runs a script. It's all checked before any of its commits is made.
-import ./loading
+import ./loading { Source }
 import ./outline { Outline }
 import ./pager { Pager, Receipt }
 import ./script
@@ -21,7 +21,8 @@ pub fn CheckedScript.read(path: Path?, block_size: BlockSize = 8192) -> CheckedS
 pub fn CheckedScript.apply<E>(self, edit pager: Pager, budget: Size, report: fn(Receipt) fails E) {
   for batch in @outline.batches {
     if @outline.runs.get(batch.start) is some(runs) and loading.suits(pager, runs) {
-      report(loading.load(edit pager, @text, @outline.line_starts, runs, budget))
+      source = Source { text: @text, line_starts: @outline.line_starts }
+      report(loading.load(edit pager, source, runs, budget))
       continue
     }
 

@@ -19,34 +19,42 @@ const leaves_per_job = 16
 // last ends.
 type Leaves { table: Text, first_page: PageId, bounds: List<Size> }
 
+// A script, and some of the offsets at which its lines start, in order.
+pub data Source { text: read ScriptText, line_starts: [Size] }
+
+// Where to cut some whole lines, so that each piece is small enough to hold. It skips the first
+// place that it could cut, so that a short stretch stays whole.
+fn Source.cuts(self, start: Size, end: Size) -> [Size] {
+  first = @line_starts.partition_point(at => at <= start)
+  within = @line_starts[first..@line_starts.partition_point(at => at < end)]
+  within[min(1, within.size)..]
+}
+
+fn Source.pieces(self, start: Size, end: Size) -> List<(Size, Size)> {
+  edges = [start] + @cuts(start, end) + [end]
+  List.filled_by(edges.size - 1, i => (edges[i], edges[i + 1]))
+}
+
+fn Source.is_one_piece(self, start: Size, end: Size) -> Bool { @cuts(start, end).is_empty() }
+
 // Whether `load` can make the commit that has these runs.
 pub fn suits(pager: Pager, runs: Runs) -> Bool {
   not runs.by_table.is_empty()
     and not runs.by_table.any((name, _) => pager.map.root.tables.has(name))
 }
 
-// `line_starts` has some of the offsets at which the script's lines start, in order.
-pub fn load(
-  edit pager: Pager,
-  text: ScriptText,
-  line_starts: [Size],
-  runs: Runs,
-  budget: Size,
-) -> Receipt {
+pub fn load(edit pager: Pager, source: Source, runs: Runs, budget: Size) -> Receipt {
   require suits(pager, runs)
 
   var draft = pager.draft(), planned = List<Leaves>()
   for name in runs.by_table.keys().sorted() {
-    planned.push(plan_table(edit draft, text, line_starts, name, runs.by_table[name]))
+    planned.push(plan_table(edit draft, source, name, runs.by_table[name]))
   }
 
   pager.commit(draft, budget, pages => {
-    jobs = jobs_for(planned, pages)
+    jobs = jobs_for(source, planned, pages)
     var contents = List<List<u8>>()
-    for made in take cores.map(
-      jobs,
-      job => make_leaves(text, line_starts, planned[job.table], job),
-    ) {
+    for made in take cores.map(jobs, job => make_leaves(source, planned[job.table], job)) {
       contents.append(made)
     }
 
@@ -54,27 +62,12 @@ pub fn load(
   })
 }
 
-// Cuts some whole lines into pieces that are small enough to hold. It skips the first place that it
-// could cut, so that a short stretch stays whole.
-fn pieces_of(line_starts: [Size], start: Size, end: Size) -> List<(Size, Size)> {
-  first = line_starts.partition_point(at => at <= start)
-  cuts = line_starts[first..line_starts.partition_point(at => at < end)]
-  edges = [start] + cuts[min(1, cuts.size)..] + [end]
-  List.filled_by(edges.size - 1, i => (edges[i], edges[i + 1]))
-}
-
-fn plan_table(
-  edit draft: Draft,
-  text: ScriptText,
-  line_starts: [Size],
-  name: Str,
-  run: Run,
-) -> Leaves {
+fn plan_table(edit draft: Draft, source: Source, name: Str, run: Run) -> Leaves {
   var cuts = cores.fold(
-    pieces_of(line_starts, run.start, run.end),
+    source.pieces(run.start, run.end),
     :in_order,
     Cuts { splitter: Splitter(run.weight, 1), first_page: draft.next_page },
-    ((start, end)) => text.read_again(start, end, lines => Weights.of(lines, start, name)),
+    ((start, end)) => source.text.read_again(start, end, lines => Weights.of(lines, start, name)),
     (edit so_far, take weights) => so_far.add(weights),
   )
 
@@ -121,18 +114,20 @@ fn Cuts.add(edit self, weights: Weights) {
   }
 }
 
-// Some adjacent leaves of one table, by their positions in it.
+// Some adjacent leaves of one table, by their positions in it. Unless it's just one, their lines
+// are one piece of the script.
 data Job { table: Size, start: Size, end: Size }
 
-fn jobs_for(planned: [Leaves], pages: [PageId]) -> List<Job> {
+fn jobs_for(source: Source, planned: [Leaves], pages: [PageId]) -> List<Job> {
   var jobs = List<Job>()
   for page in pages {
     at = planned.find_last_where(leaves => leaves.first_page <= page)
       else panic("it's a planned leaf")
-    leaf = page - planned[at].first_page
+    (leaf, bounds) = (page - planned[at].first_page, planned[at].bounds[..])
     if edit jobs.last() is some(job)
         and (job.table, job.end) == (at, leaf)
-        and leaf - job.start < leaves_per_job {
+        and leaf - job.start < leaves_per_job
+        and source.is_one_piece(bounds[job.start], bounds[leaf + 1]) {
       job.end += 1
     } else {
       jobs.push(Job { table: at, start: leaf, end: leaf + 1 })
@@ -142,44 +137,35 @@ fn jobs_for(planned: [Leaves], pages: [PageId]) -> List<Job> {
   jobs
 }
 
-// Any amount of other lines may come between a leaf's, so it may be made from several pieces.
-fn make_leaves(text: ScriptText, line_starts: [Size], leaves: Leaves, job: Job) -> List<List<u8>> {
+fn make_leaves(source: Source, leaves: Leaves, job: Job) -> List<List<u8>> {
   bounds = leaves.bounds[job.start..=job.end]
-  last = bounds[bounds.size - 1]
-  var pages = List<List<u8>>(), earlier = List<HeldRecord>()
-  for (start, end) in pieces_of(line_starts, bounds[0], last) {
-    text.read_again(start, end, piece => {
-      var lines = Lines(piece), records = List<Record>()
-      while lines.next_record(leaves.table) is some((record, at)) {
-        if start + at == bounds[pages.size + 1] {
-          pages.push(encode_and_clear(edit earlier, edit records))
-        }
-
-        records.push(record)
-      }
-
-      if end == last {
-        pages.push(encode_and_clear(edit earlier, edit records))
-      } else {
-        earlier.append(records.map(held))
-      }
-    })
+  (start, end) = (bounds[0], bounds[bounds.size - 1])
+  if not source.is_one_piece(start, end) {
+    return [make_scattered_leaf(source, leaves.table, start, end)]
   }
 
-  pages
+  source.text.read_again(start, end, piece => {
+    List.filled_by(bounds.size - 1, i => {
+      Node.leaf(records_in(piece[bounds[i] - start..bounds[i + 1] - start], leaves.table)).encode()
+    })
+  })
 }
 
-// Makes a leaf of the records from earlier pieces, and then those from this one.
-fn encode_and_clear(edit earlier: List<HeldRecord>, edit records: List<Record>) -> List<u8> {
-  count = records.size
-  page = Node.leaf(
-    if earlier.is_empty() {
-      records.take()
-    } else {
-      earlier.map(each => each.record()) + records.take()
-    }
-  ).encode()
-  earlier.clear()
-  records.reserve(count + 1)
-  page
+// Any amount of other lines may come between a leaf's, so its records may have to outlast a piece.
+fn make_scattered_leaf(source: Source, name: Str, start: Size, end: Size) -> List<u8> {
+  var records = List<HeldRecord>()
+  for (from, to) in source.pieces(start, end) {
+    records.append(source.text.read_again(from, to, piece => records_in(piece, name).map(held)))
+  }
+
+  Node.leaf(records.map(each => each.record())).encode()
+}
+
+fn records_in(text: [u8], name: Str) -> List<Record> {
+  from text
+
+  var lines = Lines(text), records = List<Record>()
+  records.reserve(min(text.size / 10, node.room / 8))  // That's enough for nearly any leaf.
+  while lines.next_record(name) is some((record, _)) { records.push(record) }
+  records
 }
