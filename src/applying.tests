@@ -1,20 +1,11 @@
 import io
 import sim
 import system { FakeDisk }
-import ./page_map { Layout }
 import ./script { BadLine }
-import ./simulated_disk { SimulatedDisk }
+import ./simulated_store { empty_store }
+import ./simulation { disk_of }
 
 with Fs, Disk, FileInfo, FileControl = FakeDisk.new()
-
-fn empty_store() -> Pager {
-  Pager.create(:simulated(SimulatedDisk {}), Layout { width: 4, spare: 1, placement: :near_home })
-}
-
-fn disk_of(pager: Pager) -> read SimulatedDisk {
-  :simulated(disk) = pager.device else panic("these tests use a simulated disk")
-  disk
-}
 
 // Applies a script in batches, and checks that it does just what applying it whole does.
 fn compare_with_plain(text: Str, block_size: BlockSize) {

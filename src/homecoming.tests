@@ -4,6 +4,7 @@ import ./pager { Pager }
 import ./root { Root }
 import ./section_page { Entry }
 import ./simulated_disk { SimulatedDisk }
+import ./simulation { disk_of }
 
 // Neighborhoods have two slots here, so the second section starts with the home 64.
 const layout = Layout { width: 2, spare: 1, placement: :near_home }
@@ -43,8 +44,7 @@ fn pages_moved(
   for section in changed { draft.contents[10 + section] = [] }
   _ = pager.commit(draft, budget)
 
-  :simulated(disk) = pager.device else panic("these tests use a simulated disk")
-  disk.slots_read
+  disk_of(pager).slots_read
     .filter_map(slot => strays.first_where(stray => stray.slot == slot)?.page)
     .filter(page => not pager.map.away.has(page))
 }

@@ -1,6 +1,7 @@
 import system { FakeDisk }
 import ./device { Location }
-import ./worn_store { any_store, disk_of, loaded_from, names_in }
+import ./simulation { disk_of }
+import ./worn_store { any_store, loaded_from, names_in }
 
 with Fs, Disk, FileInfo, FileControl = FakeDisk.new()
 

@@ -3,19 +3,26 @@ import system { FakeDisk }
 import ./page_map { Placement }
 import ./plain_pager { PlainPager }
 import ./simulated_disk { SimulatedDisk }
+import ./simulated_store { empty_store, new_store, reopened, whole_map_of }
+import ./simulation { disk_of }
 import ./store_files { StoreFiles }
 
 with Fs, Disk, FileInfo, FileControl = FakeDisk.new()
 
-// Commits one table of the pages 0 to 8, in three neighborhoods of three pages and a spare.
-fn nine_pages(placement: Placement = :near_home) -> Pager {
-  var pager = Pager.create(:simulated(SimulatedDisk {}), Layout { width: 4, spare: 1, placement })
-  var draft = pager.draft()
-  for page in 0..9 {
-    _ = draft.add(if page == 0 { :apart } else { :after(page - 1) }, [u8(page)])
+// Drafts a new store's first table, each page of which holds its own id. Also returns its pages.
+fn first_table(pager: Pager, count: Size) -> (Draft, List<PageId>) {
+  var draft = pager.draft(), pages = List<PageId>()
+  for page in 0..count {
+    pages.push(draft.add(if page == 0 { :apart } else { :after(page - 1) }, [u8(page)]))
   }
 
-  _ = pager.commit(draft, 0)
+  (draft, pages)
+}
+
+// Commits one table of the pages 0 to 8, in three neighborhoods of three pages and a spare.
+fn nine_pages(placement: Placement = :near_home) -> Pager {
+  var pager = empty_store(placement)
+  _ = pager.commit(first_table(pager, 9).0, 0)
   pager
 }
 
@@ -26,11 +33,6 @@ fn Pager.update(edit self, pages: [PageId], budget: Size = 0) -> Receipt {
 }
 
 fn Pager.slots(self) -> List<Size> { List.filled_by(9, page => @map.location_of(page).slot) }
-
-fn Pager.disk(self) -> read SimulatedDisk {
-  :simulated(disk) = @device else panic("these tests use a simulated disk")
-  disk
-}
 
 test "a copy takes its neighborhood's spare, and the slot that it left is the next spare" {
   var pager = nine_pages()
@@ -76,17 +78,17 @@ test "the map's pages go around their file, which stays small" {
     pager.map.live_slots(:map)[0]
   })
 
-  expect slots == [1, 2, 3, 0, 1, 2] and pager.disk().slots(:map).size == 4
+  expect slots == [1, 2, 3, 0, 1, 2] and disk_of(pager).slots(:map).size == 4
 }
 
 test "a map that has two pages in one slot is damaged, and takes no commit" {
-  var pager = nine_pages(:first_free), disk = Device.simulated(copy pager.disk())
+  var pager = nine_pages(:first_free), disk = Device.simulated(copy disk_of(pager))
   var entries = pager.map.entries_of(0), root = copy pager.map.root
   entries[1].slot = entries[0].slot
   root.sections[0] = disk.write_page(:map, root.sections[0].slot, section_page.encode(entries))
   disk.switch_root(root.encode())
-  var reopened = Pager.open(disk)
-  expect reopened.update([0]) fails Damaged.slot(:pages, 0)
+  var reader = Pager.open(disk)
+  expect reader.update([0]) fails Damaged.slot(:pages, 0)
 }
 
 test "a disk that fails to read a stray isn't taken for damage" {
@@ -111,19 +113,20 @@ fn Pager.assign(edit self, homes: [(PageId, Neighborhood)], removed: [PageId] = 
 
 test "pages that are assigned homes lie there in order, whether they're new or not" {
   var pager = nine_pages()
-  old_root = copy pager.disk().root
+  old_root = copy disk_of(pager).root
   pager.assign([(4, 3), (9, 3), (0, 3), (3, 4)], removed: [5])
   expect pager.map.homes.residents == [[1, 2], [], [6, 7, 8], [4, 9, 0], [3]]
   expect [4, 9, 0, 3].map(page => pager.locate(page).slot) == [12, 13, 14, 16]
   expect pager.read(4)[..2] == [4, 2] and pager.map.strays().is_empty()
-  expect pages_on(SimulatedDisk { ..pager.disk(), root: old_root }) == pages_on(nine_pages().disk())
+  expect pages_on(SimulatedDisk { ..disk_of(pager), root: old_root })
+    == pages_on(disk_of(nine_pages()))
 }
 
 test "a home that's assigned far past the end leaves no gap in the map" {
   var pager = nine_pages()
   pager.assign([(8, 100)])
   expect pager.map.root.sections.size == 4
-  expect whole_map_on(pager.disk()).homes.residents == pager.map.homes.residents
+  expect whole_map_of(pager).homes.residents == pager.map.homes.residents
 }
 
 test "trimming the map drops just the sections past its last home, and it can grow again" {
@@ -132,9 +135,9 @@ test "trimming the map drops just the sections past its last home, and it can gr
   pager.assign([(8, 2)])
   expect pager.map.root.sections.size == 4
   _ = pager.commit(Draft { ..pager.draft(), trims_map: true }, 0)
-  expect pager.map.root.sections.size == 2 and pages_on(pager.disk()).size == 9
+  expect pager.map.root.sections.size == 2 and pages_on(disk_of(pager)).size == 9
   pager.assign([(8, 100)])
-  expect whole_map_on(pager.disk()).homes.residents == pager.map.homes.residents
+  expect whole_map_of(pager).homes.residents == pager.map.homes.residents
 }
 
 type Budget = Size where it <= 6
@@ -176,31 +179,31 @@ test "after a commit, the old root still gives the old state, and the new root t
   commits: List<(List<Edit>, Budget)>,
   placement: Placement,
 ) {
-  var pager = nine_pages(placement), model = pages_on(pager.disk())
+  var pager = nine_pages(placement), model = pages_on(disk_of(pager))
   for (edits, budget) in commits {
-    (old_model, old_root) = (copy model, copy pager.disk().root)
+    (old_model, old_root) = (copy model, copy disk_of(pager).root)
     _ = pager.commit(draft_of(pager, edits, edit model), budget)
-    expect pages_on(SimulatedDisk { ..pager.disk(), root: old_root }) == old_model
-    expect pages_on(pager.disk()) == model
+    expect pages_on(SimulatedDisk { ..disk_of(pager), root: old_root }) == old_model
+    expect pages_on(disk_of(pager)) == model
   }
 }
 
 test "a budget adds no more writes than it says, and changes no page" (
   commits: List<(List<Edit>, Budget)>,
 ) {
-  var pager = nine_pages(), model = pages_on(pager.disk())
+  var pager = nine_pages(), model = pages_on(disk_of(pager))
   for (edits, budget) in commits {
-    var frugal = Pager.open(:simulated(pager.disk()))
+    var frugal = reopened(pager)
     draft = draft_of(pager, edits, edit model)
     _ = frugal.commit(draft, 0)
     _ = pager.commit(draft, budget)
-    expect pager.disk().writes <= frugal.disk().writes + budget
-    expect pages_on(pager.disk()) == pages_on(frugal.disk())
+    expect disk_of(pager).writes <= disk_of(frugal).writes + budget
+    expect pages_on(disk_of(pager)) == pages_on(disk_of(frugal))
   }
 }
 
 test "each quiet commit with a budget of 2 brings a stray home" (commits: List<List<Edit>>) {
-  var pager = nine_pages(), model = pages_on(pager.disk())
+  var pager = nine_pages(), model = pages_on(disk_of(pager))
   for edits in commits { _ = pager.commit(draft_of(pager, edits, edit model), 0) }
   for left in reverse 0..pager.map.strays().size {
     _ = pager.update([], budget: 2)
@@ -211,7 +214,7 @@ test "each quiet commit with a budget of 2 brings a stray home" (commits: List<L
 test "a commit's copy is away from home only if no slot there was free" (
   commits: List<(List<Edit>, Budget)>,
 ) {
-  var pager = nine_pages(), model = pages_on(pager.disk())
+  var pager = nine_pages(), model = pages_on(disk_of(pager))
   for (edits, budget) in commits {
     live_before = pager.map.live_slots(:pages)
     draft = draft_of(pager, edits, edit model)
@@ -253,14 +256,10 @@ fn spoil_hints(edit disk: SimulatedDisk) {
 // Opens a store of 100 pages, in a section for every two of them.
 fn many_sections(edit_disk: fn(edit SimulatedDisk)) -> Pager {
   layout = Layout { width: 64, spare: 63, placement: :near_home }
-  var pager = Pager.create(:simulated(SimulatedDisk {}), layout), draft = pager.draft()
-  for page in 0..100 {
-    _ = draft.add(if page == 0 { :apart } else { :after(page - 1) }, [1])
-  }
+  var pager = new_store(layout)
+  _ = pager.commit(first_table(pager, 100).0, 0)
 
-  _ = pager.commit(draft, 0)
-
-  var disk = copy pager.disk()
+  var disk = copy disk_of(pager)
   edit_disk(edit disk)
   Pager.open(:simulated(disk))
 }
@@ -274,8 +273,8 @@ test "changing a page reads just its section of the map" {
 test "a commit that finds the hints lost writes them again" {
   var pager = many_sections((edit disk) => disk.hints.clear())
   _ = pager.update([51])
-  var reopened = Pager.open(:simulated(pager.disk()))
-  expect reopened.read(99)[0] == 1 and not reopened.map.is_whole
+  var reader = reopened(pager)
+  expect reader.read(99)[0] == 99 and not reader.map.is_whole
 }
 
 test "the pager places and reports as the plain one does, however often it's opened" (rounds: u8) {
@@ -285,27 +284,23 @@ test "the pager places and reports as the plain one does, however often it's ope
     Layout { width: 64, spare: 61, placement: :near_home },
     Layout { width: 43, spare: 40, placement: :first_free },
   ])
-  var pager = Pager.create(:simulated(SimulatedDisk {}), layout), plain = PlainPager(layout)
-  var draft = pager.draft(), scan = List<PageId>()
-  for page in 0..200 {
-    scan.push(draft.add(if page == 0 { :apart } else { :after(page - 1) }, [0]))
-  }
-
+  var pager = new_store(layout), plain = PlainPager(layout)
+  var (draft, scan) = first_table(pager, 200)
   for _ in 0..=rounds % 32 {
     budget = sim.one_of([0, 3, 16, 16])
-    (old_root, old_pages) = (copy pager.disk().root, plain.slots.keys())
+    (old_root, old_pages) = (copy disk_of(pager).root, plain.slots.keys())
     expect pager.commit(draft, budget) == plain.commit(draft, budget)
-    expect pager.disk().slots(:pages).size == plain.file_slots
+    expect disk_of(pager).slots(:pages).size == plain.file_slots
 
-    var reopened = Pager.open(:simulated(pager.disk()))
-    for page in scan { expect reopened.locate(page).slot == plain.slots[page] }
+    var reader = reopened(pager)
+    for page in scan { expect reader.locate(page).slot == plain.slots[page] }
 
     // A page that had been overwritten or cut off would fail its checksum.
-    var earlier = Pager.open(:simulated(SimulatedDisk { ..pager.disk(), root: old_root }))
+    var earlier = Pager.open(:simulated(SimulatedDisk { ..disk_of(pager), root: old_root }))
     for page in old_pages { _ = earlier.read(page) }
 
     if Sim.below(3) == 0 {
-      var disk = copy pager.disk()
+      var disk = copy disk_of(pager)
       if Sim.below(4) == 0 { spoil_hints(edit disk) }
       pager = Pager.open(:simulated(disk))
       plain.reopen()
@@ -324,22 +319,18 @@ test "damaged pages stay as they are, and the others move as if those weren't wa
 ) {
   (width, spare) = sim.one_of([(4, 1), (43, 2), (64, 61)])
   layout = Layout { width, spare, placement: :near_home }
-  var pager = Pager.create(:simulated(SimulatedDisk {}), layout), plain = PlainPager(layout)
-  var draft = pager.draft(), scan = List<PageId>()
-  for page in 0..200 {
-    scan.push(draft.add(if page == 0 { :apart } else { :after(page - 1) }, [0]))
-  }
-
+  var pager = new_store(layout), plain = PlainPager(layout)
+  var (draft, scan) = first_table(pager, 200)
   for _ in 0..=rounds % 32 {
     budget = sim.one_of([0, 1, 2, 3, 16])
     expect pager.commit(draft, budget) == plain.commit(draft, budget)
-    var reopened = Pager.open(:simulated(pager.disk()))
+    var reader = reopened(pager)
     for page in scan {
       slot = plain.slots[page]
-      expect reopened.locate(page).slot == slot
+      expect reader.locate(page).slot == slot
       if plain.damaged.has(page) {
-        expect reopened.read(page) fails Damaged.slot(:pages, slot)
-        expect pager.disk().slots(:pages)[slot][9] == 1
+        expect reader.read(page) fails Damaged.slot(:pages, slot)
+        expect disk_of(pager).slots(:pages)[slot][9] == 1
       } else if slot / width != plain.homes.home_of(page) and Sim.below(6) == 0 {
         pager.spoil(slot)
         plain.damaged.add(page)
@@ -347,7 +338,7 @@ test "damaged pages stay as they are, and the others move as if those weren't wa
     }
 
     if Sim.below(8) == 0 {
-      pager = Pager.open(:simulated(pager.disk()))
+      pager = reopened(pager)
       plain.reopen()
     }
 
@@ -355,27 +346,17 @@ test "damaged pages stay as they are, and the others move as if those weren't wa
   }
 }
 
-fn whole_map_on(take disk: SimulatedDisk) -> PageMap {
-  var pager = Pager.open(:simulated(disk))
-  pager.read_whole_map()
-  pager.map
-}
-
 // Makes commits to a store of several sections, which is often opened again so that they read only
 // some. `check` gets the whole map as it was saved before and after each.
 fn check_each_commit(rounds: u8, check: fn(PageMap, PageMap, Draft, Receipt)) {
   layout = Layout { width: 43, spare: sim.one_of([1, 2, 40]), placement: :near_home }
-  var pager = Pager.create(:simulated(SimulatedDisk {}), layout)
-  var draft = pager.draft(), scan = List<PageId>()
-  for page in 0..200 {
-    scan.push(draft.add(if page == 0 { :apart } else { :after(page - 1) }, [0]))
-  }
-
+  var pager = new_store(layout)
+  var (draft, scan) = first_table(pager, 200)
   for _ in 0..=rounds % 16 {
-    before = whole_map_on(pager.disk())
+    before = whole_map_of(pager)
     receipt = pager.commit(draft, sim.one_of([0, 3, 16, 16]))
-    check(before, whole_map_on(pager.disk()), draft, receipt)
-    if Sim.below(2) == 0 { pager = Pager.open(:simulated(pager.disk())) }
+    check(before, whole_map_of(pager), draft, receipt)
+    if Sim.below(2) == 0 { pager = reopened(pager) }
     draft = any_draft(pager, edit scan)
   }
 }

@@ -1,8 +1,6 @@
 import sim
 import system { FakeDisk }
-import ./page_map { Layout }
-import ./pager { Pager }
-import ./simulated_disk { SimulatedDisk }
+import ./simulated_store { empty_store }
 import ./uneven_tree
 
 with Fs, Disk, FileInfo, FileControl = FakeDisk.new()
@@ -13,8 +11,7 @@ test "the new leaves have just the table's records, cut as a load cuts them" (co
   })
 
   records = texts.map(pair => Record { key: pair.0, value: pair.1 })
-  var pager =
-    Pager.create(:simulated(SimulatedDisk {}), Layout { width: 4, spare: 1, placement: :near_home })
+  var pager = empty_store()
   uneven_tree.commit_table(edit pager, "t", records)
 
   found = survey.survey(edit pager)[0]

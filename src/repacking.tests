@@ -1,10 +1,11 @@
 import sim
 import system { FakeDisk }
 import ./device { Damaged }
-import ./page_map { Layout, Placement }
 import ./simulated_disk { SimulatedDisk }
+import ./simulated_store { empty_store, reopened }
+import ./simulation { disk_of }
 import ./tables { Change }
-import ./worn_store { any_store, disk_of, loaded_from, names_in, records_of, reopened }
+import ./worn_store { any_store, loaded_from, names_in, records_of }
 
 with Fs, Disk, FileInfo, FileControl = FakeDisk.new()
 
@@ -12,10 +13,6 @@ expect lowest_row(Set(), 3) == 0
 expect lowest_row(Set.of([0, 3, 7]), 2) == 1
 expect lowest_row(Set.of([0, 3, 7]), 3) == 4
 expect lowest_row(Set.of([0, 3, 7]), 4) == 8
-
-fn empty_store(placement: Placement = :near_home) -> Pager {
-  Pager.create(:simulated(SimulatedDisk {}), Layout { width: 4, spare: 1, placement })
-}
 
 // With no value, it deletes them.
 fn set(edit pager: Pager, name: Str, keys: [Text], value: Str?) {

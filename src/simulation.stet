@@ -87,7 +87,7 @@ fn commit_updates(edit pager: Pager, updates: [Update], budget: Size) {
   _ = tables.commit(edit pager, changes, budget)
 }
 
-fn disk_of(pager: Pager) -> read SimulatedDisk {
+pub fn disk_of(pager: Pager) -> read SimulatedDisk {
   :simulated(disk) = pager.device else panic("a simulation runs on a simulated disk")
   disk
 }

@@ -1,7 +1,6 @@
 import system { FakeDisk }
 import ./node { Child, Node, Record }
-import ./page_map { Layout }
-import ./simulated_disk { SimulatedDisk }
+import ./simulated_store { empty_store }
 
 with Fs, Disk, FileInfo, FileControl = FakeDisk.new()
 
@@ -16,8 +15,7 @@ type Flaw =
 
 test "a survey finds flaws that checksums can't" {
   flaw = each(Flaw.all)
-  var pager =
-    Pager.create(:simulated(SimulatedDisk {}), Layout { width: 4, spare: 1, placement: :near_home })
+  var pager = empty_store()
   var draft = pager.draft()
   left = Node.leaf([Record { key: "b", value: "" }]).save(edit draft, [], :apart)
   key = if flaw is :keys_out_of_order { "a" } else { "c" }

@@ -1,17 +1,13 @@
 import random
 import sim
 import system { FakeDisk }
-import ./page_map { Layout, Placement }
-import ./simulated_disk { SimulatedDisk }
+import ./page_map { Placement }
+import ./simulated_store { empty_store, reopened }
+import ./simulation { disk_of }
 import ./survey
 import ./uneven_tree
-import ./worn_store
 
 with Fs, Disk, FileInfo, FileControl = FakeDisk.new()
-
-fn empty_store(placement: Placement = :near_home) -> Pager {
-  Pager.create(:simulated(SimulatedDisk {}), Layout { width: 4, spare: 1, placement })
-}
 
 fn rows(edit pager: Pager, name: Str, range: KeyRange = KeyRange {}) -> List<(Text, Text)> {
   var found = List<(Text, Text)>()
@@ -45,23 +41,20 @@ fn commit_and_compare(
   }
 
   _ = commit(edit pager, changes, budget)
-  :simulated(disk) = pager.device else panic("these tests use a simulated disk")
-  var reopened = Pager.open(:simulated(disk))
+  var reader = reopened(pager)
   for name in ["a", "b"] {
     expected = model_rows(model, name)
-    expect rows(edit reopened, name) == expected
-    expect rows(edit reopened, name, KeyRange { from: "2", to: "5" })
+    expect rows(edit reader, name) == expected
+    expect rows(edit reader, name, KeyRange { from: "2", to: "5" })
       == expected.filter(row => "2" <= row.0 <= "5")
-    expect reopened.map.root.tables.has(name) == not expected.is_empty()
+    expect reader.map.root.tables.has(name) == not expected.is_empty()
   }
 
-  for (name, key, _) in edits {
-    expect get(edit reopened, name, key) == model.get((name, key))
-  }
+  for (name, key, _) in edits { expect get(edit reader, name, key) == model.get((name, key)) }
 
   // The trees are sound, and each neighborhood is home to an unbroken run of one table's scan.
-  for found in survey.survey(edit reopened) {
-    homes = reopened.map.homes
+  for found in survey.survey(edit reader) {
+    homes = reader.map.homes
     for run in found.pages.chunks_by(page => homes.home_of(page)) {
       expect homes.residents[homes.home_of(run[0])] == run
     }
@@ -137,10 +130,7 @@ fn pages_to_get(edit pager: Pager, key: Str) -> Size {
   slots_read(pager) - before
 }
 
-fn slots_read(pager: Pager) -> Size {
-  :simulated(disk) = pager.device else panic("these tests use a simulated disk")
-  disk.slots_read.size
-}
+fn slots_read(pager: Pager) -> Size { disk_of(pager).slots_read.size }
 
 fn put_all(edit pager: Pager, keys: [Text], value: Str?) {
   _ = commit(edit pager, keys.map(key => Change { table: "a", key, value }), 0)
@@ -223,7 +213,7 @@ test "a put about as large as the value before it rewrites that, as at a table's
 // Puts a record of each size under a key that starts with "m", one to a commit. Returns how many
 // pages that has read or written, and how many the store then has.
 fn cost_of_puts(store: Pager, sizes: [Size], is_falling: Bool) -> (Size, Size) {
-  var pager = worn_store.reopened(store), work: Size = 0
+  var pager = reopened(store), work: Size = 0
   for i, size in sizes {
     (number, before) = (if is_falling { sizes.size - i } else { i }, slots_read(pager))
     work += put(edit pager, "m{number.zero_pad(4)}", size).copies

@@ -1,16 +1,13 @@
 import sim
 import system { FakeDisk }
 import ./page_ids { PageId }
-import ./page_map { Layout, PageMap, Placement }
-import ./simulated_disk { SimulatedDisk }
+import ./page_map { Placement }
+import ./simulated_store { empty_store, reopened, whole_map_of }
+import ./simulation { disk_of }
 import ./tables { Change }
-import ./worn_store { any_store, disk_of, names_in, records_of, reopened }
+import ./worn_store { any_store, names_in, records_of }
 
 with Fs, Disk, FileInfo, FileControl = FakeDisk.new()
-
-fn empty_store(placement: Placement = :near_home) -> Pager {
-  Pager.create(:simulated(SimulatedDisk {}), Layout { width: 4, spare: 1, placement })
-}
 
 // Gives a table one record, which takes this many pages.
 fn fill(edit pager: Pager, name: Str, pages: Size, letter: Str) {
@@ -26,12 +23,6 @@ fn any_stormy_store(rounds: u8) -> Pager {
   }
 
   reopened(pager)
-}
-
-fn whole_map_of(pager: Pager) -> PageMap {
-  var reader = reopened(pager)
-  reader.read_whole_map()
-  reader.map
 }
 
 fn strays_in(pager: Pager) -> Set<PageId> {

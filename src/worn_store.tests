@@ -3,22 +3,14 @@ import sim
 import ./node { Record }
 import ./page_map { Layout }
 import ./pager { Pager }
-import ./simulated_disk { SimulatedDisk }
+import ./simulated_store { new_store, reopened }
 import ./tables { Change, KeyRange }
 import ./uneven_tree
-
-pub fn disk_of(pager: Pager) -> read SimulatedDisk {
-  :simulated(disk) = pager.device else panic("these tests use a simulated disk")
-  disk
-}
-
-pub fn reopened(pager: Pager) -> Pager { Pager.open(:simulated(disk_of(pager))) }
 
 // Up to three tables, which grow, thin and spill, and have some nodes of several pages.
 pub fn any_store(rounds: u8) -> Pager {
   (width, spare) = sim.one_of([(2, 1), (4, 1), (5, 3), (43, 40), (128, 124)])
-  var pager =
-    Pager.create(:simulated(SimulatedDisk {}), Layout { width, spare, placement: :near_home })
+  var pager = new_store(Layout { width, spare, placement: :near_home })
   if Sim.below(3) == 0 {
     keys = List.filled_by(10, digit => "{digit}")
     uneven_tree.commit_table(edit pager, "b", keys.map(key => Record { key, value: "old" }))
@@ -63,7 +55,7 @@ pub fn records_of(pager: Pager, names: [Text]) -> List<(Text, Text, Text)> {
 
 // A new store, into which one commit has put these tables' records.
 pub fn loaded_from(pager: Pager, names: [Text]) -> Pager {
-  var loaded = Pager.create(:simulated(SimulatedDisk {}), pager.map.root.layout)
+  var loaded = new_store(pager.map.root.layout)
   records = records_of(pager, names)
   changes = records.map(record => Change { table: record.0, key: record.1, value: record.2 })
   _ = tables.commit(edit loaded, changes, 0)
