@@ -197,7 +197,7 @@ fn run(command: Command) {
   }
 }
 
-fn main() -> u8 {
+pub fn main() -> u8 {
   command = cli.read<Command>("shadow") catch e { return cli.report(e) }
   run(command) catch failure {
     return match failure {

@@ -1,27 +1,13 @@
 // These tests run the real main on a simulated machine.
-import codec
 import file_details
 import io
 import sim
 import server/scenarios {
   CommandResult, check_all_or_nothing, check_concurrent, run_command, read_file_bytes, write_file,
 }
-
-// Runs a command that has to succeed, and returns what it prints.
-fn output_of(arguments: Str, input: Str = "") -> Text {
-  result = run_command(arguments, input: input)
-  expect (result.exit_code, result.stderr) == (0, "")
-  result.stdout
-}
-
-// Runs a test's commands on a machine that has a small store in the folder `grid`.
-fn with_store(scene: fn()) {
-  scenarios.run(main, autostart: false, () => {
-    _ = output_of("init grid --width 3 --spare 1")
-    _ = output_of("put grid breakers b2 closed")
-    _ = output_of("put grid breakers b1 'open since noon'")
-    scene()
-  })
+import ./commands {
+  contents_of, file_names, files_of, on_new_machine, output_of, page_sized_puts, scans, with_store,
+  with_strays, write_bare_root_store, write_files,
 }
 
 test "records are put, read, scanned and deleted" with scenarios {
@@ -57,7 +43,7 @@ test "a scan of a damaged store says so" with scenarios {
       ("map", "the store is damaged at slot 1 of its map file"),
       ("pages", "the store is damaged at slot 1 of its pages file"),
     )
-    var contents = read_file_bytes("grid/{file}") else panic("a store has this file")
+    var contents = contents_of("grid/{file}")
     for block in 1..if file == "root" { 5 } else { 2 } { contents[block * 4096 + 9] ^= 1 }
     write_file("grid/{file}", contents)
     expect run_command("scan grid breakers")
@@ -67,7 +53,7 @@ test "a scan of a damaged store says so" with scenarios {
 
 test "a bad byte at the start of the root does no harm, and a writer mends it" with scenarios {
   with_store(() => {
-    sound = read_file_bytes("grid/root") else panic("a store has this file")
+    sound = contents_of("grid/root")
     var root = copy sound
     root[3] ^= 1
     write_file("grid/root", root)
@@ -79,11 +65,11 @@ test "a bad byte at the start of the root does no harm, and a writer mends it" w
 }
 
 test "a root that's mostly zeroed is damaged, and doesn't give an earlier value" with scenarios {
-  scenarios.run(main, autostart: false, () => {
+  on_new_machine(() => {
     _ = output_of("init s")
     for value in ["v1", "v2", "v3"] { _ = output_of("put s breakers b17 {value}") }
     if each(true, false) { scenarios.power_loss() }
-    var root = read_file_bytes("s/root") else panic("a store has this file")
+    var root = contents_of("s/root")
     root[each(0, 4096)..each(16_384, root.size)].fill(0)
     write_file("s/root", root)
     for command in ["get s breakers b17", "stats s", "tidy s"] {
@@ -95,26 +81,8 @@ test "a root that's mostly zeroed is damaged, and doesn't give an earlier value"
   })
 }
 
-// These are the files that the bare-root release left after `init grid --width 3 --spare 1` and two
-// puts.
-fn write_bare_root_store() {
-  pages = [
-    "c11deba102949179a046636c6f736564426232",
-    "c11deba202949179a0446f70656e42623146636c6f736564426232",
-    "",
-  ]
-  map = ["81abeda1044610e4372b7b87ab0000001b77a00f8c", "81abeda1044610e4372b7b87ab0001001b5bd779ae"]
-  root = "8176184e85441e4d2fda543eb656de026248627265616b657273410001834f3abd4a98fb01c0adfc03620082"
-    + "e43787ab011b7dfe8919"
-  write_file("grid/pages", from_hex(pages.map(page => page.pad_end(8192, '0')).join("")))
-  write_file("grid/map", from_hex(map.map(page => page.pad_end(8192, '0')).join("")))
-  write_file("grid/root", from_hex(root))
-}
-
-fn from_hex(digits: Str) -> List<u8> { codec.from_hex(digits) else panic("these are hex digits") }
-
 test "a store from the bare-root release opens, and whatever fails, takes a commit" with scenarios {
-  scenarios.run(main, autostart: false, () => {
+  on_new_machine(() => {
     write_bare_root_store()
     expect output_of("scan grid breakers") == "b1 open\nb2 closed\n"
     reported = simulate(() => run_command("put grid breakers b1 tripped")).exit_code == 0
@@ -149,7 +117,7 @@ test "two commands at once act as if one ran after the other" (
 test "a store that nobody may write can be read" with scenarios {
   with_store(() => {
     scenarios.main_host().run_function(() => {
-      for name in ["root", "pages", "map", "map.hints"] { file_details.chmod("grid/{name}", 0o444) }
+      for name in file_names { file_details.chmod("grid/{name}", 0o444) }
       file_details.chmod("grid", 0o555)
     })
 
@@ -166,7 +134,7 @@ test "whatever fails, a put is all there or not at all" with scenarios {
 }
 
 test "whatever fails during init, running it again leaves a store that works" with scenarios {
-  scenarios.run(main, autostart: false, () => {
+  on_new_machine(() => {
     _ = simulate(() => run_command("init grid --width 2 --spare 1"))
     has_root = read_file_bytes("grid/root") is not none
     expect run_command("init grid --width 2 --spare 1").exit_code == if has_root { 3 } else { 0 }
@@ -193,7 +161,7 @@ test "a script makes its commits in turn, and none if a line is wrong" with scen
 }
 
 test "a script that's cut in a put or a delete makes none of its commits" with scenarios {
-  scenarios.run(main, autostart: false, () => {
+  on_new_machine(() => {
     _ = output_of("init grid --width 4 --spare 1")
     write_file("cut.txt", "put lines l7 400 kV\r\ndelete lines l7\r")
     expect run_command("apply grid", input: "put lines l6 275 kV\ncommit\nput lines l7 40")
@@ -208,14 +176,9 @@ test "a script that's cut in a put or a delete makes none of its commits" with s
   })
 }
 
-// A script that fills a page with each of the first `count` records of the table `lines`.
-fn page_sized_puts(count: Size, letter: Str) -> Text {
-  List.filled_by(count, i => "put lines l{i} {letter.repeat(3000)}\n").join("")
-}
-
 test "a small record after a large value joins the next page, and leaves it unwritten"
     with scenarios {
-  scenarios.run(main, autostart: false, () => {
+  on_new_machine(() => {
     _ = output_of("init plant")
     changes = [
       "put log diagram {"x".repeat(5000)}\nput log event-9 open\n"
@@ -237,17 +200,6 @@ test "a small record after a large value joins the next page, and leaves it unwr
     expect output_of("scan plant log --from e") == "event-7 tripped\nevent-8 closed\nevent-9 open\n"
   })
 }
-
-// Rewrites more pages at once than there are spare slots for.
-fn with_strays(scene: fn()) {
-  with_store(() => {
-    _ = output_of("apply grid", page_sized_puts(5, "a"))
-    expect output_of("apply grid", page_sized_puts(5, "b")).contains("spills=2")
-    scene()
-  })
-}
-
-const scans: List<Text> = ["scan grid breakers", "scan grid lines"]
 
 test "tidy brings strays home and changes no record" with scenarios {
   with_strays(() => {
@@ -275,7 +227,7 @@ fn fill_depot() {
 }
 
 test "tidy --all commits until every stray is home, and not at all if they are" with scenarios {
-  scenarios.run(main, autostart: false, () => {
+  on_new_machine(() => {
     _ = output_of("init depot --width 4 --spare 1")
     expect output_of("tidy depot --all") == "moved=0\n"
     fill_depot()
@@ -296,7 +248,7 @@ test "tidy --all commits until every stray is home, and not at all if they are" 
 }
 
 test "tidy --all makes no commit in a first-free store, or a bare-root one" with scenarios {
-  scenarios.run(main, autostart: false, () => {
+  on_new_machine(() => {
     _ = output_of("init plain --width 3 --spare 1 --placement first-free")
     for letter in ["a", "b"] { _ = output_of("apply plain", page_sized_puts(5, letter)) }
     write_bare_root_store()
@@ -321,7 +273,7 @@ test "tidy --all refuses a budget that can't move a stray, and a missing store" 
 }
 
 fn with_depot(scene: fn()) {
-  scenarios.run(main, autostart: false, () => {
+  on_new_machine(() => {
     _ = output_of("init depot --width 4 --spare 1")
     fill_depot()
     scene()
@@ -377,7 +329,7 @@ test "tidy --all says if the map is damaged, and writes nothing" with scenarios 
 
 // Follows README.md's example as far as `show`, and damages the stray in slot 14. Another is in 15.
 fn with_damaged_stray(scene: fn()) {
-  scenarios.run(main, autostart: false, () => {
+  on_new_machine(() => {
     _ = output_of("init grid --width 8 --spare 2")
     _ = output_of("put grid breakers b17 'open since noon'")
     for (first, count, value) in [(1, 3000, "live at 400 kV"), (700, 801, "tripped")] {
@@ -385,7 +337,7 @@ fn with_damaged_stray(scene: fn()) {
       _ = output_of("apply grid", puts.join(""))
     }
 
-    var pages = read_file_bytes("grid/pages") else panic("a store has this file")
+    var pages = contents_of("grid/pages")
     pages[14 * 4096 + 9] ^= 1
     write_file("grid/pages", pages)
     scene()
@@ -435,7 +387,7 @@ test "tidy --all brings the sound stray home, and then fails for the damaged one
 }
 
 test "a store that has lost all its pages still takes a new table" with scenarios {
-  scenarios.run(main, autostart: false, () => {
+  on_new_machine(() => {
     _ = output_of("init grid --width 4 --spare 1")
     changes = "put lines a {"x".repeat(2500)}\nput lines b {"y".repeat(2500)}\ncommit\n"
       + "put lines a live\nput lines b tripped\ncommit"
@@ -499,12 +451,12 @@ type Damage = zeroed | flipped | cut_off | lost_write
 
 test "whichever block is damaged, a read gives what was committed or says so" with scenarios {
   with_strays(() => {
-    name = "grid/{each("root", "pages", "map", "map.hints")}"
-    var earlier = read_file_bytes(name) else panic("a store has this file")
+    name = "grid/{each(file_names)}"
+    var earlier = contents_of(name)
     _ = output_of("apply grid", "put breakers b1 tripped\nput lines l3 dead\n")
     reads = scans + ["get grid breakers b1", "get grid lines l3"]
     committed = reads.map(command => output_of(command))
-    sound = read_file_bytes(name) else panic("a store has this file")
+    sound = contents_of(name)
     earlier.grow_to(sound.size, 0)
 
     damage = each(Damage.all)
@@ -564,15 +516,9 @@ fn swap_folders() {
   })
 }
 
-fn copy_backup_over_store() {
-  for name in ["root", "pages", "map", "map.hints"] {
-    write_file("grid/{name}", read_file_bytes("backup/{name}") else panic("a store has this file"))
-  }
-}
-
 // Makes the stores `grid` and `backup`, and passes on what a scan of each prints.
 fn with_backup(scene: fn([Text])) {
-  scenarios.run(main, autostart: false, () => {
+  on_new_machine(() => {
     make_deep_store("grid", "a")
     make_deep_store("backup", "b")
     scene([output_of("scan grid t"), output_of("scan backup t")])
@@ -588,7 +534,7 @@ test "whenever a store's folder is replaced, a scan prints all of one store" wit
 
 test "whenever its files are replaced, a scan prints one store or says damaged" with scenarios {
   with_backup(tables => {
-    result = run_while("scan grid t", change: () => copy_backup_over_store())
+    result = run_while("scan grid t", change: () => write_files("grid", files_of("backup")))
     expect tables.any(lines => result == CommandResult { stdout: lines })
       or (result.exit_code == 4 and tables.any(lines => lines.starts_with(result.stdout)))
   })
@@ -606,7 +552,7 @@ test "whenever a store's folder is replaced, commits go to just one store" with 
 
 test "mixed tables with long keys are loaded, and a rewrite spills to the nearest room"
     with scenarios {
-  scenarios.run(main, autostart: false, () => {
+  on_new_machine(() => {
     _ = output_of("init mill --width 4 --spare 1")
     var changes = ""
     for (letter, state) in [("a", "armed"), ("b", "tripped")] {
@@ -662,7 +608,7 @@ fn puts_of(name: Str, keys: [Text], value: Str) -> Text {
 
 // In the store `yard`, `lines` has grown in the middle, `relays` has thinned and `spares` has gone.
 fn with_yard(scene: fn()) {
-  scenarios.run(main, autostart: false, () => {
+  on_new_machine(() => {
     _ = output_of("init yard --width 4 --spare 1")
     spares = List.filled_by(6, i => "s{i + 1}")
     changes = [
@@ -680,10 +626,6 @@ fn with_yard(scene: fn()) {
     _ = output_of("apply yard", changes.join(""))
     scene()
   })
-}
-
-fn files_of(store: Str) -> List<List<u8>?> {
-  ["root", "pages", "map", "map.hints"].map(name => read_file_bytes("{store}/{name}"))
 }
 
 test "a table is repacked, and then the whole store" with scenarios {
@@ -735,7 +677,7 @@ test "a dry run prints what the repack will, and neither it nor a repeat writes"
 }
 
 test "an empty store has nothing to repack, and a first-free one is refused" with scenarios {
-  scenarios.run(main, autostart: false, () => {
+  on_new_machine(() => {
     option = each("", "--dry-run")
     _ = output_of("init empty")
     expect output_of("repack empty {option}") == "slots=0->0\n"
@@ -752,7 +694,7 @@ test "an empty store has nothing to repack, and a first-free one is refused" wit
 }
 
 test "a store from the bare-root release can be repacked" with scenarios {
-  scenarios.run(main, autostart: false, () => {
+  on_new_machine(() => {
     write_bare_root_store()
     predicted = output_of("repack grid --dry-run")
     expect read_file_bytes("grid/map.hints") is none
@@ -767,13 +709,10 @@ test "whichever block is damaged, a repack stops before it writes or leaves it b
     (file, command) = (each("pages", "map"), each("repack yard", "repack yard relays"))
     sound = files_of("yard")
     lines = output_of("{command} --dry-run")
-    contents = read_file_bytes("yard/{file}") else panic("a store has this file")
+    contents = contents_of("yard/{file}")
     var stopped = 0
     for at in 9..contents.size by 4096 {
-      for i, name in ["root", "pages", "map", "map.hints"] {
-        write_file("yard/{name}", sound[i] else panic("a store has this file"))
-      }
-
+      write_files("yard", sound)
       var spoiled = copy contents
       spoiled[at] ^= 1
       write_file("yard/{file}", spoiled)
@@ -811,7 +750,7 @@ fn layout_of(store: Str) -> (Text, Text, Int?) {
 
 // Passes on the repack for the store `grid`, and checks that the scene leaves that able to finish.
 fn with_repack(scene: fn(Str)) {
-  scenarios.run(main, autostart: false, () => {
+  on_new_machine(() => {
     name = each("", "lines", "relays")
     for store in ["grid", "model"] { make_spilled_store(store) }
     _ = output_of("repack model {name}")
@@ -853,7 +792,7 @@ test "wherever the disk fills up, a repack says so, and the next one finishes it
 }
 
 test "a first-free store takes a script with odd lines and keys, but no repack" with scenarios {
-  scenarios.run(main, autostart: false, () => {
+  on_new_machine(() => {
     expect output_of("init plain --width 4 --spare 1 --placement first-free") == ""
     changes = "# shift change\r\nput breakers b1 open\r\nput breakers b1 closed\nput breakers B2 \n"
       + "put breakers é9 held\topen\n\nput lines l1 live\ncommit\ndelete breakers absent\n"
@@ -876,7 +815,7 @@ test "a first-free store takes a script with odd lines and keys, but no repack" 
 }
 
 test "simulate with no commits reports just the load" with scenarios {
-  scenarios.run(main, autostart: false, () => {
+  on_new_machine(() => {
     expect output_of("simulate --records 1 --commits 0 --width 4 --spare 1") == """
                                      first-free  near-home, no moves  near-home
       scan distance after 0 commits           0                    0          0
@@ -891,7 +830,7 @@ test "simulate with no commits reports just the load" with scenarios {
 }
 
 test "simulate prints a column for each policy" with scenarios {
-  scenarios.run(main, autostart: false, () => {
+  on_new_machine(() => {
     expect output_of("simulate --records 1 --commits 1 --updates 0") == """
                                      first-free  near-home, no moves  near-home
       scan distance after 0 commits           0                    0          0
