@@ -1,13 +1,113 @@
-// These tests run the real main on a simulated machine.
+// Tests of the commands' everyday work. The main_*.tests files have the rest.
 import file_details
 import io
 import sim
 import server/scenarios {
-  CommandResult, check_all_or_nothing, check_concurrent, run_command, read_file_bytes, write_file,
+  CommandResult, check_all_or_nothing, check_concurrent, read_file_bytes, run_command, write_file,
 }
 import ./commands {
   contents_of, file_names, files_of, on_new_machine, output_of, page_sized_puts, scans, with_store,
   with_strays, write_bare_root_store, write_files,
+}
+
+table Concurrent | arguments: Str {
+  put            | "put grid breakers b3 open"
+  delete         | "delete grid breakers b1"
+  tidy           | "tidy grid"
+  scan           | "scan grid breakers"
+  get            | "get grid breakers b1"
+  repack         | "repack grid"
+  dry_run        | "repack grid --dry-run"
+}
+
+// Leaves four strays in the store `depot`. Two of them are in the home of the other two.
+fn fill_depot() {
+  changes = [
+    "put breakers b17 {"open ".repeat(1680)}open\nput lines l40 {"live ".repeat(1680)}live\n",
+    "put lines l40 {"dead ".repeat(1680)}dead\n",
+    "put breakers b17 {"shut ".repeat(1680)}shut\n",
+  ]
+  expect output_of("apply depot --budget 0", changes.join("commit\n") + "commit\n") == """
+    commit 1: copies=6 spills=0 map_writes=1 moves=0 extra_writes=0
+    commit 2: copies=3 spills=2 map_writes=1 moves=0 extra_writes=0
+    commit 3: copies=3 spills=2 map_writes=1 moves=0 extra_writes=0
+
+    """
+}
+
+fn with_depot(scene: fn()) {
+  on_new_machine(() => {
+    _ = output_of("init depot --width 4 --spare 1")
+    fill_depot()
+    scene()
+  })
+}
+
+const depot_scans: List<Text> = ["scan depot breakers", "scan depot lines"]
+
+fn strays_in_depot() -> Int { output_of("show depot").count("^") }
+
+// Follows README.md's example as far as `show`, and damages the stray in slot 14. Another is in 15.
+fn with_damaged_stray(scene: fn()) {
+  on_new_machine(() => {
+    _ = output_of("init grid --width 8 --spare 2")
+    _ = output_of("put grid breakers b17 'open since noon'")
+    for (first, count, value) in [(1, 3000, "live at 400 kV"), (700, 801, "tripped")] {
+      puts = List.filled_by(count, i => "put lines line-{(first + i).zero_pad(4)} {value}\n")
+      _ = output_of("apply grid", puts.join(""))
+    }
+
+    var pages = contents_of("grid/pages")
+    pages[14 * 4096 + 9] ^= 1
+    write_file("grid/pages", pages)
+    scene()
+  })
+}
+
+fn warning_of(slot: Size) -> Text {
+  "shadow: warning: the stray at slot {slot} of the pages file is damaged, and stays there\n"
+}
+
+type Damage = zeroed | flipped | cut_off | lost_write
+
+// Makes a store whose table `t` has enough branches for a scan to use all cores.
+fn make_deep_store(name: Str, value: Str) {
+  _ = output_of("init {name} --width 8 --spare 2")
+  puts = List.filled_by(10, i => "put t {"{i}".repeat(1500)} {value.repeat(1500)}\n")
+  _ = output_of("apply {name}", puts.join(""))
+}
+
+// Runs a command, and makes a change just before one of its file operations, each in turn.
+fn run_while(arguments: Str, input: Str = "", change: concurrent fn()) -> CommandResult {
+  operation = each(1..=most_operations)
+  (result, changed) = sim.pause_at_file_operation(
+    operation,
+    1m,
+    () => run_command(arguments, input: input),
+    _ => change(),
+  )
+
+  if operation == most_operations { expect changed is none }  // So none was left out.
+  if changed is none { change() }
+  result
+}
+
+const most_operations = 160
+
+fn swap_folders() {
+  scenarios.main_host().run_function(() => {
+    io.rename("grid", "retired")
+    io.rename("backup", "grid")
+  })
+}
+
+// Makes the stores `grid` and `backup`, and passes on what a scan of each prints.
+fn with_backup(scene: fn([Text])) {
+  on_new_machine(() => {
+    make_deep_store("grid", "a")
+    make_deep_store("backup", "b")
+    scene([output_of("scan grid t"), output_of("scan backup t")])
+  })
 }
 
 test "records are put, read, scanned and deleted" with scenarios {
@@ -92,16 +192,6 @@ test "a store from the bare-root release opens, and whatever fails, takes a comm
     _ = output_of("put grid breakers b2 open")
     expect output_of("get grid breakers b2") == "open\n"
   })
-}
-
-table Concurrent | arguments: Str {
-  put            | "put grid breakers b3 open"
-  delete         | "delete grid breakers b1"
-  tidy           | "tidy grid"
-  scan           | "scan grid breakers"
-  get            | "get grid breakers b1"
-  repack         | "repack grid"
-  dry_run        | "repack grid --dry-run"
 }
 
 test "two commands at once act as if one ran after the other" (
@@ -211,21 +301,6 @@ test "tidy brings strays home and changes no record" with scenarios {
   })
 }
 
-// Leaves four strays in the store `depot`. Two of them are in the home of the other two.
-fn fill_depot() {
-  changes = [
-    "put breakers b17 {"open ".repeat(1680)}open\nput lines l40 {"live ".repeat(1680)}live\n",
-    "put lines l40 {"dead ".repeat(1680)}dead\n",
-    "put breakers b17 {"shut ".repeat(1680)}shut\n",
-  ]
-  expect output_of("apply depot --budget 0", changes.join("commit\n") + "commit\n") == """
-    commit 1: copies=6 spills=0 map_writes=1 moves=0 extra_writes=0
-    commit 2: copies=3 spills=2 map_writes=1 moves=0 extra_writes=0
-    commit 3: copies=3 spills=2 map_writes=1 moves=0 extra_writes=0
-
-    """
-}
-
 test "tidy --all commits until every stray is home, and not at all if they are" with scenarios {
   on_new_machine(() => {
     _ = output_of("init depot --width 4 --spare 1")
@@ -272,18 +347,6 @@ test "tidy --all refuses a budget that can't move a stray, and a missing store" 
   })
 }
 
-fn with_depot(scene: fn()) {
-  on_new_machine(() => {
-    _ = output_of("init depot --width 4 --spare 1")
-    fill_depot()
-    scene()
-  })
-}
-
-const depot_scans: List<Text> = ["scan depot breakers", "scan depot lines"]
-
-fn strays_in_depot() -> Int { output_of("show depot").count("^") }
-
 test "whatever fails in tidy --all, no record changes, and the next carries on" with scenarios {
   set_time_limit(120s)
   with_depot(() => {
@@ -325,27 +388,6 @@ test "tidy --all says if the map is damaged, and writes nothing" with scenarios 
 
     expect files_of("depot") == before
   })
-}
-
-// Follows README.md's example as far as `show`, and damages the stray in slot 14. Another is in 15.
-fn with_damaged_stray(scene: fn()) {
-  on_new_machine(() => {
-    _ = output_of("init grid --width 8 --spare 2")
-    _ = output_of("put grid breakers b17 'open since noon'")
-    for (first, count, value) in [(1, 3000, "live at 400 kV"), (700, 801, "tripped")] {
-      puts = List.filled_by(count, i => "put lines line-{(first + i).zero_pad(4)} {value}\n")
-      _ = output_of("apply grid", puts.join(""))
-    }
-
-    var pages = contents_of("grid/pages")
-    pages[14 * 4096 + 9] ^= 1
-    write_file("grid/pages", pages)
-    scene()
-  })
-}
-
-fn warning_of(slot: Size) -> Text {
-  "shadow: warning: the stray at slot {slot} of the pages file is damaged, and stays there\n"
 }
 
 test "a damaged stray stays where it is, and the sound one goes home" with scenarios {
@@ -447,8 +489,6 @@ test "whatever fails in a run of commits, those that were reported are kept" wit
   })
 }
 
-type Damage = zeroed | flipped | cut_off | lost_write
-
 test "whichever block is damaged, a read gives what was committed or says so" with scenarios {
   with_strays(() => {
     name = "grid/{each(file_names)}"
@@ -482,46 +522,6 @@ test "whichever block is damaged, a read gives what was committed or says so" wi
         }
       }
     }
-  })
-}
-
-// Makes a store whose table `t` has enough branches for a scan to use all cores.
-fn make_deep_store(name: Str, value: Str) {
-  _ = output_of("init {name} --width 8 --spare 2")
-  puts = List.filled_by(10, i => "put t {"{i}".repeat(1500)} {value.repeat(1500)}\n")
-  _ = output_of("apply {name}", puts.join(""))
-}
-
-// Runs a command, and makes a change just before one of its file operations, each in turn.
-fn run_while(arguments: Str, input: Str = "", change: concurrent fn()) -> CommandResult {
-  operation = each(1..=most_operations)
-  (result, changed) = sim.pause_at_file_operation(
-    operation,
-    1m,
-    () => run_command(arguments, input: input),
-    _ => change(),
-  )
-
-  if operation == most_operations { expect changed is none }  // So none was left out.
-  if changed is none { change() }
-  result
-}
-
-const most_operations = 160
-
-fn swap_folders() {
-  scenarios.main_host().run_function(() => {
-    io.rename("grid", "retired")
-    io.rename("backup", "grid")
-  })
-}
-
-// Makes the stores `grid` and `backup`, and passes on what a scan of each prints.
-fn with_backup(scene: fn([Text])) {
-  on_new_machine(() => {
-    make_deep_store("grid", "a")
-    make_deep_store("backup", "b")
-    scene([output_of("scan grid t"), output_of("scan backup t")])
   })
 }
 
@@ -599,195 +599,6 @@ test "stats and show tell where the strays are, and what they cost a scan" with 
       lines           5      6       2        12      4
 
       """
-  })
-}
-
-fn puts_of(name: Str, keys: [Text], value: Str) -> Text {
-  keys.map(key => "put {name} {key} {value}\n").join("")
-}
-
-// In the store `yard`, `lines` has grown in the middle, `relays` has thinned and `spares` has gone.
-fn with_yard(scene: fn()) {
-  on_new_machine(() => {
-    _ = output_of("init yard --width 4 --spare 1")
-    spares = List.filled_by(6, i => "s{i + 1}")
-    changes = [
-      puts_of("lines", List.filled_by(12, i => "l{(10 * i + 10).zero_pad(3)}"), "x".repeat(1500)),
-      "put meters m1 50 Hz\n",
-      puts_of("relays", List.filled_by(8, i => "r0{i + 1}"), "y".repeat(1500)),
-      puts_of("spares", spares, "z".repeat(1500)),
-      "commit\n",
-      puts_of("lines", List.filled_by(6, i => "l{(20 * i + 15).zero_pad(3)}"), "x".repeat(1500)),
-      "commit\ncommit\n",
-      [1, 3, 5, 7].map(i => "put relays r0{i} armed\ndelete relays r0{i + 1}\n").join(""),
-      spares.map(key => "delete spares {key}\n").join(""),
-      "commit\ncommit\n",
-    ]
-    _ = output_of("apply yard", changes.join(""))
-    scene()
-  })
-}
-
-test "a table is repacked, and then the whole store" with scenarios {
-  with_yard(() => {
-    expect output_of("repack yard --dry-run") == """
-      lines: pages=13->10 distance=152->13
-      meters: pages=1->1 distance=0->0
-      relays: pages=5->1 distance=11->0
-      slots=44->24
-
-      """
-    expect output_of("repack yard lines") == "lines: pages=13->10 distance=152->13\nslots=44->40\n"
-    expect output_of("show yard") == """
-          0  ....
-          1  ....
-          2  ....
-          3  #...  meters
-          4  ##.#  relays
-          5  ..##  relays
-          6  ###.  lines
-          7  ###.  lines
-          8  ##..  lines
-          9  ##..  lines
-
-      """
-    expect output_of("repack yard") == """
-      lines: pages=10->10 distance=13->13
-      meters: pages=1->1 distance=0->0
-      relays: pages=5->1 distance=11->0
-      slots=40->24
-
-      """
-    expect output_of("scan yard relays") == "r01 armed\nr03 armed\nr05 armed\nr07 armed\n"
-    expect run_command("repack yard spares")
-      == CommandResult { exit_code: 1, stderr: "shadow: no such table\n" }
-  })
-}
-
-test "a dry run prints what the repack will, and neither it nor a repeat writes" with scenarios {
-  with_yard(() => {
-    command = each("repack yard", "repack yard lines", "repack yard meters", "repack yard relays")
-    before = files_of("yard")
-    predicted = output_of("{command} --dry-run")
-    expect files_of("yard") == before
-    expect output_of(command) == predicted
-    after = files_of("yard")
-    expect output_of(command) == output_of("{command} --dry-run") and files_of("yard") == after
-  })
-}
-
-test "an empty store has nothing to repack, and a first-free one is refused" with scenarios {
-  on_new_machine(() => {
-    option = each("", "--dry-run")
-    _ = output_of("init empty")
-    expect output_of("repack empty {option}") == "slots=0->0\n"
-    expect output_of("tidy empty").starts_with("commit 1:")
-    _ = output_of("init plain --placement first-free")
-    expect run_command("repack plain {option}") == CommandResult {
-      exit_code: 2,
-      stderr: "shadow: a first-free store has no homes to repack\n",
-    }
-
-    expect run_command("repack elsewhere {option}").exit_code == 3
-    expect run_command("repack empty --budget 2 {option}").exit_code == 2
-  })
-}
-
-test "a store from the bare-root release can be repacked" with scenarios {
-  on_new_machine(() => {
-    write_bare_root_store()
-    predicted = output_of("repack grid --dry-run")
-    expect read_file_bytes("grid/map.hints") is none
-    expect output_of("repack grid") == predicted
-    expect output_of("show grid") == "    0  #..  breakers\n"
-    expect output_of("scan grid breakers") == "b1 open\nb2 closed\n"
-  })
-}
-
-test "whichever block is damaged, a repack stops before it writes or leaves it be" with scenarios {
-  with_yard(() => {
-    (file, command) = (each("pages", "map"), each("repack yard", "repack yard relays"))
-    sound = files_of("yard")
-    lines = output_of("{command} --dry-run")
-    contents = contents_of("yard/{file}")
-    var stopped = 0
-    for at in 9..contents.size by 4096 {
-      write_files("yard", sound)
-      var spoiled = copy contents
-      spoiled[at] ^= 1
-      write_file("yard/{file}", spoiled)
-      (before, checked) = (files_of("yard"), run_command("stats yard"))
-      is_needed = command == "repack yard" or run_command("scan yard relays").exit_code == 4
-      predicted = run_command("{command} --dry-run")
-      expect run_command(command) == predicted
-      if checked.exit_code == 4 and is_needed {
-        expect predicted == checked and files_of("yard") == before
-        stopped += 1
-      } else {
-        expect predicted == CommandResult { stdout: lines }
-        expect run_command("stats yard").stderr == checked.stderr
-      }
-    }
-
-    expect stopped == if file == "map" { 1 } else if command == "repack yard" { 19 } else { 5 }
-  })
-}
-
-// Makes a store whose repack has to go by another row, with a stray of `lines` in the way.
-fn make_spilled_store(name: Str) {
-  _ = output_of("init {name} --width 3 --spare 1")
-  changes = page_sized_puts(3, "a") + "put relays r1 armed\ncommit\n" + page_sized_puts(3, "b")
-  _ = output_of("apply {name}", changes)
-}
-
-fn records_in(store: Str) -> List<Text> {
-  ["lines", "relays"].map(name => output_of("scan {store} {name}"))
-}
-
-fn layout_of(store: Str) -> (Text, Text, Int?) {
-  (output_of("stats {store}"), output_of("show {store}"), read_file_bytes("{store}/pages")?.size)
-}
-
-// Passes on the repack for the store `grid`, and checks that the scene leaves that able to finish.
-fn with_repack(scene: fn(Str)) {
-  on_new_machine(() => {
-    name = each("", "lines", "relays")
-    for store in ["grid", "model"] { make_spilled_store(store) }
-    _ = output_of("repack model {name}")
-    scene("repack grid {name}")
-    expect records_in("grid") == records_in("model")
-    _ = output_of("stats grid")
-    _ = output_of("repack grid {name}")
-    scenarios.power_loss()
-    expect layout_of("grid") == layout_of("model") and records_in("grid") == records_in("model")
-  })
-}
-
-test "whatever fails in a repack, no record changes, and the next one finishes it" with scenarios {
-  set_time_limit(120s)
-  with_repack(command => {
-    predicted = output_of("{command} --dry-run")
-    result = simulate(() => run_command(command))
-    if result.exit_code == 0 {
-      scenarios.power_loss()
-      expect result.stdout == predicted and layout_of("grid") == layout_of("model")
-    } else if result.exit_code == 3 {
-      expect result.stdout == ""
-    }
-  })
-}
-
-test "wherever the disk fills up, a repack says so, and the next one finishes it" with scenarios {
-  with_repack(command => {
-    blocks = each(0..10)
-    scenarios.main_host().edit_disk(disk => disk.free_bytes = 4096 * blocks)
-    result = run_command(command)
-    if result.exit_code != 0 or blocks == 0 {
-      expect (result.exit_code, result.stdout) == (3, "") and result.stderr.contains("full")
-    }
-
-    expect records_in("grid") == records_in("model")
-    scenarios.main_host().edit_disk(disk => disk.free_bytes = 1 << 30)
   })
 }
 
