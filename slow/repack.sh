@@ -2,6 +2,7 @@
 # Times the built program, $PROGRAM, as it repacks three tables of a million records that were put
 # in random order. Run it in an empty folder with 3 GB free. It needs Python, to measure memory.
 set -eu
+. "$(dirname "$0")/../test/helpers.sh"
 
 # Fails if the command takes 100 MB, or more than 20 s.
 measure() {
@@ -12,8 +13,6 @@ seconds, megabytes = time.time() - start, resource.getrusage(resource.RUSAGE_CHI
 print(f"{seconds:.1f} s, {megabytes:.0f} MB")
 sys.exit(seconds > 20 or megabytes >= 100)' "$@"
 }
-
-layout() { "$PROGRAM" stats "$1"; "$PROGRAM" show "$1"; wc -c < "$1/pages"; }
 
 for name in breakers lines transformers; do
   awk -v name=$name 'BEGIN { for (i = 0; i < 1000000; i++) printf "put %s unit-%09d %0100d\n", name, i, i }'

@@ -2,18 +2,13 @@
 # Checks that costly workloads of the built program, $PROGRAM, take about as long as like ones that are
 # known to be quick. It counts the program's own processor time, so a slow disk doesn't matter.
 set -eu
+. "$(dirname "$0")/helpers.sh"
 
 # Puts $2 records in the table $1. Their keys have $3 bytes of padding, and their values are $4
 # bytes that are made from $5.
 puts() {
   awk -v name="$1" -v n="$2" -v round="$5" -v format="u%07d%0$3d %0$4d\n" \
     'BEGIN { for (i = 0; i < n; i++) printf "put %s " format, name, i, 0, round }'
-}
-
-# Runs a command, and prints how many milliseconds it took.
-time_of() {
-  ("$PROGRAM" "$@" > /dev/null && times > spent) || exit 1
-  awk -F '[ms]' 'NR == 2 { printf "%d\n", ($1 * 60 + $2) * 1000 }' spent
 }
 
 # This leaves room for a busy machine. Time in the square of the pages is far over it.

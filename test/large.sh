@@ -1,6 +1,7 @@
 #!/bin/sh
 # Runs the built program, $PROGRAM, on a large table, with real kills and real writers at once.
 set -eu
+. "$(dirname "$0")/helpers.sh"
 
 records=200000
 
@@ -9,11 +10,9 @@ table() {
   awk -v n=$records -v round="$1" 'BEGIN { for (i = 0; i < n; i++) printf "u%07d %0100d\n", i, i + round }'
 }
 
-strays() { "$PROGRAM" stats grid | awk '$1 == "lines" { print $4 }'; }
-
 "$PROGRAM" init grid
 table 0 | sed 's/^/put lines /' | "$PROGRAM" apply grid > /dev/null
-[ "$(strays)" = 0 ]
+[ "$(strays lines)" = 0 ]
 
 # Sorted puts are loaded on all cores, straight from the script. Shuffled, they make the same pages.
 table 0 | sed 's/^/put lines /' > sorted
@@ -40,7 +39,7 @@ done
 
 # Rewriting the whole table spills most of it.
 "$PROGRAM" apply grid rewrite > /dev/null
-[ "$(strays)" -gt 5000 ]
+[ "$(strays lines)" -gt 5000 ]
 "$PROGRAM" scan grid lines | cmp - expected
 
 # Each commit sets a counter in two tables, and moves strays. A kill mustn't leave the two apart.
@@ -64,5 +63,5 @@ wait
 [ "$("$PROGRAM" scan grid crew | wc -l)" -eq 8 ]
 
 # A stray may have to wait a commit for another to leave its home.
-until [ "$(strays)" = 0 ]; do "$PROGRAM" tidy --budget 5000 grid | grep -qv ' moves=0 '; done
+until [ "$(strays lines)" = 0 ]; do "$PROGRAM" tidy --budget 5000 grid | grep -qv ' moves=0 '; done
 "$PROGRAM" scan grid lines | cmp - expected

@@ -1,10 +1,9 @@
 #!/bin/sh
 # Repacks large tables with the built program, $PROGRAM, with real kills and night after night.
 set -eu
+. "$(dirname "$0")/helpers.sh"
 
 records=100000
-size() { wc -c < "$1"; }
-layout() { "$PROGRAM" stats "$1"; "$PROGRAM" show "$1"; size "$1/pages"; }
 
 # Checks that the store `grid` has the records in the file `expected`, laid out as a load does it.
 expect_packed() {

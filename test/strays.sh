@@ -2,6 +2,7 @@
 # Checks that the built program, $PROGRAM, makes small commits about as cheaply while many strays
 # wait as when none do. It counts the program's own processor time, so a slow disk doesn't matter.
 set -eu
+. "$(dirname "$0")/helpers.sh"
 
 records=30000
 
@@ -22,8 +23,7 @@ time_commits() {
       if (i % 5 == 0) print "commit"
     }
   }' > small
-  ("$PROGRAM" apply grid small --budget "$3" > receipts 2> warnings && times > spent) || exit 1
-  awk -F '[ms]' 'NR == 2 { printf "%d\n", ($1 * 60 + $2) * 1000 }' spent
+  time_of apply grid small --budget "$3"
 }
 
 # This leaves room for the moves, the warnings and a busy machine. Going through all the strays in
@@ -56,7 +56,7 @@ two_tables() {
 }
 
 two_tables
-homes_end=$(wc -c < grid/pages)
+homes_end=$(size grid/pages)
 fill lines 1
 truncate -s "$homes_end" grid/pages
 expect_quick 'damaged strays' breakers 2 16
@@ -68,4 +68,4 @@ two_tables
 fill lines 1
 fill meters 0
 expect_quick 'full homes' breakers 2 16
-[ "$("$PROGRAM" stats grid | awk '$1 == "meters" { print $4 }')" -gt 10000 ]
+[ "$(strays meters)" -gt 10000 ]
