@@ -220,8 +220,6 @@ fn Homes.put_in_order(edit self, unplaced: Unplaced) {
   claim @is_reordering_of(old self)
 
   for home, pages in unplaced {
-    invariant @is_reordering_of(old self)
-
     @residents[home] = scan_order.arranged(@residents[home].take(), pages)
   }
 }

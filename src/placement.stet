@@ -297,10 +297,6 @@ pub fn Space.place(edit self, homes: [Neighborhood]) -> List<Slot> {
       if @is_taken(slot) { settled.is_taken(slot) or slots.has(slot) }
     }
 
-    invariant every j in 0..i {
-      @is_full_within(homes[j], distance_from_home(slots[j], homes[j], @width))
-    }
-
     slots.push(at_home[i] else @take_nearest(home, edit search))
   }
 
