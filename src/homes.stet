@@ -143,9 +143,8 @@ pub fn Homes.add_all(edit self, added: [(PageId, Position)], rows: Map<PageId, S
   if not added.is_empty() { @put_in_order(unplaced) }
 }
 
-// A crowded list is too long to search and shift for each new page. So `add_all` puts those at its
-// end, notes them here, and puts the list in order before it returns. No other method sees one that
-// isn't.
+// A crowded list is too long to search and shift for each new page. So such pages wait at its end,
+// and are noted here with their positions. `add_all` puts them in order before it returns.
 type Unplaced = Map<Neighborhood, List<(PageId, Position)>>
 
 spec fn Homes.has_changed_all(self, unplaced: Unplaced) -> Bool {
